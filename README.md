@@ -1,0 +1,3 @@
+# What Elephant Thinks Hippo Thinks
+
+A trickster tale that you play in a terminal, a line at a time.
