@@ -1,0 +1,122 @@
+// One animal's beliefs about plain facts, and how it weighs what it's told. What it thinks that
+// others believe is in mind.stet.
+import ./savanna { Animal, Giant, Speaker }
+import ./statements { Fact, Statement }
+
+pub type Source =
+  | nature
+  | seen
+  | told(Speaker)
+  // Only in a picture of another's mind: someone said that this is what the other thinks.
+  | reported(Speaker)
+  | concluded(from: List<Statement>)
+
+pub data Belief { is_true: Bool, source: Source }
+
+// What a listener makes of something that it hears.
+pub type Verdict =
+  | believed
+  | distrusted  // The speaker is known for a liar.
+  | knows_better
+  | caught_lying
+  | needs_sign     // Talk alone won't convince this animal of this fact.
+  | needs_witness  // Hare's word isn't enough for what's in another's mind.
+
+table needs_sign(listener: Animal, fact: Fact) -> Bool {
+  :elephant | :lion   => true
+  :hippo    | :melons => true
+  _         | _       => false
+}
+
+fn takes_gossip_from_hare(listener: Animal) -> Bool { listener is :hippo }
+
+pub type Beliefs { pub readonly owner: Animal, by_fact: Map<Fact, Belief> }
+
+pub fn Beliefs.new(owner: Animal) -> Beliefs {
+  var beliefs = Beliefs { owner, by_fact: Map() }
+  beliefs.hold(:food_at_home, true, :nature)
+  if owner.giant() is some(giant) {
+    beliefs.hold(:weak(giant), false, :nature)
+    beliefs.hold(:ate_melons(giant), false, :nature)
+  }
+
+  beliefs
+}
+
+pub fn Beliefs.about(self, fact: Fact) -> Belief? { @by_fact.get(fact) }
+
+pub fn Beliefs.has(self, fact: Fact, is_true: Bool = true) -> Bool {
+  @by_fact.get(fact) is some(belief) and belief.is_true == is_true
+}
+
+// In the order in which the animal first had an opinion on each.
+pub fn Beliefs.statements(self) -> List<Statement> {
+  @by_fact.map((fact, belief) => Statement { fact, is_true: belief.is_true })
+}
+
+// A belief that's already held keeps the source that first gave it.
+pub fn Beliefs.hold(edit self, fact: Fact, is_true: Bool, take source: Source) {
+  if not @has(fact, is_true) { @by_fact[fact] = Belief { is_true, source } }
+}
+
+pub fn is_first_hand(speaker: Speaker, statement: Statement) -> Bool {
+  speaker is :animal(animal) and statement.authority() == animal
+}
+
+pub fn Beliefs.weigh(self, speaker: Speaker, statement: Statement) -> Verdict {
+  // Nobody takes the word of a known liar, or another's word about itself.
+  claim if @has(:liar(speaker)) or statement.authority() == @owner { result is not :believed }
+
+  if @has(:liar(speaker)) { return :distrusted }
+  if statement.authority() == @owner { return @weigh_talk_of_self(speaker, statement) }
+  if is_first_hand(speaker, statement) { return :believed }
+  if statement.thinkers.is_empty() { return @weigh_plain_talk(statement) }
+  if speaker is :hare and not takes_gossip_from_hare(@owner) { :needs_witness } else { :believed }
+}
+
+// An insult isn't counted as a lie, but it's one for Hare to put a thought in the listener's head.
+fn Beliefs.weigh_talk_of_self(self, speaker: Speaker, statement: Statement) -> Verdict {
+  claim result is not :believed
+
+  is_invented = statement.thinkers.size == 1 and not @has(statement.fact, statement.is_true)
+  if speaker is :hare and is_invented { :caught_lying } else { :knows_better }
+}
+
+fn Beliefs.weigh_plain_talk(self, statement: Statement) -> Verdict {
+  fact = statement.fact
+  if fact == :liar(:animal(@owner)) { return :knows_better }
+  if @about(fact) is some(held) {
+    if held.is_true == statement.is_true { return :believed }
+    match held.source {
+      :seen => return :caught_lying
+      :nature | :concluded(_) => return :knows_better
+      :told(teller) if is_first_hand(teller, statement) => return :knows_better
+      :told(_) | :reported(_) => {}
+    }
+  }
+
+  if statement.is_true and needs_sign(@owner, fact) { :needs_sign } else { :believed }
+}
+
+// Takes in what the speaker said about a plain fact, once it has been believed.
+pub fn Beliefs.accept(edit self, speaker: Speaker, statement: Statement) {
+  if is_first_hand(speaker, statement) {
+    @discover(statement.fact, statement.is_true, :told(speaker))
+  } else {
+    @hold(statement.fact, statement.is_true, :told(speaker))
+  }
+}
+
+// Learns a fact for certain, which shows up whoever had said otherwise.
+pub fn Beliefs.discover(edit self, fact: Fact, is_true: Bool, take source: Source) {
+  was = @about(fact)
+  @by_fact[fact] = Belief { is_true, source }
+  if was is some(Belief { source: :told(teller), .. }) and was?.is_true != is_true {
+    @call_liar(teller, Statement { fact, is_true })
+  }
+}
+
+// The speaker said the opposite of `truth`.
+pub fn Beliefs.call_liar(edit self, speaker: Speaker, truth: Statement) {
+  @hold(:liar(speaker), true, :concluded([truth]))
+}
