@@ -1,0 +1,143 @@
+// An animal's mind: its own beliefs, and its picture of everyone else's.
+//
+// A picture of another's mind is itself a Mind. The animal makes it by replaying the scenes at
+// which it saw the other present, along with what it has been told the other thinks. So pictures
+// nest to any depth, and are wrong just where the animal missed something.
+import ./beliefs { Belief, Beliefs, Verdict, is_first_hand }
+import ./savanna { Animal, Speaker }
+import ./statements { Statement }
+
+pub type Event =
+  | said(Speaker, Statement)
+  | shown(Statement)  // Anyone there can see for themselves that this is so.
+
+// `company` is who could be seen to be there. It never has a secret watcher in it.
+pub data Scene { event: Event, company: List<Animal> }
+
+// Whether the scene gives an onlooker any clue about what is in this animal's mind.
+pub spec fn gives_clue_about(scene: Scene, animal: Animal) -> Bool {
+  scene.company.has(animal)
+    or (scene.event is :said(speaker, statement)
+      and (speaker == :animal(animal) or statement.thinkers.has(animal)))
+}
+
+type Impression =
+  | witnessed(Scene)
+  | supposed(Statement, on_word_of: Speaker)  // The statement is about another's mind.
+
+fn Impression.is_about(self, animal: Animal) -> Bool {
+  match self {
+    :witnessed(scene) => scene.company.has(animal)
+    :supposed(statement, _) => statement.thinkers.first() == animal
+  }
+}
+
+pub type Mind { pub readonly beliefs: Beliefs, impressions: List<Impression> = [] }
+
+pub fn Mind.new(owner: Animal) -> Mind { Mind { beliefs: Beliefs.new(owner) } }
+
+pub fn Mind.owner(self) -> Animal { @beliefs.owner }
+
+// This is the only way for another module to change a mind.
+pub fn Mind.perceive(edit self, scene: Scene) {
+  // A scene that gives no clue about an animal adds nothing to the picture of that animal.
+  claim every other: Animal {
+    gives_clue_about(scene, other) or @evidence_about(other) == (old self).evidence_about(other)
+  }
+
+  @impressions.push(:witnessed(scene))
+  match scene.event {
+    :said(speaker, statement) => if speaker != :animal(@owner()) { @hear(speaker, statement) }
+    :shown(statement) => @beliefs.discover(statement.fact, statement.is_true, :seen)
+  }
+}
+
+fn Mind.hear(edit self, speaker: Speaker, statement: Statement) {
+  verdict = @beliefs.weigh(speaker, statement)
+  if verdict is :caught_lying { @beliefs.call_liar(speaker, statement.opposite()) }
+  if verdict is :distrusted | :caught_lying { return }
+
+  if verdict is :believed {
+    if statement.thinkers.is_empty() {
+      @beliefs.accept(speaker, statement)
+    } else {
+      @accept_gossip(speaker, statement)
+    }
+  }
+
+  // Right or wrong, an honest speaker thinks what it says.
+  if speaker is :animal(animal) and statement.thinkers.first() != animal {
+    @impressions.push(:supposed(statement.thought_by(animal), speaker))
+  }
+}
+
+fn Mind.accept_gossip(edit self, speaker: Speaker, statement: Statement) {
+  if is_first_hand(speaker, statement) and @who_said(statement.opposite()) is some(teller) {
+    if teller != speaker { @beliefs.call_liar(teller, statement) }
+  }
+
+  @impressions.push(:supposed(statement, speaker))
+}
+
+fn Mind.who_said(self, gossip: Statement) -> Speaker? {
+  for impression in reverse @impressions {
+    if impression is :supposed(statement, teller) and statement == gossip { return teller }
+  }
+
+  none
+}
+
+fn Mind.evidence_about(self, other: Animal) -> List<Impression> {
+  @impressions.filter(impression => impression.is_about(other))
+}
+
+// The mind that this animal thinks the other one has.
+fn imagine(other: Animal, evidence: [Impression]) -> Mind {
+  var picture = Mind.new(other)
+  for impression in evidence {
+    match impression {
+      :witnessed(scene) => picture.perceive(scene)
+      :supposed(statement, teller) => picture.suppose(statement.inner(), teller)
+    }
+  }
+
+  picture
+}
+
+fn Mind.suppose(edit self, statement: Statement, teller: Speaker) {
+  if statement.thinkers.is_empty() {
+    @beliefs.hold(statement.fact, statement.is_true, :reported(teller))
+  } else {
+    @impressions.push(:supposed(statement, teller))
+  }
+}
+
+pub fn Mind.picture_of(self, other: Animal) -> Mind {
+  if other == @owner() { self } else { imagine(other, @evidence_about(other)) }
+}
+
+// The opinion, for or against, that's held at the end of the statement's chain of thinkers.
+pub fn Mind.opinion(self, statement: Statement) -> Belief? {
+  [first, ..] = statement.thinkers else return @beliefs.about(statement.fact)
+  var picture = @picture_of(first)
+  for thinker in statement.thinkers[1..] { picture = picture.picture_of(thinker) }
+  picture.beliefs.about(statement.fact)
+}
+
+pub fn Mind.believes(self, statement: Statement) -> Bool {
+  @opinion(statement) is some(belief) and belief.is_true == statement.is_true
+}
+
+pub fn Mind.after(self, scene: Scene) -> Mind {
+  var later = copy self
+  later.perceive(scene)
+  later
+}
+
+// If the watcher wasn't seen at a scene, and wasn't spoken of there, then an onlooker's picture of
+// the watcher's mind is just what it was.
+pub proof fn unseen_watcher_is_pictured_as_before(onlooker: Mind, scene: Scene, watcher: Animal) {
+  require watcher != onlooker.owner(), not gives_clue_about(scene, watcher)
+
+  claim identical(onlooker.after(scene).picture_of(watcher), onlooker.picture_of(watcher))
+}

@@ -1,0 +1,84 @@
+import ./statements { Fact }
+
+const lion = Fact.lion.affirmed()
+const melons = Fact.melons.affirmed()
+
+fn hare_says(statement: Statement, company: [Animal]) -> Scene {
+  Scene { event: :said(:hare, statement), company }
+}
+
+fn thinks(thinkers: [Animal], statement: Statement) -> Statement {
+  Statement { ..statement, thinkers: thinkers + statement.thinkers }
+}
+
+test "what's said in the open is known to be known, to any depth" {
+  hippo = Mind.new(:hippo).after(hare_says(lion, [:hippo, :parrot]))
+  var chain = lion
+  for _ in 0..20 {
+    expect hippo.believes(chain)
+    chain = chain.thought_by(:hippo).thought_by(:parrot)
+  }
+
+  expect not hippo.believes(thinks([:elephant], lion))
+}
+
+test "an eavesdropper knows what was heard, and that he wasn't noticed" {
+  scene = hare_says(Fact.rope_on_stump.affirmed(), [:hippo])
+  elephant = Mind.new(:elephant).after(scene)
+  tied = Fact.rope_on_stump.affirmed()
+  expect elephant.believes(tied) and elephant.believes(thinks([:hippo], tied))
+  expect not elephant.believes(thinks([:hippo, :elephant], tied))
+  expect not Mind.new(:hippo).after(scene).believes(thinks([:elephant], tied))
+}
+
+test "a picture has the other's temperament, and not one's own" {
+  elephant = Mind.new(:elephant).after(hare_says(lion, [:hippo])).after(hare_says(melons, [:hippo]))
+  expect not elephant.believes(lion) and elephant.believes(thinks([:hippo], lion))
+  expect elephant.believes(melons) and not elephant.believes(thinks([:hippo], melons))
+}
+
+test "a picture is wrong where its owner missed something" {
+  warning = hare_says(lion, [:hippo, :parrot])
+  hippo = Mind.new(:hippo).after(warning).after(hare_says(lion.opposite(), [:hippo]))
+  parrot = Mind.new(:parrot).after(warning)
+  expect not hippo.believes(lion) and parrot.believes(thinks([:hippo], lion))
+}
+
+test "gossip changes the picture, and not the belief itself" {
+  gossip = thinks([:elephant, :hippo], melons)
+  hippo = Mind.new(:hippo).after(hare_says(gossip, [:hippo]))
+  expect hippo.believes(gossip)
+  expect not hippo.believes(melons) and not hippo.believes(thinks([:elephant], melons))
+}
+
+test "a speaker is taken to think what it says, even by one who disagrees" {
+  insult = Fact.weak(:elephant).affirmed()
+  scene = Scene { event: :said(:animal(:hippo), insult), company: [:elephant, :hippo] }
+  elephant = Mind.new(:elephant).after(scene)
+  expect not elephant.believes(insult) and elephant.believes(thinks([:hippo], insult))
+}
+
+test "a denial from the thinker himself shows up the gossip" {
+  gossip = thinks([:elephant], Fact.weak(:hippo).affirmed())
+  denial = Event.said(:animal(:elephant), gossip.opposite())
+  hippo = Mind.new(:hippo)
+    .after(hare_says(gossip, [:hippo]))
+    .after(Scene { event: denial, company: [:elephant, :hippo] })
+  expect not hippo.believes(gossip) and hippo.believes(Fact.liar(:hare).affirmed())
+}
+
+test "one who was at every scene with another pictures her beliefs rightly" (events: List<Event>) {
+  var elephant = Mind.new(:elephant), hippo = Mind.new(:hippo)
+  for event in events {
+    // Gossip about Hippo, or from her, may rightly mislead him.
+    if event is :said(speaker, statement) {
+      if speaker == :animal(:hippo) or statement.thinkers.has(:hippo) { continue }
+    }
+
+    scene = Scene { event, company: [:elephant, :hippo] }
+    elephant.perceive(scene)
+    hippo.perceive(scene)
+  }
+
+  expect elephant.picture_of(:hippo) == hippo
+}
