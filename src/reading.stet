@@ -1,0 +1,93 @@
+// Reads the names and statements in what the player types.
+import ./savanna { Animal, Giant, Speaker }
+import ./statements { Fact, Statement }
+
+// A line that the game can't make sense of, and what to tell the player about it.
+pub data Puzzled { advice: Text }
+
+const separators = ascii_set(" \t\r,.!?:;\"")
+
+const filler: List<Text> = [
+  "a", "am", "an", "are", "at", "did", "has", "in", "is", "of", "on", "than", "that", "the",
+  "there", "there's", "to", "under", "very",
+]
+
+const negations: List<Text> = ["no", "not", "never", "gone"]
+
+table plain_word(word: Str) -> Str {
+  "i" or "i'm" or "me"                         => "hare"
+  "he" or "he's" or "him"                      => "elephant"
+  "she" or "she's" or "her" or "hippopotamus"  => "hippo"
+  "you're"                                     => "you"
+  "isn't" or "aren't" or "didn't" or "doesn't" => "not"
+  "think" or "believe" or "believes"           => "thinks"
+  "know" or "knows"                            => "thinks"
+  "melon"                                      => "melons"
+  "lions"                                      => "lion"
+  "weaker"                                     => "weak"
+  "stronger"                                   => "strong"
+  "eat"                                        => "ate"
+  "take"                                       => "took"
+  else                                         => word
+}
+
+// The words that carry meaning, in lower case and with one spelling each.
+pub fn key_words(line: Str) -> List<Text> {
+  lower = line.lower_ascii()
+  lower.split_in(separators)
+    .filter(word => not word.is_empty() and not filler.any(skipped => skipped == word))
+    .map(word => "{plain_word(word)}")
+}
+
+// `listener` is who "you" means.
+pub fn statement(typed: [Text], listener: Animal) -> Statement {
+  words = typed.map(word => if word == "you" { "{listener.name}" } else { "{word}" })
+  var thinkers = List<Animal>(), at = 0
+  while words[at..] is [name, "thinks", ..] and Animal.from_name(name) is some(thinker) {
+    if thinkers.last() != thinker { thinkers.push(thinker) }
+    at += 2
+  }
+
+  rest = words[at..]
+  if rest.any(word => word == "thinks") {
+    fail Puzzled {
+      advice: "Say what Elephant, Hippo or Parrot does think, and put any \"not\" at the end, "
+        + "as in \"Hippo thinks there are no melons\".",
+    }
+  }
+
+  positive = rest.filter(word => not negations.has(word))
+  plain = plain_statement(positive) else fail Puzzled { advice: topics }
+  is_negated = (rest.size - positive.size) % 2 == 1
+  Statement { thinkers, fact: plain.fact, is_true: plain.is_true != is_negated }
+}
+
+pub const topics = """
+  The animals understand talk of these things:
+    there are melons              there is a lion / the lion is gone
+    Elephant is weak              Parrot is a liar
+    Hippo ate the melons          Hippo took the rope
+    the rope is tied              Hare is on the rope
+  Any may have a "not" or another name, and any may follow "Hippo thinks" or "Elephant thinks Hippo thinks", as deep as you like.
+  """
+
+fn plain_statement(words: [Text]) -> Statement? {
+  match words {
+    ["melons"] | ["melons", "thorns" | "field"] => Fact.melons.affirmed()
+    ["lion"] | ["lion", "prowl" | "about" | "near" | "coming"] => Fact.lion.affirmed()
+    [name, "weak"] | [name, "weak", "hare"] | ["hare", "strong", name] => {
+      Fact.weak(try Giant.from_name(name)).affirmed()
+    }
+    [name, "strong"] | [name, "strong", "hare"] => Fact.weak(try Giant.from_name(name)).denied()
+    [name, "liar" | "lies"] => Fact.liar(try speaker(name)).affirmed()
+    [name, "ate", "melons"] => Fact.ate_melons(try Giant.from_name(name)).affirmed()
+    [name, "took", "rope"] => Fact.took_rope(try Giant.from_name(name)).affirmed()
+    ["rope", "tied"] | ["rope", "tied", "stump"] => Fact.rope_on_stump.affirmed()
+    ["hare", "rope"] | ["hare", "far", "end", "rope"] => Fact.hare_on_rope.affirmed()
+    else => none
+  }
+}
+
+fn speaker(name: Str) -> Speaker? {
+  if name == "hare" { Speaker.hare } else { Speaker.animal(try Animal.from_name(name)) }
+}

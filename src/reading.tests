@@ -1,0 +1,41 @@
+import ./english { Voice }
+
+fn said_to_hippo(line: Str) -> Statement { statement(key_words(line), :hippo) }
+
+expect said_to_hippo("There are MELONS!") == Fact.melons.affirmed()
+expect said_to_hippo("there's no lion") == Fact.lion.denied()
+expect said_to_hippo("I'm stronger than Elephant") == Fact.weak(:elephant).affirmed()
+expect said_to_hippo("Elephant isn't weak") == Fact.weak(:elephant).denied()
+
+expect said_to_hippo("that Elephant thinks you are weak")
+  == Fact.weak(:hippo).affirmed().thought_by(:elephant)
+
+expect said_to_hippo("parrot knows parrot believes lion")
+  == Fact.lion.affirmed().thought_by(:parrot)
+
+test "what isn't understood is refused, and never guessed at" {
+  line = each(
+    "",
+    "elephant thinks",
+    "elephant doesn't think there is a lion",
+    "hare thinks there is a lion",
+    "parrot is weak",
+    "elephant is stronger than hippo",
+    "the lion ate the melons",
+  )
+
+  expect said_to_hippo(line) fails Puzzled { .. }
+}
+
+test "whatever Hare is shown saying can be typed back" (
+  thinkers: List<Animal>,
+  fact: Fact,
+  is_true: Bool,
+) {
+  // The animals come by these three beliefs without Hare's bringing them up.
+  if fact is :something_afoot | :food_at_home | :sunset { return }
+  var meant = Statement { fact, is_true }
+  for thinker in thinkers { meant = meant.thought_by(thinker) }
+  voice = Voice { speaker: Speaker.hare, listener: Animal.hippo }
+  expect said_to_hippo(voice.say(meant)) == meant
+}
