@@ -49,9 +49,12 @@ pub fn Beliefs.has(self, fact: Fact, is_true: Bool = true) -> Bool {
   @by_fact.get(fact) is some(belief) and belief.is_true == is_true
 }
 
-// In the order in which the animal first had an opinion on each.
-pub fn Beliefs.statements(self) -> List<Statement> {
-  @by_fact.map((fact, belief) => Statement { fact, is_true: belief.is_true })
+// The beliefs that the animal didn't wake up with.
+pub fn Beliefs.learned(self) -> List<(Statement, Source)> {
+  @by_fact.filter_map((fact, belief) => {
+    if belief.source is :nature { return none }
+    (Statement { fact, is_true: belief.is_true }, belief.source)
+  })
 }
 
 // A belief that's already held keeps the source that first gave it.

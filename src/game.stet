@@ -1,8 +1,14 @@
 // One sitting of the game, which turns each line that the player types into paragraphs to print.
+import ./chronicle { Move }
+import ./commands { Command }
+import ./narrator
+import ./reading
+import ./reports
+import ./world { World }
 
-pub type Game { pub readonly has_quit: Bool = false }
+pub type Game { pub readonly world: World, pub readonly has_quit: Bool = false }
 
-pub fn Game.new() -> Game { Game {} }
+pub fn Game.new() -> Game { Game { world: World.new() } }
 
 pub fn Game.opening(self) -> List<Text> {
   [
@@ -13,11 +19,33 @@ pub fn Game.opening(self) -> List<Text> {
     "On one side of the field lived Elephant, in the forest. On the other lived Hippo, in the "
       + "river. They met only at sunset, at the waterhole where Parrot lived, and neither did "
       + "anything all day without wondering what the other would think.",
+    reports.status(@world),
   ]
 }
 
 pub fn Game.respond(edit self, line: Str) -> List<Text> {
-  if line.trim() != "quit" { return [] }
-  @has_quit = true
-  ["The storyteller banks the fire."]
+  if line.is_blank() { return [] }
+  command = commands.parse(line) catch puzzled { return [puzzled.advice] }
+  @obey(command)
+}
+
+fn Game.obey(edit self, command: Command) -> List<Text> {
+  claim command is :move(_) or identical(@world, old @world)
+
+  match command {
+    :move(move) => @play(move)
+    :look => [reports.look(@world)]
+    :help => [commands.help]
+    :topics => [reading.topics]
+    :quit => {
+      @has_quit = true
+      ["The storyteller banks the fire."]
+    }
+  }
+}
+
+fn Game.play(edit self, move: Move) -> List<Text> {
+  already_told = @world.chronicle.size
+  @world.play(move) catch obstacle { return [reports.refusal(@world, obstacle)] }
+  narrator.narrate(@world.chronicle[already_told..]) + [reports.status(@world)]
 }

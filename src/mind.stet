@@ -3,7 +3,7 @@
 // A picture of another's mind is itself a Mind. The animal makes it by replaying the scenes at
 // which it saw the other present, along with what it has been told the other thinks. So pictures
 // nest to any depth, and are wrong just where the animal missed something.
-import ./beliefs { Belief, Beliefs, Verdict, is_first_hand }
+import ./beliefs { Belief, Beliefs, Source, is_first_hand }
 import ./savanna { Animal, Speaker }
 import ./statements { Statement }
 
@@ -126,6 +126,22 @@ pub fn Mind.opinion(self, statement: Statement) -> Belief? {
 
 pub fn Mind.believes(self, statement: Statement) -> Bool {
   @opinion(statement) is some(belief) and belief.is_true == statement.is_true
+}
+
+pub data Notion { statement: Statement, source: Source }
+
+// All that the animal has come to believe today, about others' minds as far as `depth` deep.
+pub fn Mind.notions(self, depth: Size) -> List<Notion> {
+  var notions = @beliefs.learned().map(((statement, source)) => Notion { statement, source })
+  if depth == 0 { return notions }
+  for other in Animal.all {
+    if other == @owner() { continue }
+    for notion in @picture_of(other).notions(depth - 1) {
+      notions.push(Notion { ..notion, statement: notion.statement.thought_by(other) })
+    }
+  }
+
+  notions
 }
 
 pub fn Mind.after(self, scene: Scene) -> Mind {

@@ -1,0 +1,29 @@
+// The record of a day, from which the fable is told.
+import ./beliefs { Verdict }
+import ./mind { Event, Mind, Notion }
+import ./savanna { Animal, Place }
+import ./statements { Statement }
+
+// What Hare can do. Each move takes a turn.
+pub type Move = go(Place) | tell(Animal, Statement) | whisper(Animal, Statement) | wait
+
+// What one witness made of a scene.
+pub data Reaction { animal: Animal, is_hidden: Bool, verdict: Verdict?, news: List<Notion> }
+
+// The story never turns on more than what one animal thinks a second thinks a third thinks.
+pub const told_depth = 2
+
+pub fn reaction(event: Event, before: Mind, after: Mind, is_hidden: Bool) -> Reaction {
+  var verdict: Verdict? = none
+  if event is :said(speaker, statement) and speaker != :animal(before.owner()) {
+    verdict = before.beliefs.weigh(speaker, statement)
+  }
+
+  known = before.notions(told_depth).map(notion => notion.statement)
+  news = after.notions(told_depth).filter(notion => not known.has(notion.statement))
+  Reaction { animal: before.owner(), is_hidden, verdict, news }
+}
+
+pub type Beat =
+  | moved(Move, company: List<Animal>)  // With those who are in sight of Hare once he has moved.
+  | witnessed(Event, List<Reaction>)

@@ -1,0 +1,54 @@
+// Turns a typed line into a command.
+import ./chronicle { Move }
+import ./reading { Puzzled }
+import ./savanna { Animal, Place }
+
+pub type Command = move(Move) | look | help | topics | quit
+
+pub const help = """
+  Hare's moves, each of which takes twenty minutes:
+    go PLACE              to the field, forest, river or waterhole
+    tell ANIMAL WORDS     aloud, as in: tell hippo elephant thinks you are weak
+    whisper ANIMAL WORDS  so that nobody else hears
+    wait                  let the animals get on with it
+  These take no time:
+    look                  where everyone is
+    topics                what can be said
+    help, quit
+  """
+
+pub fn parse(line: Str) -> Command {
+  words = reading.key_words(line)
+  match words {
+    ["tell", name, ..] => {
+      listener = animal(name)
+      :move(:tell(listener, reading.statement(words[2..], listener)))
+    }
+    ["whisper", name, ..] => {
+      listener = animal(name)
+      :move(:whisper(listener, reading.statement(words[2..], listener)))
+    }
+    ["go", name] => :move(:go(place(name)))
+    [name] if Place.from_name(name) is some(named) => :move(:go(named))
+    ["wait"] => :move(:wait)
+    ["look" | "l"] => :look
+    ["help"] => :help
+    ["topics"] => :topics
+    ["quit" | "exit"] => :quit
+    else => fail Puzzled {
+      advice: "The storyteller doesn't follow. Type \"help\" for what Hare can do.",
+    }
+  }
+}
+
+fn animal(name: Str) -> Animal {
+  Animal.from_name(name) else fail Puzzled { advice: "Name an animal: Elephant, Hippo or Parrot." }
+}
+
+// An animal's name stands for its home.
+fn place(name: Str) -> Place {
+  if Animal.from_name(name) is some(resident) { return resident.home }
+  Place.from_name(name) else fail Puzzled {
+    advice: "Hare can go to the field, the forest, the river or the waterhole.",
+  }
+}

@@ -1,0 +1,35 @@
+import ./playing { believes, played, reply }
+
+test "Hare walks to an animal and tells it something" {
+  expect reply("go to the river; Tell Hippo that Elephant thinks you are weak.") == """
+    "Elephant thinks you are no stronger than a hare," Hare told Hippo. Hippo believed it.
+    [6:40, at the river. 34 moves until sunset.]
+    """
+
+  game = played("river; whisper to hippo there is a lion")
+  expect believes(game, :hippo, "lion") and not believes(game, :elephant, "lion")
+}
+
+test "the narrator says why talk fell flat" {
+  expect reply("forest; tell elephant lion").contains("when he saw some sign of it")
+  expect reply("forest; tell elephant hippo thinks lion").contains("would not take a hare's word")
+  expect reply("forest; tell elephant you think lion").contains("So Hare was a liar")
+}
+
+test "a mistake or a question costs no time and changes nothing" {
+  line = each("", "dance", "go moon", "go field", "tell hippo lion", "tell", "look", "help")
+  expect played(line).world == World.new()
+}
+
+expect reply("tell hippo lion") == "Hippo isn't here, but at the river."
+
+test "the day has 36 moves" {
+  expect not played("wait;".repeat(35)).world.is_over()
+  expect played("wait;".repeat(36)).world.is_over()
+  expect reply("wait;".repeat(36) + "wait").starts_with("The day is over.")
+}
+
+test "any line gets an answer" (line: Text) {
+  var game = Game.new()
+  expect game.respond(line).is_empty() == line.is_blank()
+}

@@ -1,0 +1,102 @@
+// Tells the chronicle as a fable. It knows everything, but changes nothing.
+import ./beliefs { Verdict }
+import ./chronicle { Beat, Move, Reaction }
+import ./english { Voice, capitalized, names, past }
+import ./mind { Event, Notion }
+import ./savanna { Animal, Place, Speaker }
+import ./statements { Statement }
+
+// Each action begins a paragraph, and what the witnesses made of it follows in the same one.
+pub fn narrate(beats: [Beat]) -> List<Text> {
+  var paragraphs = List<List<Text>>()
+  for beat in beats {
+    match beat {
+      :moved(move, company) => paragraphs.push([hare_moves(move, company)])
+      :witnessed(event, reactions) => {
+        edit sentences = paragraphs.last() else panic("a scene always follows an action")
+        for reaction in reactions { sentences.append(reacts(event, reaction)) }
+      }
+    }
+  }
+
+  paragraphs.map(sentences => sentences.join(" "))
+}
+
+table way_to(place: Place) -> Str {
+  :field     => "Hare hopped back to his field."
+  :forest    => "Hare loped into the forest, where the trees grow tall enough to shade an elephant."
+  :river     => "Hare went down to the river, picking his way over the mud."
+  :waterhole => "Hare strolled to the waterhole, under the old fig tree."
+}
+
+fn hare_moves(move: Move, company: [Animal]) -> Text {
+  match move {
+    :go(place) => way_to(place) + who_was_there(company)
+    :tell(listener, statement) =>
+      "\"{quote(:hare, listener, statement)},\" Hare told {listener.title}."
+    :whisper(listener, statement) => {
+      "\"{quote(:hare, listener, statement)},\" Hare whispered in {listener.title}'s ear."
+    }
+    :wait => "Hare washed his ears, and waited."
+  }
+}
+
+fn who_was_there(company: [Animal]) -> Text {
+  if company.is_empty() { return "" }
+  " {names(company)} {if company.size == 1 { "was" } else { "were" }} there."
+}
+
+fn quote(speaker: Speaker, listener: Animal, statement: Statement) -> Text {
+  capitalized(Voice { speaker, listener }.say(statement))
+}
+
+fn reacts(event: Event, reaction: Reaction) -> List<Text> {
+  animal = reaction.animal
+  var sentences = List<Text>()
+  if reaction.verdict is some(verdict) {
+    who = if reaction.is_hidden { "{animal.title}, in hiding," } else { "{animal.title}" }
+    sentences.push("{who} {judges(animal, verdict)}.")
+  }
+
+  for notion in reaction.news {
+    if event is :said(_, statement) and statement == notion.statement { continue }
+    if dawns_on(animal, notion) is some(sentence) { sentences.push(sentence) }
+  }
+
+  sentences
+}
+
+fn judges(animal: Animal, verdict: Verdict) -> Text {
+  match verdict {
+    :believed => "believed it"
+    :distrusted => "would not listen to a liar"
+    :knows_better => "knew better, and snorted"
+    :caught_lying => "knew for a fact that this was false"
+    :needs_sign => "would believe that when {animal.he} saw some sign of it"
+    :needs_witness => "would not take a hare's word for what was in another's head"
+  }
+}
+
+// Most of what an animal works out about other minds is too obvious to tell. The narrator keeps to
+// its own conclusions, and to those thoughts of a rival's that a giant might act on.
+fn dawns_on(animal: Animal, notion: Notion) -> Text? {
+  statement = notion.statement
+  if statement.thinkers.is_empty() {
+    return if notion.source is :concluded(_) {
+      "So {past.say(statement)}, thought {animal.title}."
+    } else {
+      "Now {past.say(statement.thought_by(animal))}."
+    }
+  }
+
+  giant = try animal.giant()
+  rival = giant.rival().animal
+  is_stirring = match statement.fact {
+    :melons | :lion => statement.thinkers == [rival] or statement.thinkers == [rival, animal]
+    :weak(slighted) => statement.thinkers == [rival] and slighted == giant
+    else => false
+  }
+
+  if not (is_stirring and statement.is_true) { return none }
+  "Now {past.say(statement.thought_by(animal))}."
+}

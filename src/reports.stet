@@ -1,0 +1,40 @@
+// Answers the player's questions, in the present tense and from outside the story.
+import ./savanna { Animal }
+import ./world { Obstacle, Turn, World, turns_in_a_day }
+
+const minutes_in_a_turn = 20
+
+// The sun rises at six and sets at six.
+pub fn clock(turn: Turn) -> Text {
+  minutes = 6 * 60 + turn * minutes_in_a_turn
+  "{minutes / 60}:{(minutes % 60).zero_pad(2)}"
+}
+
+pub fn status(world: World) -> Text {
+  left = turns_in_a_day - world.turn
+  "[{clock(world.turn)}, {world.hare_at.at}. {left.with_noun("move", "moves")} until sunset.]"
+}
+
+pub fn look(world: World) -> Text {
+  var lines: List<Text> = ["Hare is {world.hare_at.at}."]
+  for animal in Animal.all {
+    position = world.cast.position(animal)
+    doing = match position.stance {
+      :free => ""
+      :led => ", walking with Hare"
+      :hidden => ", creeping after Hare unseen"
+    }
+
+    lines.push("{animal.title} is {position.place.at}{doing}.")
+  }
+
+  lines.join("\n")
+}
+
+pub fn refusal(world: World, obstacle: Obstacle) -> Text {
+  match obstacle {
+    :day_is_over => "The day is over."
+    :already_there => "Hare is {world.hare_at.at} already."
+    :not_here(animal) => "{animal.title} isn't here, but {world.cast.position(animal).place.at}."
+  }
+}
