@@ -2,8 +2,16 @@
 import ./chronicle { Move }
 import ./reading { Puzzled }
 import ./savanna { Animal, Place }
+import ./statements { Statement }
 
-pub type Command = move(Move) | look | help | topics | quit
+pub type Command =
+  | move(Move)
+  | look
+  | mind(Animal)
+  | ask(Animal, Statement)  // Does the animal believe this?
+  | help
+  | topics
+  | quit
 
 pub const help = """
   Hare's moves, each of which takes twenty minutes:
@@ -13,6 +21,8 @@ pub const help = """
     wait                  let the animals get on with it
   These take no time:
     look                  where everyone is
+    mind ANIMAL           what it believes, and what it thinks others believe
+    does ANIMAL think...  as in: does elephant think hippo thinks he is weak
     topics                what can be said
     help, quit
   """
@@ -32,6 +42,11 @@ pub fn parse(line: Str) -> Command {
     [name] if Place.from_name(name) is some(named) => :move(:go(named))
     ["wait"] => :move(:wait)
     ["look" | "l"] => :look
+    ["mind", name] => :mind(animal(name))
+    ["does", name, "thinks", ..] => {
+      thinker = animal(name)
+      :ask(thinker, reading.statement(words[1..], thinker).inner())
+    }
     ["help"] => :help
     ["topics"] => :topics
     ["quit" | "exit"] => :quit

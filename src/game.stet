@@ -1,6 +1,7 @@
 // One sitting of the game, which turns each line that the player types into paragraphs to print.
 import ./chronicle { Move }
 import ./commands { Command }
+import ./insight
 import ./narrator
 import ./reading
 import ./reports
@@ -35,6 +36,8 @@ fn Game.obey(edit self, command: Command) -> List<Text> {
   match command {
     :move(move) => @play(move)
     :look => [reports.look(@world)]
+    :mind(animal) => [insight.describe(@world.cast.mind(animal))]
+    :ask(animal, statement) => [insight.answer(@world.cast.mind(animal), statement)]
     :help => [commands.help]
     :topics => [reading.topics]
     :quit => {

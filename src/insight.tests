@@ -1,0 +1,19 @@
+import ./playing { reply }
+
+const gossip = "river; tell hippo there is a lion; tell hippo elephant thinks there are melons;"
+
+expect reply("mind elephant") == "Nothing has entered Elephant's head today."
+
+expect reply(gossip + "mind hippo") == """
+  Hippo thinks:
+    a lion is on the prowl (she heard it from Hare)
+    Elephant thinks there are melons under the thorns (on Hare's word)
+  """
+
+test "a question can go to any depth" {
+  expect reply(gossip + "does Hippo think the lion is gone?")
+    == "No. Hippo thinks a lion is on the prowl (she heard it from Hare)."
+  expect reply(gossip + "does hippo think elephant thinks melons").starts_with("Yes.")
+  expect reply(gossip + "does hippo think " + "elephant thinks parrot thinks ".repeat(9) + "lion")
+    == "No. That has not entered Hippo's head."
+}
