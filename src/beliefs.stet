@@ -10,6 +10,7 @@ pub type Source =
   // Only in a picture of another's mind: someone said that this is what the other thinks.
   | reported(Speaker)
   | concluded(from: List<Statement>)
+  | caught_in(lie: Statement)
 
 pub data Belief { is_true: Bool, source: Source }
 
@@ -92,7 +93,7 @@ fn Beliefs.weigh_plain_talk(self, statement: Statement) -> Verdict {
     if held.is_true == statement.is_true { return :believed }
     match held.source {
       :seen => return :caught_lying
-      :nature | :concluded(_) => return :knows_better
+      :nature | :concluded(_) | :caught_in(_) => return :knows_better
       :told(teller) if is_first_hand(teller, statement) => return :knows_better
       :told(_) | :reported(_) => {}
     }
@@ -115,11 +116,10 @@ pub fn Beliefs.discover(edit self, fact: Fact, is_true: Bool, take source: Sourc
   was = @about(fact)
   @by_fact[fact] = Belief { is_true, source }
   if was is some(Belief { source: :told(teller), .. }) and was?.is_true != is_true {
-    @call_liar(teller, Statement { fact, is_true })
+    @call_liar(teller, Statement { fact, is_true: not is_true })
   }
 }
 
-// The speaker said the opposite of `truth`.
-pub fn Beliefs.call_liar(edit self, speaker: Speaker, truth: Statement) {
-  @hold(:liar(speaker), true, :concluded([truth]))
+pub fn Beliefs.call_liar(edit self, speaker: Speaker, lie: Statement) {
+  @hold(:liar(speaker), true, :caught_in(lie))
 }

@@ -1,11 +1,23 @@
 // The record of a day, from which the fable is told.
 import ./beliefs { Verdict }
+import ./deeds { Condition, Deed }
 import ./mind { Event, Mind, Notion }
 import ./savanna { Animal, Place }
 import ./statements { Statement }
 
+pub const turns_in_a_day = 36
+
+pub type Turn = Int where 0 <= it <= turns_in_a_day
+
 // What Hare can do. Each move takes a turn.
-pub type Move = go(Place) | tell(Animal, Statement) | whisper(Animal, Statement) | wait
+pub type Move =
+  | go(Place)
+  | tell(Animal, Statement)
+  | whisper(Animal, Statement)
+  | lead(Animal)
+  | hide(Animal)
+  | dismiss(Animal)
+  | wait
 
 // What one witness made of a scene.
 pub data Reaction { animal: Animal, is_hidden: Bool, verdict: Verdict?, news: List<Notion> }
@@ -27,3 +39,5 @@ pub fn reaction(event: Event, before: Mind, after: Mind, is_hidden: Bool) -> Rea
 pub type Beat =
   | moved(Move, company: List<Animal>)  // With those who are in sight of Hare once he has moved.
   | witnessed(Event, List<Reaction>)
+  | did(Deed, at: Turn)
+  | declined(Animal, unmet: List<Condition>)

@@ -9,6 +9,7 @@ pub type Command =
   | look
   | mind(Animal)
   | ask(Animal, Statement)  // Does the animal believe this?
+  | why(Animal?)
   | help
   | topics
   | quit
@@ -18,11 +19,15 @@ pub const help = """
     go PLACE              to the field, forest, river or waterhole
     tell ANIMAL WORDS     aloud, as in: tell hippo elephant thinks you are weak
     whisper ANIMAL WORDS  so that nobody else hears
+    lead ANIMAL           have it walk with you, in plain sight
+    hide ANIMAL           have it creep after you, to watch and listen in secret
+    dismiss ANIMAL        let it go
     wait                  let the animals get on with it
   These take no time:
     look                  where everyone is
     mind ANIMAL           what it believes, and what it thinks others believe
     does ANIMAL think...  as in: does elephant think hippo thinks he is weak
+    why [ANIMAL]          the beliefs behind the latest deeds, or all of one's
     topics                what can be said
     help, quit
   """
@@ -40,6 +45,9 @@ pub fn parse(line: Str) -> Command {
     }
     ["go", name] => :move(:go(place(name)))
     [name] if Place.from_name(name) is some(named) => :move(:go(named))
+    ["lead" | "bring", name] => :move(:lead(animal(name)))
+    ["hide", name] => :move(:hide(animal(name)))
+    ["dismiss", name] => :move(:dismiss(animal(name)))
     ["wait"] => :move(:wait)
     ["look" | "l"] => :look
     ["mind", name] => :mind(animal(name))
@@ -47,6 +55,8 @@ pub fn parse(line: Str) -> Command {
       thinker = animal(name)
       :ask(thinker, reading.statement(words[1..], thinker).inner())
     }
+    ["why"] => :why(none)
+    ["why", name] => :why(animal(name))
     ["help"] => :help
     ["topics"] => :topics
     ["quit" | "exit"] => :quit

@@ -83,6 +83,11 @@ pub fn Voice.say(self, statement: Statement) -> Text {
   words + @fact(statement.fact, statement.is_true)
 }
 
+// "he thought …", or "he did not think …".
+pub fn held(holder: Animal, statement: Statement, is_believed: Bool) -> Text {
+  "{holder.he} {if is_believed { "thought" } else { "did not think" }} {past.say(statement)}"
+}
+
 pub fn capitalized(sentence: Str) -> Text {
   first = sentence.first_bytes(1)
   first.upper_ascii() + sentence[first.size..]

@@ -38,6 +38,7 @@ fn Game.obey(edit self, command: Command) -> List<Text> {
     :look => [reports.look(@world)]
     :mind(animal) => [insight.describe(@world.cast.mind(animal))]
     :ask(animal, statement) => [insight.answer(@world.cast.mind(animal), statement)]
+    :why(animal) => reports.why(@world, animal)
     :help => [commands.help]
     :topics => [reading.topics]
     :quit => {

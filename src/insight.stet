@@ -1,7 +1,8 @@
 // Shows the player what's inside an animal's head, and how it got there.
 import ./beliefs { Source }
 import ./chronicle { told_depth }
-import ./english { capitalized, listed, present }
+import ./deeds { Action, Deed }
+import ./english { Voice, capitalized, listed, past, present }
 import ./mind { Mind }
 import ./savanna { Animal }
 import ./statements { Statement }
@@ -11,7 +12,7 @@ pub fn describe(mind: Mind) -> Text {
   notions = mind.notions(told_depth).sorted_by(notion => notion.statement.thinkers.size)
   if notions.is_empty() { return "Nothing has entered {owner.title}'s head today." }
   lines = notions.map(notion => {
-    "  {present.say(notion.statement)} ({grounds(owner, notion.statement, notion.source)})"
+    "  {present.say(notion.statement)} ({grounds(present, owner, notion.statement, notion.source)})"
   })
 
   "{owner.title} thinks:\n{lines.join("\n")}"
@@ -24,21 +25,46 @@ pub fn answer(mind: Mind, statement: Statement) -> Text {
   held = Statement { ..statement, is_true: opinion.is_true }
   yes_or_no = if held == statement { "Yes" } else { "No" }
   sentence = capitalized(present.say(held.thought_by(owner)))
-  "{yes_or_no}. {sentence} ({grounds(owner, held, opinion.source)})."
+  "{yes_or_no}. {sentence} ({grounds(present, owner, held, opinion.source)})."
+}
+
+pub fn explain(deed: Deed) -> Text {
+  doer = deed.doer()
+  var lines: List<Text> = ["{doer.title} {did(deed.urge.action)}, out of {deed.urge.drive.name}."]
+  for reason in deed.urge.conditions {
+    var line = "  {capitalized(english.held(doer, reason.statement, reason.is_believed))}"
+    if reason.is_believed {
+      opinion = deed.mind.opinion(reason.statement) else panic("a deed's reasons were believed")
+      line.add(" ({grounds(past, doer, reason.statement, opinion.source)})")
+    }
+
+    lines.push(line + ".")
+  }
+
+  lines.join("\n")
+}
+
+fn did(action: Action) -> Text {
+  match action {
+    :follow_hare(:hidden) => "crept after Hare"
+    :follow_hare(_) => "went along with Hare"
+    :go_home => "went home"
+  }
 }
 
 // `source` is how the owner thinks that the last of the statement's thinkers came by the belief.
-fn grounds(owner: Animal, statement: Statement, source: Source) -> Text {
+fn grounds(voice: Voice, owner: Animal, statement: Statement, source: Source) -> Text {
   holder = statement.thinkers.last() else owner
   story = match source {
-    :nature => return "{holder.he} always has"
+    :nature => return "{holder.he} always {if voice.is_past { "had" } else { "has" }}"
     :reported(teller) if teller == :animal(holder) => return "{holder.title} said so"
     :reported(teller) => return "on {teller.title()}'s word"
     :seen => "{holder.he} saw it"
     :told(teller) => "{holder.he} heard it from {teller.title()}"
-    :concluded(premises) => "since {listed(premises.map(premise => present.say(premise)))}"
+    :caught_in(lie) => return "having found it false that {voice.say(lie)}"
+    :concluded(premises) => return "since {listed(premises.map(premise => voice.say(premise)))}"
   }
 
-  if statement.thinkers.is_empty() or source is :concluded(_) { return story }
+  if statement.thinkers.is_empty() { return story }
   "{owner.title} was there when {story}"
 }

@@ -54,7 +54,7 @@ pub fn Mind.perceive(edit self, scene: Scene) {
 
 fn Mind.hear(edit self, speaker: Speaker, statement: Statement) {
   verdict = @beliefs.weigh(speaker, statement)
-  if verdict is :caught_lying { @beliefs.call_liar(speaker, statement.opposite()) }
+  if verdict is :caught_lying { @beliefs.call_liar(speaker, statement) }
   if verdict is :distrusted | :caught_lying { return }
 
   if verdict is :believed {
@@ -73,7 +73,7 @@ fn Mind.hear(edit self, speaker: Speaker, statement: Statement) {
 
 fn Mind.accept_gossip(edit self, speaker: Speaker, statement: Statement) {
   if is_first_hand(speaker, statement) and @who_said(statement.opposite()) is some(teller) {
-    if teller != speaker { @beliefs.call_liar(teller, statement) }
+    if teller != speaker { @beliefs.call_liar(teller, statement.opposite()) }
   }
 
   @impressions.push(:supposed(statement, speaker))

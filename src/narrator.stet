@@ -1,7 +1,8 @@
 // Tells the chronicle as a fable. It knows everything, but changes nothing.
 import ./beliefs { Verdict }
 import ./chronicle { Beat, Move, Reaction }
-import ./english { Voice, capitalized, names, past }
+import ./deeds { Condition, Deed }
+import ./english { Voice, capitalized, listed, names, past }
 import ./mind { Event, Notion }
 import ./savanna { Animal, Place, Speaker }
 import ./statements { Statement }
@@ -12,6 +13,10 @@ pub fn narrate(beats: [Beat]) -> List<Text> {
   for beat in beats {
     match beat {
       :moved(move, company) => paragraphs.push([hare_moves(move, company)])
+      :did(deed, _) => paragraphs.push([animal_acts(deed)])
+      :declined(animal, unmet) => paragraphs.push([declines(animal, unmet)])
+      // The deed or the refusal that follows an invitation says how it was taken.
+      :witnessed(:said(:hare, Statement { fact: :something_afoot, .. }), _) => {}
       :witnessed(event, reactions) => {
         edit sentences = paragraphs.last() else panic("a scene always follows an action")
         for reaction in reactions { sentences.append(reacts(event, reaction)) }
@@ -37,6 +42,12 @@ fn hare_moves(move: Move, company: [Animal]) -> Text {
     :whisper(listener, statement) => {
       "\"{quote(:hare, listener, statement)},\" Hare whispered in {listener.title}'s ear."
     }
+    :lead(animal) =>
+      "\"Walk with me, {animal.title},\" said Hare. \"There is something you should see.\""
+    :hide(animal) => {
+      "\"Follow me, {animal.title}, and keep out of sight,\" said Hare, \"and you will hear what is said behind your back.\""
+    }
+    :dismiss(animal) => "\"That is all, {animal.title},\" said Hare. \"Don't let me keep you.\""
     :wait => "Hare washed his ears, and waited."
   }
 }
@@ -44,6 +55,34 @@ fn hare_moves(move: Move, company: [Animal]) -> Text {
 fn who_was_there(company: [Animal]) -> Text {
   if company.is_empty() { return "" }
   " {names(company)} {if company.size == 1 { "was" } else { "were" }} there."
+}
+
+fn animal_acts(deed: Deed) -> Text {
+  doer = deed.doer()
+  match deed.urge.action {
+    :follow_hare(stance) => follows(doer, stance is :hidden)
+    :go_home if deed.urge.drive is :pride => {
+      "{doer.title} would not be seen trailing after a liar, and went back to {doer.his} own affairs."
+    }
+    :go_home => "{doer.title} remembered {doer.his} stomach, and went home to {doer.home.title}."
+  }
+}
+
+table follows(animal: Animal, is_hidden: Bool) -> Str {
+  :elephant | false => "Elephant could not bear that a thing should be seen without him, and came."
+  :hippo    | false => "Hippo did not like the sound of it, and came, for fear of not knowing."
+  :parrot   | false => "Parrot, who must be first with any news, dropped onto Hare's shoulder."
+  :elephant | true  => "Elephant had to know. He held a bush in front of his face, and tiptoed after."
+  :hippo    | true  => "Hippo feared the worst. She crept after, and froze like a rock when need be."
+  :parrot   | true  => "Parrot scented news. She shut her beak, for once, and slipped from leaf to leaf."
+}
+
+fn declines(animal: Animal, unmet: [Condition]) -> Text {
+  // What the animal holds against the idea says more than what it merely hasn't been sold.
+  objections = unmet.filter(condition => not condition.is_believed)
+  told = if objections.is_empty() { copy unmet } else { objections }
+  reasons = told.map(reason => english.held(animal, reason.statement, not reason.is_believed))
+  "{animal.title} would not, for {listed(reasons)}."
 }
 
 fn quote(speaker: Speaker, listener: Animal, statement: Statement) -> Text {
@@ -82,7 +121,7 @@ fn judges(animal: Animal, verdict: Verdict) -> Text {
 fn dawns_on(animal: Animal, notion: Notion) -> Text? {
   statement = notion.statement
   if statement.thinkers.is_empty() {
-    return if notion.source is :concluded(_) {
+    return if notion.source is :concluded(_) | :caught_in(_) {
       "So {past.say(statement)}, thought {animal.title}."
     } else {
       "Now {past.say(statement.thought_by(animal))}."

@@ -1,6 +1,8 @@
 // Answers the player's questions, in the present tense and from outside the story.
+import ./chronicle { Turn, turns_in_a_day }
+import ./insight
 import ./savanna { Animal }
-import ./world { Obstacle, Turn, World, turns_in_a_day }
+import ./world { Obstacle, World }
 
 const minutes_in_a_turn = 20
 
@@ -36,5 +38,26 @@ pub fn refusal(world: World, obstacle: Obstacle) -> Text {
     :day_is_over => "The day is over."
     :already_there => "Hare is {world.hare_at.at} already."
     :not_here(animal) => "{animal.title} isn't here, but {world.cast.position(animal).place.at}."
+    :already_following(animal) => "{animal.title} is doing that already."
+    :not_following(animal) => "{animal.title} isn't following Hare."
+    :watched(animal, by) => "{animal.title} can't slip out of sight while {by.title} is watching."
+    :cover_taken(by) => "There is only cover for one, and {by.title} has it."
   }
+}
+
+// Explains all of one animal's deeds, or else those of the latest turn that had any.
+pub fn why(world: World, animal: Animal?) -> List<Text> {
+  var deeds = world.chronicle.filter_map(beat => {
+    if beat is :did(deed, turn) { (deed, turn) } else { none }
+  })
+
+  (_, latest) = deeds.last() else return ["Nobody but Hare has done anything yet."]
+  if animal is some(doer) {
+    deeds.retain(((deed, _)) => deed.doer() == doer)
+    if deeds.is_empty() { return ["{doer.title} has done nothing yet."] }
+  } else {
+    deeds.retain(((_, turn)) => turn == latest)
+  }
+
+  deeds.map(((deed, turn)) => "At {clock(turn)} {insight.explain(deed)}")
 }

@@ -1,15 +1,21 @@
 // The day as it really goes: Hare makes a move, and then the animals do as their beliefs say.
-import ./cast { Cast, Reach }
-import ./chronicle { Beat, Move, reaction }
+import ./cast { Cast, Reach, Stance }
+import ./chronicle { Beat, Move, Turn, reaction, turns_in_a_day }
+import ./deeds { Deed, Urge }
 import ./mind { Event }
+import ./motives { Situation }
 import ./savanna { Animal, Place }
-
-pub const turns_in_a_day = 36
-
-pub type Turn = Int where 0 <= it <= turns_in_a_day
+import ./statements { Fact }
 
 // Why Hare can't make a move.
-pub type Obstacle = day_is_over | already_there | not_here(Animal)
+pub type Obstacle =
+  | day_is_over
+  | already_there
+  | not_here(Animal)
+  | already_following(Animal)
+  | not_following(Animal)
+  | watched(Animal, by: Animal)
+  | cover_taken(by: Animal)
 
 pub type World {
   pub readonly cast: Cast,
@@ -24,13 +30,31 @@ pub fn World.is_over(self) -> Bool { @turn == turns_in_a_day }
 
 fn World.is_with_hare(self, animal: Animal) -> Bool { @cast.position(animal).place == @hare_at }
 
+fn World.is_following(self, animal: Animal) -> Bool {
+  @cast.position(animal).stance is :led | :hidden
+}
+
 pub fn World.obstacle(self, move: Move) -> Obstacle? {
   if @is_over() { return :day_is_over }
   match move {
     :go(place) if place == @hare_at => :already_there
     :tell(animal, _) | :whisper(animal, _) if not @is_with_hare(animal) => :not_here(animal)
+    :lead(animal) => @obstacle_to_following(animal, :led)
+    :hide(animal) => @obstacle_to_following(animal, :hidden) else @obstacle_to_hiding(animal)
+    :dismiss(animal) if not @is_following(animal) => :not_following(animal)
     else => none
   }
+}
+
+fn World.obstacle_to_following(self, animal: Animal, stance: Stance) -> Obstacle? {
+  if not @is_with_hare(animal) { return :not_here(animal) }
+  if @cast.position(animal).stance == stance { :already_following(animal) } else { none }
+}
+
+// Anyone who saw an animal hide would know that it was there.
+fn World.obstacle_to_hiding(self, animal: Animal) -> Obstacle? {
+  other = try Animal.all.first_where(other => other != animal and @is_with_hare(other))
+  if @cast.is_hidden(other) { :cover_taken(other) } else { :watched(animal, other) }
 }
 
 pub fn World.play(edit self, move: Move) {
@@ -40,15 +64,61 @@ pub fn World.play(edit self, move: Move) {
   if @obstacle(move) is some(obstacle) { fail obstacle }
   @turn += 1
   @make_move(move)
+  for animal in Animal.all { _ = @act(animal, motives.daytime(@situation(animal))) }
 }
 
 fn World.make_move(edit self, move: Move) {
-  if move is :go(place) { @hare_at = place }
+  if move is :go(place) { @walk_to(place) }
   @chronicle.push(:moved(move, @cast.company(:all_at(@hare_at))))
   match move {
     :tell(_, statement) => @show(:said(:hare, statement), :all_at(@hare_at))
     :whisper(animal, statement) => @show(:said(:hare, statement), :only(animal))
+    :lead(animal) => @invite(animal, :led)
+    :hide(animal) => @invite(animal, :hidden)
+    :dismiss(animal) => @cast.put(animal, @hare_at, :free)
     :go(_) | :wait => {}
+  }
+}
+
+fn World.walk_to(edit self, place: Place) {
+  @hare_at = place
+  for animal in Animal.all {
+    if @is_following(animal) { @cast.put(animal, place, @cast.position(animal).stance) }
+  }
+}
+
+fn World.invite(edit self, animal: Animal, stance: Stance) {
+  @show(:said(:hare, Fact.something_afoot.affirmed()), :only(animal))
+  @propose(animal, motives.follow_hare(animal, stance))
+}
+
+fn World.propose(edit self, animal: Animal, urge: Urge) {
+  if @act(animal, [urge]) { return }
+  @chronicle.push(:declined(animal, urge.unmet_by(@cast.mind(animal))))
+}
+
+fn World.situation(self, animal: Animal) -> Situation {
+  position = @cast.position(animal)
+  in_sight = @cast.company(:all_at(position.place)).filter(other => other != animal)
+  Situation { animal, position, in_sight }
+}
+
+// Returns whether the animal acted on one of the urges.
+fn World.act(edit self, animal: Animal, urges: [Urge]) -> Bool {
+  deed = deeds.choose(@cast.mind(animal), urges) else return false
+  @carry_out(animal, deed)
+  true
+}
+
+// Every action of an animal's goes through here.
+fn World.carry_out(edit self, animal: Animal, deed: Deed) {
+  // It's done on the beliefs that this animal holds right now.
+  proved require identical(deed.mind, @cast.mind(animal))
+
+  @chronicle.push(:did(deed, @turn))
+  match deed.urge.action {
+    :follow_hare(stance) => @cast.put(animal, @hare_at, stance)
+    :go_home => @cast.put(animal, animal.home, :free)
   }
 }
 

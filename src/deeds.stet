@@ -1,0 +1,50 @@
+// How a belief becomes an action. What each animal wants is in motives.stet.
+import ./cast { Stance }
+import ./mind { Mind }
+import ./savanna { Animal }
+import ./statements { Statement }
+
+pub type Drive = pride | hunger | fear
+
+pub type Action = follow_hare(Stance) | go_home
+
+pub data Condition { statement: Statement, is_believed: Bool }
+
+pub fn believing(statement: Statement) -> Condition { Condition { statement, is_believed: true } }
+
+// Having no opinion meets this condition, and so does believing the opposite.
+pub fn not_believing(statement: Statement) -> Condition {
+  Condition { statement, is_believed: false }
+}
+
+pub fn Condition.is_met_by(self, mind: Mind) -> Bool { mind.believes(@statement) == @is_believed }
+
+// Something that an animal does if it has the chance, and its beliefs meet all the conditions.
+pub data Urge { action: Action, drive: Drive, conditions: List<Condition> }
+  where conditions.size > 0 and conditions[0].is_believed, "an urge starts from a belief"
+
+pub fn Urge.unmet_by(self, mind: Mind) -> List<Condition> {
+  @conditions.filter(condition => not condition.is_met_by(mind))
+}
+
+// An action, with the doer's whole mind as it was at that moment.
+pub type Deed { pub readonly urge: Urge, pub readonly mind: Mind }
+  // The reasons that are given for a deed are true of the mind that did it.
+  claim every reason in @urge.conditions { @mind.believes(reason.statement) == reason.is_believed }
+
+pub fn Deed.doer(self) -> Animal { @mind.owner() }
+
+// Picks the first of the urges that the mind's beliefs call for. It can't see the real world.
+pub fn choose(mind: Mind, urges: [Urge]) -> Deed? {
+  claim if result is some(deed) { identical(deed.mind, mind) and urges.has(deed.urge) }
+
+  // An animal that has every reason to act doesn't stand idle.
+  claim if result is none {
+    every urge in urges {
+      any reason in urge.conditions { mind.believes(reason.statement) != reason.is_believed }
+    }
+  }
+
+  urge = try urges.first_where(urge => urge.conditions.all(reason => reason.is_met_by(mind)))
+  Deed { urge, mind }
+}
