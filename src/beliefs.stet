@@ -1,16 +1,18 @@
 // One animal's beliefs about plain facts, and how it weighs what it's told. What it thinks that
 // others believe is in mind.stet.
-import ./savanna { Animal, Giant, Speaker }
+import ./savanna { Animal, Giant, Sign, Speaker }
 import ./statements { Fact, Statement }
 
 pub type Source =
   | nature
   | seen
+  | sign(Sign)
   | told(Speaker)
   // Only in a picture of another's mind: someone said that this is what the other thinks.
   | reported(Speaker)
   | concluded(from: List<Statement>)
   | caught_in(lie: Statement)
+  | caught_faking(Sign)
 
 pub data Belief { is_true: Bool, source: Source }
 
@@ -91,15 +93,36 @@ fn Beliefs.weigh_plain_talk(self, statement: Statement) -> Verdict {
   if fact == :liar(:animal(@owner)) { return :knows_better }
   if @about(fact) is some(held) {
     if held.is_true == statement.is_true { return :believed }
-    match held.source {
-      :seen => return :caught_lying
-      :nature | :concluded(_) | :caught_in(_) => return :knows_better
-      :told(teller) if is_first_hand(teller, statement) => return :knows_better
-      :told(_) | :reported(_) => {}
-    }
+    if held.source is :seen { return :caught_lying }
+    if @is_sure_about(fact) { return :knows_better }
   }
 
   if statement.is_true and needs_sign(@owner, fact) { :needs_sign } else { :believed }
+}
+
+// Whether the animal's opinion is proof against signs and hearsay.
+fn Beliefs.is_sure_about(self, fact: Fact) -> Bool {
+  held = @about(fact) else return false
+  match held.source {
+    :nature | :seen | :concluded(_) | :caught_in(_) | :caught_faking(_) => true
+    :told(teller) => is_first_hand(teller, fact.affirmed())
+    :sign(_) | :reported(_) => false
+  }
+}
+
+// The furrows don't say which giant was dragged, but each knows that it wasn't itself.
+fn suggested_by(sign: Sign) -> List<Fact> {
+  match sign {
+    :tracks => [:lion]
+    :rinds => [:melons]
+    :furrows => [:weak(:elephant), :weak(:hippo)]
+  }
+}
+
+pub fn Beliefs.read_sign(edit self, sign: Sign) {
+  for fact in suggested_by(sign) {
+    if not @is_sure_about(fact) { @hold(fact, true, :sign(sign)) }
+  }
 }
 
 // Takes in what the speaker said about a plain fact, once it has been believed.

@@ -2,7 +2,7 @@
 import ./beliefs { Verdict }
 import ./deeds { Condition, Deed }
 import ./mind { Event, Mind, Notion }
-import ./savanna { Animal, Place }
+import ./savanna { Animal, Place, Sign }
 import ./statements { Statement }
 
 pub const turns_in_a_day = 36
@@ -17,6 +17,7 @@ pub type Move =
   | lead(Animal)
   | hide(Animal)
   | dismiss(Animal)
+  | stage(Sign)
   | wait
 
 // What one witness made of a scene.

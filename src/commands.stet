@@ -1,7 +1,7 @@
 // Turns a typed line into a command.
 import ./chronicle { Move }
 import ./reading { Puzzled }
-import ./savanna { Animal, Place }
+import ./savanna { Animal, Place, Sign }
 import ./statements { Statement }
 
 pub type Command =
@@ -22,6 +22,8 @@ pub const help = """
     lead ANIMAL           have it walk with you, in plain sight
     hide ANIMAL           have it creep after you, to watch and listen in secret
     dismiss ANIMAL        let it go
+    stage SIGN            leave tracks (of a lion), rinds (of melons) or furrows
+                          (of a dragged giant) here, for whoever comes by
     wait                  let the animals get on with it
   These take no time:
     look                  where everyone is
@@ -48,6 +50,8 @@ pub fn parse(line: Str) -> Command {
     ["lead" | "bring", name] => :move(:lead(animal(name)))
     ["hide", name] => :move(:hide(animal(name)))
     ["dismiss", name] => :move(:dismiss(animal(name)))
+    ["stage", .., name] if Sign.from_name(name) is some(sign) => :move(:stage(sign))
+    ["stage", ..] => fail Puzzled { advice: "Hare can stage tracks, rinds or furrows." }
     ["wait"] => :move(:wait)
     ["look" | "l"] => :look
     ["mind", name] => :mind(animal(name))

@@ -60,6 +60,8 @@ fn grounds(voice: Voice, owner: Animal, statement: Statement, source: Source) ->
     :reported(teller) if teller == :animal(holder) => return "{holder.title} said so"
     :reported(teller) => return "on {teller.title()}'s word"
     :seen => "{holder.he} saw it"
+    :sign(sign) => "{holder.he} saw {sign.title}"
+    :caught_faking(sign) => "{holder.he} saw Hare fake {sign.title}"
     :told(teller) => "{holder.he} heard it from {teller.title()}"
     :caught_in(lie) => return "having found it false that {voice.say(lie)}"
     :concluded(premises) => return "since {listed(premises.map(premise => voice.say(premise)))}"

@@ -4,12 +4,14 @@
 // which it saw the other present, along with what it has been told the other thinks. So pictures
 // nest to any depth, and are wrong just where the animal missed something.
 import ./beliefs { Belief, Beliefs, Source, is_first_hand }
-import ./savanna { Animal, Speaker }
+import ./savanna { Animal, Place, Sign, Speaker }
 import ./statements { Statement }
 
 pub type Event =
   | said(Speaker, Statement)
   | shown(Statement)  // Anyone there can see for themselves that this is so.
+  | sign_made(Sign, Place)
+  | sign_found(Sign, Place)
 
 // `company` is who could be seen to be there. It never has a secret watcher in it.
 pub data Scene { event: Event, company: List<Animal> }
@@ -45,11 +47,22 @@ pub fn Mind.perceive(edit self, scene: Scene) {
     gives_clue_about(scene, other) or @evidence_about(other) == (old self).evidence_about(other)
   }
 
+  is_old_sign = scene.event is :sign_found(sign, place) and @knows_of(sign, place)
   @impressions.push(:witnessed(scene))
   match scene.event {
     :said(speaker, statement) => if speaker != :animal(@owner()) { @hear(speaker, statement) }
     :shown(statement) => @beliefs.discover(statement.fact, statement.is_true, :seen)
+    :sign_made(sign, _) => @beliefs.hold(:liar(:hare), true, :caught_faking(sign))
+    :sign_found(sign, _) => if not is_old_sign { @beliefs.read_sign(sign) }
   }
+}
+
+// A sign is news only the first time, and never to one who saw it made.
+fn Mind.knows_of(self, sign: Sign, place: Place) -> Bool {
+  @impressions.any(impression => {
+    impression is :witnessed(scene)
+      and (scene.event == :sign_made(sign, place) or scene.event == :sign_found(sign, place))
+  })
 }
 
 fn Mind.hear(edit self, speaker: Speaker, statement: Statement) {

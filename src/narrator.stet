@@ -4,7 +4,7 @@ import ./chronicle { Beat, Move, Reaction }
 import ./deeds { Condition, Deed }
 import ./english { Voice, capitalized, listed, names, past }
 import ./mind { Event, Notion }
-import ./savanna { Animal, Place, Speaker }
+import ./savanna { Animal, Place, Sign, Speaker }
 import ./statements { Statement }
 
 // Each action begins a paragraph, and what the witnesses made of it follows in the same one.
@@ -18,6 +18,11 @@ pub fn narrate(beats: [Beat]) -> List<Text> {
       // The deed or the refusal that follows an invitation says how it was taken.
       :witnessed(:said(:hare, Statement { fact: :something_afoot, .. }), _) => {}
       :witnessed(event, reactions) => {
+        if reactions.all(reaction => reaction.verdict is none and reaction.news.is_empty()) {
+          continue
+        }
+
+        if sight(event, reactions) is some(opening) { paragraphs.push([opening]) }
         edit sentences = paragraphs.last() else panic("a scene always follows an action")
         for reaction in reactions { sentences.append(reacts(event, reaction)) }
       }
@@ -48,7 +53,33 @@ fn hare_moves(move: Move, company: [Animal]) -> Text {
       "\"Follow me, {animal.title}, and keep out of sight,\" said Hare, \"and you will hear what is said behind your back.\""
     }
     :dismiss(animal) => "\"That is all, {animal.title},\" said Hare. \"Don't let me keep you.\""
+    :stage(sign) => staging(sign)
     :wait => "Hare washed his ears, and waited."
+  }
+}
+
+fn staging(sign: Sign) -> Text {
+  match sign {
+    :tracks => "Hare bunched his four paws together and jumped, and jumped again, until a very large lion had walked by."
+    :rinds => "Hare scattered some old gourd shells, wetted them, and stuck each with a thorn from his own field."
+    :furrows => "Hare scraped two long furrows, such as great heels might leave, and trod his own small prints ahead of them."
+  }
+}
+
+// What the witnesses came upon, if it isn't plain from the action that was just told.
+fn sight(event: Event, reactions: [Reaction]) -> Text? {
+  seeing = reactions.map(reaction => {
+    "{reaction.animal.title}{if reaction.is_hidden { " (from hiding)" } else { "" }}"
+  })
+
+  who = listed(seeing)
+  match event {
+    :sign_made(_, _) => "But {who} saw him do it."
+    :sign_found(:tracks, _) => "{who} saw paw prints in the ground, each as wide as a pot lid."
+    :sign_found(:rinds, _) => "{who} saw wet melon rinds, stuck with thorns from Hare's field."
+    :sign_found(:furrows, _) =>
+      "{who} saw where something very small had dragged something very large."
+    :said(_, _) | :shown(_) => none
   }
 }
 
@@ -121,7 +152,7 @@ fn judges(animal: Animal, verdict: Verdict) -> Text {
 fn dawns_on(animal: Animal, notion: Notion) -> Text? {
   statement = notion.statement
   if statement.thinkers.is_empty() {
-    return if notion.source is :concluded(_) | :caught_in(_) {
+    return if notion.source is :concluded(_) | :caught_in(_) | :caught_faking(_) {
       "So {past.say(statement)}, thought {animal.title}."
     } else {
       "Now {past.say(statement.thought_by(animal))}."

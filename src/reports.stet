@@ -1,5 +1,6 @@
 // Answers the player's questions, in the present tense and from outside the story.
 import ./chronicle { Turn, turns_in_a_day }
+import ./english { capitalized }
 import ./insight
 import ./savanna { Animal }
 import ./world { Obstacle, World }
@@ -30,6 +31,7 @@ pub fn look(world: World) -> Text {
     lines.push("{animal.title} is {position.place.at}{doing}.")
   }
 
+  for (sign, place) in world.signs { lines.push("{capitalized(sign.title)} are {place.at}.") }
   lines.join("\n")
 }
 
@@ -42,6 +44,7 @@ pub fn refusal(world: World, obstacle: Obstacle) -> Text {
     :not_following(animal) => "{animal.title} isn't following Hare."
     :watched(animal, by) => "{animal.title} can't slip out of sight while {by.title} is watching."
     :cover_taken(by) => "There is only cover for one, and {by.title} has it."
+    :already_staged(sign) => "{capitalized(sign.title)} are here already."
   }
 }
 

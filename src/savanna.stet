@@ -37,3 +37,10 @@ pub fn Speaker.title(self) -> Str {
     :animal(animal) => animal.title
   }
 }
+
+// A sight that Hare can stage. It stays where he leaves it.
+pub table Sign | title: Str {
+  tracks       | "the lion tracks"
+  rinds        | "the melon rinds"
+  furrows      | "the furrows"
+}

@@ -4,7 +4,7 @@ import ./chronicle { Beat, Move, Turn, reaction, turns_in_a_day }
 import ./deeds { Deed, Urge }
 import ./mind { Event }
 import ./motives { Situation }
-import ./savanna { Animal, Place }
+import ./savanna { Animal, Place, Sign }
 import ./statements { Fact }
 
 // Why Hare can't make a move.
@@ -16,11 +16,13 @@ pub type Obstacle =
   | not_following(Animal)
   | watched(Animal, by: Animal)
   | cover_taken(by: Animal)
+  | already_staged(Sign)
 
 pub type World {
   pub readonly cast: Cast,
   pub readonly hare_at: Place = :field,
   pub readonly turn: Turn = 0,
+  pub readonly signs: List<(Sign, Place)> = [],
   pub readonly chronicle: List<Beat> = [],
 }
 
@@ -42,6 +44,7 @@ pub fn World.obstacle(self, move: Move) -> Obstacle? {
     :lead(animal) => @obstacle_to_following(animal, :led)
     :hide(animal) => @obstacle_to_following(animal, :hidden) else @obstacle_to_hiding(animal)
     :dismiss(animal) if not @is_following(animal) => :not_following(animal)
+    :stage(sign) if @signs.has((sign, @hare_at)) => :already_staged(sign)
     else => none
   }
 }
@@ -76,7 +79,13 @@ fn World.make_move(edit self, move: Move) {
     :lead(animal) => @invite(animal, :led)
     :hide(animal) => @invite(animal, :hidden)
     :dismiss(animal) => @cast.put(animal, @hare_at, :free)
-    :go(_) | :wait => {}
+    :stage(sign) => {
+      @signs.push((sign, @hare_at))
+      @show(:sign_made(sign, @hare_at), :all_at(@hare_at))
+    }
+    // This doesn't depend on who came along, or a hidden follower would leave a trace.
+    :go(place) => @show_sights(place)
+    :wait => {}
   }
 }
 
@@ -118,7 +127,19 @@ fn World.carry_out(edit self, animal: Animal, deed: Deed) {
   @chronicle.push(:did(deed, @turn))
   match deed.urge.action {
     :follow_hare(stance) => @cast.put(animal, @hare_at, stance)
-    :go_home => @cast.put(animal, animal.home, :free)
+    :go_home => @send(animal, animal.home, :free)
+  }
+}
+
+fn World.send(edit self, animal: Animal, place: Place, stance: Stance) {
+  @cast.put(animal, place, stance)
+  @show_sights(place)
+}
+
+// When anyone arrives, all who are there see what there is to see, and see each other see it.
+fn World.show_sights(edit self, place: Place) {
+  for (sign, left_at) in copy @signs {
+    if left_at == place { @show(:sign_found(sign, place), :all_at(place)) }
   }
 }
 
