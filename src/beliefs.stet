@@ -143,6 +143,14 @@ pub fn Beliefs.discover(edit self, fact: Fact, is_true: Bool, take source: Sourc
   }
 }
 
+// A giant that has dug for nothing would sooner suspect its rival than itself of being a fool.
+pub fn Beliefs.find_no_melons(edit self, digger: Giant) {
+  if digger.animal != @owner { return @discover(:melons, false, :seen) }
+  @by_fact[:melons] = Belief { is_true: false, source: :seen }
+  theft = Fact.ate_melons(digger.rival())
+  if not @is_sure_about(theft) { @hold(theft, true, :concluded([Fact.melons.denied()])) }
+}
+
 pub fn Beliefs.call_liar(edit self, speaker: Speaker, lie: Statement) {
   @hold(:liar(speaker), true, :caught_in(lie))
 }

@@ -5,8 +5,9 @@ import ./savanna { Animal, Place }
 
 pub type Stance =
   | free
-  | led     // Walks openly with Hare.
-  | hidden  // Creeps after Hare, unseen by the others.
+  | led       // Walks openly with Hare.
+  | hidden    // Creeps after Hare, unseen by the others.
+  | cowering  // In the thorns, where no lion will follow.
 
 pub data Position { place: Place, stance: Stance }
 

@@ -2,7 +2,7 @@
 import ./beliefs { Verdict }
 import ./deeds { Condition, Deed }
 import ./mind { Event, Mind, Notion }
-import ./savanna { Animal, Place, Sign }
+import ./savanna { Animal, Giant, Place, Sign }
 import ./statements { Statement }
 
 pub const turns_in_a_day = 36
@@ -42,3 +42,4 @@ pub type Beat =
   | witnessed(Event, List<Reaction>)
   | did(Deed, at: Turn)
   | declined(Animal, unmet: List<Condition>)
+  | cleared(Giant)  // That giant's side of the field.

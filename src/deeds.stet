@@ -1,12 +1,12 @@
 // How a belief becomes an action. What each animal wants is in motives.stet.
 import ./cast { Stance }
 import ./mind { Mind }
-import ./savanna { Animal }
+import ./savanna { Animal, Giant }
 import ./statements { Statement }
 
 pub type Drive = pride | hunger | fear
 
-pub type Action = follow_hare(Stance) | go_home
+pub type Action = follow_hare(Stance) | go_home | raid(Giant) | bolt(Giant)
 
 pub data Condition { statement: Statement, is_believed: Bool }
 

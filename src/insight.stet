@@ -49,6 +49,8 @@ fn did(action: Action) -> Text {
     :follow_hare(:hidden) => "crept after Hare"
     :follow_hare(_) => "went along with Hare"
     :go_home => "went home"
+    :raid(_) => "dug for melons"
+    :bolt(_) => "bolted into the thorns"
   }
 }
 

@@ -4,7 +4,7 @@
 // which it saw the other present, along with what it has been told the other thinks. So pictures
 // nest to any depth, and are wrong just where the animal missed something.
 import ./beliefs { Belief, Beliefs, Source, is_first_hand }
-import ./savanna { Animal, Place, Sign, Speaker }
+import ./savanna { Animal, Giant, Place, Sign, Speaker }
 import ./statements { Statement }
 
 pub type Event =
@@ -12,6 +12,7 @@ pub type Event =
   | shown(Statement)  // Anyone there can see for themselves that this is so.
   | sign_made(Sign, Place)
   | sign_found(Sign, Place)
+  | dug(Giant)  // For melons, and found none.
 
 // `company` is who could be seen to be there. It never has a secret watcher in it.
 pub data Scene { event: Event, company: List<Animal> }
@@ -54,6 +55,7 @@ pub fn Mind.perceive(edit self, scene: Scene) {
     :shown(statement) => @beliefs.discover(statement.fact, statement.is_true, :seen)
     :sign_made(sign, _) => @beliefs.hold(:liar(:hare), true, :caught_faking(sign))
     :sign_found(sign, _) => if not is_old_sign { @beliefs.read_sign(sign) }
+    :dug(digger) => @beliefs.find_no_melons(digger)
   }
 }
 

@@ -1,14 +1,15 @@
 // What each animal does, and which beliefs make it do so.
 import ./cast { Position, Stance }
-import ./deeds { Urge, believing, not_believing }
-import ./savanna { Animal }
-import ./statements { Fact }
+import ./deeds { Condition, Urge, believing, not_believing }
+import ./savanna { Animal, Giant }
+import ./statements { Fact, Statement }
 
 // All that an animal can tell by looking about it. This decides which urges it has the chance to
 // act on, and never whether it wants to.
 pub data Situation { animal: Animal, position: Position, in_sight: List<Animal> }
 
 const hare_lies = Fact.liar(:hare).affirmed()
+const lion = Fact.lion.affirmed()
 
 // Elephant and Parrot can't bear to miss anything, and Hippo dreads what's done behind her back.
 pub fn follow_hare(animal: Animal, stance: Stance) -> Urge {
@@ -27,11 +28,51 @@ const go_home_to_eat = Urge {
   conditions: [believing(Fact.food_at_home.affirmed())],
 }
 
+const leave_the_thorns = Urge {
+  action: :go_home,
+  drive: :hunger,
+  conditions: [believing(Fact.food_at_home.affirmed()), not_believing(lion)],
+}
+
+// The giant believes it, thinks that its rival does, and thinks the rival unaware that it does.
+fn knowing_on_the_quiet(giant: Giant, statement: Statement) -> List<Condition> {
+  rival = giant.rival().animal
+  [
+    believing(statement),
+    believing(statement.thought_by(rival)),
+    not_believing(statement.thought_by(giant.animal).thought_by(rival)),
+  ]
+}
+
+// Melons can be left to ripen until a rival knows of them, and only stolen while the rival
+// wouldn't know whom to blame.
+pub fn raid(giant: Giant) -> Urge {
+  conditions = knowing_on_the_quiet(giant, Fact.melons.affirmed()) + [not_believing(lion)]
+  Urge { action: :raid(giant), drive: :hunger, conditions }
+}
+
+// A lion is only worth running from if the rival fears it too, and won't guess why one ran.
+pub fn bolt(giant: Giant) -> Urge {
+  Urge { action: :bolt(giant), drive: :fear, conditions: knowing_on_the_quiet(giant, lion) }
+}
+
+// Neither giant will go for the thorns under the other's eye.
+fn Situation.can_slip_away(self, giant: Giant) -> Bool {
+  not @in_sight.has(giant.rival().animal)
+    or (@position.stance is :hidden and @position.place != :field)
+}
+
 // What the animal may do of its own accord in a turn, strongest first.
 pub fn daytime(situation: Situation) -> List<Urge> {
+  stance = situation.position.stance
   var urges = List<Urge>()
-  match situation.position.stance {
+  if situation.animal.giant() is some(giant) and stance is not :cowering {
+    if situation.can_slip_away(giant) { urges.extend([bolt(giant), raid(giant)]) }
+  }
+
+  match stance {
     :led | :hidden => urges.push(leave_a_liar)
+    :cowering => urges.push(leave_the_thorns)
     :free => if situation.position.place != situation.animal.home { urges.push(go_home_to_eat) }
   }
 

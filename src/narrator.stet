@@ -4,7 +4,7 @@ import ./chronicle { Beat, Move, Reaction }
 import ./deeds { Condition, Deed }
 import ./english { Voice, capitalized, listed, names, past }
 import ./mind { Event, Notion }
-import ./savanna { Animal, Place, Sign, Speaker }
+import ./savanna { Animal, Giant, Place, Sign, Speaker }
 import ./statements { Statement }
 
 // Each action begins a paragraph, and what the witnesses made of it follows in the same one.
@@ -15,6 +15,9 @@ pub fn narrate(beats: [Beat]) -> List<Text> {
       :moved(move, company) => paragraphs.push([hare_moves(move, company)])
       :did(deed, _) => paragraphs.push([animal_acts(deed)])
       :declined(animal, unmet) => paragraphs.push([declines(animal, unmet)])
+      :cleared(giant) => {
+        paragraphs.push(["* And so {giant.animal.title}'s side of the field was cleared. *"])
+      }
       // The deed or the refusal that follows an invitation says how it was taken.
       :witnessed(:said(:hare, Statement { fact: :something_afoot, .. }), _) => {}
       :witnessed(event, reactions) => {
@@ -79,6 +82,7 @@ fn sight(event: Event, reactions: [Reaction]) -> Text? {
     :sign_found(:rinds, _) => "{who} saw wet melon rinds, stuck with thorns from Hare's field."
     :sign_found(:furrows, _) =>
       "{who} saw where something very small had dragged something very large."
+    :dug(_) => "But of melons there was not so much as a pip."
     :said(_, _) | :shown(_) => none
   }
 }
@@ -96,6 +100,22 @@ fn animal_acts(deed: Deed) -> Text {
       "{doer.title} would not be seen trailing after a liar, and went back to {doer.his} own affairs."
     }
     :go_home => "{doer.title} remembered {doer.his} stomach, and went home to {doer.home.title}."
+    :raid(giant) => raids(giant)
+    :bolt(giant) => bolts(giant)
+  }
+}
+
+fn raids(giant: Giant) -> Text {
+  match giant {
+    :elephant => "\"So Hippo knows of melons,\" thought Elephant, \"and does not know that I know. She will have them by morning, unless I have them first.\" He stole away to the field, and ploughed it with his tusks, and flung whole thorn bushes over his shoulder."
+    :hippo => "\"So Elephant knows of melons,\" thought Hippo, \"and does not know that I know. He will never think of me.\" She stole away to the field, opened that great mouth, and went up and down it like a scythe, rooting as she went."
+  }
+}
+
+fn bolts(giant: Giant) -> Text {
+  match giant {
+    :elephant => "\"A lion,\" thought Elephant, \"and even Hippo thinks so, and she need never know why I left.\" He left at a run, for the one place where no lion will follow. He hit the thorns of Hare's field with his ears out, trampled round and round, and stood there trembling."
+    :hippo => "\"A lion,\" thought Hippo, \"and if even Elephant thinks so, it is a big one. And he need never know why I left.\" She bolted for the one place where no lion will follow. She went through the thorns of Hare's field like a boulder, rolled twice, and lay there quaking."
   }
 }
 

@@ -2,7 +2,7 @@
 import ./chronicle { Turn, turns_in_a_day }
 import ./english { capitalized }
 import ./insight
-import ./savanna { Animal }
+import ./savanna { Animal, Giant }
 import ./world { Obstacle, World }
 
 const minutes_in_a_turn = 20
@@ -26,12 +26,18 @@ pub fn look(world: World) -> Text {
       :free => ""
       :led => ", walking with Hare"
       :hidden => ", creeping after Hare unseen"
+      :cowering => ", cowering until {animal.he} hears that the lion is gone"
     }
 
     lines.push("{animal.title} is {position.place.at}{doing}.")
   }
 
   for (sign, place) in world.signs { lines.push("{capitalized(sign.title)} are {place.at}.") }
+  for giant in Giant.all {
+    state = if world.work.is_cleared_by(giant) { "clear" } else { "all thorns" }
+    lines.push("{giant.animal.title}'s side of the field is {state}.")
+  }
+
   lines.join("\n")
 }
 
@@ -45,6 +51,7 @@ pub fn refusal(world: World, obstacle: Obstacle) -> Text {
     :watched(animal, by) => "{animal.title} can't slip out of sight while {by.title} is watching."
     :cover_taken(by) => "There is only cover for one, and {by.title} has it."
     :already_staged(sign) => "{capitalized(sign.title)} are here already."
+    :busy(animal) => "{animal.title} isn't going anywhere just now."
   }
 }
 

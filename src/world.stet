@@ -4,7 +4,7 @@ import ./chronicle { Beat, Move, Turn, reaction, turns_in_a_day }
 import ./deeds { Deed, Urge }
 import ./mind { Event }
 import ./motives { Situation }
-import ./savanna { Animal, Place, Sign }
+import ./savanna { Animal, Giant, Place, Sign }
 import ./statements { Fact }
 
 // Why Hare can't make a move.
@@ -17,11 +17,20 @@ pub type Obstacle =
   | watched(Animal, by: Animal)
   | cover_taken(by: Animal)
   | already_staged(Sign)
+  | busy(Animal)
+
+// Each giant can only reach the thorns on its own side of the field.
+pub data Work { is_forest_side_clear: Bool = false, is_river_side_clear: Bool = false }
+
+pub fn Work.is_cleared_by(self, giant: Giant) -> Bool {
+  if giant is :elephant { @is_forest_side_clear } else { @is_river_side_clear }
+}
 
 pub type World {
   pub readonly cast: Cast,
   pub readonly hare_at: Place = :field,
   pub readonly turn: Turn = 0,
+  pub readonly work: Work = Work {},
   pub readonly signs: List<(Sign, Place)> = [],
   pub readonly chronicle: List<Beat> = [],
 }
@@ -51,7 +60,8 @@ pub fn World.obstacle(self, move: Move) -> Obstacle? {
 
 fn World.obstacle_to_following(self, animal: Animal, stance: Stance) -> Obstacle? {
   if not @is_with_hare(animal) { return :not_here(animal) }
-  if @cast.position(animal).stance == stance { :already_following(animal) } else { none }
+  if @cast.position(animal).stance == stance { return :already_following(animal) }
+  if @cast.position(animal).stance is :cowering { :busy(animal) } else { none }
 }
 
 // Anyone who saw an animal hide would know that it was there.
@@ -128,7 +138,26 @@ fn World.carry_out(edit self, animal: Animal, deed: Deed) {
   match deed.urge.action {
     :follow_hare(stance) => @cast.put(animal, @hare_at, stance)
     :go_home => @send(animal, animal.home, :free)
+    :raid(giant) => {
+      @clear_side(giant)
+      @send(animal, :field, :free)
+      @show(:dug(giant), :all_at(:field))
+    }
+    :bolt(giant) => {
+      @clear_side(giant)
+      @send(animal, :field, :cowering)
+    }
   }
+}
+
+fn World.clear_side(edit self, giant: Giant) {
+  if @work.is_cleared_by(giant) { return }
+  match giant {
+    :elephant => @work.is_forest_side_clear = true
+    :hippo => @work.is_river_side_clear = true
+  }
+
+  @chronicle.push(:cleared(giant))
 }
 
 fn World.send(edit self, animal: Animal, place: Place, stance: Stance) {

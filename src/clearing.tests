@@ -1,0 +1,45 @@
+import ./playing { believes, played, reply }
+import ./world { Work }
+
+const elephant_sees_hippo_see_rinds =
+  "stage rinds; forest; hide elephant; river; lead hippo; field;"
+
+const hippo_bolts = "river; tell hippo lion; tell hippo elephant thinks there is a lion;"
+
+test "a giant that secretly sees its rival learn of melons digs for them, once she has gone" {
+  expect played(elephant_sees_hippo_see_rinds + "wait").world.work == Work {}
+  game = played(elephant_sees_hippo_see_rinds + "dismiss hippo; wait")
+  expect game.world.work == Work { is_forest_side_clear: true }
+  expect believes(game, :elephant, "hippo ate the melons")
+  expect not believes(game, :elephant, "hare is a liar")
+}
+
+test "the same sight in the open moves nobody, since each knows that the other knows" {
+  game = played("stage rinds; forest; lead elephant; river; lead hippo; field; dismiss hippo; wait")
+  expect believes(game, :elephant, "hippo thinks elephant thinks melons")
+  expect game.world.work == Work {}
+}
+
+test "melons that the rival isn't thought to know of can wait" {
+  expect played("forest; tell elephant melons; wait").world.work == Work {}
+
+  // Elephant knows that Hippo only trusts her nose.
+  expect played("forest; hide elephant; river; tell hippo melons; wait").world.work == Work {}
+}
+
+test "a giant bolts only once it thinks that its rival fears the lion too" {
+  expect played("river; tell hippo lion; wait").world.work == Work {}
+  expect played(hippo_bolts).world.work == Work { is_river_side_clear: true }
+  game = played("stage tracks; forest; hide elephant; river; tell hippo lion; field")
+  expect game.world.work == Work { is_forest_side_clear: true }
+}
+
+test "a giant stands its ground if it thinks that its rival would know why it ran" {
+  exposed = "river; tell hippo elephant thinks you think lion; tell hippo lion;"
+  expect played(exposed + "tell hippo elephant thinks lion").world.work == Work {}
+}
+
+test "a frightened giant stays in the thorns until the lion is gone" {
+  expect reply(hippo_bolts + "field; wait; lead hippo") == "Hippo isn't going anywhere just now."
+  expect reply(hippo_bolts + "field; tell hippo the lion is gone").contains("home to the river")
+}
