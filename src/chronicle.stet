@@ -38,7 +38,8 @@ pub fn reaction(event: Event, before: Mind, after: Mind, is_hidden: Bool) -> Rea
 }
 
 pub type Beat =
-  | moved(Move, company: List<Animal>)  // With those who are in sight of Hare once he has moved.
+  // With those whom Hare then has in sight, other than his followers.
+  | moved(Move, found: List<Animal>)
   | witnessed(Event, List<Reaction>)
   | did(Deed, at: Turn)
   | declined(Animal, unmet: List<Condition>)

@@ -3,7 +3,7 @@ import ./beliefs { Verdict }
 import ./chronicle { Beat, Move, Reaction }
 import ./deeds { Condition, Deed }
 import ./english { Voice, capitalized, listed, names, past }
-import ./mind { Event, Notion }
+import ./mind { Event }
 import ./savanna { Animal, Giant, Place, Sign, Speaker }
 import ./statements { Statement }
 
@@ -12,7 +12,7 @@ pub fn narrate(beats: [Beat]) -> List<Text> {
   var paragraphs = List<List<Text>>()
   for beat in beats {
     match beat {
-      :moved(move, company) => paragraphs.push([hare_moves(move, company)])
+      :moved(move, found) => paragraphs.push([hare_moves(move, found)])
       :did(deed, _) => paragraphs.push([animal_acts(deed)])
       :declined(animal, unmet) => paragraphs.push([declines(animal, unmet)])
       :cleared(giant) => {
@@ -27,7 +27,9 @@ pub fn narrate(beats: [Beat]) -> List<Text> {
 
         if sight(event, reactions) is some(opening) { paragraphs.push([opening]) }
         edit sentences = paragraphs.last() else panic("a scene always follows an action")
-        for reaction in reactions { sentences.append(reacts(event, reaction)) }
+        for reaction in reactions.sorted_by(reaction => reaction.is_hidden) {
+          sentences.append(reacts(event, reaction))
+        }
       }
     }
   }
@@ -42,9 +44,9 @@ table way_to(place: Place) -> Str {
   :waterhole => "Hare strolled to the waterhole, under the old fig tree."
 }
 
-fn hare_moves(move: Move, company: [Animal]) -> Text {
+fn hare_moves(move: Move, found: [Animal]) -> Text {
   match move {
-    :go(place) => way_to(place) + who_was_there(company)
+    :go(place) => way_to(place) + who_was_there(found)
     :tell(listener, statement) =>
       "\"{quote(:hare, listener, statement)},\" Hare told {listener.title}."
     :whisper(listener, statement) => {
@@ -71,7 +73,7 @@ fn staging(sign: Sign) -> Text {
 
 // What the witnesses came upon, if it isn't plain from the action that was just told.
 fn sight(event: Event, reactions: [Reaction]) -> Text? {
-  seeing = reactions.map(reaction => {
+  seeing = reactions.sorted_by(reaction => reaction.is_hidden).map(reaction => {
     "{reaction.animal.title}{if reaction.is_hidden { " (from hiding)" } else { "" }}"
   })
 
@@ -87,9 +89,9 @@ fn sight(event: Event, reactions: [Reaction]) -> Text? {
   }
 }
 
-fn who_was_there(company: [Animal]) -> Text {
-  if company.is_empty() { return "" }
-  " {names(company)} {if company.size == 1 { "was" } else { "were" }} there."
+fn who_was_there(found: [Animal]) -> Text {
+  if found.is_empty() { return "" }
+  " {names(found)} {if found.size == 1 { "was" } else { "were" }} there."
 }
 
 fn animal_acts(deed: Deed) -> Text {
@@ -148,19 +150,50 @@ fn reacts(event: Event, reaction: Reaction) -> List<Text> {
     sentences.push("{who} {judges(animal, verdict)}.")
   }
 
+  var impressions = List<Statement>(), conclusions = List<Text>()
   for notion in reaction.news {
-    if event is :said(_, statement) and statement == notion.statement { continue }
-    if dawns_on(animal, notion) is some(sentence) { sentences.push(sentence) }
+    statement = notion.statement
+    if event is :said(_, heard) and heard == statement { continue }
+    if not is_worth_telling(animal, statement) { continue }
+    if statement.thinkers.is_empty()
+        and notion.source is :concluded(_) | :caught_in(_) | :caught_faking(_) {
+      conclusions.push(past.say(statement))
+    } else {
+      impressions.push(statement)
+    }
+  }
+
+  if not impressions.is_empty() {
+    who = if sentences.is_empty() { animal.title } else { animal.he }
+    sentences.push("Now {who} thought {clauses(impressions)}.")
+  }
+
+  if not conclusions.is_empty() {
+    sentences.push("So {listed(conclusions)}, thought {animal.title}.")
   }
 
   sentences
+}
+
+// "there were melons, and that Hippo thought so too".
+fn clauses(statements: [Statement]) -> Text {
+  var parts = List<Text>()
+  for statement in statements {
+    if statement.thinkers is [thinker] and statements.has(statement.inner()) {
+      parts.push("{thinker.title} thought so too")
+    } else {
+      parts.push(past.say(statement))
+    }
+  }
+
+  parts.join(", and that ")
 }
 
 fn judges(animal: Animal, verdict: Verdict) -> Text {
   match verdict {
     :believed => "believed it"
     :distrusted => "would not listen to a liar"
-    :knows_better => "knew better, and snorted"
+    :knows_better => "knew better"
     :caught_lying => "knew for a fact that this was false"
     :needs_sign => "would believe that when {animal.he} saw some sign of it"
     :needs_witness => "would not take a hare's word for what was in another's head"
@@ -168,25 +201,14 @@ fn judges(animal: Animal, verdict: Verdict) -> Text {
 }
 
 // Most of what an animal works out about other minds is too obvious to tell. The narrator keeps to
-// its own conclusions, and to those thoughts of a rival's that a giant might act on.
-fn dawns_on(animal: Animal, notion: Notion) -> Text? {
-  statement = notion.statement
-  if statement.thinkers.is_empty() {
-    return if notion.source is :concluded(_) | :caught_in(_) | :caught_faking(_) {
-      "So {past.say(statement)}, thought {animal.title}."
-    } else {
-      "Now {past.say(statement.thought_by(animal))}."
-    }
-  }
-
-  giant = try animal.giant()
+// its own beliefs, and to those thoughts of a rival's that a giant might act on.
+fn is_worth_telling(animal: Animal, statement: Statement) -> Bool {
+  if statement.thinkers.is_empty() { return true }
+  giant = animal.giant() else return false
   rival = giant.rival().animal
-  is_stirring = match statement.fact {
+  statement.is_true and match statement.fact {
     :melons | :lion => statement.thinkers == [rival] or statement.thinkers == [rival, animal]
     :weak(slighted) => statement.thinkers == [rival] and slighted == giant
     else => false
   }
-
-  if not (is_stirring and statement.is_true) { return none }
-  "Now {past.say(statement.thought_by(animal))}."
 }

@@ -82,7 +82,8 @@ pub fn World.play(edit self, move: Move) {
 
 fn World.make_move(edit self, move: Move) {
   if move is :go(place) { @walk_to(place) }
-  @chronicle.push(:moved(move, @cast.company(:all_at(@hare_at))))
+  found = @cast.company(:all_at(@hare_at)).filter(animal => not @is_following(animal))
+  @chronicle.push(:moved(move, found))
   match move {
     :tell(_, statement) => @show(:said(:hare, statement), :all_at(@hare_at))
     :whisper(animal, statement) => @show(:said(:hare, statement), :only(animal))
