@@ -151,6 +151,23 @@ pub fn Beliefs.find_no_melons(edit self, digger: Giant) {
   if not @is_sure_about(theft) { @hold(theft, true, :concluded([Fact.melons.denied()])) }
 }
 
+pub fn Beliefs.see_strain(edit self, giant: Giant) {
+  if @has(:hare_on_rope) {
+    @hold(:weak(giant), true, :concluded([Fact.hare_on_rope.affirmed()]))
+  }
+}
+
+// A rope has only two ends. If each giant had one, then Hare had neither, and has beaten nobody.
+pub fn Beliefs.count_rope_ends(edit self) {
+  if not (@has(:hare_on_rope) and Giant.all.all(giant => @has(:took_rope(giant)))) { return }
+  both_ends = Source.concluded(Giant.all.map(giant => Fact.took_rope(giant).affirmed()))
+  @hold(:hare_on_rope, false, both_ends)
+  @call_liar(:hare, Fact.hare_on_rope.affirmed())
+  for giant in Giant.all {
+    if @about(:weak(giant))?.source is some(:concluded(_)) { @hold(:weak(giant), false, both_ends) }
+  }
+}
+
 pub fn Beliefs.call_liar(edit self, speaker: Speaker, lie: Statement) {
   @hold(:liar(speaker), true, :caught_in(lie))
 }

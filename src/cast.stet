@@ -8,6 +8,7 @@ pub type Stance =
   | led       // Walks openly with Hare.
   | hidden    // Creeps after Hare, unseen by the others.
   | cowering  // In the thorns, where no lion will follow.
+  | holding_rope
 
 pub data Position { place: Place, stance: Stance }
 

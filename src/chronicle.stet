@@ -18,6 +18,9 @@ pub type Move =
   | hide(Animal)
   | dismiss(Animal)
   | stage(Sign)
+  | challenge(Giant)
+  | tie
+  | pull
   | wait
 
 // What one witness made of a scene.
@@ -37,6 +40,13 @@ pub fn reaction(event: Event, before: Mind, after: Mind, is_hidden: Bool) -> Rea
   Reaction { animal: before.owner(), is_hidden, verdict, news }
 }
 
+// How it turned out when Hare gave the signal to pull.
+pub type Tug =
+  | stump_came_out
+  | stalemate  // Both giants pulled, but the rope wasn't tied.
+  | stump_held(Giant)
+  | came_slack(Giant)
+
 pub type Beat =
   // With those whom Hare then has in sight, other than his followers.
   | moved(Move, found: List<Animal>)
@@ -44,3 +54,5 @@ pub type Beat =
   | did(Deed, at: Turn)
   | declined(Animal, unmet: List<Condition>)
   | cleared(Giant)  // That giant's side of the field.
+  | dropped_rope(Animal)
+  | tugged(Tug)

@@ -1,7 +1,7 @@
 // Turns a typed line into a command.
 import ./chronicle { Move }
 import ./reading { Puzzled }
-import ./savanna { Animal, Place, Sign }
+import ./savanna { Animal, Giant, Place, Sign }
 import ./statements { Statement }
 
 pub type Command =
@@ -24,6 +24,9 @@ pub const help = """
     dismiss ANIMAL        let it go
     stage SIGN            leave tracks (of a lion), rinds (of melons) or furrows
                           (of a dragged giant) here, for whoever comes by
+    challenge GIANT       to a tug-of-war, and offer it one end of the rope
+    tie                   the middle of the rope to the stump
+    pull                  from the stump, signal to whoever holds the rope
     wait                  let the animals get on with it
   These take no time:
     look                  where everyone is
@@ -52,6 +55,10 @@ pub fn parse(line: Str) -> Command {
     ["dismiss", name] => :move(:dismiss(animal(name)))
     ["stage", .., name] if Sign.from_name(name) is some(sign) => :move(:stage(sign))
     ["stage", ..] => fail Puzzled { advice: "Hare can stage tracks, rinds or furrows." }
+    ["challenge", name] | ["give", "rope", name] | ["give", name, "rope"] =>
+      :move(:challenge(giant(name)))
+    ["tie"] | ["tie", "rope"] | ["tie", "rope", "stump"] => :move(:tie)
+    ["pull"] | ["pull", "rope" | "stump"] => :move(:pull)
     ["wait"] => :move(:wait)
     ["look" | "l"] => :look
     ["mind", name] => :mind(animal(name))
@@ -72,6 +79,10 @@ pub fn parse(line: Str) -> Command {
 
 fn animal(name: Str) -> Animal {
   Animal.from_name(name) else fail Puzzled { advice: "Name an animal: Elephant, Hippo or Parrot." }
+}
+
+fn giant(name: Str) -> Giant {
+  Giant.from_name(name) else fail Puzzled { advice: "Name a giant: Elephant or Hippo." }
 }
 
 // An animal's name stands for its home.

@@ -6,7 +6,13 @@ import ./statements { Statement }
 
 pub type Drive = pride | hunger | fear
 
-pub type Action = follow_hare(Stance) | go_home | raid(Giant) | bolt(Giant)
+pub type Action =
+  | follow_hare(Stance)
+  | go_home
+  | raid(Giant)
+  | bolt(Giant)
+  | take_rope(Giant)
+  | heave(Giant)
 
 pub data Condition { statement: Statement, is_believed: Bool }
 

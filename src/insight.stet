@@ -30,7 +30,9 @@ pub fn answer(mind: Mind, statement: Statement) -> Text {
 
 pub fn explain(deed: Deed) -> Text {
   doer = deed.doer()
-  var lines: List<Text> = ["{doer.title} {did(deed.urge.action)}, out of {deed.urge.drive.name}."]
+  var lines: List<Text> = [
+    "{doer.title} {did(doer, deed.urge.action)}, out of {deed.urge.drive.name}.",
+  ]
   for reason in deed.urge.conditions {
     var line = "  {capitalized(english.held(doer, reason.statement, reason.is_believed))}"
     if reason.is_believed {
@@ -44,13 +46,15 @@ pub fn explain(deed: Deed) -> Text {
   lines.join("\n")
 }
 
-fn did(action: Action) -> Text {
+fn did(doer: Animal, action: Action) -> Text {
   match action {
     :follow_hare(:hidden) => "crept after Hare"
     :follow_hare(_) => "went along with Hare"
     :go_home => "went home"
     :raid(_) => "dug for melons"
     :bolt(_) => "bolted into the thorns"
+    :take_rope(_) => "took the rope"
+    :heave(_) => "pulled with all {doer.his} might"
   }
 }
 

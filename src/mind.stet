@@ -12,7 +12,8 @@ pub type Event =
   | shown(Statement)  // Anyone there can see for themselves that this is so.
   | sign_made(Sign, Place)
   | sign_found(Sign, Place)
-  | dug(Giant)  // For melons, and found none.
+  | dug(Giant)       // For melons, and found none.
+  | strained(Giant)  // On the rope, and gained nothing.
 
 // `company` is who could be seen to be there. It never has a secret watcher in it.
 pub data Scene { event: Event, company: List<Animal> }
@@ -56,7 +57,10 @@ pub fn Mind.perceive(edit self, scene: Scene) {
     :sign_made(sign, _) => @beliefs.hold(:liar(:hare), true, :caught_faking(sign))
     :sign_found(sign, _) => if not is_old_sign { @beliefs.read_sign(sign) }
     :dug(digger) => @beliefs.find_no_melons(digger)
+    :strained(giant) => @beliefs.see_strain(giant)
   }
+
+  @beliefs.count_rope_ends()
 }
 
 // A sign is news only the first time, and never to one who saw it made.

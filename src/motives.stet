@@ -56,6 +56,28 @@ pub fn bolt(giant: Giant) -> Urge {
   Urge { action: :bolt(giant), drive: :fear, conditions: knowing_on_the_quiet(giant, lion) }
 }
 
+// A giant would never stoop to a contest with a hare, unless its rival thought that it would lose.
+fn reasons_to_pull(giant: Giant) -> List<Condition> {
+  weak = Fact.weak(giant).affirmed()
+  [
+    believing(weak.thought_by(giant.rival().animal)),
+    believing(Fact.hare_on_rope.affirmed()),
+    not_believing(weak),
+    not_believing(hare_lies),
+    not_believing(Fact.rope_on_stump.affirmed()),
+    not_believing(Fact.took_rope(giant.rival()).affirmed()),
+  ]
+}
+
+pub fn take_rope(giant: Giant) -> Urge {
+  Urge { action: :take_rope(giant), drive: :pride, conditions: reasons_to_pull(giant) }
+}
+
+// The giant thinks again at Hare's signal, since it may have heard something in the meantime.
+pub fn heave(giant: Giant) -> Urge {
+  Urge { action: :heave(giant), drive: :pride, conditions: reasons_to_pull(giant) }
+}
+
 // Neither giant will go for the thorns under the other's eye.
 fn Situation.can_slip_away(self, giant: Giant) -> Bool {
   not @in_sight.has(giant.rival().animal)
@@ -72,6 +94,7 @@ pub fn daytime(situation: Situation) -> List<Urge> {
 
   match stance {
     :led | :hidden => urges.push(leave_a_liar)
+    :holding_rope => {}
     :cowering => urges.push(leave_the_thorns)
     :free => if situation.position.place != situation.animal.home { urges.push(go_home_to_eat) }
   }

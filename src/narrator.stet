@@ -1,6 +1,6 @@
 // Tells the chronicle as a fable. It knows everything, but changes nothing.
 import ./beliefs { Verdict }
-import ./chronicle { Beat, Move, Reaction }
+import ./chronicle { Beat, Move, Reaction, Tug }
 import ./deeds { Condition, Deed }
 import ./english { Voice, capitalized, listed, names, past }
 import ./mind { Event }
@@ -18,6 +18,8 @@ pub fn narrate(beats: [Beat]) -> List<Text> {
       :cleared(giant) => {
         paragraphs.push(["* And so {giant.animal.title}'s side of the field was cleared. *"])
       }
+      :dropped_rope(animal) => paragraphs.push(["{animal.title} let the rope fall."])
+      :tugged(tug) => paragraphs.append(tug_of_war(tug).map(paragraph => [paragraph]))
       // The deed or the refusal that follows an invitation says how it was taken.
       :witnessed(:said(:hare, Statement { fact: :something_afoot, .. }), _) => {}
       :witnessed(event, reactions) => {
@@ -59,6 +61,12 @@ fn hare_moves(move: Move, found: [Animal]) -> Text {
     }
     :dismiss(animal) => "\"That is all, {animal.title},\" said Hare. \"Don't let me keep you.\""
     :stage(sign) => staging(sign)
+    :challenge(giant) => {
+      "\"{giant.animal.title},\" said Hare, \"I could pull you clean out of {giant.animal.home.title}. Take this rope. I shall be on the far end, and when it twitches, pull if you dare.\""
+    }
+    :tie => "Hare took the middle of the rope three times round the stump, and tied it off."
+    :pull =>
+      "Hare sat down by the stump, where neither end could see him, and gave the rope a twitch."
     :wait => "Hare washed his ears, and waited."
   }
 }
@@ -85,7 +93,8 @@ fn sight(event: Event, reactions: [Reaction]) -> Text? {
     :sign_found(:furrows, _) =>
       "{who} saw where something very small had dragged something very large."
     :dug(_) => "But of melons there was not so much as a pip."
-    :said(_, _) | :shown(_) => none
+    :shown(Statement { fact: :rope_on_stump, .. }) => "{who} took a long look at the knot."
+    :said(_, _) | :shown(_) | :strained(_) => none
   }
 }
 
@@ -104,6 +113,29 @@ fn animal_acts(deed: Deed) -> Text {
     :go_home => "{doer.title} remembered {doer.his} stomach, and went home to {doer.home.title}."
     :raid(giant) => raids(giant)
     :bolt(giant) => bolts(giant)
+    :take_rope(:elephant) => "On any other day Elephant would have laughed. But Hippo, he thought, would say that he had been afraid. He wound the rope twice round his trunk."
+    :take_rope(:hippo) => "On any other day Hippo would have yawned. But Elephant, she thought, would say that he had always known it. She clamped the rope in her teeth."
+    :heave(:elephant) => "In the forest, Elephant thought of Hippo's smirk, and heaved."
+    :heave(:hippo) => "At the river, Hippo thought of Elephant's sneer, and heaved."
+  }
+}
+
+fn tug_of_war(tug: Tug) -> List<Text> {
+  match tug {
+    :stump_came_out => [
+      "The rope rose out of the grass and sang. The stump leaned toward the forest. The stump leaned toward the river. Back and forth it went, with roots snapping like thunder, until it leapt from the ground like a tooth.",
+      "* And so the stump was pulled. *",
+      "Neither giant had gained a step. They let go and lay puffing, each marveling at that hare.",
+    ]
+    :stalemate => [
+      "The rope rose out of the grass and sang, a hand's breadth from the stump, to which nobody had tied it. It was the greatest tug-of-war there ever was, and it moved nothing at all.",
+    ]
+    :stump_held(giant) => [
+      "The stump creaked, but a stump must be rocked from both sides. {giant.animal.title} pulled until {giant.animal.he} saw stars, and never gained a step.",
+    ]
+    :came_slack(giant) => [
+      "{giant.animal.title} went over backward, and the whole rope came snaking after, with nobody on the end of it.",
+    ]
   }
 }
 
@@ -203,6 +235,7 @@ fn judges(animal: Animal, verdict: Verdict) -> Text {
 // Most of what an animal works out about other minds is too obvious to tell. The narrator keeps to
 // its own beliefs, and to those thoughts of a rival's that a giant might act on.
 fn is_worth_telling(animal: Animal, statement: Statement) -> Bool {
+  if statement.fact is :took_rope(holder) and holder.animal == animal { return false }
   if statement.thinkers.is_empty() { return true }
   giant = animal.giant() else return false
   rival = giant.rival().animal

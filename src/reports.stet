@@ -27,6 +27,7 @@ pub fn look(world: World) -> Text {
       :led => ", walking with Hare"
       :hidden => ", creeping after Hare unseen"
       :cowering => ", cowering until {animal.he} hears that the lion is gone"
+      :holding_rope => ", holding the rope and waiting for the signal"
     }
 
     lines.push("{animal.title} is {position.place.at}{doing}.")
@@ -38,6 +39,15 @@ pub fn look(world: World) -> Text {
     lines.push("{giant.animal.title}'s side of the field is {state}.")
   }
 
+  stump = if world.work.is_stump_out {
+    "is out"
+  } else if world.is_rope_tied {
+    "stands, with the rope tied to it"
+  } else {
+    "stands"
+  }
+
+  lines.push("The stump {stump}.")
   lines.join("\n")
 }
 
@@ -46,12 +56,17 @@ pub fn refusal(world: World, obstacle: Obstacle) -> Text {
     :day_is_over => "The day is over."
     :already_there => "Hare is {world.hare_at.at} already."
     :not_here(animal) => "{animal.title} isn't here, but {world.cast.position(animal).place.at}."
-    :already_following(animal) => "{animal.title} is doing that already."
+    :already_doing(animal) => "{animal.title} is doing that already."
     :not_following(animal) => "{animal.title} isn't following Hare."
     :watched(animal, by) => "{animal.title} can't slip out of sight while {by.title} is watching."
     :cover_taken(by) => "There is only cover for one, and {by.title} has it."
     :already_staged(sign) => "{capitalized(sign.title)} are here already."
     :busy(animal) => "{animal.title} isn't going anywhere just now."
+    :not_at_home(giant) => "The rope runs from the forest to the river, so {giant.animal.title} has to be challenged {giant.animal.home.at}."
+    :not_at_the_stump => "Hare has to be at the stump for that, in the field."
+    :already_tied => "The rope is tied already."
+    :nobody_on_rope => "Nobody is holding the rope, and Hare is certainly not going to pull it."
+    :stump_is_out => "The stump is out, and the rope has done its work."
   }
 }
 

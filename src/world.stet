@@ -1,6 +1,6 @@
 // The day as it really goes: Hare makes a move, and then the animals do as their beliefs say.
 import ./cast { Cast, Reach, Stance }
-import ./chronicle { Beat, Move, Turn, reaction, turns_in_a_day }
+import ./chronicle { Beat, Move, Tug, Turn, reaction, turns_in_a_day }
 import ./deeds { Deed, Urge }
 import ./mind { Event }
 import ./motives { Situation }
@@ -12,15 +12,24 @@ pub type Obstacle =
   | day_is_over
   | already_there
   | not_here(Animal)
-  | already_following(Animal)
+  | already_doing(Animal)
   | not_following(Animal)
   | watched(Animal, by: Animal)
   | cover_taken(by: Animal)
   | already_staged(Sign)
   | busy(Animal)
+  | not_at_home(Giant)
+  | not_at_the_stump
+  | already_tied
+  | nobody_on_rope
+  | stump_is_out
 
 // Each giant can only reach the thorns on its own side of the field.
-pub data Work { is_forest_side_clear: Bool = false, is_river_side_clear: Bool = false }
+pub data Work {
+  is_forest_side_clear: Bool = false,
+  is_river_side_clear: Bool = false,
+  is_stump_out: Bool = false,
+}
 
 pub fn Work.is_cleared_by(self, giant: Giant) -> Bool {
   if giant is :elephant { @is_forest_side_clear } else { @is_river_side_clear }
@@ -31,6 +40,7 @@ pub type World {
   pub readonly hare_at: Place = :field,
   pub readonly turn: Turn = 0,
   pub readonly work: Work = Work {},
+  pub readonly is_rope_tied: Bool = false,
   pub readonly signs: List<(Sign, Place)> = [],
   pub readonly chronicle: List<Beat> = [],
 }
@@ -45,6 +55,10 @@ fn World.is_following(self, animal: Animal) -> Bool {
   @cast.position(animal).stance is :led | :hidden
 }
 
+pub fn World.is_holding_rope(self, animal: Animal) -> Bool {
+  @cast.position(animal).stance is :holding_rope
+}
+
 pub fn World.obstacle(self, move: Move) -> Obstacle? {
   if @is_over() { return :day_is_over }
   match move {
@@ -54,14 +68,26 @@ pub fn World.obstacle(self, move: Move) -> Obstacle? {
     :hide(animal) => @obstacle_to_following(animal, :hidden) else @obstacle_to_hiding(animal)
     :dismiss(animal) if not @is_following(animal) => :not_following(animal)
     :stage(sign) if @signs.has((sign, @hare_at)) => :already_staged(sign)
+    :challenge(_) | :tie | :pull if @work.is_stump_out => :stump_is_out
+    :challenge(giant) => @obstacle_to_challenging(giant)
+    :tie | :pull if @hare_at != :field => :not_at_the_stump
+    :tie if @is_rope_tied => :already_tied
+    :pull if not Giant.all.any(giant => @is_holding_rope(giant.animal)) => :nobody_on_rope
     else => none
   }
 }
 
 fn World.obstacle_to_following(self, animal: Animal, stance: Stance) -> Obstacle? {
   if not @is_with_hare(animal) { return :not_here(animal) }
-  if @cast.position(animal).stance == stance { return :already_following(animal) }
-  if @cast.position(animal).stance is :cowering { :busy(animal) } else { none }
+  if @cast.position(animal).stance == stance { return :already_doing(animal) }
+  if @cast.position(animal).stance is :cowering | :holding_rope { :busy(animal) } else { none }
+}
+
+// The rope runs from the forest, over the field, to the river.
+fn World.obstacle_to_challenging(self, giant: Giant) -> Obstacle? {
+  if not @is_with_hare(giant.animal) { return :not_here(giant.animal) }
+  if @hare_at != giant.animal.home { return :not_at_home(giant) }
+  if @is_holding_rope(giant.animal) { :already_doing(giant.animal) } else { none }
 }
 
 // Anyone who saw an animal hide would know that it was there.
@@ -94,6 +120,15 @@ fn World.make_move(edit self, move: Move) {
       @signs.push((sign, @hare_at))
       @show(:sign_made(sign, @hare_at), :all_at(@hare_at))
     }
+    :challenge(giant) => {
+      @show(:said(:hare, Fact.hare_on_rope.affirmed()), :all_at(@hare_at))
+      _ = @propose(giant.animal, motives.take_rope(giant))
+    }
+    :tie => {
+      @is_rope_tied = true
+      @show(:shown(Fact.rope_on_stump.affirmed()), :all_at(:field))
+    }
+    :pull => @give_signal()
     // This doesn't depend on who came along, or a hidden follower would leave a trace.
     :go(place) => @show_sights(place)
     :wait => {}
@@ -109,12 +144,42 @@ fn World.walk_to(edit self, place: Place) {
 
 fn World.invite(edit self, animal: Animal, stance: Stance) {
   @show(:said(:hare, Fact.something_afoot.affirmed()), :only(animal))
-  @propose(animal, motives.follow_hare(animal, stance))
+  _ = @propose(animal, motives.follow_hare(animal, stance))
 }
 
-fn World.propose(edit self, animal: Animal, urge: Urge) {
-  if @act(animal, [urge]) { return }
+// Returns whether the animal went along with it.
+fn World.propose(edit self, animal: Animal, urge: Urge) -> Bool {
+  if @act(animal, [urge]) { return true }
   @chronicle.push(:declined(animal, urge.unmet_by(@cast.mind(animal))))
+  false
+}
+
+fn World.give_signal(edit self) {
+  @show(:shown(Fact.hare_on_rope.denied()), :all_at(:field))
+  var heaving = List<Giant>()
+  for giant in Giant.all {
+    if not @is_holding_rope(giant.animal) { continue }
+    if @propose(giant.animal, motives.heave(giant)) { heaving.push(giant) }
+    @cast.put(giant.animal, giant.animal.home, :free)
+  }
+
+  tug: Tug = match heaving {
+    [] => return
+    [alone] => if @is_rope_tied { :stump_held(alone) } else { :came_slack(alone) }
+    else => if @is_rope_tied { :stump_came_out } else { :stalemate }
+  }
+
+  if tug is :stump_came_out { @work.is_stump_out = true }
+  @chronicle.push(:tugged(tug))
+  for giant in heaving {
+    felt: Event = if tug is :came_slack(_) {
+      :shown(Fact.hare_on_rope.denied())
+    } else {
+      :strained(giant)
+    }
+
+    @show(felt, :all_at(giant.animal.home))
+  }
 }
 
 fn World.situation(self, animal: Animal) -> Situation {
@@ -135,6 +200,10 @@ fn World.carry_out(edit self, animal: Animal, deed: Deed) {
   // It's done on the beliefs that this animal holds right now.
   proved require identical(deed.mind, @cast.mind(animal))
 
+  if @is_holding_rope(animal) and deed.urge.action is :raid(_) | :bolt(_) {
+    @chronicle.push(:dropped_rope(animal))
+  }
+
   @chronicle.push(:did(deed, @turn))
   match deed.urge.action {
     :follow_hare(stance) => @cast.put(animal, @hare_at, stance)
@@ -148,6 +217,11 @@ fn World.carry_out(edit self, animal: Animal, deed: Deed) {
       @clear_side(giant)
       @send(animal, :field, :cowering)
     }
+    :take_rope(giant) => {
+      @cast.put(animal, animal.home, :holding_rope)
+      @show(:shown(Fact.took_rope(giant).affirmed()), :all_at(animal.home))
+    }
+    :heave(_) => {}  // What comes of it depends on the other end.
   }
 }
 
@@ -170,6 +244,10 @@ fn World.send(edit self, animal: Animal, place: Place, stance: Stance) {
 fn World.show_sights(edit self, place: Place) {
   for (sign, left_at) in copy @signs {
     if left_at == place { @show(:sign_found(sign, place), :all_at(place)) }
+  }
+
+  if place is :field and @is_rope_tied {
+    @show(:shown(Fact.rope_on_stump.affirmed()), :all_at(place))
   }
 }
 

@@ -1,0 +1,63 @@
+import ./playing { believes, played, reply }
+
+const sting_both = "forest; hide elephant; river; tell hippo elephant is weak; dismiss elephant;"
+  + "tell hippo elephant thinks you are weak;"
+
+const hand_out_rope = sting_both + "challenge hippo; forest; challenge elephant; field;"
+
+test "a giant won't pull against a hare until it thinks that its rival doubts it" {
+  expect reply("forest; challenge elephant").contains(
+    "Elephant would not, for he did not think Hippo thought Elephant was no stronger than a hare."
+  )
+
+  // What Hippo really thinks is beside the point.
+  unheard = played("river; tell hippo elephant is weak; forest; challenge elephant")
+  expect not unheard.world.is_holding_rope(:elephant)
+}
+
+test "two giants pull the stump, and each thinks that Hare has matched it" {
+  game = played(hand_out_rope + "tie; pull")
+  expect game.world.work.is_stump_out
+  expect believes(game, :elephant, "you are weak") and believes(game, :hippo, "you are weak")
+  expect not believes(game, :hippo, "elephant took the rope")
+}
+
+test "an untied rope wastes the tug, and neither giant risks another" {
+  game = played(hand_out_rope + "pull; tie; river; challenge hippo")
+  expect not game.world.work.is_stump_out and not game.world.is_holding_rope(:hippo)
+}
+
+test "one giant isn't enough" {
+  expect not played(sting_both + "challenge hippo; field; tie; pull").world.work.is_stump_out
+  expect believes(played(sting_both + "challenge hippo; field; pull"), :hippo, "hare is a liar")
+}
+
+test "a giant that has seen the knot, or its rival take the rope, refuses" {
+  expect reply(sting_both + "field; tie; river; lead hippo; field; river; challenge hippo")
+    .contains("for she thought the rope was tied to the stump")
+  expect reply(
+    sting_both + "forest; hide elephant; river; challenge hippo; forest; challenge elephant"
+  ).contains("Hippo had taken the rope")
+}
+
+test "a giant that hears of the trick while it waits doesn't heave" {
+  game = played(hand_out_rope + "tie; river; tell hippo the rope is tied; field; pull")
+  expect not game.world.work.is_stump_out
+}
+
+test "a watcher who sees both ends taken works out the rest" {
+  game = played(
+    sting_both + "waterhole; hide parrot; river; challenge hippo; forest; challenge elephant"
+  )
+  expect believes(game, :parrot, "hare is not on the rope")
+  expect believes(game, :parrot, "hare is a liar")
+}
+
+test "a giant that bolts drops the rope" {
+  game = played(hand_out_rope + "river; tell hippo lion; tell hippo elephant thinks lion")
+  expect not game.world.is_holding_rope(:hippo)
+}
+
+expect reply("pull").starts_with("Nobody is holding the rope")
+expect reply("river; tie").starts_with("Hare has to be at the stump")
+expect reply("river; lead hippo; field; challenge hippo").ends_with("challenged at the river.")
