@@ -6,6 +6,9 @@ import ./statements { Statement }
 
 pub type Drive = pride | hunger | fear
 
+// Why something is said.
+pub type Remark = gossip
+
 pub type Action =
   | follow_hare(Stance)
   | go_home
@@ -13,6 +16,8 @@ pub type Action =
   | bolt(Giant)
   | take_rope(Giant)
   | heave(Giant)
+  | fly_to(Giant)
+  | say(Remark, to: Giant, Statement)
 
 pub data Condition { statement: Statement, is_believed: Bool }
 

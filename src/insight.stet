@@ -55,6 +55,8 @@ fn did(doer: Animal, action: Action) -> Text {
     :bolt(_) => "bolted into the thorns"
     :take_rope(_) => "took the rope"
     :heave(_) => "pulled with all {doer.his} might"
+    :fly_to(giant) => "flew off to find {giant.animal.title}"
+    :say(_, listener, statement) => "told {listener.animal.title} that {past.say(statement)}"
   }
 }
 

@@ -71,6 +71,13 @@ fn Mind.knows_of(self, sign: Sign, place: Place) -> Bool {
   })
 }
 
+pub fn Mind.has_told(self, listener: Animal, statement: Statement) -> Bool {
+  speech = Event.said(:animal(@owner()), statement)
+  @impressions.any(impression => {
+    impression is :witnessed(scene) and scene.event == speech and scene.company.has(listener)
+  })
+}
+
 fn Mind.hear(edit self, speaker: Speaker, statement: Statement) {
   verdict = @beliefs.weigh(speaker, statement)
   if verdict is :caught_lying { @beliefs.call_liar(speaker, statement) }

@@ -1,8 +1,10 @@
 // What each animal does, and which beliefs make it do so.
 import ./cast { Position, Stance }
 import ./deeds { Condition, Urge, believing, not_believing }
-import ./savanna { Animal, Giant }
+import ./mind { Mind }
+import ./savanna { Animal, Giant, Place }
 import ./statements { Fact, Statement }
+import ./talk
 
 // All that an animal can tell by looking about it. This decides which urges it has the chance to
 // act on, and never whether it wants to.
@@ -84,8 +86,24 @@ fn Situation.can_slip_away(self, giant: Giant) -> Bool {
     or (@position.stance is :hidden and @position.place != :field)
 }
 
+// Parrot flies to a giant's home with any news that she has, and waits there until she has told it.
+fn errands(parrot: Mind, place: Place) -> List<Urge> {
+  var urges = List<Urge>()
+  for giant in Giant.all {
+    news = talk.gossip(parrot, giant)
+    if place != giant.animal.home {
+      urges.append(news.map(urge => Urge { ..urge, action: :fly_to(giant) }))
+    } else if news.any(urge => urge.unmet_by(parrot).is_empty()) {
+      return []
+    }
+  }
+
+  if place != Animal.parrot.home { urges.push(go_home_to_eat) }
+  urges
+}
+
 // What the animal may do of its own accord in a turn, strongest first.
-pub fn daytime(situation: Situation) -> List<Urge> {
+pub fn daytime(mind: Mind, situation: Situation) -> List<Urge> {
   stance = situation.position.stance
   var urges = List<Urge>()
   if situation.animal.giant() is some(giant) and stance is not :cowering {
@@ -96,6 +114,7 @@ pub fn daytime(situation: Situation) -> List<Urge> {
     :led | :hidden => urges.push(leave_a_liar)
     :holding_rope => {}
     :cowering => urges.push(leave_the_thorns)
+    :free if situation.animal is :parrot => urges.append(errands(mind, situation.position.place))
     :free => if situation.position.place != situation.animal.home { urges.push(go_home_to_eat) }
   }
 

@@ -117,6 +117,10 @@ fn animal_acts(deed: Deed) -> Text {
     :take_rope(:hippo) => "On any other day Hippo would have yawned. But Elephant, she thought, would say that he had always known it. She clamped the rope in her teeth."
     :heave(:elephant) => "In the forest, Elephant thought of Hippo's smirk, and heaved."
     :heave(:hippo) => "At the river, Hippo thought of Elephant's sneer, and heaved."
+    :fly_to(giant) => "Parrot knew something that she did not think {giant.animal.title} knew, and it itched. She flew off to {giant.animal.home.title}."
+    :say(_, listener, statement) => {
+      "\"Have you heard, {listener.animal.title}?\" shrieked Parrot. \"{quote(:animal(doer), listener.animal, statement)}!\""
+    }
   }
 }
 

@@ -6,6 +6,7 @@ import ./mind { Event }
 import ./motives { Situation }
 import ./savanna { Animal, Giant, Place, Sign }
 import ./statements { Fact }
+import ./talk
 
 // Why Hare can't make a move.
 pub type Obstacle =
@@ -103,7 +104,11 @@ pub fn World.play(edit self, move: Move) {
   if @obstacle(move) is some(obstacle) { fail obstacle }
   @turn += 1
   @make_move(move)
-  for animal in Animal.all { _ = @act(animal, motives.daytime(@situation(animal))) }
+  for animal in Animal.all {
+    _ = @act(animal, motives.daytime(@cast.mind(animal), @situation(animal)))
+  }
+
+  @converse()
 }
 
 fn World.make_move(edit self, move: Move) {
@@ -188,6 +193,21 @@ fn World.situation(self, animal: Animal) -> Situation {
   Situation { animal, position, in_sight }
 }
 
+// Animals that are together take turns to speak, until nobody has anything left to say. That time
+// comes, since each has only so many remarks and makes none of them twice.
+fn World.converse(edit self) {
+  loop {
+    var has_anyone_spoken = false
+    for animal in Animal.all {
+      if @cast.is_hidden(animal) { continue }
+      remarks = talk.remarks(@cast.mind(animal), @situation(animal).in_sight)
+      if @act(animal, remarks) { has_anyone_spoken = true }
+    }
+
+    if not has_anyone_spoken { return }
+  }
+}
+
 // Returns whether the animal acted on one of the urges.
 fn World.act(edit self, animal: Animal, urges: [Urge]) -> Bool {
   deed = deeds.choose(@cast.mind(animal), urges) else return false
@@ -222,6 +242,10 @@ fn World.carry_out(edit self, animal: Animal, deed: Deed) {
       @show(:shown(Fact.took_rope(giant).affirmed()), :all_at(animal.home))
     }
     :heave(_) => {}  // What comes of it depends on the other end.
+    :fly_to(giant) => @send(animal, giant.animal.home, :free)
+    :say(_, _, statement) => {
+      @show(:said(:animal(animal), statement), :all_at(@cast.position(animal).place))
+    }
   }
 }
 
