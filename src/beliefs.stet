@@ -141,6 +141,11 @@ pub fn Beliefs.discover(edit self, fact: Fact, is_true: Bool, take source: Sourc
   if was is some(Belief { source: :told(teller), .. }) and was?.is_true != is_true {
     @call_liar(teller, Statement { fact, is_true: not is_true })
   }
+
+  // If the melons weren't stolen then there never were any, and it's plain whose field got dug.
+  if fact is :ate_melons(_) and not is_true and was?.source is some(:concluded(_)) {
+    @hold(:liar(:hare), true, :concluded([Fact.melons.denied(), fact.denied()]))
+  }
 }
 
 // A giant that has dug for nothing would sooner suspect its rival than itself of being a fool.

@@ -7,7 +7,7 @@ import ./statements { Statement }
 pub type Drive = pride | hunger | fear
 
 // Why something is said.
-pub type Remark = gossip
+pub type Remark = gossip | accusation | denial | taunt | boast | confession
 
 pub type Action =
   | follow_hare(Stance)

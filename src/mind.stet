@@ -156,6 +156,11 @@ pub fn Mind.believes(self, statement: Statement) -> Bool {
 
 pub data Notion { statement: Statement, source: Source }
 
+// Whether the animal worked this out for itself.
+pub fn Notion.is_conclusion(self) -> Bool {
+  @statement.thinkers.is_empty() and @source is :concluded(_) | :caught_in(_) | :caught_faking(_)
+}
+
 // All that the animal has come to believe today, about others' minds as far as `depth` deep.
 pub fn Mind.notions(self, depth: Size) -> List<Notion> {
   var notions = @beliefs.learned().map(((statement, source)) => Notion { statement, source })

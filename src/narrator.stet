@@ -2,9 +2,10 @@
 import ./beliefs { Verdict }
 import ./chronicle { Beat, Move, Reaction, Tug }
 import ./deeds { Condition, Deed }
-import ./english { Voice, capitalized, listed, names, past }
+import ./dialogue { quote }
+import ./english { listed, names, past }
 import ./mind { Event }
-import ./savanna { Animal, Giant, Place, Sign, Speaker }
+import ./savanna { Animal, Giant, Place, Sign }
 import ./statements { Statement }
 
 // Each action begins a paragraph, and what the witnesses made of it follows in the same one.
@@ -118,9 +119,7 @@ fn animal_acts(deed: Deed) -> Text {
     :heave(:elephant) => "In the forest, Elephant thought of Hippo's smirk, and heaved."
     :heave(:hippo) => "At the river, Hippo thought of Elephant's sneer, and heaved."
     :fly_to(giant) => "Parrot knew something that she did not think {giant.animal.title} knew, and it itched. She flew off to {giant.animal.home.title}."
-    :say(_, listener, statement) => {
-      "\"Have you heard, {listener.animal.title}?\" shrieked Parrot. \"{quote(:animal(doer), listener.animal, statement)}!\""
-    }
+    :say(remark, listener, statement) => dialogue.line(deed.mind, remark, listener, statement)
   }
 }
 
@@ -174,12 +173,9 @@ fn declines(animal: Animal, unmet: [Condition]) -> Text {
   "{animal.title} would not, for {listed(reasons)}."
 }
 
-fn quote(speaker: Speaker, listener: Animal, statement: Statement) -> Text {
-  capitalized(Voice { speaker, listener }.say(statement))
-}
-
 fn reacts(event: Event, reaction: Reaction) -> List<Text> {
   animal = reaction.animal
+  if event is :said(:animal(:elephant | :hippo), _) { return dialogue.sinks_in(reaction) }
   var sentences = List<Text>()
   if reaction.verdict is some(verdict) {
     who = if reaction.is_hidden { "{animal.title}, in hiding," } else { "{animal.title}" }
@@ -191,8 +187,7 @@ fn reacts(event: Event, reaction: Reaction) -> List<Text> {
     statement = notion.statement
     if event is :said(_, heard) and heard == statement { continue }
     if not is_worth_telling(animal, statement) { continue }
-    if statement.thinkers.is_empty()
-        and notion.source is :concluded(_) | :caught_in(_) | :caught_faking(_) {
+    if notion.is_conclusion() {
       conclusions.push(past.say(statement))
     } else {
       impressions.push(statement)

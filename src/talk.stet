@@ -1,13 +1,84 @@
 // What the animals say when they're together, and which beliefs make them say it.
-import ./deeds { Urge, believing, not_believing }
+import ./deeds { Condition, Drive, Remark, Urge, believing, not_believing }
 import ./mind { Mind }
 import ./savanna { Animal, Giant }
 import ./statements { Fact, Statement }
 
+// A conversation takes these in order, and leaves each when nobody has more to say on it.
+pub type Topic = news | melons | slights | lion | rope | liars
+
 // What the speaker may say to those in sight, most pressing first.
-pub fn remarks(speaker: Mind, in_sight: [Animal]) -> List<Urge> {
+pub fn remarks(speaker: Mind, in_sight: [Animal], topic: Topic) -> List<Urge> {
   listeners = in_sight.filter_map(animal => animal.giant())
-  if speaker.owner() is :parrot { listeners.flat_map(giant => gossip(speaker, giant)) } else { [] }
+  if speaker.owner().giant() is some(giant) {
+    return if listeners.is_empty() { [] } else { not_yet_said(speaker, notes(giant, topic)) }
+  }
+
+  if topic is :news { listeners.flat_map(giant => gossip(speaker, giant)) } else { [] }
+}
+
+// How a giant compares notes with its rival. Answers come before new complaints.
+fn notes(giant: Giant, topic: Topic) -> List<Urge> {
+  rival = giant.rival()
+  match topic {
+    :news => []
+    :melons => {
+      own_theft = Fact.ate_melons(giant).affirmed()
+      is_accused = believing(own_theft.thought_by(rival.animal))
+      [
+        remark(giant, :denial, own_theft.opposite(), :pride, [
+          is_accused,
+          not_believing(own_theft),
+        ]),
+        accuse(giant, Fact.ate_melons(rival).affirmed(), :hunger),
+      ]
+    }
+    :slights => {
+      rival_is_weak = Fact.weak(rival).affirmed()
+      is_strong = Fact.weak(giant).denied()
+      is_doubted = is_strong.opposite().thought_by(rival.animal)
+      is_known = believing(rival_is_weak.thought_by(giant.animal).thought_by(rival.animal))
+      [
+        disown(giant, rival_is_weak),
+        remark(giant, :taunt, rival_is_weak, :pride, [believing(rival_is_weak), is_known]),
+        accuse(giant, is_doubted, :pride),
+        remark(giant, :boast, is_strong, :pride, [believing(is_strong), believing(is_doubted)]),
+      ]
+    }
+    :lion => {
+      lion = Fact.lion.affirmed()
+      [disown(giant, lion), accuse(giant, lion.thought_by(rival.animal), :pride)]
+    }
+    :rope => {
+      took = Fact.took_rope(giant).affirmed()
+      is_unknown = not_believing(took.thought_by(rival.animal))
+      [remark(giant, :confession, took, :fear, [believing(took), is_unknown])]
+    }
+    :liars => [Fact.liar(:hare), Fact.liar(:animal(rival.animal))].map(
+      fact => accuse(giant, fact.affirmed(), :pride)
+    )
+  }
+}
+
+fn remark(
+  giant: Giant,
+  kind: Remark,
+  statement: Statement,
+  drive: Drive,
+  conditions: [Condition],
+) -> Urge {
+  Urge { action: :say(kind, giant.rival(), statement), drive, conditions }
+}
+
+fn accuse(giant: Giant, charge: Statement, drive: Drive) -> Urge {
+  remark(giant, :accusation, charge, drive, [believing(charge)])
+}
+
+// "You think that I think so, but I don't."
+fn disown(giant: Giant, thought: Statement) -> Urge {
+  is_supposed = believing(thought.thought_by(giant.animal).thought_by(giant.rival().animal))
+  denial = thought.opposite().thought_by(giant.animal)
+  remark(giant, :denial, denial, :pride, [is_supposed, not_believing(thought)])
 }
 
 // Parrot tells a giant whatever concerns it, if she thinks that it doesn't know yet.

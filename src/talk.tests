@@ -38,3 +38,32 @@ test "Parrot waits for a giant who is out" {
   expect reply(parrot_hears_the_slight + "dismiss parrot; why")
     .contains("flew off to find Elephant")
 }
+
+const bring_elephant_to_hippo = "forest; lead elephant; river"
+
+test "giants who meet with nothing on their minds say nothing" {
+  expect not reply(bring_elephant_to_hippo).contains("\"")
+}
+
+test "giants who meet compare notes, and an invented slight comes out" {
+  game = played("river; tell hippo elephant thinks you are weak;" + bring_elephant_to_hippo)
+  expect not believes(game, :hippo, "elephant thinks you are weak")
+  expect believes(game, each(Animal.elephant, Animal.hippo), "hare is a liar")
+}
+
+test "an insult in the open is settled on the spot" {
+  game = played(bring_elephant_to_hippo + "; tell hippo elephant is weak")
+  expect not believes(game, :elephant, "hippo thinks you are weak")
+}
+
+test "a denial of the theft points to Hare" {
+  raid = "stage rinds; forest; hide elephant; river; lead hippo; field; dismiss hippo; wait;"
+  expect reply(raid + bring_elephant_to_hippo).contains("that you enjoyed my melons")
+  expect believes(played(raid + bring_elephant_to_hippo), :elephant, "hare is a liar")
+}
+
+test "giants who take each other for liars learn nothing from meeting" {
+  feud = "forest; tell elephant hippo is a liar; river; tell hippo elephant is a liar;"
+  game = played(feud + "tell hippo elephant thinks you are weak;" + bring_elephant_to_hippo)
+  expect not believes(game, each(Animal.elephant, Animal.hippo), "hare is a liar")
+}

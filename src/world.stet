@@ -6,7 +6,7 @@ import ./mind { Event }
 import ./motives { Situation }
 import ./savanna { Animal, Giant, Place, Sign }
 import ./statements { Fact }
-import ./talk
+import ./talk { Topic }
 
 // Why Hare can't make a move.
 pub type Obstacle =
@@ -193,14 +193,18 @@ fn World.situation(self, animal: Animal) -> Situation {
   Situation { animal, position, in_sight }
 }
 
+fn World.converse(edit self) {
+  for topic in Topic.all { @discuss(topic) }
+}
+
 // Animals that are together take turns to speak, until nobody has anything left to say. That time
 // comes, since each has only so many remarks and makes none of them twice.
-fn World.converse(edit self) {
+fn World.discuss(edit self, topic: Topic) {
   loop {
     var has_anyone_spoken = false
     for animal in Animal.all {
       if @cast.is_hidden(animal) { continue }
-      remarks = talk.remarks(@cast.mind(animal), @situation(animal).in_sight)
+      remarks = talk.remarks(@cast.mind(animal), @situation(animal).in_sight, topic)
       if @act(animal, remarks) { has_anyone_spoken = true }
     }
 
