@@ -1,5 +1,6 @@
 // The record of a day, from which the fable is told.
 import ./beliefs { Verdict }
+import ./cast { Stance }
 import ./deeds { Condition, Deed }
 import ./mind { Event, Mind, Notion }
 import ./savanna { Animal, Giant, Place, Sign }
@@ -9,7 +10,7 @@ pub const turns_in_a_day = 36
 
 pub type Turn = Int where 0 <= it <= turns_in_a_day
 
-// What Hare can do. Each move takes a turn.
+// What Hare can do. Each move takes a turn, and the last takes all that are left.
 pub type Move =
   | go(Place)
   | tell(Animal, Statement)
@@ -22,6 +23,7 @@ pub type Move =
   | tie
   | pull
   | wait
+  | wait_for_sunset
 
 // What one witness made of a scene.
 pub data Reaction { animal: Animal, is_hidden: Bool, verdict: Verdict?, news: List<Notion> }
@@ -47,6 +49,13 @@ pub type Tug =
   | stump_held(Giant)
   | came_slack(Giant)
 
+pub type Ending =
+  | unfinished   // Some of the work wasn't done.
+  | chased       // It was done, and a giant came after Hare.
+  | unsuspected  // It was done, and nobody found Hare out.
+  | hushed_up    // It was done, and only the giants know.
+  | legend       // It was done, no giant came after Hare, and Parrot told the world.
+
 pub type Beat =
   // With those whom Hare then has in sight, other than his followers.
   | moved(Move, found: List<Animal>)
@@ -56,3 +65,6 @@ pub type Beat =
   | cleared(Giant)  // That giant's side of the field.
   | dropped_rope(Animal)
   | tugged(Tug)
+  | sun_set
+  | giants_met(hare_is_there: Bool, parrot: Stance?)  // Parrot's stance, if she's there.
+  | ended(Ending)

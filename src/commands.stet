@@ -28,6 +28,7 @@ pub const help = """
     tie                   the middle of the rope to the stump
     pull                  from the stump, signal to whoever holds the rope
     wait                  let the animals get on with it
+    sunset                wait out the rest of the day
   These take no time:
     look                  where everyone is
     mind ANIMAL           what it believes, and what it thinks others believe
@@ -60,6 +61,7 @@ pub fn parse(line: Str) -> Command {
     ["tie"] | ["tie", "rope"] | ["tie", "rope", "stump"] => :move(:tie)
     ["pull"] | ["pull", "rope" | "stump"] => :move(:pull)
     ["wait"] => :move(:wait)
+    ["sunset"] | ["wait", "for" | "until", "sunset"] => :move(:wait_for_sunset)
     ["look" | "l"] => :look
     ["mind", name] => :mind(animal(name))
     ["does", name, "thinks", ..] => {

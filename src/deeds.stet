@@ -6,6 +6,9 @@ import ./statements { Statement }
 
 pub type Drive = pride | hunger | fear
 
+// What an animal does once the giants have compared notes.
+pub type Resolve = chase_hare | hush_it_up | feud | sleep_soundly | spread_the_tale
+
 // Why something is said.
 pub type Remark = gossip | accusation | denial | taunt | boast | confession
 
@@ -18,6 +21,8 @@ pub type Action =
   | heave(Giant)
   | fly_to(Giant)
   | say(Remark, to: Giant, Statement)
+  | go_to_drink
+  | close_the_day(Resolve)
 
 pub data Condition { statement: Statement, is_believed: Bool }
 

@@ -40,7 +40,7 @@ pub fn line(speaker: Mind, remark: Remark, listener: Giant, statement: Statement
 fn confession(speaker: Mind, listener: Giant) -> Text {
   owner = speaker.owner()
   if speaker.believes(Fact.took_rope(listener).affirmed()) {
-    return "\"So did I,\" said {owner.title} slowly. \"{capitalized(owner.home.at)}. That same rope.\""
+    return "\"You took a rope from him?\" said {owner.title} slowly. \"So did I. {capitalized(owner.home.at)}.\""
   }
 
   lowered = "{owner.title} lowered {owner.his} voice."

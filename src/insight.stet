@@ -55,6 +55,12 @@ fn did(doer: Animal, action: Action) -> Text {
     :bolt(_) => "bolted into the thorns"
     :take_rope(_) => "took the rope"
     :heave(_) => "pulled with all {doer.his} might"
+    :go_to_drink => "went to drink"
+    :close_the_day(:chase_hare) => "went after Hare"
+    :close_the_day(:hush_it_up) => "hushed the matter up"
+    :close_the_day(:feud) => "began a feud"
+    :close_the_day(:sleep_soundly) => "left for supper, none the wiser"
+    :close_the_day(:spread_the_tale) => "told everyone"
     :fly_to(giant) => "flew off to find {giant.animal.title}"
     :say(_, listener, statement) => "told {listener.animal.title} that {past.say(statement)}"
   }

@@ -1,6 +1,6 @@
 // What each animal does, and which beliefs make it do so.
 import ./cast { Position, Stance }
-import ./deeds { Condition, Urge, believing, not_believing }
+import ./deeds { Condition, Drive, Resolve, Urge, believing, not_believing }
 import ./mind { Mind }
 import ./savanna { Animal, Giant, Place }
 import ./statements { Fact, Statement }
@@ -119,4 +119,42 @@ pub fn daytime(mind: Mind, situation: Situation) -> List<Urge> {
   }
 
   urges
+}
+
+const sunset = Fact.sunset.affirmed()
+
+pub fn at_sunset(situation: Situation) -> List<Urge> {
+  if situation.animal is not :parrot {
+    return [Urge { action: :go_to_drink, drive: :hunger, conditions: [believing(sunset)] }]
+  }
+
+  is_out_alone = situation.position.stance is :free and situation.position.place != :waterhole
+  if is_out_alone { [go_home_to_eat] } else { [] }
+}
+
+// Chasing a hare would tell the world that they were fooled, so the giants only do it if they
+// think that the world is about to hear anyway.
+pub fn chase_hare() -> Urge {
+  resolve(:chase_hare, :pride, [believing(hare_lies), believing(hare_lies.thought_by(:parrot))])
+}
+
+pub fn at_nightfall(animal: Animal) -> List<Urge> {
+  giant = animal.giant() else return [resolve(:spread_the_tale, :pride, [believing(hare_lies)])]
+  rival_lies = Fact.liar(:animal(giant.rival().animal)).affirmed()
+  [
+    chase_hare(),
+    resolve(:hush_it_up, :fear, [
+      believing(hare_lies),
+      not_believing(hare_lies.thought_by(:parrot)),
+    ]),
+    resolve(:feud, :pride, [believing(rival_lies), not_believing(hare_lies)]),
+    resolve(:sleep_soundly, :hunger, [
+      believing(Fact.food_at_home.affirmed()),
+      not_believing(hare_lies),
+    ]),
+  ]
+}
+
+fn resolve(resolved: Resolve, drive: Drive, conditions: [Condition]) -> Urge {
+  Urge { action: :close_the_day(resolved), drive, conditions }
 }

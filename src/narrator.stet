@@ -4,6 +4,7 @@ import ./chronicle { Beat, Move, Reaction, Tug }
 import ./deeds { Condition, Deed }
 import ./dialogue { quote }
 import ./english { listed, names, past }
+import ./evening
 import ./mind { Event }
 import ./savanna { Animal, Giant, Place, Sign }
 import ./statements { Statement }
@@ -21,6 +22,11 @@ pub fn narrate(beats: [Beat]) -> List<Text> {
       }
       :dropped_rope(animal) => paragraphs.push(["{animal.title} let the rope fall."])
       :tugged(tug) => paragraphs.append(tug_of_war(tug).map(paragraph => [paragraph]))
+      :sun_set => paragraphs.push([evening.sunset])
+      :giants_met(hare_is_there, parrot) =>
+        paragraphs.push([evening.meeting(hare_is_there, parrot)])
+      :ended(ending) => paragraphs.append(evening.close(ending).map(paragraph => [paragraph]))
+      :witnessed(:shown(Statement { fact: :sunset, .. }), _) => {}
       // The deed or the refusal that follows an invitation says how it was taken.
       :witnessed(:said(:hare, Statement { fact: :something_afoot, .. }), _) => {}
       :witnessed(event, reactions) => {
@@ -68,6 +74,7 @@ fn hare_moves(move: Move, found: [Animal]) -> Text {
     :tie => "Hare took the middle of the rope three times round the stump, and tied it off."
     :pull =>
       "Hare sat down by the stump, where neither end could see him, and gave the rope a twitch."
+    :wait_for_sunset => "Hare lay down with his paws behind his head, and let the day go by."
     :wait => "Hare washed his ears, and waited."
   }
 }
@@ -119,6 +126,8 @@ fn animal_acts(deed: Deed) -> Text {
     :heave(:elephant) => "In the forest, Elephant thought of Hippo's smirk, and heaved."
     :heave(:hippo) => "At the river, Hippo thought of Elephant's sneer, and heaved."
     :fly_to(giant) => "Parrot knew something that she did not think {giant.animal.title} knew, and it itched. She flew off to {giant.animal.home.title}."
+    :go_to_drink => evening.arrives(doer)
+    :close_the_day(resolve) => evening.resolves(doer, resolve)
     :say(remark, listener, statement) => dialogue.line(deed.mind, remark, listener, statement)
   }
 }

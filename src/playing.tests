@@ -26,3 +26,9 @@ pub fn reply(lines: Str) -> Text {
 pub fn believes(game: Game, animal: Animal, words: Str) -> Bool {
   game.world.cast.mind(animal).believes(reading.statement(reading.key_words(words), animal))
 }
+
+// A day that gets all the work done, and leaves Hare at the stump with time to spare.
+pub const good_day = "stage rinds; forest; hide elephant; river; tell hippo elephant is weak;"
+  + "lead hippo; field; dismiss hippo; river; tell hippo elephant thinks you are weak;"
+  + "tell hippo elephant thinks there are melons; wait; challenge hippo; forest;"
+  + "challenge elephant; field; tie; pull;"

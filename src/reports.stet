@@ -14,6 +14,7 @@ pub fn clock(turn: Turn) -> Text {
 }
 
 pub fn status(world: World) -> Text {
+  if world.is_over() { return "[The tale is told.]" }
   left = turns_in_a_day - world.turn
   "[{clock(world.turn)}, {world.hare_at.at}. {left.with_noun("move", "moves")} until sunset.]"
 }

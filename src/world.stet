@@ -1,7 +1,7 @@
 // The day as it really goes: Hare makes a move, and then the animals do as their beliefs say.
 import ./cast { Cast, Reach, Stance }
-import ./chronicle { Beat, Move, Tug, Turn, reaction, turns_in_a_day }
-import ./deeds { Deed, Urge }
+import ./chronicle { Beat, Ending, Move, Tug, Turn, reaction, turns_in_a_day }
+import ./deeds { Deed, Resolve, Urge }
 import ./mind { Event }
 import ./motives { Situation }
 import ./savanna { Animal, Giant, Place, Sign }
@@ -34,6 +34,10 @@ pub data Work {
 
 pub fn Work.is_cleared_by(self, giant: Giant) -> Bool {
   if giant is :elephant { @is_forest_side_clear } else { @is_river_side_clear }
+}
+
+pub fn Work.is_all_done(self) -> Bool {
+  @is_forest_side_clear and @is_river_side_clear and @is_stump_out
 }
 
 pub type World {
@@ -104,11 +108,48 @@ pub fn World.play(edit self, move: Move) {
   if @obstacle(move) is some(obstacle) { fail obstacle }
   @turn += 1
   @make_move(move)
+  @let_animals_act()
+  while move is :wait_for_sunset and not @is_over() {
+    @turn += 1
+    @let_animals_act()
+  }
+
+  if @is_over() { @end_the_day() }
+}
+
+fn World.let_animals_act(edit self) {
   for animal in Animal.all {
     _ = @act(animal, motives.daytime(@cast.mind(animal), @situation(animal)))
   }
 
   @converse()
+}
+
+fn World.end_the_day(edit self) {
+  @chronicle.push(:sun_set)
+  for place in Place.all { @show(:shown(Fact.sunset.affirmed()), :all_at(place)) }
+  for animal in Animal.all { _ = @act(animal, motives.at_sunset(@situation(animal))) }
+
+  parrot = @cast.position(:parrot)
+  parrot_there = if parrot.place is :waterhole { some(parrot.stance) } else { none }
+  @chronicle.push(:giants_met(@hare_at is :waterhole, parrot_there))
+  @converse()
+
+  for animal in Animal.all { _ = @act(animal, motives.at_nightfall(animal)) }
+  @chronicle.push(:ended(@ending()))
+}
+
+fn World.has_anyone(self, resolve: Resolve) -> Bool {
+  @chronicle.any(beat => beat is :did(deed, _) and deed.urge.action == :close_the_day(resolve))
+}
+
+pub fn World.ending(self) -> Ending {
+  require @is_over()
+
+  if not @work.is_all_done() { return :unfinished }
+  if @has_anyone(:chase_hare) { return :chased }
+  if @has_anyone(:spread_the_tale) { return :legend }
+  if @has_anyone(:hush_it_up) { :hushed_up } else { :unsuspected }
 }
 
 fn World.make_move(edit self, move: Move) {
@@ -136,7 +177,7 @@ fn World.make_move(edit self, move: Move) {
     :pull => @give_signal()
     // This doesn't depend on who came along, or a hidden follower would leave a trace.
     :go(place) => @show_sights(place)
-    :wait => {}
+    :wait | :wait_for_sunset => {}
   }
 }
 
@@ -247,6 +288,8 @@ fn World.carry_out(edit self, animal: Animal, deed: Deed) {
     }
     :heave(_) => {}  // What comes of it depends on the other end.
     :fly_to(giant) => @send(animal, giant.animal.home, :free)
+    :go_to_drink => @send(animal, :waterhole, :free)
+    :close_the_day(_) => {}
     :say(_, _, statement) => {
       @show(:said(:animal(animal), statement), :all_at(@cast.position(animal).place))
     }

@@ -1,0 +1,45 @@
+import ./playing { believes, good_day, played, reply }
+
+fn ending(lines: Str) -> Ending { played(lines + "sunset").world.ending() }
+
+const sow_distrust = "forest; tell elephant hippo is a liar; river; tell hippo elephant is a liar;"
+
+test "each ending can be reached" {
+  expect ending("") == :unfinished
+  expect ending(good_day) == :chased
+  expect ending(good_day + "waterhole; lead parrot; field;") == :hushed_up
+  expect ending(good_day + sow_distrust) == :unsuspected
+  expect ending(good_day + "waterhole; hide parrot;") == :legend
+}
+
+test "the day can also be won by fear, with Parrot to carry the slight" {
+  day = "stage tracks; forest; hide elephant; river; tell hippo there is a lion; field;"
+    + "tell elephant the lion is gone; river; tell hippo elephant thinks there is a lion; field;"
+    + "tell hippo the lion is gone; waterhole; lead parrot; river; tell hippo elephant is weak;"
+    + "dismiss parrot; tell hippo elephant thinks you are weak; challenge hippo; forest;"
+    + "challenge elephant; field; tie; pull; waterhole; hide parrot;"
+
+  expect ending(day) == :legend
+}
+
+test "at sunset the giants work out who had the other end" {
+  before = played(good_day)
+  after = played(good_day + "sunset")
+  giant = each(Animal.elephant, Animal.hippo)
+  expect believes(before, giant, "hare is on the rope") and believes(before, giant, "you are weak")
+  expect believes(after, giant, "hare is not on the rope")
+    and believes(after, giant, "you are strong")
+  expect reply(good_day + "sunset").contains("has only two ends")
+}
+
+test "a hidden Parrot learns it all, and the giants think no differently than if she were away" {
+  hidden = played(good_day + "waterhole; hide parrot; sunset")
+  away = played(good_day + "waterhole; hide parrot; field; sunset")
+  expect believes(hidden, :parrot, "hare is a liar") and not believes(away, :parrot, "hare lies")
+  giant = each(Animal.elephant, Animal.hippo)
+  expect hidden.world.cast.mind(giant) == away.world.cast.mind(giant)
+}
+
+test "waiting for sunset is the same as waiting out each turn" {
+  expect played(good_day + "sunset").world.cast == played(good_day + "wait;".repeat(18)).world.cast
+}
