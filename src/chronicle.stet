@@ -52,9 +52,9 @@ pub type Tug =
 pub type Ending =
   | unfinished   // Some of the work wasn't done.
   | chased       // It was done, and a giant came after Hare.
-  | unsuspected  // It was done, and nobody found Hare out.
+  | unsuspected  // It was done, and neither giant found Hare out.
   | hushed_up    // It was done, and only the giants know.
-  | legend       // It was done, no giant came after Hare, and Parrot told the world.
+  | legend       // It was done, the giants think it a secret, and Parrot told the world.
 
 pub type Beat =
   // With those whom Hare then has in sight, other than his followers.
@@ -65,6 +65,7 @@ pub type Beat =
   | cleared(Giant)  // That giant's side of the field.
   | dropped_rope(Animal)
   | tugged(Tug)
+  | came_face_to_face(Place)  // The giants did, before sunset.
   | sun_set
   | giants_met(hare_is_there: Bool, parrot: Stance?)  // Parrot's stance, if she's there.
   | ended(Ending)

@@ -13,28 +13,49 @@ pub fn quote(speaker: Speaker, listener: Animal, statement: Statement) -> Text {
 pub fn line(speaker: Mind, remark: Remark, listener: Giant, statement: Statement) -> Text {
   name = speaker.owner().title
   words = quote(:animal(speaker.owner()), listener.animal, statement)
+  if set_piece(speaker.owner(), remark, statement.fact) is some(set) { return set }
   loudly = if speaker.owner() is :elephant { "trumpeted" } else { "bellowed" }
-  match (remark, statement.fact) {
-    (:gossip, _) => "\"Have you heard, {listener.animal.title}?\" shrieked Parrot. \"{words}!\""
-    (:accusation, :ate_melons(_)) =>
-      "\"I hope,\" said {name} coldly, \"that you enjoyed my melons.\""
-    (:accusation, :weak(_)) =>
-      "\"I know what you think of me,\" said {name}. \"No stronger than a hare, is it?\""
-    (:accusation, :lion) =>
-      "\"They say,\" said {name}, \"that you have been quaking all day at a lion.\""
-    (:accusation, :liar(:hare)) if speaker.believes(statement.thought_by(listener.animal)) => {
-      "\"A liar,\" {name} agreed, \"from his ears to his tail.\""
+  match remark {
+    :gossip => "\"Have you heard, {listener.animal.title}?\" shrieked Parrot. \"{words}!\""
+    :accusation if speaker.believes(statement.thought_by(listener.animal)) => {
+      "\"{words},\" {name} agreed, \"from one end to the other.\""
     }
-    (:accusation, _) => "\"{words}!\" {loudly} {name}."
-    (:denial, :ate_melons(_)) =>
-      "\"Melons?\" said {name}. \"I have not had a melon since the rains.\""
-    (:denial, :weak(_)) =>
-      "\"Whatever you were told,\" said {name}, \"I think no such thing of you.\""
-    (:denial, _) => "\"A lion?\" said {name}. \"Whatever you were told, I believe in no lion.\""
-    (:taunt, _) => "\"{words},\" said {name}, \"and I don't care who hears it.\""
-    (:boast, _) => "\"{words}!\" {loudly} {name}, and stamped so that the ground jumped."
-    (:confession, _) => confession(speaker, listener)
+    :accusation | :denial => "\"{words}!\" {loudly} {name}."
+    :taunt => "\"{words},\" said {name}, \"and I don't care who hears it.\""
+    :boast => "\"{words}!\" {loudly} {name}, and stamped so that the ground jumped."
+    :confession => confession(speaker, listener)
   }
+}
+
+// The giants often have the same complaint, so each has its own way of putting it.
+fn set_piece(speaker: Animal, remark: Remark, fact: Fact) -> Str? {
+  (elephants, hippos) = match (remark, fact) {
+    (:accusation, :ate_melons(_)) => (
+      `"I hope," said Elephant coldly, "that you enjoyed my melons."`,
+      `"Somebody," said Hippo, "got to those melons before me. Somebody with a trunk."`,
+    )
+    (:denial, :ate_melons(_)) => (
+      `"Madam," said Elephant, "not one melon has passed these tusks."`,
+      `"Melons?" said Hippo. "I have not had a melon since last year's rains."`,
+    )
+    (:accusation, :weak(_)) => (
+      `"I know what you think of me," said Elephant. "No stronger than a hare, is it?"`,
+      `"So I am a weakling, am I?" said Hippo. "Oh yes. These things get back to one."`,
+    )
+    (:denial, :weak(_)) => (
+      `"I have thought you many things," said Elephant, "but I do not think you weak."`,
+      `"Whatever you have heard," said Hippo, "I do not think you weak. Only vain."`,
+    )
+    (:accusation, :lion) => (
+      `"I understand," said Elephant, "that you have been upset about a lion."`,
+      `"They say," said Hippo sweetly, "that you have been quaking at a lion."`,
+    )
+    (:denial, :lion) =>
+      (`"I believe in no lion," said Elephant.`, `"There is no lion that I know of," said Hippo.`)
+    else => return none
+  }
+
+  if speaker is :elephant { elephants } else { hippos }
 }
 
 fn confession(speaker: Mind, listener: Giant) -> Text {
@@ -52,10 +73,10 @@ fn confession(speaker: Mind, listener: Giant) -> Text {
 }
 
 // What a giant's words did to a listener. In a quarrel, only the turning points are worth telling.
-pub fn sinks_in(reaction: Reaction) -> List<Text> {
+pub fn sinks_in(heard: Statement, reaction: Reaction) -> List<Text> {
   listener = reaction.animal
   if listener is :parrot { return [] }
-  if reaction.verdict == :distrusted { return ["{listener.title} did not believe a word."] }
+  if reaction.verdict == :distrusted { return ["{listener.title} {scoffs(heard.fact)}."] }
   dawned = reaction.news.filter(notion => notion.is_conclusion()).map(notion => notion.statement)
   if dawned.has(Fact.hare_on_rope.denied()) {
     return [
@@ -69,6 +90,17 @@ pub fn sinks_in(reaction: Reaction) -> List<Text> {
 
   dawned.filter_map(statement => {
     :liar(liar) = statement.fact else return none
-    "A small, cold thought about {liar.title()} came into {listener.title}'s head."
+    if listener is :elephant {
+      "A small, cold thought about {liar.title()} came into Elephant's head."
+    } else {
+      "Hippo began to wonder about {liar.title()}."
+    }
   })
+}
+
+table scoffs(fact: Fact) -> Str {
+  :ate_melons(_) => "did not believe a word"
+  :weak(_)       => "let the liar talk"
+  :took_rope(_)  => "had never heard such an obvious lie"
+  else           => "only sniffed"
 }

@@ -2,11 +2,19 @@
 import ./savanna { Animal, Speaker }
 import ./statements { Fact, Statement }
 
-// A sentence calls its speaker "I" and its listener "you". The narrator has neither.
-pub data Voice { is_past: Bool = false, speaker: Speaker? = none, listener: Animal? = none }
+// A sentence calls its speaker "I" and its listener "you". The narrator has neither, but calls
+// an animal whose thoughts are being told "he" or "she".
+pub data Voice {
+  is_past: Bool = false,
+  speaker: Speaker? = none,
+  listener: Animal? = none,
+  thinker: Animal? = none,
+}
 
 pub const present = Voice {}
 pub const past = Voice { is_past: true }
+
+pub fn in_thoughts_of(thinker: Animal) -> Voice { Voice { is_past: true, thinker } }
 
 type Person = first | second | third
 
@@ -19,6 +27,7 @@ fn Voice.subject(self, subject: Speaker) -> Text {
   match @person(subject) {
     :first => "I"
     :second => "you"
+    :third if subject is :animal(animal) and @thinker == animal => animal.he
     :third => subject.title()
   }
 }
@@ -85,7 +94,7 @@ pub fn Voice.say(self, statement: Statement) -> Text {
 
 // "he thought …", or "he did not think …".
 pub fn held(holder: Animal, statement: Statement, is_believed: Bool) -> Text {
-  "{holder.he} {if is_believed { "thought" } else { "did not think" }} {past.say(statement)}"
+  "{holder.he} {if is_believed { "thought" } else { "did not think" }} {in_thoughts_of(holder).say(statement)}"
 }
 
 pub fn capitalized(sentence: Str) -> Text {

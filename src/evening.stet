@@ -22,7 +22,7 @@ pub fn meeting(hare_is_there: Bool, parrot: Stance?) -> Text {
   }
 
   hare = if hare_is_there { " Hare lay flat among the roots." } else { "" }
-  "{audience}{hare} \"Good evening,\" said Elephant. \"Is it?\" said Hippo. And they fell to talking about their day."
+  "{audience}{hare} \"Good evening,\" said Elephant. \"Is it?\" said Hippo."
 }
 
 pub fn resolves(animal: Animal, resolve: Resolve) -> Text {
@@ -54,9 +54,9 @@ pub fn close(ending: Ending) -> List<Text> {
       "(The work is done, but a giant thought that Parrot knew. There are better endings.)",
     ]
     :unsuspected => [
-      "So Hare planted his field, and the rains came, and nobody ever found him out. Elephant keeps to the forest and Hippo to the river to this day, each sure that the other is to blame.",
-      "MORAL: Two who will not believe each other will believe anyone else.",
-      "(A safe ending, but nobody knows how clever Hare was. There is one better.)",
+      "So Hare planted his field, and the rains came, and neither giant ever found him out. Elephant keeps to the forest and Hippo to the river to this day, each brooding on what the other thinks.",
+      "MORAL: Whoever glares at a neighbor forgets to look down.",
+      "(A safe ending, but the giants never learn how clever Hare was. There is one better.)",
     ]
     :hushed_up => [
       "So Hare planted his field, and the rains came, and the giants walked past it every day looking hard at the sky. It was the best trick ever played, and it vexed Hare all his life that there was nobody to admire it.",

@@ -44,7 +44,7 @@ test "why gives the beliefs of that moment, and not today's" {
       He thought there was something worth seeing (he heard it from Hare).
       He did not think Hare was a liar.
     At 7:00 Elephant went home, out of pride.
-      He thought Hare was a liar (having found it false that Elephant thought a lion was on the prowl).
+      He thought Hare was a liar (having found it false that he thought a lion was on the prowl).
     """
 
   expect reply(day + "why").starts_with("At 7:00")

@@ -2,7 +2,7 @@
 import ./beliefs { Source }
 import ./chronicle { told_depth }
 import ./deeds { Action, Deed }
-import ./english { Voice, capitalized, listed, past, present }
+import ./english { Voice, capitalized, in_thoughts_of, listed, present }
 import ./mind { Mind }
 import ./savanna { Animal }
 import ./statements { Statement }
@@ -37,7 +37,7 @@ pub fn explain(deed: Deed) -> Text {
     var line = "  {capitalized(english.held(doer, reason.statement, reason.is_believed))}"
     if reason.is_believed {
       opinion = deed.mind.opinion(reason.statement) else panic("a deed's reasons were believed")
-      line.add(" ({grounds(past, doer, reason.statement, opinion.source)})")
+      line.add(" ({grounds(in_thoughts_of(doer), doer, reason.statement, opinion.source)})")
     }
 
     lines.push(line + ".")
@@ -62,7 +62,8 @@ fn did(doer: Animal, action: Action) -> Text {
     :close_the_day(:sleep_soundly) => "left for supper, none the wiser"
     :close_the_day(:spread_the_tale) => "told everyone"
     :fly_to(giant) => "flew off to find {giant.animal.title}"
-    :say(_, listener, statement) => "told {listener.animal.title} that {past.say(statement)}"
+    :say(_, listener, statement) =>
+      "told {listener.animal.title} that {in_thoughts_of(doer).say(statement)}"
   }
 }
 

@@ -3,7 +3,7 @@ import ./beliefs { Verdict }
 import ./chronicle { Beat, Move, Reaction, Tug }
 import ./deeds { Condition, Deed }
 import ./dialogue { quote }
-import ./english { listed, names, past }
+import ./english { Voice, in_thoughts_of, listed, names }
 import ./evening
 import ./mind { Event }
 import ./savanna { Animal, Giant, Place, Sign }
@@ -22,6 +22,9 @@ pub fn narrate(beats: [Beat]) -> List<Text> {
       }
       :dropped_rope(animal) => paragraphs.push(["{animal.title} let the rope fall."])
       :tugged(tug) => paragraphs.append(tug_of_war(tug).map(paragraph => [paragraph]))
+      :came_face_to_face(place) => {
+        paragraphs.push(["And so, {place.at}, Elephant and Hippo came face to face."])
+      }
       :sun_set => paragraphs.push([evening.sunset])
       :giants_met(hare_is_there, parrot) =>
         paragraphs.push([evening.meeting(hare_is_there, parrot)])
@@ -184,7 +187,10 @@ fn declines(animal: Animal, unmet: [Condition]) -> Text {
 
 fn reacts(event: Event, reaction: Reaction) -> List<Text> {
   animal = reaction.animal
-  if event is :said(:animal(:elephant | :hippo), _) { return dialogue.sinks_in(reaction) }
+  if event is :said(:animal(:elephant | :hippo), heard) {
+    return dialogue.sinks_in(heard, reaction)
+  }
+
   var sentences = List<Text>()
   if reaction.verdict is some(verdict) {
     who = if reaction.is_hidden { "{animal.title}, in hiding," } else { "{animal.title}" }
@@ -197,7 +203,7 @@ fn reacts(event: Event, reaction: Reaction) -> List<Text> {
     if event is :said(_, heard) and heard == statement { continue }
     if not is_worth_telling(animal, statement) { continue }
     if notion.is_conclusion() {
-      conclusions.push(past.say(statement))
+      conclusions.push(in_thoughts_of(animal).say(statement))
     } else {
       impressions.push(statement)
     }
@@ -205,7 +211,7 @@ fn reacts(event: Event, reaction: Reaction) -> List<Text> {
 
   if not impressions.is_empty() {
     who = if sentences.is_empty() { animal.title } else { animal.he }
-    sentences.push("Now {who} thought {clauses(impressions)}.")
+    sentences.push("Now {who} thought {clauses(in_thoughts_of(animal), impressions)}.")
   }
 
   if not conclusions.is_empty() {
@@ -216,13 +222,13 @@ fn reacts(event: Event, reaction: Reaction) -> List<Text> {
 }
 
 // "there were melons, and that Hippo thought so too".
-fn clauses(statements: [Statement]) -> Text {
+fn clauses(voice: Voice, statements: [Statement]) -> Text {
   var parts = List<Text>()
   for statement in statements {
     if statement.thinkers is [thinker] and statements.has(statement.inner()) {
       parts.push("{thinker.title} thought so too")
     } else {
-      parts.push(past.say(statement))
+      parts.push(voice.say(statement))
     }
   }
 

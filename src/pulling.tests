@@ -7,7 +7,7 @@ const hand_out_rope = sting_both + "challenge hippo; forest; challenge elephant;
 
 test "a giant won't pull against a hare until it thinks that its rival doubts it" {
   expect reply("forest; challenge elephant").contains(
-    "Elephant would not, for he did not think Hippo thought Elephant was no stronger than a hare."
+    "Elephant would not, for he did not think Hippo thought he was no stronger than a hare."
   )
 
   // What Hippo really thinks is beside the point.

@@ -42,6 +42,7 @@ test "Parrot waits for a giant who is out" {
 const bring_elephant_to_hippo = "forest; lead elephant; river"
 
 test "giants who meet with nothing on their minds say nothing" {
+  expect reply(bring_elephant_to_hippo).contains("came face to face")
   expect not reply(bring_elephant_to_hippo).contains("\"")
 }
 

@@ -107,19 +107,28 @@ pub fn World.play(edit self, move: Move) {
 
   if @obstacle(move) is some(obstacle) { fail obstacle }
   @turn += 1
+  were_together = @are_giants_together()
   @make_move(move)
-  @let_animals_act()
+  @let_animals_act(were_together)
   while move is :wait_for_sunset and not @is_over() {
     @turn += 1
-    @let_animals_act()
+    @let_animals_act(@are_giants_together())
   }
 
   if @is_over() { @end_the_day() }
 }
 
-fn World.let_animals_act(edit self) {
+fn World.are_giants_together(self) -> Bool {
+  @situation(:elephant).in_sight.has(:hippo) and not @cast.is_hidden(:elephant)
+}
+
+fn World.let_animals_act(edit self, were_together: Bool) {
   for animal in Animal.all {
     _ = @act(animal, motives.daytime(@cast.mind(animal), @situation(animal)))
+  }
+
+  if @are_giants_together() and not were_together {
+    @chronicle.push(:came_face_to_face(@cast.position(:hippo).place))
   }
 
   @converse()
@@ -148,8 +157,8 @@ pub fn World.ending(self) -> Ending {
 
   if not @work.is_all_done() { return :unfinished }
   if @has_anyone(:chase_hare) { return :chased }
-  if @has_anyone(:spread_the_tale) { return :legend }
-  if @has_anyone(:hush_it_up) { :hushed_up } else { :unsuspected }
+  if not @has_anyone(:hush_it_up) { return :unsuspected }
+  if @has_anyone(:spread_the_tale) { :legend } else { :hushed_up }
 }
 
 fn World.make_move(edit self, move: Move) {
