@@ -10,6 +10,8 @@ pub type Command =
   | mind(Animal)
   | ask(Animal, Statement)  // Does the animal believe this?
   | why(Animal?)
+  | study(Animal)
+  | hint
   | help
   | topics
   | quit
@@ -31,11 +33,12 @@ pub const help = """
     sunset                wait out the rest of the day
   These take no time:
     look                  where everyone is
+    study ANIMAL          whom it believes, and what it takes to move it
     mind ANIMAL           what it believes, and what it thinks others believe
     does ANIMAL think...  as in: does elephant think hippo thinks he is weak
     why [ANIMAL]          the beliefs behind the latest deeds, or all of one's
     topics                what can be said
-    help, quit
+    hint, help, quit
   """
 
 pub fn parse(line: Str) -> Command {
@@ -70,6 +73,8 @@ pub fn parse(line: Str) -> Command {
     }
     ["why"] => :why(none)
     ["why", name] => :why(animal(name))
+    ["study", name] => :study(animal(name))
+    ["hint"] => :hint
     ["help"] => :help
     ["topics"] => :topics
     ["quit" | "exit"] => :quit

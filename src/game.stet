@@ -1,4 +1,5 @@
 // One sitting of the game, which turns each line that the player types into paragraphs to print.
+import ./advice
 import ./chronicle { Move }
 import ./commands { Command }
 import ./insight
@@ -39,6 +40,8 @@ fn Game.obey(edit self, command: Command) -> List<Text> {
     :mind(animal) => [insight.describe(@world.cast.mind(animal))]
     :ask(animal, statement) => [insight.answer(@world.cast.mind(animal), statement)]
     :why(animal) => reports.why(@world, animal)
+    :study(animal) => advice.study(@world.cast.mind(animal))
+    :hint => [advice.hint(@world)]
     :help => [commands.help]
     :topics => [reading.topics]
     :quit => {

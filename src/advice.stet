@@ -1,0 +1,101 @@
+// What Hare knows of his neighbors, and hints for a player who is stuck.
+import ./deeds { Urge }
+import ./english { present }
+import ./mind { Mind }
+import ./motives
+import ./savanna { Animal, Giant }
+import ./statements { Fact }
+import ./world { World }
+
+fn temperament(animal: Animal) -> Text {
+  match animal {
+    :elephant => "Elephant is vain. He will believe most of what he is told, but not in a lion until he sees some sign of one. As for what Hippo thinks, he won't take Hare's word. He must see or hear her learn it, or else have it from Parrot."
+    :hippo => "Hippo is anxious. She will believe in any danger, and any gossip about what Elephant thinks. But about food she trusts only her own eyes and nose, and Elephant knows that."
+    :parrot => "Parrot believes anything, but her gossip is first-hand. If she is there when a giant learns something that touches its rival, she flies off to tell the rival as soon as she is free, and the giants believe her. She also tells them about ropes and liars. At sunset she is in her tree at the waterhole, unless she is with Hare."
+  }
+}
+
+// The lists are the very conditions that the animal acts on, ticked by what it believes now.
+pub fn study(mind: Mind) -> List<Text> {
+  animal = mind.owner()
+  giant = animal.giant() else return [temperament(animal)]
+  [
+    temperament(animal),
+    checklist(mind, "dig up {animal.his} side of the field", motives.raid(giant)),
+    checklist(mind, "flatten {animal.his} side of the field", motives.bolt(giant)),
+    checklist(mind, "take the rope when challenged", motives.take_rope(giant)),
+    checklist(mind, "come after Hare at nightfall", motives.chase_hare()),
+  ]
+}
+
+fn checklist(mind: Mind, deed: Str, urge: Urge) -> Text {
+  he = mind.owner().he
+  lines = urge.conditions.map(condition => {
+    tick = if condition.is_met_by(mind) { "[x]" } else { "[ ]" }
+    thinks = if condition.is_believed { "thinks" } else { "doesn't think" }
+    "  {tick} {thinks} {present.say(condition.statement)}"
+  })
+
+  "Out of {urge.drive.name}, {he} will {deed} if {he}:\n{lines.join("\n")}"
+}
+
+pub fn hint(world: World) -> Text {
+  if world.is_over() {
+    return "Type \"undo\" to take back the last move, or \"again\" for a new day."
+  }
+
+  if world.work.is_all_done() { return evening_hint(world) }
+  for giant in Giant.all {
+    if setback(world, giant) is some(advice) { return advice }
+  }
+
+  if not world.work.is_cleared_by(:hippo) {
+    return "Hippo is the easier. Tell her that there is a lion, and then tell her what Elephant thinks about that. \"study hippo\" shows how far you have got."
+  }
+
+  if not world.work.is_cleared_by(:elephant) {
+    return "Elephant must see things for himself. Stage rinds where nobody is looking. Then hide him, lead Hippo to the rinds while he watches, and dismiss her. (Tracks can do it too, if he has overheard her being warned of a lion.)"
+  }
+
+  rope_hint(world)
+}
+
+fn setback(world: World, giant: Giant) -> Text? {
+  animal = giant.animal
+  mind = world.cast.mind(animal)
+  if world.cast.position(animal).stance is :cowering {
+    return "{animal.title} will stay in the thorns until somebody tells {animal.him} that the lion is gone."
+  }
+
+  if world.work.is_stump_out { return none }
+  objection =
+    try motives.take_rope(giant).unmet_by(mind).first_where(unmet => not unmet.is_believed)
+  "{animal.title} won't pull while {animal.he} thinks {present.say(objection.statement)}. You may have to \"undo\" a few moves."
+}
+
+fn rope_hint(world: World) -> Text {
+  for giant in Giant.all {
+    animal = giant.animal
+    slight = Fact.weak(giant).affirmed().thought_by(giant.rival().animal)
+    if not world.cast.mind(animal).believes(slight) {
+      return match giant {
+        :elephant => "Elephant needs his pride stung. Have him, or Parrot, overhear you telling Hippo that Elephant is weak."
+        :hippo => "Hippo needs her pride stung. Tell her that Elephant thinks she is weak, and mind that he doesn't hear you."
+      }
+    }
+
+    if not world.is_holding_rope(animal) {
+      return "Challenge {animal.title} {animal.home.at}, with nobody else there to see."
+    }
+  }
+
+  "Both ends are held. Go to the field, see that the rope is tied, and pull."
+}
+
+fn evening_hint(world: World) -> Text {
+  match world.cast.position(:parrot).stance {
+    :hidden if world.hare_at is :waterhole => "The stage is set. Wait for sunset."
+    :hidden => "Parrot is out of the way. But if she hears nothing, who will tell the tale?"
+    else => "The work is done, but at sunset the giants will compare notes. What they do next depends on whether they think Parrot has heard, which is not the same as whether she has."
+  }
+}

@@ -1,0 +1,38 @@
+import ./playing { good_day, played, reply, type_in }
+
+test "a study ticks off what the animal believes now" {
+  expect reply("river; tell hippo lion; study hippo").contains("""
+    Out of fear, she will flatten her side of the field if she:
+      [x] thinks a lion is on the prowl
+      [ ] thinks Elephant thinks a lion is on the prowl
+      [x] doesn't think Elephant thinks Hippo thinks a lion is on the prowl
+    """)
+}
+
+test "a player who does just as the hints say reaches the best ending" {
+  steps = [
+    ("Hippo is the easier", "river; tell hippo lion; tell hippo elephant thinks there is a lion"),
+    ("Hippo will stay in the thorns", "field; tell hippo the lion is gone"),
+    ("Elephant must see", "stage rinds; forest; hide elephant; river; lead hippo; field"),
+    ("Elephant must see", "dismiss hippo; wait"),
+    ("Elephant needs his pride", "waterhole; lead parrot; river; tell hippo elephant is weak"),
+    ("Elephant needs his pride", "dismiss parrot"),
+    ("Challenge Elephant", "forest; challenge elephant"),
+    ("Hippo needs her pride", "river; tell hippo elephant thinks she is weak"),
+    ("Challenge Hippo", "challenge hippo"),
+    ("Both ends are held", "field; tie; pull"),
+    ("The work is done", "waterhole; hide parrot"),
+    ("The stage is set", "sunset"),
+  ]
+
+  var game = played("")
+  for (hinted, moves) in steps {
+    expect type_in(edit game, "hint").starts_with(hinted)
+    _ = type_in(edit game, moves)
+  }
+
+  expect game.world.ending() == :legend
+}
+
+expect reply(good_day + "hint").starts_with("The work is done")
+expect reply("forest; stage tracks; hint").contains("while he thinks Hare is a liar")
