@@ -12,6 +12,9 @@ pub type Command =
   | why(Animal?)
   | study(Animal)
   | hint
+  | tale
+  | undo
+  | again
   | help
   | topics
   | quit
@@ -38,6 +41,8 @@ pub const help = """
     does ANIMAL think...  as in: does elephant think hippo thinks he is weak
     why [ANIMAL]          the beliefs behind the latest deeds, or all of one's
     topics                what can be said
+    tale                  the whole fable so far
+    undo, again           take back a move, or the whole day
     hint, help, quit
   """
 
@@ -75,6 +80,9 @@ pub fn parse(line: Str) -> Command {
     ["why", name] => :why(animal(name))
     ["study", name] => :study(animal(name))
     ["hint"] => :hint
+    ["tale"] => :tale
+    ["undo"] => :undo
+    ["again" | "restart"] => :again
     ["help"] => :help
     ["topics"] => :topics
     ["quit" | "exit"] => :quit

@@ -8,22 +8,18 @@ import ./reading
 import ./reports
 import ./world { World }
 
-pub type Game { pub readonly world: World, pub readonly has_quit: Bool = false }
+pub type Game {
+  pub readonly world: World,
+  earlier: List<World> = [],  // The world before each move, for undo.
+  pub readonly has_quit: Bool = false,
+}
 
 pub fn Game.new() -> Game { Game { world: World.new() } }
 
-pub fn Game.opening(self) -> List<Text> {
-  [
-    "WHAT ELEPHANT THINKS HIPPO THINKS",
-    "In the days when the animals still talked, Hare had a field. It was thorns from end to end, "
-      + "with a great black stump in the middle, and the rains were coming tomorrow. Hare had no "
-      + "hoe, no ox and no liking for work. He had a rope, and he had a ready tongue.",
-    "On one side of the field lived Elephant, in the forest. On the other lived Hippo, in the "
-      + "river. They met only at sunset, at the waterhole where Parrot lived, and neither did "
-      + "anything all day without wondering what the other would think.",
-    reports.status(@world),
-  ]
-}
+const goal = "You are Hare. Get the stump pulled and both sides of the field cleared by sunset, "
+  + "without doing any of it yourself. Try \"help\", \"study hippo\" or \"hint\"."
+
+pub fn Game.opening(self) -> List<Text> { narrator.prologue + [goal, reports.status(@world)] }
 
 pub fn Game.respond(edit self, line: Str) -> List<Text> {
   if line.is_blank() { return [] }
@@ -32,7 +28,7 @@ pub fn Game.respond(edit self, line: Str) -> List<Text> {
 }
 
 fn Game.obey(edit self, command: Command) -> List<Text> {
-  claim command is :move(_) or identical(@world, old @world)
+  claim command is :move(_) | :undo | :again or identical(@world, old @world)
 
   match command {
     :move(move) => @play(move)
@@ -42,6 +38,15 @@ fn Game.obey(edit self, command: Command) -> List<Text> {
     :why(animal) => reports.why(@world, animal)
     :study(animal) => advice.study(@world.cast.mind(animal))
     :hint => [advice.hint(@world)]
+    :tale => narrator.prologue + narrator.narrate(@world.chronicle)
+    :undo => {
+      @world = @earlier.pop() else return ["Nothing has happened yet."]
+      ["No, says the storyteller, that is not how it went.", reports.status(@world)]
+    }
+    :again => {
+      self = Game.new()
+      ["Some tell it another way. It was morning, and Hare had a field.", reports.status(@world)]
+    }
     :help => [commands.help]
     :topics => [reading.topics]
     :quit => {
@@ -52,7 +57,10 @@ fn Game.obey(edit self, command: Command) -> List<Text> {
 }
 
 fn Game.play(edit self, move: Move) -> List<Text> {
-  already_told = @world.chronicle.size
+  claim if (old @world).obstacle(move) is not none { identical(self, old self) }
+
+  before = copy @world
   @world.play(move) catch obstacle { return [reports.refusal(@world, obstacle)] }
-  narrator.narrate(@world.chronicle[already_told..]) + [reports.status(@world)]
+  @earlier.push(before)
+  narrator.narrate(@world.chronicle[before.chronicle.size..]) + [reports.status(@world)]
 }

@@ -1,4 +1,4 @@
-import ./playing { believes, played, reply }
+import ./playing { believes, good_day, played, reply }
 
 test "Hare walks to an animal and tells it something" {
   expect reply("go to the river; Tell Hippo that Elephant thinks you are weak.") == """
@@ -32,4 +32,18 @@ test "the day has 36 moves" {
 test "any line gets an answer" (line: Text) {
   var game = Game.new()
   expect game.respond(line).is_empty() == line.is_blank()
+}
+
+test "undo takes back one move, even the last of the day, and again takes back all" {
+  expect played(good_day + "sunset; undo").world == played(good_day).world
+  expect played("river; go river; look; undo").world == World.new()
+  expect reply("undo") == "Nothing has happened yet."
+  expect played(good_day + "again") == Game.new()
+}
+
+test "the tale is the fable as it finally went, without the player's questions" {
+  tale = reply("waterhole; undo;" + good_day + "look; sunset; tale")
+  expect tale.starts_with("WHAT ELEPHANT") and tale.contains("MORAL")
+  expect tale.contains("the stump was pulled")
+  expect not tale.contains("Hare strolled") and not tale.contains("moves until sunset")
 }

@@ -9,6 +9,12 @@ import ./mind { Event }
 import ./savanna { Animal, Giant, Place, Sign }
 import ./statements { Statement }
 
+pub const prologue: List<Text> = [
+  "WHAT ELEPHANT THINKS HIPPO THINKS",
+  "In the days when the animals still talked, Hare had a field. It was thorns from end to end, with a great black stump in the middle, and the rains were coming that night. Hare had no hoe, no ox and no liking for work. He had a rope, and he had a ready tongue.",
+  "On one side of the field lived Elephant, in the forest. On the other lived Hippo, in the river. They met only at sunset, at the waterhole where Parrot lived, and neither did anything all day without wondering what the other would think.",
+]
+
 // Each action begins a paragraph, and what the witnesses made of it follows in the same one.
 pub fn narrate(beats: [Beat]) -> List<Text> {
   var paragraphs = List<List<Text>>()

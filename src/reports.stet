@@ -14,7 +14,10 @@ pub fn clock(turn: Turn) -> Text {
 }
 
 pub fn status(world: World) -> Text {
-  if world.is_over() { return "[The tale is told.]" }
+  if world.is_over() {
+    return "[The end. You can still ask why, hear the whole tale, undo, play again or quit.]"
+  }
+
   left = turns_in_a_day - world.turn
   "[{clock(world.turn)}, {world.hare_at.at}. {left.with_noun("move", "moves")} until sunset.]"
 }
