@@ -49,6 +49,12 @@ pub type World {
   pub readonly signs: List<(Sign, Place)> = [],
   pub readonly chronicle: List<Beat> = [],
 }
+  // Work that is done stays done.
+  claim every method {
+    (@work.is_stump_out or not (old @work).is_stump_out)
+      and (@work.is_forest_side_clear or not (old @work).is_forest_side_clear)
+      and (@work.is_river_side_clear or not (old @work).is_river_side_clear)
+  }
 
 pub fn World.new() -> World { World { cast: Cast.new() } }
 
