@@ -1,4 +1,5 @@
 // The words that the narrator gives to the animals when they talk to each other.
+import ./beliefs { Belief }
 import ./chronicle { Reaction }
 import ./deeds { Remark }
 import ./english { Voice, capitalized }
@@ -17,7 +18,7 @@ pub fn line(speaker: Mind, remark: Remark, listener: Giant, statement: Statement
   loudly = if speaker.owner() is :elephant { "trumpeted" } else { "bellowed" }
   match remark {
     :gossip => "\"Have you heard, {listener.animal.title}?\" shrieked Parrot. \"{words}!\""
-    :accusation if speaker.believes(statement.thought_by(listener.animal)) => {
+    :accusation if has_heard_it_from(speaker, listener, statement) => {
       "\"{words},\" {name} agreed, \"from one end to the other.\""
     }
     :accusation | :denial => "\"{words}!\" {loudly} {name}."
@@ -25,6 +26,11 @@ pub fn line(speaker: Mind, remark: Remark, listener: Giant, statement: Statement
     :boast => "\"{words}!\" {loudly} {name}, and stamped so that the ground jumped."
     :confession => confession(speaker, listener)
   }
+}
+
+fn has_heard_it_from(speaker: Mind, listener: Giant, statement: Statement) -> Bool {
+  speaker.opinion(statement.thought_by(listener.animal))
+    == Belief { is_true: statement.is_true, source: :reported(:animal(listener.animal)) }
 }
 
 // The giants often have the same complaint, so each has its own way of putting it.

@@ -188,7 +188,7 @@ fn declines(animal: Animal, unmet: [Condition]) -> Text {
   objections = unmet.filter(condition => not condition.is_believed)
   told = if objections.is_empty() { copy unmet } else { objections }
   reasons = told.map(reason => english.held(animal, reason.statement, not reason.is_believed))
-  "{animal.title} would not, for {listed(reasons)}."
+  "But {animal.title} would not, for {listed(reasons)}."
 }
 
 fn reacts(event: Event, reaction: Reaction) -> List<Text> {

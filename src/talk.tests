@@ -68,3 +68,10 @@ test "giants who take each other for liars learn nothing from meeting" {
   game = played(feud + "tell hippo elephant thinks you are weak;" + bring_elephant_to_hippo)
   expect not believes(game, each(Animal.elephant, Animal.hippo), "hare is a liar")
 }
+
+test "a giant only agrees with what it has heard the other say" {
+  assembled = reply(bring_elephant_to_hippo + "; stage tracks")
+  expect not assembled.contains("Elephant agreed")
+  quarrel = reply(bring_elephant_to_hippo + "; tell hippo elephant is weak")
+  expect quarrel.count("Hare is a liar") == 2 and quarrel.count(" agreed") <= 1
+}
