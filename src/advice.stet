@@ -9,9 +9,22 @@ import ./world { World }
 
 fn temperament(animal: Animal) -> Text {
   match animal {
-    :elephant => "Elephant is vain. He will believe most of what he is told, but not in a lion until he sees some sign of one. As for what Hippo thinks, he won't take Hare's word. He must see or hear her learn it, or else have it from Parrot."
-    :hippo => "Hippo is anxious. She will believe in any danger, and any gossip about what Elephant thinks. But about food she trusts only her own eyes and nose, and Elephant knows that."
-    :parrot => "Parrot believes anything, but her gossip is first-hand. If she is there when a giant learns something that touches its rival, she flies off to tell the rival as soon as she is free, and the giants believe her. She also tells them about ropes and liars. At sunset she is in her tree at the waterhole, unless she is with Hare."
+    :elephant => {
+      "Elephant is vain. He will believe most of what he is told, but not in a lion until "
+        + "he sees some sign of one. As for what Hippo thinks, he won't take Hare's word. He "
+        + "must see or hear her learn it, or else have it from Parrot."
+    }
+    :hippo => {
+      "Hippo is anxious. She will believe in any danger, and any gossip about what "
+        + "Elephant thinks. But about food she trusts only her own eyes and nose, and Elephant "
+        + "knows that."
+    }
+    :parrot => {
+      "Parrot believes anything, but her gossip is first-hand. If she is there when a "
+        + "giant learns something that touches its rival, she flies off to tell the rival as "
+        + "soon as she is free, and the giants believe her. She also tells them about ropes "
+        + "and liars. At sunset she is in her tree at the waterhole, unless she is with Hare."
+    }
   }
 }
 
@@ -50,11 +63,14 @@ pub fn hint(world: World) -> Text {
   }
 
   if not world.work.is_cleared_by(:hippo) {
-    return "Hippo is the easier. Tell her that there is a lion, and then tell her what Elephant thinks about that. \"study hippo\" shows how far you have got."
+    return "Hippo is the easier. Tell her that there is a lion, and then tell her what Elephant "
+      + "thinks about that. \"study hippo\" shows how far you have got."
   }
 
   if not world.work.is_cleared_by(:elephant) {
-    return "Elephant must see things for himself. Stage rinds where nobody is looking. Then hide him, lead Hippo to the rinds while he watches, and dismiss her. (Tracks can do it too, if he has overheard her being warned of a lion.)"
+    return "Elephant must see things for himself. Stage rinds where nobody is looking. Then "
+      + "hide him, lead Hippo to the rinds while he watches, and dismiss her. (Tracks can do "
+      + "it too, if he has overheard her being warned of a lion.)"
   }
 
   rope_hint(world)
@@ -64,13 +80,15 @@ fn setback(world: World, giant: Giant) -> Text? {
   animal = giant.animal
   mind = world.cast.mind(animal)
   if world.cast.position(animal).stance is :cowering {
-    return "{animal.title} will stay in the thorns until somebody tells {animal.him} that the lion is gone."
+    return "{animal.title} will stay in the thorns until somebody tells {animal.him} that the "
+      + "lion is gone."
   }
 
   if world.work.is_stump_out { return none }
   objection =
     try motives.take_rope(giant).unmet_by(mind).first_where(unmet => not unmet.is_believed)
-  "{animal.title} won't pull while {animal.he} thinks {present.say(objection.statement)}. You may have to \"undo\" a few moves."
+  "{animal.title} won't pull while {animal.he} thinks "
+    + "{present.say(objection.statement)}. You may have to \"undo\" a few moves."
 }
 
 fn rope_hint(world: World) -> Text {
@@ -79,8 +97,14 @@ fn rope_hint(world: World) -> Text {
     slight = Fact.weak(giant).affirmed().thought_by(giant.rival().animal)
     if not world.cast.mind(animal).believes(slight) {
       return match giant {
-        :elephant => "Elephant needs his pride stung. Have him, or Parrot, overhear you telling Hippo that Elephant is weak."
-        :hippo => "Hippo needs her pride stung. Tell her that Elephant thinks she is weak, and mind that he doesn't hear you."
+        :elephant => {
+          "Elephant needs his pride stung. Have him, or Parrot, overhear you telling Hippo "
+            + "that Elephant is weak."
+        }
+        :hippo => {
+          "Hippo needs her pride stung. Tell her that Elephant thinks she is weak, and mind "
+            + "that he doesn't hear you."
+        }
       }
     }
 
@@ -96,6 +120,10 @@ fn evening_hint(world: World) -> Text {
   match world.cast.position(:parrot).stance {
     :hidden if world.hare_at is :waterhole => "The stage is set. Wait for sunset."
     :hidden => "Parrot is out of the way. But if she hears nothing, who will tell the tale?"
-    else => "The work is done, but at sunset the giants will compare notes. What they do next depends on whether they think Parrot has heard, which is not the same as whether she has."
+    else => {
+      "The work is done, but at sunset the giants will compare notes. What they do next "
+        + "depends on whether they think Parrot has heard, which is not the same as whether "
+        + "she has."
+    }
   }
 }

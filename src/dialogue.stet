@@ -67,12 +67,14 @@ fn set_piece(speaker: Animal, remark: Remark, fact: Fact) -> Str? {
 fn confession(speaker: Mind, listener: Giant) -> Text {
   owner = speaker.owner()
   if speaker.believes(Fact.took_rope(listener).affirmed()) {
-    return "\"You took a rope from him?\" said {owner.title} slowly. \"So did I. {capitalized(owner.home.at)}.\""
+    return "\"You took a rope from him?\" said {owner.title} slowly. \"So did I. "
+      + "{capitalized(owner.home.at)}.\""
   }
 
   lowered = "{owner.title} lowered {owner.his} voice."
   if speaker.believes(Fact.weak(listener.rival()).affirmed()) {
-    "{lowered} \"Be careful of that hare. I took a rope from him today, and I could not shift him.\""
+    "{lowered} \"Be careful of that hare. I took a rope from him today, and I could not "
+      + "shift him.\""
   } else {
     "{lowered} \"I took a rope from that hare today, and I am not easy about it.\""
   }

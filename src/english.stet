@@ -94,7 +94,8 @@ pub fn Voice.say(self, statement: Statement) -> Text {
 
 // "he thought …", or "he did not think …".
 pub fn held(holder: Animal, statement: Statement, is_believed: Bool) -> Text {
-  "{holder.he} {if is_believed { "thought" } else { "did not think" }} {in_thoughts_of(holder).say(statement)}"
+  verb = if is_believed { "thought" } else { "did not think" }
+  "{holder.he} {verb} {in_thoughts_of(holder).say(statement)}"
 }
 
 pub fn capitalized(sentence: Str) -> Text {

@@ -11,8 +11,13 @@ import ./statements { Statement }
 
 pub const prologue: List<Text> = [
   "WHAT ELEPHANT THINKS HIPPO THINKS",
-  "In the days when the animals still talked, Hare had a field. It was thorns from end to end, with a great black stump in the middle, and the rains were coming that night. Hare had no hoe, no ox and no liking for work. He had a rope, and he had a ready tongue.",
-  "On one side of the field lived Elephant, in the forest. On the other lived Hippo, in the river. They met only at sunset, at the waterhole where Parrot lived, and neither did anything all day without wondering what the other would think.",
+  "In the days when the animals still talked, Hare had a field. It was thorns from end "
+    + "to end, with a great black stump in the middle, and the rains were coming that "
+    + "night. Hare had no hoe, no ox and no liking for work. He had a rope, and he had a "
+    + "ready tongue.",
+  "On one side of the field lived Elephant, in the forest. On the other lived Hippo, "
+    + "in the river. They met only at sunset, at the waterhole where Parrot lived, and "
+    + "neither did anything all day without wondering what the other would think.",
 ]
 
 // Each action begins a paragraph, and what the witnesses made of it follows in the same one.
@@ -73,12 +78,15 @@ fn hare_moves(move: Move, found: [Animal]) -> Text {
     :lead(animal) =>
       "\"Walk with me, {animal.title},\" said Hare. \"There is something you should see.\""
     :hide(animal) => {
-      "\"Follow me, {animal.title}, and keep out of sight,\" said Hare, \"and you will hear what is said behind your back.\""
+      "\"Follow me, {animal.title}, and keep out of sight,\" said Hare, \"and you will "
+        + "hear what is said behind your back.\""
     }
     :dismiss(animal) => "\"That is all, {animal.title},\" said Hare. \"Don't let me keep you.\""
     :stage(sign) => staging(sign)
     :challenge(giant) => {
-      "\"{giant.animal.title},\" said Hare, \"I could pull you clean out of {giant.animal.home.title}. Take this rope. I shall be on the far end, and when it twitches, pull if you dare.\""
+      "\"{giant.animal.title},\" said Hare, \"I could pull you clean out of "
+        + "{giant.animal.home.title}. Take this rope. I shall be on the far end, and when it "
+        + "twitches, pull if you dare.\""
     }
     :tie => "Hare took the middle of the rope three times round the stump, and tied it off."
     :pull =>
@@ -90,9 +98,18 @@ fn hare_moves(move: Move, found: [Animal]) -> Text {
 
 fn staging(sign: Sign) -> Text {
   match sign {
-    :tracks => "Hare bunched his four paws together and jumped, and jumped again, until a very large lion had walked by."
-    :rinds => "Hare scattered some old gourd shells, wetted them, and stuck each with a thorn from his own field."
-    :furrows => "Hare scraped two long furrows, such as great heels might leave, and trod his own small prints ahead of them."
+    :tracks => {
+      "Hare bunched his four paws together and jumped, and jumped again, until a very "
+        + "large lion had walked by."
+    }
+    :rinds => {
+      "Hare scattered some old gourd shells, wetted them, and stuck each with a thorn from "
+        + "his own field."
+    }
+    :furrows => {
+      "Hare scraped two long furrows, such as great heels might leave, and trod his own "
+        + "small prints ahead of them."
+    }
   }
 }
 
@@ -125,16 +142,26 @@ fn animal_acts(deed: Deed) -> Text {
   match deed.urge.action {
     :follow_hare(stance) => follows(doer, stance is :hidden)
     :go_home if deed.urge.drive is :pride => {
-      "{doer.title} would not be seen trailing after a liar, and went back to {doer.his} own affairs."
+      "{doer.title} would not be seen trailing after a liar, and went back to {doer.his} "
+        + "own affairs."
     }
     :go_home => "{doer.title} remembered {doer.his} stomach, and went home to {doer.home.title}."
     :raid(giant) => raids(giant)
     :bolt(giant) => bolts(giant)
-    :take_rope(:elephant) => "On any other day Elephant would have laughed. But Hippo, he thought, would say that he had been afraid. He wound the rope twice round his trunk."
-    :take_rope(:hippo) => "On any other day Hippo would have yawned. But Elephant, she thought, would say that he had always known it. She clamped the rope in her teeth."
+    :take_rope(:elephant) => {
+      "On any other day Elephant would have laughed. But Hippo, he thought, would say that "
+        + "he had been afraid. He wound the rope twice round his trunk."
+    }
+    :take_rope(:hippo) => {
+      "On any other day Hippo would have yawned. But Elephant, she thought, would say that "
+        + "he had always known it. She clamped the rope in her teeth."
+    }
     :heave(:elephant) => "In the forest, Elephant thought of Hippo's smirk, and heaved."
     :heave(:hippo) => "At the river, Hippo thought of Elephant's sneer, and heaved."
-    :fly_to(giant) => "Parrot knew something that she did not think {giant.animal.title} knew, and it itched. She flew off to {giant.animal.home.title}."
+    :fly_to(giant) => {
+      "Parrot knew something that she did not think {giant.animal.title} knew, and it "
+        + "itched. She flew off to {giant.animal.home.title}."
+    }
     :go_to_drink => evening.arrives(doer)
     :close_the_day(resolve) => evening.resolves(doer, resolve)
     :say(remark, listener, statement) => dialogue.line(deed.mind, remark, listener, statement)
@@ -144,33 +171,58 @@ fn animal_acts(deed: Deed) -> Text {
 fn tug_of_war(tug: Tug) -> List<Text> {
   match tug {
     :stump_came_out => [
-      "The rope rose out of the grass and sang. The stump leaned toward the forest. The stump leaned toward the river. Back and forth it went, with roots snapping like thunder, until it leapt from the ground like a tooth.",
+      "The rope rose out of the grass and sang. The stump leaned toward the forest. The "
+        + "stump leaned toward the river. Back and forth it went, with roots snapping like "
+        + "thunder, until it leapt from the ground like a tooth.",
       "* And so the stump was pulled. *",
       "Neither giant had gained a step. They let go and lay puffing, each marveling at that hare.",
     ]
     :stalemate => [
-      "The rope rose out of the grass and sang, a hand's breadth from the stump, to which nobody had tied it. It was the greatest tug-of-war there ever was, and it moved nothing at all.",
+      "The rope rose out of the grass and sang, a hand's breadth from the stump, to which "
+        + "nobody had tied it. It was the greatest tug-of-war there ever was, and it moved "
+        + "nothing at all.",
     ]
     :stump_held(giant) => [
-      "The stump creaked, but a stump must be rocked from both sides. {giant.animal.title} pulled until {giant.animal.he} saw stars, and never gained a step.",
+      "The stump creaked, but a stump must be rocked from both sides. {giant.animal.title} "
+        + "pulled until {giant.animal.he} saw stars, and never gained a step.",
     ]
     :came_slack(giant) => [
-      "{giant.animal.title} went over backward, and the whole rope came snaking after, with nobody on the end of it.",
+      "{giant.animal.title} went over backward, and the whole rope came snaking after, "
+        + "with nobody on the end of it.",
     ]
   }
 }
 
 fn raids(giant: Giant) -> Text {
   match giant {
-    :elephant => "\"So Hippo knows of melons,\" thought Elephant, \"and does not know that I know. She will have them by morning, unless I have them first.\" He stole away to the field, and ploughed it with his tusks, and flung whole thorn bushes over his shoulder."
-    :hippo => "\"So Elephant knows of melons,\" thought Hippo, \"and does not know that I know. He will never think of me.\" She stole away to the field, opened that great mouth, and went up and down it like a scythe, rooting as she went."
+    :elephant => {
+      "\"So Hippo knows of melons,\" thought Elephant, \"and does not know that I know. "
+        + "She will have them by morning, unless I have them first.\" He stole away to the "
+        + "field, and ploughed it with his tusks, and flung whole thorn bushes over his "
+        + "shoulder."
+    }
+    :hippo => {
+      "\"So Elephant knows of melons,\" thought Hippo, \"and does not know that I know. He "
+        + "will never think of me.\" She stole away to the field, opened that great mouth, and "
+        + "went up and down it like a scythe, rooting as she went."
+    }
   }
 }
 
 fn bolts(giant: Giant) -> Text {
   match giant {
-    :elephant => "\"A lion,\" thought Elephant, \"and even Hippo thinks so, and she need never know why I left.\" He left at a run, for the one place where no lion will follow. He hit the thorns of Hare's field with his ears out, trampled round and round, and stood there trembling."
-    :hippo => "\"A lion,\" thought Hippo, \"and if even Elephant thinks so, it is a big one. And he need never know why I left.\" She bolted for the one place where no lion will follow. She went through the thorns of Hare's field like a boulder, rolled twice, and lay there quaking."
+    :elephant => {
+      "\"A lion,\" thought Elephant, \"and even Hippo thinks so, and she need never know "
+        + "why I left.\" He left at a run, for the one place where no lion will follow. He hit "
+        + "the thorns of Hare's field with his ears out, trampled round and round, and stood "
+        + "there trembling."
+    }
+    :hippo => {
+      "\"A lion,\" thought Hippo, \"and if even Elephant thinks so, it is a big one. And "
+        + "he need never know why I left.\" She bolted for the one place where no lion will "
+        + "follow. She went through the thorns of Hare's field like a boulder, rolled twice, "
+        + "and lay there quaking."
+    }
   }
 }
 

@@ -68,7 +68,8 @@ pub const topics = """
     Elephant is weak              Parrot is a liar
     Hippo ate the melons          Hippo took the rope
     the rope is tied              Hare is on the rope
-  Any may have a "not" or another name, and any may follow "Hippo thinks" or "Elephant thinks Hippo thinks", as deep as you like.
+  Any may have a "not" or another name, and any may follow "Hippo thinks" or
+  "Elephant thinks Hippo thinks", as deep as you like.
   """
 
 fn plain_statement(words: [Text]) -> Statement? {

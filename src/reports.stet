@@ -66,7 +66,10 @@ pub fn refusal(world: World, obstacle: Obstacle) -> Text {
     :cover_taken(by) => "There is only cover for one, and {by.title} has it."
     :already_staged(sign) => "{capitalized(sign.title)} are here already."
     :busy(animal) => "{animal.title} isn't going anywhere just now."
-    :not_at_home(giant) => "The rope runs from the forest to the river, so {giant.animal.title} has to be challenged {giant.animal.home.at}."
+    :not_at_home(giant) => {
+      "The rope runs from the forest to the river, so {giant.animal.title} has to be "
+        + "challenged {giant.animal.home.at}."
+    }
     :not_at_the_stump => "Hare has to be at the stump for that, in the field."
     :already_tied => "The rope is tied already."
     :nobody_on_rope => "Nobody is holding the rope, and Hare is certainly not going to pull it."
