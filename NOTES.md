@@ -11,3 +11,18 @@
 4. The work is only ever done by the giants, and work that is done stays done.
 5. However the day goes, it ends with the giants meeting to compare notes.
 6. A line that the game doesn't understand, a move that can't be made and a question all cost no time and change nothing.
+
+## Other rules that a player would notice
+- Every place is one move from every other. In a turn Hare moves, then Elephant, Hippo and Parrot may each act once, and then those who are together talk.
+- The narrator and the player know everything, even what happens where Hare isn't.
+- Only one animal can hide at a time, and not while another is looking. Talking to a hidden animal doesn't give it away. Nobody notices a whisper, or an invitation to follow.
+- What an animal saw, worked out or heard first-hand beats signs and hearsay. Between signs and hearsay, the latest wins.
+- Hare is caught as a liar if he is seen faking a sign, contradicts what his listener saw, invents a thought for his listener, or is later shown wrong. An insult isn't counted as a lie.
+- A known liar is never believed or followed again, but what he said earlier isn't unlearned.
+- A sign stays where it was left, and works on each animal once. It means nothing to one who saw it made.
+- Each giant clears only its own side of the field, and won't head for the thorns under the other's eye. One that digs and finds no melons blames the other.
+- A frightened giant stays in the thorns until it stops believing in the lion, or until sunset.
+- The stump needs both giants and a tied rope. A giant that has pulled in vain thinks itself weak, and won't pull again while it does.
+- The giants compare notes whenever they are openly together, and not just at sunset. Nobody makes the same remark to the same listener twice.
+- A giant that has found Hare out comes after him only if it thinks that Parrot knows.
+- Nothing is random, and nothing is saved between runs.
