@@ -14,6 +14,11 @@ pub type Source =
   | caught_in(lie: Statement)
   | caught_faking(Sign)
 
+// Whether the animal worked it out for itself.
+pub fn Source.is_conclusion(self) -> Bool {
+  self is :concluded(_) | :caught_in(_) | :caught_faking(_)
+}
+
 pub data Belief { is_true: Bool, source: Source }
 
 // What a listener makes of something that it hears.
@@ -34,6 +39,11 @@ table needs_sign(listener: Animal, fact: Fact) -> Bool {
 fn takes_gossip_from_hare(listener: Animal) -> Bool { listener is :hippo }
 
 pub type Beliefs { pub readonly owner: Animal, by_fact: Map<Fact, Belief> }
+  // Nobody works out that it is itself a liar. This covers the pictures of other minds too, at any
+  // depth, since each has Beliefs of its own.
+  claim if @by_fact.get(:liar(:animal(@owner))) is some(held) {
+    not (held.is_true and held.source.is_conclusion())
+  }
 
 pub fn Beliefs.new(owner: Animal) -> Beliefs {
   var beliefs = Beliefs { owner, by_fact: Map() }
@@ -62,6 +72,8 @@ pub fn Beliefs.learned(self) -> List<(Statement, Source)> {
 
 // A belief that's already held keeps the source that first gave it.
 pub fn Beliefs.hold(edit self, fact: Fact, is_true: Bool, take source: Source) {
+  proved require not (fact == :liar(:animal(@owner)) and is_true and source.is_conclusion())
+
   if not @has(fact, is_true) { @by_fact[fact] = Belief { is_true, source } }
 }
 
@@ -136,6 +148,8 @@ pub fn Beliefs.accept(edit self, speaker: Speaker, statement: Statement) {
 
 // Learns a fact for certain, which shows up whoever had said otherwise.
 pub fn Beliefs.discover(edit self, fact: Fact, is_true: Bool, take source: Source) {
+  proved require not (fact == :liar(:animal(@owner)) and is_true and source.is_conclusion())
+
   was = @about(fact)
   @by_fact[fact] = Belief { is_true, source }
   if was is some(Belief { source: :told(teller), .. }) and was?.is_true != is_true {

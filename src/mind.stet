@@ -158,7 +158,7 @@ pub data Notion { statement: Statement, source: Source }
 
 // Whether the animal worked this out for itself.
 pub fn Notion.is_conclusion(self) -> Bool {
-  @statement.thinkers.is_empty() and @source is :concluded(_) | :caught_in(_) | :caught_faking(_)
+  @statement.thinkers.is_empty() and @source.is_conclusion()
 }
 
 // All that the animal has come to believe today, about others' minds as far as `depth` deep.
