@@ -1,16 +1,17 @@
 # Notes
 
 ## Open questions
-- The spec names only Hare and the two giants. Earshot is dull with just two listeners, so there is a third, Parrot, who carries gossip. Is she welcome?
-- Hare has no modeled mind, since his beliefs and motives are the player's. The rules below are about the other three.
+None.
 
 ## Rules that must always hold
+These are about Elephant, Hippo and Parrot. Hare has no mind of his own, since it's the player's.
 1. An animal's beliefs change only through what it sees, hears or concludes from them. One that is out of earshot learns nothing.
 2. Seeing something in secret never changes what others think the watcher knows.
 3. Every action can be explained by the beliefs that its doer held at the time.
 4. The work is only ever done by the giants, and work that is done stays done.
 5. However the day goes, it ends with the giants meeting to compare notes.
 6. A line that the game doesn't understand, a move that can't be made and a question all cost no time and change nothing.
+7. Nobody concludes that it is itself a liar, or pictures another concluding so, at any depth.
 
 ## Other rules that a player would notice
 - Every place is one move from every other. In a turn Hare moves, then Elephant, Hippo and Parrot may each act once, and then those who are together talk.
@@ -18,6 +19,7 @@
 - Only one animal can hide at a time, and not while another is looking. Talking to a hidden animal doesn't give it away. Nobody notices a whisper, or an invitation to follow.
 - What an animal saw, worked out or heard first-hand beats signs and hearsay. Between signs and hearsay, the latest wins.
 - Hare is caught as a liar if he is seen faking a sign, contradicts what his listener saw, invents a thought for his listener, or is later shown wrong. An insult isn't counted as a lie.
+- An animal that repeats false gossip may be thought a liar by others. Gossip that an animal thinks itself a liar is weighed like any other.
 - A known liar is never believed or followed again, but what he said earlier isn't unlearned.
 - A sign stays where it was left, and works on each animal once. It means nothing to one who saw it made.
 - Each giant clears only its own side of the field, and won't head for the thorns under the other's eye. One that digs and finds no melons blames the other.

@@ -34,6 +34,7 @@ An animal pictures another's mind by replaying the scenes at which it saw the ot
 - A scene leaves every other animal's mind just the same whether a watcher was hidden there or was somewhere else. An animal's picture of another stays as it was after any scene at which that other wasn't seen, didn't speak and wasn't said to think something.
 - Every deed comes with reasons, which start from something believed, and all are true of the mind that its doer has as it is carried out. An animal that is offered a deed for which it has all the reasons doesn't stand idle.
 - In weighing talk, an animal never finds for a known liar, or for another's word about its own strength, deeds or thoughts. That it then abides by the finding is only tested.
+- No animal works out that it is itself a liar, and no picture of one does, at any depth.
 - No move undoes work that is done.
 - A move that is refused changes nothing, and a question leaves the day as it was. Which moves are refused, and that a misunderstood line changes nothing, are only tested.
 

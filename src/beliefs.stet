@@ -187,6 +187,7 @@ pub fn Beliefs.count_rope_ends(edit self) {
   }
 }
 
+// An animal that finds its own words false knows that it meant them.
 pub fn Beliefs.call_liar(edit self, speaker: Speaker, lie: Statement) {
-  @hold(:liar(speaker), true, :caught_in(lie))
+  if speaker != :animal(@owner) { @hold(:liar(speaker), true, :caught_in(lie)) }
 }
