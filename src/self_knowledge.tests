@@ -68,3 +68,71 @@ test "gossip that an animal thinks itself a liar is weighed like any other" {
 
   expect reply("forest; tell elephant hippo thinks hippo is a liar").contains("a hare's word")
 }
+
+test "flattery is no news to a giant" {
+  expect reply("forest; tell elephant you are strong") == """
+    "You are stronger than a hare," Hare told Elephant. Elephant knew that already.
+    [6:40, in the forest. 34 moves until sunset.]
+    """
+
+  expect reply("forest; tell elephant you are strong; does elephant think he is strong")
+    == "Yes. Elephant thinks Elephant is stronger than a hare (he always has)."
+  expect reply("forest; tell elephant you are strong; mind elephant")
+    == "Nothing has entered Elephant's head today."
+}
+
+test "an animal knows its own deeds, honesty and thoughts, and learns nothing from hearing them" {
+  day = "river; tell hippo there is a lion; tell hippo elephant thinks there are melons;"
+  words = each(
+    "you think there is a lion",
+    "you did not eat the melons",
+    "you are not a liar",
+    "you did not take the rope",
+    "you think you are not a liar",
+    "you think you did not take the rope",
+    "you think elephant thinks there are melons",
+    "you think elephant thinks elephant is not a liar",
+  )
+
+  speech = "{each("tell", "whisper")} hippo {words}"
+  expect reply(day + speech).contains(" Hippo knew that already.\n")
+  expect reply(day + "does hippo think {words}").starts_with("Yes.")
+  expect reply(day + speech + "; mind hippo") == reply(day + "mind hippo")
+}
+
+test "a secret listener knows it already, or knows better" {
+  day = "forest; hide elephant; river; tell hippo elephant is strong"
+  expect reply(day).contains("Hippo believed it. Elephant, in hiding, knew that already.\n")
+  expect reply(day + "; tell hippo elephant is weak").contains(
+    "Elephant, in hiding, knew better. Now he thought Hippo thought he was no stronger than a hare."
+  )
+}
+
+test "a giant that has pulled in vain knows that it's weak, and that it took the rope" {
+  day = "river; tell hippo elephant thinks you are weak; challenge hippo; field; tie; pull; river;"
+  expect reply(day + "tell hippo you are weak").contains("Hippo knew that already.")
+  expect reply(day + "tell hippo you took the rope").contains("Hippo knew that already.")
+  expect reply(day + "tell hippo you are strong").contains("Hippo knew better.")
+  expect reply(day + "tell hippo you did not take the rope").contains("Hippo knew better.")
+}
+
+test "it's the same when Parrot or a giant speaks" {
+  expect reply("waterhole; lead parrot; forest; tell elephant melons; lead elephant; river")
+    .contains("melons under the thorns!\" Elephant knew that already. Hippo believed it.")
+  expect reply(good_day + "sunset")
+    .contains("\"No stronger than a hare, is it?\" Hippo knew that already.\n")
+}
+
+test "a listener that disagrees still says so, and a known liar still isn't listened to" {
+  expect reply("forest; tell elephant you are {each("weak", "a liar")}").contains("knew better.")
+  expect reply("forest; tell elephant you think hippo thinks lion").contains("knew better.")
+  caught = "forest; tell elephant you think there is a lion"
+  expect reply(caught).contains("knew for a fact that this was false. So Hare was a liar")
+  expect reply(caught + "; tell elephant you are strong").contains("would not listen to a liar.")
+}
+
+test "gossip that a giant thinks well of itself is listed with its teller" {
+  words = each("is not a liar", "did not take the rope")
+  expect reply("river; tell hippo elephant thinks elephant {words}; mind hippo")
+    == "Hippo thinks:\n  Elephant thinks Elephant {words} (on Hare's word)"
+}
