@@ -32,6 +32,11 @@ pub data Reaction { animal: Animal, is_hidden: Bool, verdict: Verdict?, news: Li
 pub const told_depth = 2
 
 pub fn reaction(event: Event, before: Mind, after: Mind, is_hidden: Bool) -> Reaction {
+  // An animal is never said to know better about something that it believes, or to know it false.
+  claim if event is :said(_, heard) and result.verdict is some(:knows_better | :caught_lying) {
+    not before.believes(heard)
+  }
+
   var verdict: Verdict? = none
   if event is :said(speaker, statement) and speaker != :animal(before.owner()) {
     verdict = before.beliefs.weigh(speaker, statement)

@@ -2,9 +2,12 @@
 // NOTES.md.
 import random
 import ./game { Game }
+import ./insight
 import ./mind { Mind, Scene, gives_clue_about }
+import ./narrator
 import ./playing { good_day, type_in }
 import ./savanna { Speaker }
+import ./statements { Statement }
 
 const animals: List<Text> = ["elephant", "hippo", "parrot"]
 
@@ -20,9 +23,11 @@ const talk_of: List<Text> = [
   "hippo is a liar",
   "parrot is a liar",
   "hare is not a liar",
+  "you are not a liar",
   "the rope is tied",
   "hare is not on the rope",
   "hippo took the rope",
+  "you did not take the rope",
   "elephant ate the melons",
 ]
 
@@ -151,6 +156,30 @@ fn Audit.follow_scene(edit self, event: Event, witnesses: [Animal]) {
   }
 }
 
+fn concerns(statement: Statement, animal: Animal) -> Bool {
+  if statement.thinkers is [first, ..] { return first == animal }
+  match statement.fact {
+    :weak(giant) | :ate_melons(giant) | :took_rope(giant) => giant.animal == animal
+    :liar(liar) => liar == :animal(animal)
+    else => false
+  }
+}
+
+// What the narrator says of a listener agrees with what the player could have asked beforehand.
+fn Audit.check_telling(self, beat: Beat) {
+  :witnessed(:said(speaker, statement), reactions) = beat else return
+  told = narrator.narrate([:moved(:wait, []), beat]).join(" ")
+  for listener in reactions.map(reaction => reaction.animal) {
+    mind = @minds[Int(listener)]
+    who = listener.title + if @hiding.has(listener) { ", in hiding," } else { "" }
+    agrees = insight.answer(mind, statement).starts_with("Yes.")
+    listens = speaker != :animal(listener) and not mind.believes(Fact.liar(speaker).affirmed())
+    expect not (agrees and told.contains("{who} knew better."))
+    expect told.contains("{who} knew that already.")
+      == (agrees and listens and concerns(statement, listener))
+  }
+}
+
 test "every belief comes from a scene in earshot, and every deed from the beliefs of its moment" (
   seed: u32,
 ) {
@@ -162,6 +191,7 @@ test "every belief comes from a scene in earshot, and every deed from the belief
       :moved(move, _) => audit.follow_move(move)
       :did(deed, _) => audit.follow_deed(deed)
       :witnessed(event, reactions) => {
+        audit.check_telling(beat)
         audit.follow_scene(event, reactions.map(reaction => reaction.animal))
       }
       else => {}
