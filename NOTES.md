@@ -1,7 +1,7 @@
 # Notes
 
 ## Open questions
-None.
+- "Knew that already" holds whoever speaks, so it's also said in the giants' quarrels, where the narrator otherwise tells only the turning points. Is it wanted there?
 
 ## Rules that must always hold
 These are about Elephant, Hippo and Parrot. Hare has no mind of his own, since it's the player's.
@@ -12,6 +12,7 @@ These are about Elephant, Hippo and Parrot. Hare has no mind of his own, since i
 5. However the day goes, it ends with the giants meeting to compare notes.
 6. A line that the game doesn't understand, a move that can't be made and a question all cost no time and change nothing.
 7. Nobody concludes that it is itself a liar, or pictures another concluding so, at any depth.
+8. An animal is never said to know better about something that it believes.
 
 ## Other rules that a player would notice
 - Every place is one move from every other. In a turn Hare moves, then Elephant, Hippo and Parrot may each act once, and then those who are together talk.
@@ -19,6 +20,8 @@ These are about Elephant, Hippo and Parrot. Hare has no mind of his own, since i
 - Only one animal can hide at a time, and not while another is looking. Talking to a hidden animal doesn't give it away. Nobody notices a whisper, or an invitation to follow.
 - What an animal saw, worked out or heard first-hand beats signs and hearsay. Between signs and hearsay, the latest wins.
 - Hare is caught as a liar if he is seen faking a sign, contradicts what his listener saw, invents a thought for his listener, or is later shown wrong. An insult isn't counted as a lie.
+- A listener "knew that already" when it hears something that it believes about its own strength, deeds, honesty or thoughts, from anyone but a known liar. That's never a lie, and changes none of its own beliefs. "Elephant thinks you are weak" is about Elephant's thoughts, so it's gossip however often it's told.
+- Every animal knows that it isn't a liar, and a giant knows that it hasn't taken the rope until it does. Others picture it so too, until they see or hear that it thinks otherwise.
 - An animal that repeats false gossip may be thought a liar by others. Gossip that an animal thinks itself a liar is weighed like any other.
 - A known liar is never believed or followed again, but what he said earlier isn't unlearned.
 - A sign stays where it was left, and works on each animal once. It means nothing to one who saw it made.

@@ -26,6 +26,7 @@ pub type Verdict =
   | believed
   | distrusted  // The speaker is known for a liar.
   | knows_better
+  | knew_already  // It's about the listener itself, who agrees.
   | caught_lying
   | needs_sign     // Talk alone won't convince this animal of this fact.
   | needs_witness  // Hare's word isn't enough for what's in another's mind.
@@ -56,10 +57,24 @@ pub fn Beliefs.new(owner: Animal) -> Beliefs {
   beliefs
 }
 
-pub fn Beliefs.about(self, fact: Fact) -> Belief? { @by_fact.get(fact) }
+pub fn Beliefs.about(self, fact: Fact) -> Belief? {
+  @by_fact.get(fact) else @taken_for_granted(fact)
+}
+
+// An animal knows that it isn't a liar, and that it hasn't taken the rope until it does. These
+// aren't stored, so gossip that it thinks so is still put down to the teller.
+fn Beliefs.taken_for_granted(self, fact: Fact) -> Belief? {
+  is_about_self = match fact {
+    :liar(speaker) => speaker == :animal(@owner)
+    :took_rope(giant) => giant.animal == @owner
+    else => false
+  }
+
+  if is_about_self { Belief { is_true: false, source: :nature } } else { none }
+}
 
 pub fn Beliefs.has(self, fact: Fact, is_true: Bool = true) -> Bool {
-  @by_fact.get(fact) is some(belief) and belief.is_true == is_true
+  @about(fact) is some(belief) and belief.is_true == is_true
 }
 
 // The beliefs that the animal didn't wake up with.
@@ -74,13 +89,15 @@ pub fn Beliefs.learned(self) -> List<(Statement, Source)> {
 pub fn Beliefs.hold(edit self, fact: Fact, is_true: Bool, take source: Source) {
   proved require not (fact == :liar(:animal(@owner)) and is_true and source.is_conclusion())
 
-  if not @has(fact, is_true) { @by_fact[fact] = Belief { is_true, source } }
+  if @by_fact.get(fact)?.is_true != is_true { @by_fact[fact] = Belief { is_true, source } }
 }
 
 pub fn is_first_hand(speaker: Speaker, statement: Statement) -> Bool {
   speaker is :animal(animal) and statement.authority() == animal
 }
 
+// This can't see into pictures of other minds, so it finds :knows_better for talk of the owner even
+// where the owner agrees. Either way the talk is no news, and Mind.judge tells the two apart.
 pub fn Beliefs.weigh(self, speaker: Speaker, statement: Statement) -> Verdict {
   // Nobody takes the word of a known liar, or another's word about itself.
   claim if @has(:liar(speaker)) or statement.authority() == @owner { result is not :believed }

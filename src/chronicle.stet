@@ -39,7 +39,7 @@ pub fn reaction(event: Event, before: Mind, after: Mind, is_hidden: Bool) -> Rea
 
   var verdict: Verdict? = none
   if event is :said(speaker, statement) and speaker != :animal(before.owner()) {
-    verdict = before.beliefs.weigh(speaker, statement)
+    verdict = before.judge(speaker, statement)
   }
 
   known = before.notions(told_depth).map(notion => notion.statement)

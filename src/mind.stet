@@ -3,7 +3,7 @@
 // A picture of another's mind is itself a Mind. The animal makes it by replaying the scenes at
 // which it saw the other present, along with what it has been told the other thinks. So pictures
 // nest to any depth, and are wrong just where the animal missed something.
-import ./beliefs { Belief, Beliefs, Source, is_first_hand }
+import ./beliefs { Belief, Beliefs, Source, Verdict, is_first_hand }
 import ./savanna { Animal, Giant, Place, Sign, Speaker }
 import ./statements { Statement }
 
@@ -78,7 +78,25 @@ pub fn Mind.has_told(self, listener: Animal, statement: Statement) -> Bool {
   })
 }
 
+// What the animal would make of hearing this.
+pub fn Mind.judge(self, speaker: Speaker, statement: Statement) -> Verdict {
+  // It knew already just what it believes about itself, unless it's a known liar who says so.
+  spec is_about_self = statement.authority() == @owner()
+    or (statement.thinkers.is_empty() and statement.fact == :liar(:animal(@owner())))
+  claim (result is :knew_already)
+    == (is_about_self and @believes(statement) and not @beliefs.has(:liar(speaker)))
+
+  verdict = @beliefs.weigh(speaker, statement)
+  if verdict is :knows_better and @believes(statement) { :knew_already } else { verdict }
+}
+
 fn Mind.hear(edit self, speaker: Speaker, statement: Statement) {
+  // What the listener knew already isn't counted as a lie, and changes none of its own beliefs.
+  claim if (old self).judge(speaker, statement) is :knew_already {
+    identical(@beliefs, old @beliefs)
+  }
+
+  // This has no need of judge, which would replay other minds inside every replay of this one.
   verdict = @beliefs.weigh(speaker, statement)
   if verdict is :caught_lying { @beliefs.call_liar(speaker, statement) }
   if verdict is :distrusted | :caught_lying { return }

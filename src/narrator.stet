@@ -245,14 +245,15 @@ fn declines(animal: Animal, unmet: [Condition]) -> Text {
 
 fn reacts(event: Event, reaction: Reaction) -> List<Text> {
   animal = reaction.animal
-  if event is :said(:animal(:elephant | :hippo), heard) {
-    return dialogue.sinks_in(heard, reaction)
-  }
-
   var sentences = List<Text>()
   if reaction.verdict is some(verdict) {
     who = if reaction.is_hidden { "{animal.title}, in hiding," } else { "{animal.title}" }
     sentences.push("{who} {judges(animal, verdict)}.")
+  }
+
+  if event is :said(:animal(:elephant | :hippo), heard) {
+    if reaction.verdict == :knew_already { return sentences }
+    return dialogue.sinks_in(heard, reaction)
   }
 
   var impressions = List<Statement>(), conclusions = List<Text>()
@@ -298,6 +299,7 @@ fn judges(animal: Animal, verdict: Verdict) -> Text {
     :believed => "believed it"
     :distrusted => "would not listen to a liar"
     :knows_better => "knew better"
+    :knew_already => "knew that already"
     :caught_lying => "knew for a fact that this was false"
     :needs_sign => "would believe that when {animal.he} saw some sign of it"
     :needs_witness => "would not take a hare's word for what was in another's head"

@@ -118,7 +118,7 @@ test "a giant that has pulled in vain knows that it's weak, and that it took the
 
 test "it's the same when Parrot or a giant speaks" {
   expect reply("waterhole; lead parrot; forest; tell elephant melons; lead elephant; river")
-    .contains("melons under the thorns!\" Elephant knew that already. Hippo believed it.")
+    .contains("melons under the thorns!\" Elephant knew that already. Now he thought Hippo thought")
   expect reply(good_day + "sunset")
     .contains("\"No stronger than a hare, is it?\" Hippo knew that already.\n")
 }

@@ -66,3 +66,7 @@ expect_text 'Hare is in the field.'
 chain=$(repeated 500 'elephant thinks hippo thinks ')
 printf 'river\ntell hippo %s lion\ndoes hippo think %s lion\n' "$chain" "$chain" | "$PROGRAM" > out
 expect_text 'Yes. Hippo thinks Elephant thinks Hippo thinks'
+
+# An animal knows its own thought at that depth too.
+printf 'river\ntell hippo %s lion\ntell hippo you think %s lion\n' "$chain" "$chain" | "$PROGRAM" > out
+expect_text 'Hippo knew that already.'
