@@ -35,7 +35,7 @@ An animal pictures another's mind by replaying the scenes at which it saw the ot
 - Every deed comes with reasons, which start from something believed, and all are true of the mind that its doer has as it is carried out. An animal that is offered a deed for which it has all the reasons doesn't stand idle.
 - In weighing talk, an animal never finds for a known liar, or for another's word about its own strength, deeds or thoughts. That it then abides by the finding is only tested.
 - No animal works out that it is itself a liar, and no picture of one does, at any depth.
-- A listener is never recorded as knowing better about something that it believed when it heard it, or as catching a lie in it. It's judged to know a thing already just when that is about itself, it believes it, and the speaker isn't a known liar. Hearing such a thing changes none of its beliefs about plain facts, including who is a liar.
+- A listener is never recorded as knowing better about something that it believed when it heard it, or as catching a lie in it. It's judged to know a thing already just when that is about itself, it believes it, and the speaker isn't a known liar. Weighing such talk changes none of its beliefs about plain facts, including who is a liar.
 - No move undoes work that is done.
 - A move that is refused changes nothing, and a question leaves the day as it was. Which moves are refused, and that a misunderstood line changes nothing, are only tested.
 
