@@ -1,64 +1,12 @@
 // Plays whole days with mischief thrown in, and audits each chronicle against the rules in
 // NOTES.md.
-import random
-import ./game { Game }
+import ./days { random_day }
 import ./insight
 import ./mind { Mind, Scene, gives_clue_about }
 import ./narrator
-import ./playing { good_day, type_in }
+import ./playing { type_in }
 import ./savanna { Speaker }
 import ./statements { Statement }
-
-const animals: List<Text> = ["elephant", "hippo", "parrot"]
-
-const talk_of: List<Text> = [
-  "melons",
-  "no melons",
-  "lion",
-  "no lion",
-  "elephant is weak",
-  "hippo is weak",
-  "hippo is strong",
-  "elephant is a liar",
-  "hippo is a liar",
-  "parrot is a liar",
-  "hare is not a liar",
-  "you are not a liar",
-  "the rope is tied",
-  "hare is not on the rope",
-  "hippo took the rope",
-  "you did not take the rope",
-  "elephant ate the melons",
-]
-
-fn pick(edit rng: random.Rng, choices: [Text]) -> Text { choices[rng.below(choices.size)] }
-
-fn mischief(edit rng: random.Rng) -> Text {
-  animal = pick(edit rng, animals)
-  match rng.below(10) {
-    0 | 1 => "go " + pick(edit rng, ["field", "forest", "river", "waterhole"])
-    2 | 3 | 4 => "{pick(edit rng, ["lead", "hide", "dismiss", "challenge"])} {animal}"
-    5 => pick(edit rng, ["stage tracks", "stage rinds", "stage furrows", "tie", "pull", "wait"])
-    else => {
-      var line = "{pick(edit rng, ["tell", "tell", "whisper"])} {animal} "
-      for _ in 0..rng.below(3) { line.add("{pick(edit rng, animals)} thinks ") }
-      line + pick(edit rng, talk_of)
-    }
-  }
-}
-
-// Pure chance seldom gets a giant to move, so this strays from a good day by a random amount.
-fn random_day(seed: u32) -> Game {
-  var rng = random.new(seed), game = Game.new()
-  percent_mischief = [10, 30, 60, 95][rng.below(4)]
-  for line in (good_day + "waterhole; hide parrot").split(';') {
-    while rng.below(100) < percent_mischief { _ = game.respond(mischief(edit rng)) }
-    _ = game.respond(line)
-  }
-
-  _ = game.respond("sunset")
-  game
-}
 
 // Follows a chronicle with no help from World or Cast. It works out from the moves and deeds who
 // was where, and gives each animal only the scenes that it was in a position to witness.
@@ -228,8 +176,8 @@ test "the giants do all the work, and every day ends with their meeting" (seed: 
 
   expect world.chronicle.count(beat => beat is :giants_met(_, _)) == 1
   expect type_in(edit game, "tale").contains("MORAL")
-  for animal in animals {
-    _ = type_in(edit game, "why {animal}; mind {animal}; study {animal}")
+  for animal in Animal.all {
+    _ = type_in(edit game, "why {animal.name}; mind {animal.name}; study {animal.name}")
   }
 
   expect game.world == world

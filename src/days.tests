@@ -1,0 +1,188 @@
+// Draws whole days for other tests to check. Pure chance seldom gets a giant to move, so each day
+// strays from a plan that works.
+import random
+import ./chronicle { Beat, Ending }
+import ./deeds { Action, Remark }
+import ./game { Game }
+import ./playing { good_day, played }
+import ./savanna { Giant, Sign }
+
+const tug_of_war = "challenge hippo; forest; challenge elephant; field; tie; pull;"
+
+// Each of these gets all the work done, in a way of its own.
+const plans: List<Text> = [
+  // Melons.
+  good_day,
+  // The lion, with Parrot to carry the slight.
+  "stage tracks; forest; hide elephant; river; tell hippo lion; field; tell elephant no lion;"
+    + "river; tell hippo elephant thinks lion; field; tell hippo no lion; waterhole; lead parrot;"
+    + "river; tell hippo elephant is weak; dismiss parrot;"
+    + "tell hippo elephant thinks you are weak;{tug_of_war}",
+  // The furrows, which each giant secretly sees the other read.
+  "stage rinds; stage furrows; river; hide hippo; forest; lead elephant; field; dismiss elephant;"
+    + "forest; hide elephant; river; lead hippo; field; dismiss hippo; river;{tug_of_war}",
+  // Parrot carries news of the melons and the furrows.
+  "stage rinds; stage furrows; waterhole; lead parrot; river; lead hippo; field; dismiss hippo;"
+    + "dismiss parrot; forest; tell elephant melons; river; tell hippo lion;"
+    + "tell hippo elephant thinks lion; field; tell hippo no lion; river;"
+    + "tell hippo elephant thinks you are weak;{tug_of_war}",
+  // Parrot carries news of the lion.
+  "stage tracks; forest; lead elephant; field; dismiss elephant; waterhole; lead parrot; river;"
+    + "tell hippo elephant is weak; tell hippo lion; whisper hippo elephant thinks lion; field;"
+    + "whisper hippo no lion; dismiss parrot; wait; tell elephant no lion; river;"
+    + "tell hippo elephant thinks you are weak;{tug_of_war}",
+  // The stump comes first, and then both giants are left in the thorns.
+  "stage tracks; river; hide hippo; forest; tell elephant hippo is weak; dismiss hippo;"
+    + "hide elephant; river; tell hippo elephant is weak; dismiss elephant;{tug_of_war}"
+    + "forest; hide elephant; river; tell hippo lion; field; river;"
+    + "tell hippo elephant thinks lion;",
+]
+
+// Once the work is done, the ending turns on who trusts whom, and on where Parrot is.
+const slanders: List<Text> = [
+  "",
+  "",
+  "",
+  "forest; tell elephant hippo is a liar;",
+  "river; tell hippo elephant is a liar;",
+  "forest; tell elephant hippo is a liar; river; tell hippo elephant is a liar;",
+  "forest; tell elephant hippo is a liar; river; tell hippo elephant is a liar;",
+]
+
+const parrot_plans: List<Text> = ["", "waterhole; hide parrot;", "waterhole; lead parrot; field;"]
+
+const talk_of: List<Text> = [
+  "melons",
+  "no melons",
+  "lion",
+  "no lion",
+  "elephant is weak",
+  "hippo is weak",
+  "hippo is strong",
+  "elephant is a liar",
+  "hippo is a liar",
+  "parrot is a liar",
+  "hare is not a liar",
+  "you are not a liar",
+  "the rope is tied",
+  "hare is not on the rope",
+  "hippo took the rope",
+  "you did not take the rope",
+  "elephant ate the melons",
+  "elephant took the rope",
+  "hippo did not eat the melons",
+  "hare is a liar",
+]
+
+fn pick(edit rng: random.Rng, choices: [Text]) -> Text { choices[rng.below(choices.size)] }
+
+fn pick_animal(edit rng: random.Rng) -> Text { pick(edit rng, ["elephant", "hippo", "parrot"]) }
+
+// A line to type, which the game may well refuse.
+pub fn mischief(edit rng: random.Rng) -> Text {
+  animal = pick_animal(edit rng)
+  match rng.below(10) {
+    0 | 1 => "go " + pick(edit rng, ["field", "forest", "river", "waterhole"])
+    2 | 3 | 4 => "{pick(edit rng, ["lead", "hide", "dismiss", "challenge"])} {animal}"
+    5 => pick(edit rng, ["stage tracks", "stage rinds", "stage furrows", "tie", "pull", "wait"])
+    else => {
+      var line = "{pick(edit rng, ["tell", "tell", "whisper"])} {animal} "
+      for _ in 0..rng.below(3) { line.add("{pick_animal(edit rng)} thinks ") }
+      line + pick(edit rng, talk_of)
+    }
+  }
+}
+
+// The player doesn't care what the mischief does to the plan.
+fn reckless_day(edit rng: random.Rng, plan: Str) -> Game {
+  var game = Game.new()
+  percent_mischief = [10, 30, 60, 95][rng.below(4)]
+  for line in plan.split(';') {
+    while rng.below(100) < percent_mischief { _ = game.respond(mischief(edit rng)) }
+    _ = game.respond(line)
+  }
+
+  game
+}
+
+// The player undoes any mischief that would leave the work unfinished.
+fn careful_day(edit rng: random.Rng, plan: Str) -> Game {
+  var game = Game.new()
+  lines = plan.split(';').list()
+  for at, line in lines {
+    if rng.below(3) == 0 {
+      turn = game.world.turn
+      _ = game.respond(mischief(edit rng))
+      if game.world.turn > turn and not gets_done(game, lines[at..]) { _ = game.respond("undo") }
+    }
+
+    _ = game.respond(line)
+  }
+
+  game
+}
+
+fn gets_done(take game: Game, lines: [Str]) -> Bool {
+  for line in lines {
+    if game.world.work.is_all_done() { break }
+    _ = game.respond(line)
+  }
+
+  game.world.work.is_all_done()
+}
+
+// A whole day, to its ending. The same seed gives the same day.
+pub fn random_day(seed: u32) -> Game {
+  var rng = random.new(seed)
+  plan = pick(edit rng, plans) + pick(edit rng, slanders) + pick(edit rng, parrot_plans)
+  var game = if rng.below(2) == 0 {
+    reckless_day(edit rng, plan)
+  } else {
+    careful_day(edit rng, plan)
+  }
+
+  _ = game.respond("sunset")
+  game
+}
+
+test "each plan gets the work done" {
+  expect played(plans[each(0..plans.size)]).world.work.is_all_done()
+}
+
+fn has_deed(beats: [Beat], action: Action) -> Bool {
+  beats.any(beat => beat is :did(deed, _) and deed.urge.action == action)
+}
+
+// Whether the giant itself was fooled by the sign.
+fn has_read(beats: [Beat], giant: Giant, sign: Sign) -> Bool {
+  beats.any(beat => {
+    beat is :witnessed(_, reactions) and reactions.any(reaction => {
+      reaction.animal == giant.animal and reaction.news.any(notion => {
+        notion.statement.thinkers.is_empty() and notion.source == :sign(sign)
+      })
+    })
+  })
+}
+
+// The other tests only find what the days reach, so a change that dulls them should be noticed.
+test "the drawn days often reach each ending, each way to move a giant and each kind of remark" {
+  set_time_limit(120s)
+  worlds = List.filled_by(200, seed => random_day(u32(seed)).world)
+  days = worlds.map(world => world.chronicle[..])
+  for ending in Ending.all { expect worlds.count(world => world.ending() == ending) >= 15 }
+  for giant in Giant.all {
+    for action in [Action.raid(giant), :bolt(giant), :heave(giant), :fly_to(giant)] {
+      expect days.count(day => has_deed(day, action)) >= 15
+    }
+
+    for sign in Sign.all { expect days.count(day => has_read(day, giant, sign)) >= 15 }
+  }
+
+  for kind in Remark.all {
+    expect days.count(day => {
+      day.any(
+        beat => beat is :did(deed, _) and deed.urge.action is :say(said, _, _) and said == kind
+      )
+    }) >= 5
+  }
+}
