@@ -1,12 +1,15 @@
 // Plays whole days with mischief thrown in, and audits each chronicle against the rules in
 // NOTES.md.
+import ./chronicle { Beat, Move }
 import ./days { random_day }
+import ./deeds { Deed }
 import ./insight
-import ./mind { Mind, Scene, gives_clue_about }
+import ./mind { Event, Mind, Scene }
 import ./narrator
 import ./playing { type_in }
-import ./savanna { Speaker }
-import ./statements { Statement }
+import ./savanna { Animal, Giant, Place }
+import ./statements { Fact, Statement }
+import ./world { World }
 
 // Follows a chronicle with no help from World or Cast. It works out from the moves and deeds who
 // was where, and gives each animal only the scenes that it was in a position to witness.
