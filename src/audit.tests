@@ -1,25 +1,47 @@
 // Plays whole days with mischief thrown in, and audits each chronicle against the rules in
 // NOTES.md.
-import ./chronicle { Beat, Move }
+import ./chronicle { Beat, Move, Tug }
 import ./days { random_day }
 import ./deeds { Deed }
 import ./insight
 import ./mind { Event, Mind, Scene }
 import ./narrator
 import ./playing { type_in }
-import ./savanna { Animal, Giant, Place }
+import ./savanna { Animal, Giant, Place, Sign }
 import ./statements { Fact, Statement }
 import ./world { World }
 
-// Follows a chronicle with no help from World or Cast. It works out from the moves and deeds who
-// was where, and gives each animal only the scenes that it was in a position to witness.
+// Follows a chronicle with no help from World or Cast. It works out from the moves and deeds alone
+// who was where, which scenes must follow and who must witness each.
 type Audit {
   hare_at: Place = :field,
   places: List<Place> = [:forest, :river, :waterhole],
   following: Set<Animal> = Set(),
   hiding: Set<Animal> = Set(),
   minds: List<Mind> = [Mind.new(:elephant), Mind.new(:hippo), Mind.new(:parrot)],
-  whispered_to: Animal? = none,
+  signs: List<(Sign, Place)> = [],
+  is_rope_tied: Bool = false,
+  heaving: List<Giant> = [],              // At the latest signal.
+  due: List<(Event, List<Animal>)> = [],  // The scenes that come next, each with its witnesses.
+}
+
+fn Audit.animals_at(self, place: Place) -> List<Animal> {
+  Animal.all.filter(animal => @places[Int(animal)] == place)
+}
+
+fn Audit.foresee(edit self, event: Event, place: Place) { @due.push((event, @animals_at(place))) }
+
+fn Audit.foresee_sights(edit self, place: Place) {
+  for (sign, left_at) in copy @signs {
+    if left_at == place { @foresee(:sign_found(sign, place), place) }
+  }
+
+  if place is :field and @is_rope_tied { @foresee(:shown(Fact.rope_on_stump.affirmed()), :field) }
+}
+
+fn Audit.foresee_whisper(edit self, listener: Animal, statement: Statement) {
+  expect @places[Int(listener)] == @hare_at
+  @due.push((:said(:hare, statement), [listener]))
 }
 
 fn Audit.release(edit self, animal: Animal, place: Place) {
@@ -28,19 +50,37 @@ fn Audit.release(edit self, animal: Animal, place: Place) {
   _ = @hiding.swap_remove(animal)
 }
 
+fn Audit.arrive(edit self, animal: Animal, place: Place) {
+  @release(animal, place)
+  @foresee_sights(place)
+}
+
 fn Audit.follow_move(edit self, move: Move) {
-  @whispered_to = none
   match move {
     :go(place) => {
       @hare_at = place
       for animal in copy @following { @places[Int(animal)] = place }
+      @foresee_sights(place)
     }
-    :whisper(animal, _) | :lead(animal) | :hide(animal) => {
-      expect @places[Int(animal)] == @hare_at
-      @whispered_to = animal
-    }
+    :tell(_, statement) => @foresee(:said(:hare, statement), @hare_at)
+    :whisper(animal, statement) => @foresee_whisper(animal, statement)
+    :lead(animal) | :hide(animal) => @foresee_whisper(animal, Fact.something_afoot.affirmed())
     :dismiss(animal) => @release(animal, @hare_at)
-    else => {}
+    :stage(sign) => {
+      @signs.push((sign, @hare_at))
+      @foresee(:sign_made(sign, @hare_at), @hare_at)
+    }
+    :challenge(_) => @foresee(:said(:hare, Fact.hare_on_rope.affirmed()), @hare_at)
+    :tie => {
+      @is_rope_tied = true
+      @foresee(:shown(Fact.rope_on_stump.affirmed()), @hare_at)
+    }
+    :pull => {
+      // Whoever is beside Hare can see that he isn't at either end.
+      @heaving.clear()
+      @foresee(:shown(Fact.hare_on_rope.denied()), @hare_at)
+    }
+    :wait | :wait_for_sunset => {}
   }
 }
 
@@ -52,45 +92,79 @@ fn Audit.follow_deed(edit self, deed: Deed) {
     expect mind.believes(reason.statement) == reason.is_believed
   }
 
+  here = @places[Int(doer)]
   match deed.urge.action {
     :follow_hare(stance) => {
+      expect here == @hare_at
       @release(doer, @hare_at)
       @following.add(doer)
-      if stance is :hidden { @hiding.add(doer) }
+      if stance is :hidden {
+        expect @animals_at(here) == [doer]
+        @hiding.add(doer)
+      }
     }
-    :go_home | :take_rope(_) => @release(doer, doer.home)
-    :raid(_) | :bolt(_) => @release(doer, :field)
-    :fly_to(giant) => @release(doer, giant.animal.home)
-    :go_to_drink => @release(doer, :waterhole)
-    :say(_, listener, _) => {
-      expect @places[Int(listener.animal)] == @places[Int(doer)]
+    :go_home => @arrive(doer, doer.home)
+    :raid(giant) => {
+      @arrive(doer, :field)
+      @foresee(:dug(giant), :field)
+    }
+    :bolt(_) => @arrive(doer, :field)
+    :take_rope(giant) => {
+      expect here == doer.home and here == @hare_at
+      @release(doer, here)
+      @foresee(:shown(Fact.took_rope(giant).affirmed()), here)
+    }
+    :heave(giant) => {
+      expect here == doer.home
+      @heaving.push(giant)
+    }
+    :fly_to(giant) => @arrive(doer, giant.animal.home)
+    :go_to_drink => @arrive(doer, :waterhole)
+    :say(_, listener, statement) => {
+      expect @places[Int(listener.animal)] == here
       expect not @hiding.has(doer) and not @hiding.has(listener.animal)
+      @foresee(:said(:animal(doer), statement), here)
     }
-    :heave(_) | :close_the_day(_) => {}
+    :close_the_day(_) => {}
   }
 }
 
-fn Audit.place_of(self, event: Event) -> Place? {
-  match event {
-    :said(:hare, _) | :sign_made(_, _) => @hare_at
-    :said(:animal(speaker), _) => @places[Int(speaker)]
-    :sign_found(_, place) => place
-    :dug(giant) | :strained(giant) => @places[Int(giant.animal)]
-    :shown(statement) => match statement.fact {
-      :rope_on_stump => Place.field
-      :took_rope(giant) => giant.animal.home
-      else => none  // The sunset and an empty end of the rope can be seen from several places.
+// A giant only finds the far end empty if nothing at all holds the rope.
+fn Audit.follow_tug(edit self, tug: Tug) {
+  match tug {
+    :stump_came_out => expect @heaving == Giant.all and @is_rope_tied
+    :stalemate => expect @heaving == Giant.all and not @is_rope_tied
+    :stump_held(giant) => expect @heaving == [giant] and @is_rope_tied
+    :came_slack(giant) => expect @heaving == [giant] and not @is_rope_tied
+  }
+
+  is_held = @is_rope_tied or @heaving.size == 2
+  for giant in copy @heaving {
+    felt: Event = if is_held { :strained(giant) } else { :shown(Fact.hare_on_rope.denied()) }
+    @foresee(felt, @places[Int(giant.animal)])
+  }
+}
+
+fn Audit.follow(edit self, beat: Beat) {
+  // No scene is left out. A side of the field is recorded as clear just before the giant arrives.
+  if beat is not :witnessed(_, _) | :cleared(_) { expect @due == [] }
+  match beat {
+    :moved(move, _) => @follow_move(move)
+    :did(deed, _) => @follow_deed(deed)
+    :tugged(tug) => @follow_tug(tug)
+    // Each sees the sunset where it stands, with only those who stand there too.
+    :sun_set => for place in Place.all { @foresee(:shown(Fact.sunset.affirmed()), place) }
+    :witnessed(event, reactions) => {
+      @check_telling(beat)
+      @follow_scene(event, reactions.map(reaction => reaction.animal))
     }
+    else => {}
   }
 }
 
 fn Audit.follow_scene(edit self, event: Event, witnesses: [Animal]) {
-  if event is :said(:hare, _) and @whispered_to is some(listener) {
-    expect witnesses == [listener]
-  } else if (@place_of(event) else witnesses.first().map(first => @places[Int(first)]))
-      is some(place) {
-    expect witnesses == Animal.all.filter(animal => @places[Int(animal)] == place)
-  }
+  expect @due.first() == (event, copy witnesses)
+  @due.remove(0)
 
   scene = Scene { event, company: witnesses.filter(animal => not @hiding.has(animal)) }
   before = copy @minds
@@ -137,17 +211,7 @@ test "every belief comes from a scene in earshot, and every deed from the belief
   set_time_limit(120s)
   world = random_day(seed).world
   var audit = Audit {}
-  for beat in world.chronicle {
-    match beat {
-      :moved(move, _) => audit.follow_move(move)
-      :did(deed, _) => audit.follow_deed(deed)
-      :witnessed(event, reactions) => {
-        audit.check_telling(beat)
-        audit.follow_scene(event, reactions.map(reaction => reaction.animal))
-      }
-      else => {}
-    }
-  }
+  for beat in world.chronicle { audit.follow(beat) }
 
   for animal in Animal.all {
     expect audit.minds[Int(animal)] == world.cast.mind(animal)
