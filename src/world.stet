@@ -197,10 +197,13 @@ fn World.make_move(edit self, move: Move) {
 }
 
 fn World.walk_to(edit self, place: Place) {
-  @hare_at = place
   for animal in Animal.all {
-    if @is_following(animal) { @cast.put(animal, place, @cast.position(animal).stance) }
+    if @is_following(animal) and @is_with_hare(animal) {
+      @cast.put(animal, place, @cast.position(animal).stance)
+    }
   }
+
+  @hare_at = place
 }
 
 fn World.invite(edit self, animal: Animal, stance: Stance) {
