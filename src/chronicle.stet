@@ -26,7 +26,13 @@ pub type Move =
   | wait_for_sunset
 
 // What one witness made of a scene.
-pub data Reaction { animal: Animal, is_hidden: Bool, verdict: Verdict?, news: List<Notion> }
+pub data Reaction {
+  animal: Animal,
+  is_hidden: Bool,
+  verdict: Verdict?,
+  held_it_already: Bool,  // It heard a plain fact, which it believed before.
+  news: List<Notion>,
+}
 
 // The story never turns on more than what one animal thinks a second thinks a third thinks.
 pub const told_depth = 2
@@ -42,9 +48,11 @@ pub fn reaction(event: Event, before: Mind, after: Mind, is_hidden: Bool) -> Rea
     verdict = before.judge(speaker, statement)
   }
 
+  held_it_already =
+    event is :said(_, heard) and heard.thinkers.is_empty() and before.believes(heard)
   known = before.notions(told_depth).map(notion => notion.statement)
   news = after.notions(told_depth).filter(notion => not known.has(notion.statement))
-  Reaction { animal: before.owner(), is_hidden, verdict, news }
+  Reaction { animal: before.owner(), is_hidden, verdict, held_it_already, news }
 }
 
 // How it turned out when Hare gave the signal to pull.

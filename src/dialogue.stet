@@ -84,7 +84,10 @@ fn confession(speaker: Mind, listener: Giant) -> Text {
 pub fn sinks_in(heard: Statement, reaction: Reaction) -> List<Text> {
   listener = reaction.animal
   if listener is :parrot { return [] }
-  if reaction.verdict == :distrusted { return ["{listener.title} {scoffs(heard.fact)}."] }
+  if reaction.verdict == :distrusted {
+    return ["{listener.title} {scoffs(heard.fact, reaction.held_it_already)}."]
+  }
+
   dawned = reaction.news.filter(notion => notion.is_conclusion()).map(notion => notion.statement)
   if dawned.has(Fact.hare_on_rope.denied()) {
     return [
@@ -106,9 +109,9 @@ pub fn sinks_in(heard: Statement, reaction: Reaction) -> List<Text> {
   })
 }
 
-table scoffs(fact: Fact) -> Str {
-  :ate_melons(_) => "did not believe a word"
-  :weak(_)       => "let the liar talk"
-  :took_rope(_)  => "had never heard such an obvious lie"
-  else           => "only sniffed"
+table scoffs(fact: Fact, held_it_already: Bool) -> Str {
+  :ate_melons(_) | false => "did not believe a word"
+  :weak(_)       | _     => "let the liar talk"
+  :took_rope(_)  | false => "had never heard such an obvious lie"
+  _              | _     => "only sniffed"
 }

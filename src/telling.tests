@@ -1,0 +1,211 @@
+// Checks each thought that the fable's set words put in an animal's head against its mind.
+import ./chronicle { Beat }
+import ./days { random_day }
+import ./mind { Mind, Scene }
+import ./narrator
+import ./playing { good_day, played, reply }
+import ./reading
+import ./savanna { Animal, Giant }
+import ./statements { Fact }
+
+// Wherever the fable has these words, the animal must believe each of `thinks` and none of
+// `doubts`. Those are as a player would type them, with semicolons between.
+data Saying { words: Text, animal: Animal, thinks: Text, doubts: Text }
+
+fn saying(animal: Animal, words: Str, thinks: Str, doubts: Str = "") -> Saying {
+  Saying { words, animal, thinks, doubts }
+}
+
+const of_deeds: List<Saying> = [
+  saying(:elephant, "Elephant would not be seen trailing after a liar", "hare lies"),
+  saying(:hippo, "Hippo would not be seen trailing after a liar", "hare lies"),
+  saying(:parrot, "Parrot would not be seen trailing after a liar", "hare lies"),
+  saying(:elephant, "Hippo, he thought, would say that", "hippo thinks you are weak"),
+  saying(:hippo, "Elephant, she thought, would say that", "elephant thinks you are weak"),
+  saying(:elephant, "Elephant thought of Hippo's smirk", "hippo thinks you are weak"),
+  saying(:hippo, "Hippo thought of Elephant's sneer", "elephant thinks you are weak"),
+  saying(:elephant, "each marveling at that hare", "hare is on the rope"),
+  saying(:hippo, "each marveling at that hare", "hare is on the rope"),
+  saying(
+    :elephant,
+    `"So Hippo knows of melons," thought Elephant, "and does not know that I know.`,
+    "melons; hippo thinks melons",
+    "hippo thinks you think melons",
+  ),
+  saying(
+    :hippo,
+    `"So Elephant knows of melons," thought Hippo, "and does not know that I know.`,
+    "melons; elephant thinks melons",
+    "elephant thinks you think melons",
+  ),
+  saying(
+    :elephant,
+    `"A lion," thought Elephant, "and even Hippo thinks so, and she need never know`,
+    "lion; hippo thinks lion",
+    "hippo thinks you think lion",
+  ),
+  saying(
+    :hippo,
+    `"A lion," thought Hippo, "and if even Elephant thinks so`,
+    "lion; elephant thinks lion",
+    "elephant thinks you think lion",
+  ),
+]
+
+const of_quarrels: List<Saying> = [
+  saying(:elephant, "that you enjoyed my melons", "hippo ate the melons"),
+  saying(:hippo, "Somebody with a trunk", "elephant ate the melons"),
+  saying(:elephant, "not one melon has passed these tusks", "you did not eat the melons"),
+  saying(:hippo, "I have not had a melon", "you did not eat the melons"),
+  saying(:elephant, "I know what you think of me", "hippo thinks you are weak"),
+  saying(:hippo, "So I am a weakling, am I?", "elephant thinks you are weak"),
+  saying(:elephant, "but I do not think you weak", "", "hippo is weak"),
+  saying(:hippo, "I do not think you weak. Only vain", "", "elephant is weak"),
+  saying(:elephant, "that you have been upset about a lion", "hippo thinks lion"),
+  saying(:hippo, "that you have been quaking at a lion", "elephant thinks lion"),
+  saying(:elephant, "I believe in no lion", "", "lion"),
+  saying(:hippo, "There is no lion that I know of", "", "lion"),
+  saying(:elephant, `from him?" said Elephant slowly`, "you took the rope; hippo took the rope"),
+  saying(:hippo, `from him?" said Hippo slowly`, "you took the rope; elephant took the rope"),
+  saying(:elephant, `his voice. "Be careful of that hare`, "you took the rope; you are weak"),
+  saying(:hippo, `her voice. "Be careful of that hare`, "you took the rope; you are weak"),
+  saying(:elephant, `his voice. "I took a rope from that hare`, "you took the rope"),
+  saying(:hippo, `her voice. "I took a rope from that hare`, "you took the rope"),
+  saying(:elephant, "Elephant counted the ends of a rope", "hare is not on the rope"),
+  saying(:hippo, "A rope, she reflected, has only two ends", "hare is not on the rope"),
+  saying(:elephant, "A small, cold thought about Hare", "hare lies"),
+  saying(:hippo, "Hippo began to wonder about Hare", "hare lies"),
+  saying(:elephant, "Elephant let the liar talk", "hippo lies"),
+  saying(:hippo, "Hippo let the liar talk", "elephant lies"),
+  saying(:elephant, "Elephant had never heard such an", "hippo lies", "hippo took the rope"),
+  saying(:hippo, "Hippo had never heard such an", "elephant lies", "elephant took the rope"),
+]
+
+const of_nightfall: List<Saying> = [
+  saying(:elephant, `"The bird knows," said Elephant`, "hare lies; parrot thinks hare lies"),
+  saying(:hippo, "Parrot knows, and I shall be laughed at", "hare lies; parrot thinks hare lies"),
+  saying(:elephant, "Parrot knew nothing, he was sure", "hare lies", "parrot thinks hare lies"),
+  saying(:hippo, "Hippo thought of Parrot finding out", "hare lies", "parrot thinks hare lies"),
+  saying(:elephant, "to have one honest friend like Hare", "hippo lies", "hare lies"),
+  saying(:hippo, "That nice Hare had been right about him", "elephant lies", "hare lies"),
+  saying(:elephant, "Elephant drank, and went off to supper", "", "hare lies"),
+  saying(:hippo, "Hippo drank, and went off to supper", "", "hare lies"),
+  saying(:parrot, "Parrot knew what Hare was", "hare lies"),
+]
+
+const sayings = of_deeds + of_quarrels + of_nightfall
+
+fn Saying.is_true_of(self, mind: Mind) -> Bool {
+  [(@thinks[..], true), (@doubts[..], false)].all(((thoughts, is_believed)) => {
+    thoughts.split(';').all(thought => thought.is_empty() or thinks(mind, thought) == is_believed)
+  })
+}
+
+fn thinks(mind: Mind, words: Str) -> Bool {
+  mind.believes(reading.statement(reading.key_words(words), mind.owner()))
+}
+
+// The words that depend on what was said, or on who said it before.
+fn check_reply(beat: Beat, told: Str, minds: [Mind]) {
+  for giant in Giant.all {
+    (mind, name) = (minds[Int(giant.animal)], giant.animal.title)
+    if beat is :witnessed(:said(_, heard), _) and told.contains("{name} did not believe a word") {
+      expect not mind.believes(heard)
+    }
+
+    if beat is :did(deed, _) and deed.urge.action is :say(_, _, said) {
+      if told.contains("{name} agreed") {
+        expect mind.believes(said.thought_by(giant.rival().animal))
+      }
+    }
+  }
+
+  if told.contains("Hare had been right about him") {
+    slander = minds[Int(Animal.hippo)].beliefs.about(Fact.liar(:animal(:elephant)))
+    expect slander?.source == :told(:hare)
+  }
+}
+
+// What the narrator is given for "Now he thought", "So … thought Hippo" and "would not, for".
+fn check_record(beat: Beat, before: [Mind], after: [Mind]) {
+  if beat is :declined(animal, unmet) {
+    expect not unmet.is_empty()
+    for reason in unmet {
+      expect after[Int(animal)].believes(reason.statement) != reason.is_believed
+    }
+  }
+
+  :witnessed(event, reactions) = beat else return
+  for reaction in reactions {
+    (was, now) = (before[Int(reaction.animal)], after[Int(reaction.animal)])
+    for notion in reaction.news { expect now.believes(notion.statement) }
+    if event is :said(_, heard) {
+      // It believes what it "believed", unless it's also said to have reasoned its way out again.
+      if reaction.verdict == :believed {
+        expect now.believes(heard) != reaction.news.any(
+          notion => notion.is_conclusion() and notion.statement == heard.opposite()
+        )
+      }
+
+      if reaction.verdict == :needs_sign {
+        expect not was.believes(heard) and not now.believes(heard)
+      }
+    }
+  }
+}
+
+// Returns the sayings that came up.
+fn check_day(chronicle: [Beat]) -> List<Saying> {
+  var minds = Animal.all.map(animal => Mind.new(animal)), met = List<Saying>()
+  for beat in chronicle {
+    before = copy minds
+    if beat is :witnessed(event, reactions) {
+      company =
+        reactions.filter(reaction => not reaction.is_hidden).map(reaction => reaction.animal)
+      for reaction in reactions {
+        minds[Int(reaction.animal)].perceive(Scene { event, company })
+      }
+    }
+
+    told = narrator.narrate([:moved(:wait, []), beat]).join(" ")
+    found = sayings.filter(row => told.contains(row.words))
+    expect found.filter(row => not row.is_true_of(minds[Int(row.animal)])) == []
+    check_reply(beat, told, minds)
+    check_record(beat, before, minds)
+    met.append(found)
+  }
+
+  met
+}
+
+test "every thought that the fable tells is one that the animal has" (seed: u32) {
+  set_time_limit(120s)
+  _ = check_day(random_day(seed).world.chronicle)
+}
+
+// These have the words that drawn days seldom reach.
+const rare_days: List<Text> = [
+  good_day + "forest; tell elephant hippo took the rope; sunset",
+  "waterhole; hide parrot; tell parrot hippo took the rope; tell parrot elephant took the rope;"
+    + "tell parrot hare is on the rope",
+]
+
+// Or else a rewording would leave its row with nothing to check.
+test "each of the sayings comes up" {
+  set_time_limit(120s)
+  var met = List<Saying>()
+  for seed in 0..100 { met.append(check_day(random_day(u32(seed)).world.chronicle)) }
+  for day in rare_days { met.append(check_day(played(day).world.chronicle)) }
+  expect sayings.filter(row => not met.has(row)) == []
+}
+
+test "a giant doesn't call it a lie when a liar says what it believes anyway" {
+  spied = "river; tell hippo elephant is a liar; forest; hide elephant; river;"
+    + "tell hippo elephant is weak; dismiss elephant; hide hippo; forest; challenge elephant; sunset"
+  expect reply(spied).contains("I am not easy about it.\" Hippo only sniffed.")
+
+  cleared = "forest; tell elephant hippo is a liar; tell elephant hippo did not eat the melons;"
+    + "river; tell hippo elephant thinks you ate the melons; sunset"
+  expect reply(cleared).contains("since last year's rains.\" Elephant only sniffed.")
+  _ = check_day(played(each(spied, cleared)).world.chronicle)
+}
