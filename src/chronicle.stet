@@ -66,8 +66,8 @@ pub type Ending =
   | unfinished   // Some of the work wasn't done.
   | chased       // It was done, and a giant came after Hare.
   | unsuspected  // It was done, and neither giant found Hare out.
-  | hushed_up    // It was done, and only the giants know.
-  | legend       // It was done, the giants think it a secret, and Parrot told the world.
+  | hushed_up    // It was done, a giant knows, and Parrot doesn't.
+  | legend       // It was done, a giant thinks it a secret, and Parrot told the world.
 
 pub type Beat =
   // With those whom Hare then has in sight, other than his followers.
@@ -81,4 +81,4 @@ pub type Beat =
   | came_face_to_face(Place)  // The giants did, before sunset.
   | sun_set
   | giants_met(hare_is_there: Bool, parrot: Stance?)  // Parrot's stance, if she's there.
-  | ended(Ending)
+  | ended(Ending, giants: List<Mind>)                 // With what each giant believed at the last.

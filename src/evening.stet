@@ -2,7 +2,9 @@
 import ./cast { Stance }
 import ./chronicle { Ending }
 import ./deeds { Resolve }
+import ./mind { Mind }
 import ./savanna { Animal }
+import ./statements { Fact }
 
 pub const sunset = "Then the sun went down, as it does even on the cleverest of hares."
 
@@ -62,7 +64,41 @@ pub fn resolves(animal: Animal, resolve: Resolve) -> Text {
   }
 }
 
-pub fn close(ending: Ending) -> List<Text> {
+fn thinks_it_a_secret(mind: Mind) -> Bool {
+  hare_lies = Fact.liar(:hare).affirmed()
+  mind.believes(hare_lies) and not mind.believes(hare_lies.thought_by(:parrot))
+}
+
+// It only takes one giant to hush the matter up, and the other may still trust Hare.
+fn who_keeps_quiet(giants: [Mind]) -> Str {
+  if giants.filter(giant => thinks_it_a_secret(giant)) is [one] {
+    one.owner().title
+  } else {
+    "the giants"
+  }
+}
+
+// Giants that don't listen to each other may not know that they share the secret.
+fn what_giants_suppose(giants: [Mind]) -> Text {
+  [elephant, hippo] = giants else panic("there are two giants")
+  if thinks_it_a_secret(elephant.picture_of(:hippo))
+      and thinks_it_a_secret(hippo.picture_of(:elephant)) {
+    return "Elephant thinks Hippo thinks it is a secret, and Hippo thinks Elephant does"
+  }
+
+  suppositions = giants.map(giant => {
+    name = giant.owner().title
+    if thinks_it_a_secret(giant) {
+      "{name} thinks it is a secret"
+    } else {
+      "{name} has never found Hare out"
+    }
+  })
+
+  suppositions.join(", and ")
+}
+
+pub fn close(ending: Ending, giants: [Mind]) -> List<Text> {
   match ending {
     :unfinished => [
       "In the night the rains came, and Hare's field was not ready for them. He had to "
@@ -85,17 +121,17 @@ pub fn close(ending: Ending) -> List<Text> {
       "(A safe ending, but the giants never learn how clever Hare was. There is one better.)",
     ]
     :hushed_up => [
-      "So Hare planted his field, and the rains came, and the giants walked past it every "
-        + "day looking hard at the sky. It was the best trick ever played, and it vexed Hare "
-        + "all his life that there was nobody to admire it.",
+      "So Hare planted his field, and the rains came, and {who_keeps_quiet(giants)} walked past "
+        + "it every day looking hard at the sky. It was the best trick ever played, and it vexed "
+        + "Hare all his life that there was nobody to admire it.",
       "MORAL: Pride keeps a secret better than any promise.",
       "(A safe ending, but the tale is never told. There is one better.)",
     ]
     :legend => [
       "So Hare planted his field in peace, and the rains came. Everyone knows how it was "
-        + "cleared, and everyone knows that everyone knows, except for two. Elephant thinks "
-        + "Hippo thinks it is a secret, and Hippo thinks Elephant does, and nobody has ever "
-        + "been brave enough to tell them. And that is how this story came to you.",
+        + "cleared, and everyone knows that everyone knows, except for two. "
+        + "{what_giants_suppose(giants)}, and nobody has ever been brave enough to tell them. "
+        + "And that is how this story came to you.",
       "MORAL: It is not what they know. It is what they think you know.",
       "(The field, a whole skin and the fame: this is the best of the endings.)",
     ]

@@ -43,3 +43,16 @@ test "a hidden Parrot learns it all, and the giants think no differently than if
 test "waiting for sunset is the same as waiting out each turn" {
   expect played(good_day + "sunset").world.cast == played(good_day + "wait;".repeat(18)).world.cast
 }
+
+test "an ending only tells of a shared secret if both giants are in on it" {
+  (told, untold) = ("waterhole; hide parrot; sunset", "waterhole; lead parrot; field; sunset")
+  expect reply(good_day + told)
+    .contains("two. Elephant thinks Hippo thinks it is a secret, and Hippo thinks Elephant does,")
+  expect reply(good_day + untold).contains("and the giants walked past it")
+
+  // Hippo won't hear a word against Hare, since it comes from Elephant.
+  one_sided = good_day + "river; tell hippo elephant is a liar;"
+  expect reply(one_sided + told)
+    .contains("two. Elephant thinks it is a secret, and Hippo has never found Hare out, and nobody")
+  expect reply(one_sided + untold).contains("and Elephant walked past it")
+}

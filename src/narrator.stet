@@ -39,7 +39,8 @@ pub fn narrate(beats: [Beat]) -> List<Text> {
       :sun_set => paragraphs.push([evening.sunset])
       :giants_met(hare_is_there, parrot) =>
         paragraphs.push([evening.meeting(hare_is_there, parrot)])
-      :ended(ending) => paragraphs.append(evening.close(ending).map(paragraph => [paragraph]))
+      :ended(ending, giants) =>
+        paragraphs.append(evening.close(ending, giants).map(paragraph => [paragraph]))
       :witnessed(:shown(Statement { fact: :sunset, .. }), _) => {}
       // The deed or the refusal that follows an invitation says how it was taken.
       :witnessed(:said(:hare, Statement { fact: :something_afoot, .. }), _) => {}

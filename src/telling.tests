@@ -1,5 +1,5 @@
 // Checks each thought that the fable's set words put in an animal's head against its mind.
-import ./chronicle { Beat }
+import ./chronicle { Beat, Ending }
 import ./days { random_day }
 import ./mind { Mind, Scene }
 import ./narrator
@@ -7,6 +7,7 @@ import ./playing { good_day, played, reply }
 import ./reading
 import ./savanna { Animal, Giant }
 import ./statements { Fact }
+import ./world { World }
 
 // Wherever the fable has these words, the animal must believe each of `thinks` and none of
 // `doubts`. Those are as a player would type them, with semicolons between.
@@ -93,7 +94,37 @@ const of_nightfall: List<Saying> = [
   saying(:parrot, "Parrot knew what Hare was", "hare lies"),
 ]
 
-const sayings = of_deeds + of_quarrels + of_nightfall
+const secret_is_kept = "Elephant thinks Hippo thinks it is a secret, and Hippo thinks Elephant does"
+
+// To think it a secret is to have found Hare out, and not to think that Parrot has.
+const of_endings: List<Saying> = [
+  saying(:elephant, "neither giant ever found him out", "", "hare lies"),
+  saying(:hippo, "neither giant ever found him out", "", "hare lies"),
+  saying(:elephant, "the giants walked past it", "hare lies", "parrot thinks hare lies"),
+  saying(:hippo, "the giants walked past it", "hare lies", "parrot thinks hare lies"),
+  saying(:elephant, "Elephant walked past it", "hare lies", "parrot thinks hare lies"),
+  saying(:hippo, "Hippo walked past it", "hare lies", "parrot thinks hare lies"),
+  saying(:parrot, "there was nobody to admire it", "", "hare lies"),
+  saying(:parrot, "Everyone knows how it was cleared", "hare lies"),
+  saying(
+    :elephant,
+    secret_is_kept,
+    "hippo thinks hare lies",
+    "hippo thinks parrot thinks hare lies",
+  ),
+  saying(
+    :hippo,
+    secret_is_kept,
+    "elephant thinks hare lies",
+    "elephant thinks parrot thinks hare lies",
+  ),
+  saying(:elephant, "Elephant thinks it is a secret", "hare lies", "parrot thinks hare lies"),
+  saying(:hippo, "and Hippo thinks it is a secret", "hare lies", "parrot thinks hare lies"),
+  saying(:elephant, "Elephant has never found Hare out", "", "hare lies"),
+  saying(:hippo, "Hippo has never found Hare out", "", "hare lies"),
+]
+
+const sayings = of_deeds + of_quarrels + of_nightfall + of_endings
 
 fn Saying.is_true_of(self, mind: Mind) -> Bool {
   [(@thinks[..], true), (@doubts[..], false)].all(((thoughts, is_believed)) => {
@@ -154,6 +185,16 @@ fn check_record(beat: Beat, before: [Mind], after: [Mind]) {
   }
 }
 
+// The game goes by the deeds at nightfall, and this by the minds alone.
+fn fitting_ending(world: World) -> Ending {
+  if not world.work.is_all_done() { return :unfinished }
+  undeceived =
+    Giant.all.map(giant => world.cast.mind(giant.animal)).filter(mind => thinks(mind, "hare lies"))
+  if undeceived.is_empty() { return :unsuspected }
+  if undeceived.any(mind => thinks(mind, "parrot thinks hare lies")) { return :chased }
+  if thinks(world.cast.mind(:parrot), "hare lies") { :legend } else { :hushed_up }
+}
+
 // Returns the sayings that came up.
 fn check_day(chronicle: [Beat]) -> List<Saying> {
   var minds = Animal.all.map(animal => Mind.new(animal)), met = List<Saying>()
@@ -171,6 +212,12 @@ fn check_day(chronicle: [Beat]) -> List<Saying> {
     found = sayings.filter(row => told.contains(row.words))
     expect found.filter(row => not row.is_true_of(minds[Int(row.animal)])) == []
     check_reply(beat, told, minds)
+
+    // "Ever" and "never" are about the whole day, so nobody may forget that Hare is a liar.
+    for at, mind in minds {
+      expect thinks(mind, "hare lies") or not thinks(before[at], "hare lies")
+    }
+
     check_record(beat, before, minds)
     met.append(found)
   }
@@ -180,7 +227,9 @@ fn check_day(chronicle: [Beat]) -> List<Saying> {
 
 test "every thought that the fable tells is one that the animal has" (seed: u32) {
   set_time_limit(120s)
-  _ = check_day(random_day(seed).world.chronicle)
+  world = random_day(seed).world
+  _ = check_day(world.chronicle)
+  expect world.chronicle.last() is some(:ended(ending, _)) and ending == fitting_ending(world)
 }
 
 // These have the words that drawn days seldom reach.

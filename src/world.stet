@@ -151,7 +151,7 @@ fn World.end_the_day(edit self) {
   @converse()
 
   for animal in Animal.all { _ = @act(animal, motives.at_nightfall(animal)) }
-  @chronicle.push(:ended(@ending()))
+  @chronicle.push(:ended(@ending(), Giant.all.map(giant => @cast.mind(giant.animal))))
 }
 
 fn World.has_anyone(self, resolve: Resolve) -> Bool {

@@ -16,7 +16,7 @@ fn glimpses(beats: [Beat], watcher: Animal) -> List<Glimpse> {
       if others.is_empty() { none } else { Glimpse.of_others(:witnessed(event, others)) }
     }
     // These tell the player where Parrot was, and what came of her listening.
-    :giants_met(_, _) | :ended(_) => none
+    :giants_met(_, _) | :ended(_, _) => none
     else => Glimpse.of_others(beat)
   })
 }
