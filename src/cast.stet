@@ -16,6 +16,8 @@ pub data Position { place: Place, stance: Stance }
 pub type Reach = all_at(Place) | only(Animal)
 
 pub type Cast { minds: [Mind; 3], positions: [Position; 3] }
+  // Each animal keeps its own mind.
+  claim every animal: Animal { @minds[Int(animal)].owner() == animal }
   // Only a scene changes a mind.
   claim every method except [play] { identical(@minds, old @minds) }
 

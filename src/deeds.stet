@@ -1,6 +1,7 @@
 // How a belief becomes an action. What each animal wants is in motives.stet.
 import ./cast { Stance }
 import ./mind { Mind }
+import ./reasons { has_its_own_reasons }
 import ./savanna { Animal, Giant }
 import ./statements { Statement }
 
@@ -47,11 +48,14 @@ pub fn Urge.unmet_by(self, mind: Mind) -> List<Condition> {
 pub type Deed { pub readonly urge: Urge, pub readonly mind: Mind }
   // The reasons that are given for a deed are true of the mind that did it.
   claim every reason in @urge.conditions { @mind.believes(reason.statement) == reason.is_believed }
+  // They are the reasons for that very deed, and it's one that this animal can do.
+  claim has_its_own_reasons(@mind.owner(), @urge)
 
 pub fn Deed.doer(self) -> Animal { @mind.owner() }
 
 // Picks the first of the urges that the mind's beliefs call for. It can't see the real world.
 pub fn choose(mind: Mind, urges: [Urge]) -> Deed? {
+  proved require every urge in urges { has_its_own_reasons(mind.owner(), urge) }
   claim if result is some(deed) { identical(deed.mind, mind) and urges.has(deed.urge) }
 
   // An animal that has every reason to act doesn't stand idle.

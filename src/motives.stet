@@ -2,6 +2,7 @@
 import ./cast { Position, Stance }
 import ./deeds { Condition, Drive, Resolve, Urge, believing, not_believing }
 import ./mind { Mind }
+import ./reasons { has_its_own_reasons }
 import ./savanna { Animal, Giant, Place }
 import ./statements { Fact, Statement }
 import ./talk
@@ -88,6 +89,8 @@ fn Situation.can_slip_away(self, giant: Giant) -> Bool {
 
 // Parrot flies to a giant's home with any news that she has, and waits there until she has told it.
 fn errands(parrot: Mind, place: Place) -> List<Urge> {
+  claim every urge in result { has_its_own_reasons(:parrot, urge) }
+
   var urges = List<Urge>()
   for giant in Giant.all {
     news = talk.gossip(parrot, giant)
@@ -104,6 +107,8 @@ fn errands(parrot: Mind, place: Place) -> List<Urge> {
 
 // What the animal may do of its own accord in a turn, strongest first.
 pub fn daytime(mind: Mind, situation: Situation) -> List<Urge> {
+  claim every urge in result { has_its_own_reasons(situation.animal, urge) }
+
   stance = situation.position.stance
   var urges = List<Urge>()
   if situation.animal.giant() is some(giant) and stance is not :cowering {
@@ -124,6 +129,8 @@ pub fn daytime(mind: Mind, situation: Situation) -> List<Urge> {
 const sunset = Fact.sunset.affirmed()
 
 pub fn at_sunset(situation: Situation) -> List<Urge> {
+  claim every urge in result { has_its_own_reasons(situation.animal, urge) }
+
   if situation.animal is not :parrot {
     return [Urge { action: :go_to_drink, drive: :hunger, conditions: [believing(sunset)] }]
   }
@@ -139,6 +146,8 @@ pub fn chase_hare() -> Urge {
 }
 
 pub fn at_nightfall(animal: Animal) -> List<Urge> {
+  claim every urge in result { has_its_own_reasons(animal, urge) }
+
   giant = animal.giant() else return [resolve(:spread_the_tale, :pride, [believing(hare_lies)])]
   rival_lies = Fact.liar(:animal(giant.rival().animal)).affirmed()
   [

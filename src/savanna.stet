@@ -20,6 +20,8 @@ pub table Giant | animal: Animal {
 }
 
 pub fn Giant.rival(self) -> Giant {
+  claim result != self
+
   if self is :elephant { :hippo } else { :elephant }
 }
 

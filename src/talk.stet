@@ -1,6 +1,7 @@
 // What the animals say when they're together, and which beliefs make them say it.
 import ./deeds { Condition, Drive, Remark, Urge, believing, not_believing }
 import ./mind { Mind }
+import ./reasons { has_its_own_reasons }
 import ./savanna { Animal, Giant }
 import ./statements { Fact, Statement }
 
@@ -9,6 +10,8 @@ pub type Topic = news | melons | slights | lion | rope | liars
 
 // What the speaker may say to those in sight, most pressing first.
 pub fn remarks(speaker: Mind, in_sight: [Animal], topic: Topic) -> List<Urge> {
+  claim every urge in result { has_its_own_reasons(speaker.owner(), urge) }
+
   listeners = in_sight.filter_map(animal => animal.giant())
   if speaker.owner().giant() is some(giant) {
     return if listeners.is_empty() { [] } else { not_yet_said(speaker, notes(giant, topic)) }
@@ -19,6 +22,8 @@ pub fn remarks(speaker: Mind, in_sight: [Animal], topic: Topic) -> List<Urge> {
 
 // How a giant compares notes with its rival. Answers come before new complaints.
 fn notes(giant: Giant, topic: Topic) -> List<Urge> {
+  claim every urge in result { has_its_own_reasons(giant.animal, urge) }
+
   rival = giant.rival()
   match topic {
     :news => []
@@ -83,6 +88,10 @@ fn disown(giant: Giant, thought: Statement) -> Urge {
 
 // Parrot tells a giant whatever concerns it, if she thinks that it doesn't know yet.
 pub fn gossip(parrot: Mind, giant: Giant) -> List<Urge> {
+  claim every urge in result {
+    has_its_own_reasons(:parrot, urge) and urge.action is :say(:gossip, to, _) and to == giant
+  }
+
   urges = news_for(giant).map(news => Urge {
     action: :say(:gossip, giant, news),
     drive: :pride,

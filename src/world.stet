@@ -4,6 +4,7 @@ import ./chronicle { Beat, Ending, Move, Tug, Turn, reaction, turns_in_a_day }
 import ./deeds { Deed, Resolve, Urge }
 import ./mind { Event }
 import ./motives { Situation }
+import ./reasons { has_its_own_reasons }
 import ./savanna { Animal, Giant, Place, Sign }
 import ./statements { Fact }
 import ./talk { Topic }
@@ -213,6 +214,8 @@ fn World.invite(edit self, animal: Animal, stance: Stance) {
 
 // Returns whether the animal went along with it.
 fn World.propose(edit self, animal: Animal, urge: Urge) -> Bool {
+  proved require has_its_own_reasons(animal, urge)
+
   if @act(animal, [urge]) { return true }
   @chronicle.push(:declined(animal, urge.unmet_by(@cast.mind(animal))))
   false
@@ -273,6 +276,8 @@ fn World.discuss(edit self, topic: Topic) {
 
 // Returns whether the animal acted on one of the urges.
 fn World.act(edit self, animal: Animal, urges: [Urge]) -> Bool {
+  proved require every urge in urges { has_its_own_reasons(animal, urge) }
+
   deed = deeds.choose(@cast.mind(animal), urges) else return false
   @carry_out(animal, deed)
   true
@@ -281,7 +286,7 @@ fn World.act(edit self, animal: Animal, urges: [Urge]) -> Bool {
 // Every action of an animal's goes through here.
 fn World.carry_out(edit self, animal: Animal, deed: Deed) {
   // It's done on the beliefs that this animal holds right now.
-  proved require identical(deed.mind, @cast.mind(animal))
+  proved require deed.doer() == animal and identical(deed.mind, @cast.mind(animal))
 
   if @is_holding_rope(animal) and deed.urge.action is :raid(_) | :bolt(_) {
     @chronicle.push(:dropped_rope(animal))
