@@ -1,5 +1,5 @@
 // The day as it really goes: Hare makes a move, and then the animals do as their beliefs say.
-import ./cast { Cast, Reach, Stance }
+import ./cast { Cast, Position, Reach, Stance }
 import ./chronicle { Beat, Ending, Move, Tug, Turn, reaction, turns_in_a_day }
 import ./deeds { Deed, Resolve, Urge }
 import ./mind { Event }
@@ -112,6 +112,9 @@ pub fn World.play(edit self, move: Move) {
   claim fails == ((old self).obstacle(move) is not none)
   claim if fails { identical(self, old self) }
 
+  // Every scene goes through show, which has to be given the right place.
+  claim never uses Cast.play except [World.show]
+
   if @obstacle(move) is some(obstacle) { fail obstacle }
   @turn += 1
   were_together = @are_giants_together()
@@ -142,6 +145,8 @@ fn World.let_animals_act(edit self, were_together: Bool) {
 }
 
 fn World.end_the_day(edit self) {
+  proved require @is_over()
+
   @chronicle.push(:sun_set)
   for place in Place.all { @show(:shown(Fact.sunset.affirmed()), :all_at(place)) }
   for animal in Animal.all { _ = @act(animal, motives.at_sunset(@situation(animal))) }
@@ -169,6 +174,12 @@ pub fn World.ending(self) -> Ending {
 }
 
 fn World.make_move(edit self, move: Move) {
+  proved require if move is :whisper(animal, _) | :lead(animal) | :hide(animal) {
+    @is_with_hare(animal)
+  }
+
+  proved require if move is :pull { @hare_at is :field }
+
   if move is :go(place) { @walk_to(place) }
   found = @cast.company(:all_at(@hare_at)).filter(animal => not @is_following(animal))
   @chronicle.push(:moved(move, found))
@@ -208,6 +219,8 @@ fn World.walk_to(edit self, place: Place) {
 }
 
 fn World.invite(edit self, animal: Animal, stance: Stance) {
+  proved require @is_with_hare(animal)
+
   @show(:said(:hare, Fact.something_afoot.affirmed()), :only(animal))
   _ = @propose(animal, motives.follow_hare(animal, stance))
 }
@@ -222,6 +235,8 @@ fn World.propose(edit self, animal: Animal, urge: Urge) -> Bool {
 }
 
 fn World.give_signal(edit self) {
+  proved require @hare_at is :field and @chronicle.last() is some(:moved(:pull, _))
+
   @show(:shown(Fact.hare_on_rope.denied()), :all_at(:field))
   var heaving = List<Giant>()
   for giant in Giant.all {
@@ -345,8 +360,42 @@ fn World.show_sights(edit self, place: Place) {
   }
 }
 
+// Whether this reach takes in just those who are where the event happens.
+spec fn World.is_in_its_place(self, event: Event, reach: Reach) -> Bool {
+  match reach {
+    :only(listener) => event is :said(:hare, _) and @cast.position(listener).place == @hare_at
+    :all_at(place) => match event {
+      :said(:hare, _) => place == @hare_at
+      :said(:animal(speaker), _) => place == @cast.position(speaker).place
+      :sign_made(_, made_at) => place == made_at and place == @hare_at
+      :sign_found(sign, left_at) => place == left_at and @signs.has((sign, place))
+      :dug(giant) => place is :field and place == @cast.position(giant.animal).place
+      :strained(giant) => place == @cast.position(giant.animal).place
+      :shown(sight) => sight.thinkers.is_empty() and @can_be_seen(sight.fact, sight.is_true, place)
+    }
+  }
+}
+
+spec fn World.can_be_seen(self, fact: Fact, is_true: Bool, place: Place) -> Bool {
+  match (fact, is_true) {
+    (:rope_on_stump, true) => place is :field and @is_rope_tied
+    (:took_rope(giant), true) => @cast.position(giant.animal)
+      == Position { place, stance: :holding_rope }
+    // Hare is at the stump as he gives the signal, or else the rope has just come in empty.
+    (:hare_on_rope, false) => match @chronicle.last() {
+      some(:moved(:pull, _)) => place is :field and place == @hare_at
+      some(:tugged(:came_slack(giant))) => place == @cast.position(giant.animal).place
+      else => false
+    }
+    (:sunset, true) => @turn == turns_in_a_day
+    else => false
+  }
+}
+
 // Plays a scene, and records what each witness made of it.
 fn World.show(edit self, event: Event, reach: Reach) {
+  proved require @is_in_its_place(event, reach)
+
   before = copy @cast
   @cast.play(event, reach)
   reactions = Animal.all.filter(animal => before.is_reached(animal, reach)).map(animal => {
