@@ -1,7 +1,7 @@
 // The day as it really goes: Hare makes a move, and then the animals do as their beliefs say.
 import ./cast { Cast, Position, Reach, Stance }
 import ./chronicle { Beat, Ending, Move, Tug, Turn, reaction, turns_in_a_day }
-import ./deeds { Deed, Resolve, Urge }
+import ./deeds { Action, Deed, Resolve, Urge }
 import ./mind { Event }
 import ./motives { Situation }
 import ./reasons { has_its_own_reasons }
@@ -50,12 +50,30 @@ pub type World {
   pub readonly signs: List<(Sign, Place)> = [],
   pub readonly chronicle: List<Beat> = [],
 }
+  // No work is done but by a giant's own deed, and the stump takes both of them.
+  claim every giant: Giant {
+    if @work.is_cleared_by(giant) {
+      has_done(@chronicle, giant.animal, :raid(giant))
+        or has_done(@chronicle, giant.animal, :bolt(giant))
+    }
+  }
+  claim every giant: Giant {
+    if @work.is_stump_out { has_done(@chronicle, giant.animal, :heave(giant)) }
+  }
+  // Nothing on record is ever changed.
+  claim every method { (old @chronicle).is_prefix_of(@chronicle) }
   // Work that is done stays done.
   claim every method {
     (@work.is_stump_out or not (old @work).is_stump_out)
       and (@work.is_forest_side_clear or not (old @work).is_forest_side_clear)
       and (@work.is_river_side_clear or not (old @work).is_river_side_clear)
   }
+
+spec fn has_done(chronicle: [Beat], animal: Animal, action: Action) -> Bool {
+  chronicle.any(beat => {
+    beat is :did(deed, _) and deed.doer() == animal and deed.urge.action == action
+  })
+}
 
 pub fn World.new() -> World { World { cast: Cast.new() } }
 
@@ -228,6 +246,7 @@ fn World.invite(edit self, animal: Animal, stance: Stance) {
 // Returns whether the animal went along with it.
 fn World.propose(edit self, animal: Animal, urge: Urge) -> Bool {
   proved require has_its_own_reasons(animal, urge)
+  claim if result { has_done(@chronicle, animal, urge.action) }
 
   if @act(animal, [urge]) { return true }
   @chronicle.push(:declined(animal, urge.unmet_by(@cast.mind(animal))))
@@ -239,7 +258,12 @@ fn World.give_signal(edit self) {
 
   @show(:shown(Fact.hare_on_rope.denied()), :all_at(:field))
   var heaving = List<Giant>()
-  for giant in Giant.all {
+  for at, giant in Giant.all {
+    invariant heaving.size <= at and (heaving.size < at or heaving == Giant.all[..at])
+    invariant every puller in heaving { has_done(@chronicle, puller.animal, :heave(puller)) }
+
+    invariant every puller in heaving { @cast.position(puller.animal).place == puller.animal.home }
+
     if not @is_holding_rope(giant.animal) { continue }
     if @propose(giant.animal, motives.heave(giant)) { heaving.push(giant) }
     @cast.put(giant.animal, giant.animal.home, :free)
@@ -253,7 +277,10 @@ fn World.give_signal(edit self) {
 
   if tug is :stump_came_out { @work.is_stump_out = true }
   @chronicle.push(:tugged(tug))
-  for giant in heaving {
+  for at, giant in heaving {
+    invariant every puller in heaving { @cast.position(puller.animal).place == puller.animal.home }
+    invariant at > 0 or (@chronicle.last() is some(:tugged(told)) and told == tug)
+
     felt: Event = if tug is :came_slack(_) {
       :shown(Fact.hare_on_rope.denied())
     } else {
@@ -302,6 +329,12 @@ fn World.act(edit self, animal: Animal, urges: [Urge]) -> Bool {
 fn World.carry_out(edit self, animal: Animal, deed: Deed) {
   // It's done on the beliefs that this animal holds right now.
   proved require deed.doer() == animal and identical(deed.mind, @cast.mind(animal))
+  claim has_done(@chronicle, animal, deed.urge.action)
+
+  // A deed moves nobody but its doer.
+  claim every other: Animal {
+    other == animal or @cast.position(other) == (old @cast).position(other)
+  }
 
   if @is_holding_rope(animal) and deed.urge.action is :raid(_) | :bolt(_) {
     @chronicle.push(:dropped_rope(animal))
@@ -335,6 +368,9 @@ fn World.carry_out(edit self, animal: Animal, deed: Deed) {
 }
 
 fn World.clear_side(edit self, giant: Giant) {
+  proved require has_done(@chronicle, giant.animal, :raid(giant))
+    or has_done(@chronicle, giant.animal, :bolt(giant))
+
   if @work.is_cleared_by(giant) { return }
   match giant {
     :elephant => @work.is_forest_side_clear = true
@@ -395,6 +431,7 @@ spec fn World.can_be_seen(self, fact: Fact, is_true: Bool, place: Place) -> Bool
 // Plays a scene, and records what each witness made of it.
 fn World.show(edit self, event: Event, reach: Reach) {
   proved require @is_in_its_place(event, reach)
+  claim every animal: Animal { @cast.position(animal) == (old @cast).position(animal) }
 
   before = copy @cast
   @cast.play(event, reach)
