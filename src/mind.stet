@@ -49,6 +49,13 @@ pub fn Mind.perceive(edit self, scene: Scene) {
     gives_clue_about(scene, other) or @evidence_about(other) == (old self).evidence_about(other)
   }
 
+  // An animal believes the sunset that it sees, and no other sight makes it doubt that.
+  claim match scene.event {
+    :said(_, _) => true
+    :shown(Statement { fact: :sunset, is_true, .. }) => @beliefs.has(:sunset, is_true)
+    else => @beliefs.about(:sunset) == (old @beliefs).about(:sunset)
+  }
+
   is_old_sign = scene.event is :sign_found(sign, place) and @knows_of(sign, place)
   @impressions.push(:witnessed(scene))
   match scene.event {

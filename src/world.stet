@@ -130,6 +130,15 @@ pub fn World.play(edit self, move: Move) {
   claim fails == ((old self).obstacle(move) is not none)
   claim if fails { identical(self, old self) }
 
+  // Each move brings the sunset nearer, and the last always ends with the giants' meeting.
+  claim if succeeds {
+    @turn > old @turn and (@is_over() or move is not :wait_for_sunset)
+  }
+
+  claim if succeeds and @is_over() {
+    World.hold_meeting returned _ and @chronicle.last() is some(:ended(_, _))
+  }
+
   // Every scene goes through show, which has to be given the right place.
   claim never uses Cast.play except [World.show]
 
@@ -166,16 +175,60 @@ fn World.end_the_day(edit self) {
   proved require @is_over()
 
   @chronicle.push(:sun_set)
-  for place in Place.all { @show(:shown(Fact.sunset.affirmed()), :all_at(place)) }
-  for animal in Animal.all { _ = @act(animal, motives.at_sunset(@situation(animal))) }
+  for at, place in Place.all {
+    invariant every animal: Animal {
+      Int(@cast.position(animal).place) >= at or @has_seen_sunset(animal)
+    }
+
+    @show(:shown(Fact.sunset.affirmed()), :all_at(place))
+  }
+
+  for at, animal in Animal.all {
+    invariant every other: Animal { @has_seen_sunset(other) }
+    invariant every giant: Giant { Int(giant.animal) >= at or @is_drinking(giant.animal) }
+
+    @heed_sunset(animal)
+  }
+
+  @hold_meeting()
+  for animal in Animal.all { _ = @act(animal, motives.at_nightfall(animal)) }
+  @chronicle.push(:ended(@ending(), Giant.all.map(giant => @cast.mind(giant.animal))))
+}
+
+fn World.heed_sunset(edit self, animal: Animal) {
+  proved require @has_seen_sunset(animal)
+  claim animal is :parrot or @is_drinking(animal)
+  claim remembers_sunset(old self, self)
+  claim every other: Animal {
+    other == animal or @cast.position(other) == (old @cast).position(other)
+  }
+
+  _ = @act(animal, motives.at_sunset(@situation(animal)))
+}
+
+fn World.hold_meeting(edit self) {
+  // Wherever they were, and whatever they were doing, both have come and can see each other.
+  proved require every giant: Giant { @is_drinking(giant.animal) }
+  claim World.converse returned _
 
   parrot = @cast.position(:parrot)
   parrot_there = if parrot.place is :waterhole { some(parrot.stance) } else { none }
   @chronicle.push(:giants_met(@hare_at is :waterhole, parrot_there))
   @converse()
+}
 
-  for animal in Animal.all { _ = @act(animal, motives.at_nightfall(animal)) }
-  @chronicle.push(:ended(@ending(), Giant.all.map(giant => @cast.mind(giant.animal))))
+spec fn World.is_drinking(self, animal: Animal) -> Bool {
+  @cast.position(animal) == Position { place: :waterhole, stance: :free }
+}
+
+spec fn World.has_seen_sunset(self, animal: Animal) -> Bool {
+  @cast.mind(animal).beliefs.has(:sunset)
+}
+
+spec fn remembers_sunset(before: World, after: World) -> Bool {
+  every animal: Animal {
+    not before.has_seen_sunset(animal) or after.has_seen_sunset(animal)
+  }
 }
 
 fn World.has_anyone(self, resolve: Resolve) -> Bool {
@@ -330,6 +383,8 @@ fn World.carry_out(edit self, animal: Animal, deed: Deed) {
   // It's done on the beliefs that this animal holds right now.
   proved require deed.doer() == animal and identical(deed.mind, @cast.mind(animal))
   claim has_done(@chronicle, animal, deed.urge.action)
+  claim if deed.urge.action is :go_to_drink { @is_drinking(animal) }
+  claim if deed.urge.action is :go_to_drink | :go_home { remembers_sunset(old self, self) }
 
   // A deed moves nobody but its doer.
   claim every other: Animal {
@@ -387,7 +442,11 @@ fn World.send(edit self, animal: Animal, place: Place, stance: Stance) {
 
 // When anyone arrives, all who are there see what there is to see, and see each other see it.
 fn World.show_sights(edit self, place: Place) {
+  claim remembers_sunset(old self, self)
+
   for (sign, left_at) in copy @signs {
+    invariant remembers_sunset(old self, self)
+
     if left_at == place { @show(:sign_found(sign, place), :all_at(place)) }
   }
 
@@ -432,6 +491,13 @@ spec fn World.can_be_seen(self, fact: Fact, is_true: Bool, place: Place) -> Bool
 fn World.show(edit self, event: Event, reach: Reach) {
   proved require @is_in_its_place(event, reach)
   claim every animal: Animal { @cast.position(animal) == (old @cast).position(animal) }
+  claim every animal: Animal {
+    if event == :shown(Fact.sunset.affirmed()) and @cast.is_reached(animal, reach) {
+      @has_seen_sunset(animal)
+    }
+  }
+
+  claim event is :said(_, _) or remembers_sunset(old self, self)
 
   before = copy @cast
   @cast.play(event, reach)
