@@ -160,9 +160,7 @@ fn World.are_giants_together(self) -> Bool {
 }
 
 fn World.let_animals_act(edit self, were_together: Bool) {
-  for animal in Animal.all {
-    _ = @act(animal, motives.daytime(@cast.mind(animal), @situation(animal)))
-  }
+  for animal in Animal.all { _ = @act(animal, @daytime_urges(animal)) }
 
   if @are_giants_together() and not were_together {
     @chronicle.push(:came_face_to_face(@cast.position(:hippo).place))
@@ -345,9 +343,46 @@ fn World.give_signal(edit self) {
 }
 
 fn World.situation(self, animal: Animal) -> Situation {
+  // An animal sees just those who stand openly where it does.
+  claim every other: Animal {
+    result.in_sight.has(other)
+      == (other != animal
+        and @cast.position(other).place == @cast.position(animal).place
+        and @cast.position(other).stance is not :hidden)
+  }
+
   position = @cast.position(animal)
   in_sight = @cast.company(:all_at(position.place)).filter(other => other != animal)
   Situation { animal, position, in_sight }
+}
+
+fn World.daytime_urges(self, animal: Animal) -> List<Urge> {
+  motives.daytime(@cast.mind(animal), @situation(animal))
+}
+
+fn World.remarks(self, animal: Animal, topic: Topic) -> List<Urge> {
+  talk.remarks(@cast.mind(animal), @situation(animal).in_sight, topic)
+}
+
+// What an animal has the chance to do or say, such as a giant's slipping away, is the same with a
+// watcher hidden as with the watcher somewhere else. The watcher's mind needn't be the same.
+pub proof fn hidden_watcher_sways_nobody(
+  watched: World,
+  unwatched: World,
+  watcher: Animal,
+  animal: Animal,
+  topic: Topic,
+) {
+  require animal != watcher, watched.cast.is_hidden(watcher)
+  require unwatched.cast.position(watcher).place != unwatched.cast.position(animal).place
+  require identical(watched.cast.mind(animal), unwatched.cast.mind(animal))
+  require every other: Animal {
+    other == watcher or watched.cast.position(other) == unwatched.cast.position(other)
+  }
+
+  claim watched.situation(animal) == unwatched.situation(animal)
+  claim watched.daytime_urges(animal) == unwatched.daytime_urges(animal)
+  claim watched.remarks(animal, topic) == unwatched.remarks(animal, topic)
 }
 
 fn World.converse(edit self) {
@@ -361,8 +396,7 @@ fn World.discuss(edit self, topic: Topic) {
     var has_anyone_spoken = false
     for animal in Animal.all {
       if @cast.is_hidden(animal) { continue }
-      remarks = talk.remarks(@cast.mind(animal), @situation(animal).in_sight, topic)
-      if @act(animal, remarks) { has_anyone_spoken = true }
+      if @act(animal, @remarks(animal, topic)) { has_anyone_spoken = true }
     }
 
     if not has_anyone_spoken { return }
