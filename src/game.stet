@@ -22,13 +22,24 @@ const goal = "You are Hare. Get the stump pulled and both sides of the field cle
 pub fn Game.opening(self) -> List<Text> { narrator.prologue + [goal, reports.status(@world)] }
 
 pub fn Game.respond(edit self, line: Str) -> List<Text> {
+  // A line that isn't understood changes nothing, and nor does a question or a refused move.
+  claim (commands.parse(line) returns _) or identical(self, old self)
+  claim if commands.parse(line) returns command {
+    (old self).takes_effect(command) or identical(self, old self)
+  }
+
   if line.is_blank() { return [] }
   command = commands.parse(line) catch puzzled { return [puzzled.advice] }
   @obey(command)
 }
 
+spec fn Game.takes_effect(self, command: Command) -> Bool {
+  command is :undo | :again | :quit or (command is :move(move) and @world.obstacle(move) is none)
+}
+
 fn Game.obey(edit self, command: Command) -> List<Text> {
   claim command is :move(_) | :undo | :again or identical(@world, old @world)
+  claim (old self).takes_effect(command) or identical(self, old self)
 
   match command {
     :move(move) => @play(move)
@@ -58,6 +69,9 @@ fn Game.obey(edit self, command: Command) -> List<Text> {
 
 fn Game.play(edit self, move: Move) -> List<Text> {
   claim if (old @world).obstacle(move) is not none { identical(self, old self) }
+
+  // Any other move does take time.
+  claim if (old @world).obstacle(move) is none { @world.turn > (old @world).turn }
 
   before = copy @world
   @world.play(move) catch obstacle { return [reports.refusal(@world, obstacle)] }

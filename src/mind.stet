@@ -5,7 +5,7 @@
 // nest to any depth, and are wrong just where the animal missed something.
 import ./beliefs { Belief, Beliefs, Source, Verdict, is_first_hand }
 import ./savanna { Animal, Giant, Place, Sign, Speaker }
-import ./statements { Statement }
+import ./statements { Fact, Statement }
 
 pub type Event =
   | said(Speaker, Statement)
@@ -101,6 +101,21 @@ fn Mind.hear(edit self, speaker: Speaker, statement: Statement) {
   // What the listener knew already isn't counted as a lie, and changes none of its own beliefs.
   claim if (old self).judge(speaker, statement) is :knew_already {
     identical(@beliefs, old @beliefs)
+  }
+
+  // It abides by its finding. Talk that it turns down can only cost the speaker its good name.
+  spec finding = (old @beliefs).weigh(speaker, statement)
+  claim if finding is :distrusted { identical(self, old self) }
+  claim if finding is :believed
+      and statement.thinkers.is_empty()
+      and statement.fact is not :liar(_) {
+    @beliefs.has(statement.fact, statement.is_true)
+  }
+
+  claim every fact: Fact {
+    finding is :believed
+      or fact == :liar(speaker)
+      or @beliefs.about(fact) == (old @beliefs).about(fact)
   }
 
   // This has no need of judge, which would replay other minds inside every replay of this one.
