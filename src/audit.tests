@@ -21,6 +21,8 @@ type Audit {
   minds: List<Mind> = [Mind.new(:elephant), Mind.new(:hippo), Mind.new(:parrot)],
   signs: List<(Sign, Place)> = [],
   is_rope_tied: Bool = false,
+  holding_rope: Set<Animal> = Set(),
+  remarks: List<(Animal, Giant, Statement)> = [],
   heaving: List<Giant> = [],              // At the latest signal.
   due: List<(Event, List<Animal>)> = [],  // The scenes that come next, each with its witnesses.
 }
@@ -48,11 +50,23 @@ fn Audit.release(edit self, animal: Animal, place: Place) {
   @places[Int(animal)] = place
   _ = @following.swap_remove(animal)
   _ = @hiding.swap_remove(animal)
+  _ = @holding_rope.swap_remove(animal)
 }
 
 fn Audit.arrive(edit self, animal: Animal, place: Place) {
   @release(animal, place)
   @foresee_sights(place)
+}
+
+// A giant goes for the thorns unseen by its rival, which it can't do if both are in the field.
+fn Audit.slip_away(edit self, giant: Giant) {
+  (doer, rival) = (giant.animal, giant.rival().animal)
+  here = @places[Int(doer)]
+  if @places[Int(rival)] == here and not @hiding.has(rival) {
+    expect @hiding.has(doer) and here != :field
+  }
+
+  @arrive(doer, :field)
 }
 
 fn Audit.follow_move(edit self, move: Move) {
@@ -105,17 +119,19 @@ fn Audit.follow_deed(edit self, deed: Deed) {
     }
     :go_home => @arrive(doer, doer.home)
     :raid(giant) => {
-      @arrive(doer, :field)
+      @slip_away(giant)
       @foresee(:dug(giant), :field)
     }
-    :bolt(_) => @arrive(doer, :field)
+    :bolt(giant) => @slip_away(giant)
     :take_rope(giant) => {
       expect here == doer.home and here == @hare_at
       @release(doer, here)
+      @holding_rope.add(doer)
       @foresee(:shown(Fact.took_rope(giant).affirmed()), here)
     }
     :heave(giant) => {
-      expect here == doer.home
+      expect here == doer.home and @holding_rope.has(doer)
+      @release(doer, here)
       @heaving.push(giant)
     }
     :fly_to(giant) => @arrive(doer, giant.animal.home)
@@ -123,6 +139,8 @@ fn Audit.follow_deed(edit self, deed: Deed) {
     :say(_, listener, statement) => {
       expect @places[Int(listener.animal)] == here
       expect not @hiding.has(doer) and not @hiding.has(listener.animal)
+      expect not @remarks.has((doer, listener, statement))
+      @remarks.push((doer, listener, statement))
       @foresee(:said(:animal(doer), statement), here)
     }
     :close_the_day(_) => {}
@@ -145,16 +163,35 @@ fn Audit.follow_tug(edit self, tug: Tug) {
   }
 }
 
+fn Audit.expect_giants_at(self, place: Place) {
+  for giant in Giant.all {
+    expect @places[Int(giant.animal)] == place and not @hiding.has(giant.animal)
+  }
+}
+
 fn Audit.follow(edit self, beat: Beat) {
   // No scene is left out. A side of the field is recorded as clear just before the giant arrives.
   if beat is not :witnessed(_, _) | :cleared(_) { expect @due == [] }
   match beat {
-    :moved(move, _) => @follow_move(move)
+    :moved(move, found) => {
+      @follow_move(move)
+      if move is :go(place) {
+        expect found == @animals_at(place).filter(animal => not @following.has(animal))
+      }
+    }
     :did(deed, _) => @follow_deed(deed)
     :tugged(tug) => @follow_tug(tug)
     // Each sees the sunset where it stands, with only those who stand there too.
     :sun_set => for place in Place.all { @foresee(:shown(Fact.sunset.affirmed()), place) }
+    :came_face_to_face(place) => @expect_giants_at(place)
+    :giants_met(hare_is_there, parrot) => {
+      @expect_giants_at(:waterhole)
+      expect hare_is_there == (@hare_at is :waterhole)
+      expect (parrot is not none) == @animals_at(:waterhole).has(:parrot)
+      if parrot is some(stance) { expect (stance is :hidden) == @hiding.has(:parrot) }
+    }
     :witnessed(event, reactions) => {
+      for reaction in reactions { expect reaction.is_hidden == @hiding.has(reaction.animal) }
       @check_telling(beat)
       @follow_scene(event, reactions.map(reaction => reaction.animal))
     }

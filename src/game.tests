@@ -1,3 +1,5 @@
+import ./chronicle { Turn }
+import ./days { random_day }
 import ./playing { believes, good_day, played, reply }
 
 test "Hare walks to an animal and tells it something" {
@@ -19,6 +21,23 @@ test "the narrator says why talk fell flat" {
 test "a mistake or a question costs no time and changes nothing" {
   line = each("", "dance", "go moon", "go field", "tell hippo lion", "tell", "look", "help")
   expect played(line).world == World.new()
+}
+
+test "at any point in a day, each question and mistake is answered and changes nothing" (
+  seed: u32,
+  undone: Turn,
+) {
+  set_time_limit(120s)
+  var game = random_day(seed)
+  for _ in 0..undone { _ = game.respond("undo") }
+  before = copy game
+  asked = "look; hint; why; tale; topics; study elephant; study hippo; mind parrot; why hippo;"
+    + "does elephant think hippo thinks lion; tell lion melons; challenge parrot; stage dance;"
+    + "go {game.world.hare_at.name}"
+  for line in asked.split(';') {
+    expect not game.respond(line).is_empty()
+    expect game == before
+  }
 }
 
 expect reply("tell hippo lion") == "Hippo isn't here, but at the river."
