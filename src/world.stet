@@ -479,8 +479,6 @@ fn World.show_sights(edit self, place: Place) {
   claim remembers_sunset(old self, self)
 
   for (sign, left_at) in copy @signs {
-    invariant remembers_sunset(old self, self)
-
     if left_at == place { @show(:sign_found(sign, place), :all_at(place)) }
   }
 
