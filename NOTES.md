@@ -2,6 +2,8 @@
 
 ## Open questions
 - "Knew that already" holds whoever speaks, so it's also said in the giants' quarrels, where the narrator otherwise tells only the turning points. Is it wanted there?
+- One giant that hushes the matter up is enough for the best ending, and for the one below it, even if the other still trusts Hare. Should those take both giants?
+- A giant that says "I do not think you weak" or "I believe in no lion" may have no opinion either way, but listeners, `mind` and `why` take it to think the opposite. Should they only take it to have no such thought?
 
 ## Rules that must always hold
 These are about Elephant, Hippo and Parrot. Hare has no mind of his own, since it's the player's.
@@ -29,5 +31,6 @@ These are about Elephant, Hippo and Parrot. Hare has no mind of his own, since i
 - A frightened giant stays in the thorns until it stops believing in the lion, or until sunset.
 - The stump needs both giants and a tied rope. A giant that has pulled in vain thinks itself weak, and won't pull again while it does.
 - The giants compare notes whenever they are openly together, and not just at sunset. Nobody makes the same remark to the same listener twice.
-- A giant that has found Hare out comes after him only if it thinks that Parrot knows.
+- A giant that has found Hare out comes after him only if it thinks that Parrot knows. Otherwise it hushes the matter up, and the ending says whether the other giant is in on the secret.
+- A giant only sniffs when a known liar says something about the rope or the melons that it believes anyway.
 - Nothing is random, and nothing is saved between runs.

@@ -25,23 +25,32 @@ An animal pictures another's mind by replaying the scenes at which it saw the ot
 | savanna, statements | the characters, and what can be believed |
 | beliefs, mind, cast | weighing talk, picturing other minds, and who is in earshot |
 | deeds, motives, talk | which beliefs lead to which actions and remarks |
+| reasons | the same again, written separately for the prover to compare |
 | world, chronicle | a day's turns, and the record of them |
 | english, narrator, dialogue, evening | the fable's words |
 | reading, commands, reports, insight, advice, game, main | the player's side |
 
 ## What's proved
-- A scene changes no mind that is out of its earshot. A mind in earshot changes only by taking in that scene, and moving or hiding an animal changes no mind.
-- A scene leaves every other animal's mind just the same whether a watcher was hidden there or was somewhere else. An animal's picture of another stays as it was after any scene at which that other wasn't seen, didn't speak and wasn't said to think something.
-- Every deed comes with reasons, which start from something believed, and all are true of the mind that its doer has as it is carried out. An animal that is offered a deed for which it has all the reasons doesn't stand idle.
-- In weighing talk, an animal never finds for a known liar, or for another's word about its own strength, deeds or thoughts. That it then abides by the finding is only tested.
-- No animal works out that it is itself a liar, and no picture of one does, at any depth.
-- A listener is never recorded as knowing better about something that it believed when it heard it, or as catching a lie in it. It's judged to know a thing already just when that is about itself, it believes it, and the speaker isn't a known liar. Weighing such talk changes none of its beliefs about plain facts, including who is a liar.
-- No move undoes work that is done.
-- A move that is refused changes nothing, and a question leaves the day as it was. Which moves are refused, and that a misunderstood line changes nothing, are only tested.
+The numbers are those of the rules in NOTES.md. The proofs cover calls that return. They take "believes" to mean what `Mind.believes` answers, and that it pictures other minds rightly is only tested.
+
+1. A scene changes no mind that is out of its earshot. A mind in earshot changes only by taking in that scene, and moving or hiding an animal changes no mind. Each scene is played where its event happens: a speech where the speaker stands, a sign where it was left, and the empty rope at the stump or beside the giant that reels it in. A whisper only reaches an animal that is with Hare. Which scenes follow each move or deed is only tested.
+
+   In weighing talk, an animal never finds for a known liar, or for another's word about its own strength, deeds or thoughts. Weighing talk that it turns down changes none of its beliefs about plain facts, except whether the speaker is a liar.
+2. A scene leaves every other animal's mind just the same whether a watcher was hidden there or was somewhere else. Nor does a hidden watcher affect what another has the chance to do or say of its own accord before sunset, such as a giant's slipping away. An animal's picture of another stays as it was after any scene at which that other wasn't seen, didn't speak and wasn't said to think something. These are about one step each, and whole days are only tested.
+3. Every deed's reasons are true of the mind that its doer has as it is carried out, and they are just the reasons that src/reasons.stet gives for that deed by that animal. No animal follows Hare or pulls for him while it thinks him a liar, and no giant pulls while it thinks the rope tied. None digs without believing in melons, or bolts without believing in the lion. An animal believes what it says, or in a denial, doesn't believe what it denies. One that is offered a deed for which it has all the reasons doesn't stand idle. Which deeds it's offered, and the words that tell of them, are only tested.
+4. A side of the field is clear only if its own giant has raided it or bolted into it, and the stump is out only if both giants have heaved. No move undoes work that is done.
+5. Every move takes time, and the last always brings both giants to the waterhole, in plain sight, and gives them the chance to talk. What they say there is only tested.
+6. A line that isn't understood, a move that is refused and a question leave the whole game as it was. Which lines and moves those are is only tested.
+7. No animal works out that it is itself a liar, and no picture of one does, at any depth.
+8. A listener is never recorded as knowing better about something that it believed when it heard it, or as catching a lie in it. It's judged to know a thing already just when that is about itself, it believes it, and the speaker isn't a known liar. Weighing such talk changes none of its beliefs about plain facts, including who is a liar.
 
 ## What's only tested
-- That the day plays each scene in the right place, and that animals move only with Hare or by a deed on record. Random days are replayed by an audit that tracks everyone's place for itself.
-- That a secret watcher knows it wasn't noticed, that only the giants do the work, and that every day ends with their meeting.
-- That the narrator says "knew that already" just where `does` would have answered Yes about the listener itself, whoever but a known liar speaks. The same audit checks this.
-- What each animal concludes and wants, that each ending can be reached, and that following the hints wins.
-- The reading of typed lines, and the wording of the fable and of `why`. Freedom from crashes is also only tested: the proofs cover calls that return.
+Most of this is checked on random days (src/days.tests), which stray from six plans that between them use melons, the lion, the furrows and Parrot's errands. A test makes sure that they often reach each of the five endings.
+- **Who witnesses what** (src/audit.tests). An audit works out from the moves and deeds alone where everyone is, which scenes must follow and who must be at each, and rebuilds the minds from those. It also checks that a secret watcher knows it wasn't noticed, that no giant slips away under its rival's eye, and that the narrator says "knew that already" just where `does` would have answered Yes about the listener itself, whoever but a known liar speaks.
+- **Secrecy over whole days** (src/world.tests). Each day is played with a watcher hidden and again with it away. The others believe and do just the same, until the watcher itself does something different.
+- **The thoughts that the fable tells** (src/telling.tests). A table says what each set speech and ending takes an animal to believe, and that is checked against its mind. A new speech needs a new row. The ending that a day gets is checked against the minds too.
+- What each animal concludes and wants, and that following the hints wins.
+- The reading of typed lines, and the wording of the fable and of `why`.
+- That the game never crashes, and that every conversation comes to an end.
+
+One rule is checked at run time, wherever the compiler can't prove it: a deed's first reason is something that the animal believes, and not something that it doubts.
