@@ -75,3 +75,12 @@ test "a giant only agrees with what it has heard the other say" {
   quarrel = reply(bring_elephant_to_hippo + "; tell hippo elephant is weak")
   expect quarrel.count("Hare is a liar") == 2 and quarrel.count(" agreed") <= 1
 }
+
+test "Hare is shown up by the truth, even if a sign or Parrot had said the same as he did" {
+  after_a_sign = "stage furrows; river; lead hippo; field; tell hippo elephant is weak;"
+    + "tell hippo elephant thinks you think he is weak; forest"
+  before_parrot = "river; tell hippo elephant thinks you are weak; waterhole; lead parrot; forest;"
+    + "tell elephant hippo is weak; whisper elephant hippo is strong; river; dismiss parrot;"
+    + bring_elephant_to_hippo
+  expect believes(played(each(after_a_sign, before_parrot)), :hippo, "hare is a liar")
+}
