@@ -82,3 +82,49 @@ test "one who was at every scene with another pictures her beliefs rightly" (eve
 
   expect elephant.picture_of(:hippo) == hippo
 }
+
+// What Hippo can be led to believe, and can later learn the truth of.
+type Tall = weak_elephant | loose_rope | hidden_melons | scared_elephant
+
+fn Tall.tale(self) -> Statement {
+  match self {
+    :weak_elephant => Fact.weak(:elephant).affirmed()
+    :loose_rope => Fact.rope_on_stump.denied()
+    :hidden_melons => melons
+    :scared_elephant => thinks([:elephant], lion)
+  }
+}
+
+fn Tall.truth(self) -> Event {
+  match self {
+    :weak_elephant | :scared_elephant => :said(:animal(:elephant), @tale().opposite())
+    :loose_rope => :shown(@tale().opposite())
+    :hidden_melons => :dug(:elephant)
+  }
+}
+
+type Persuasion = hare_says_so | parrot_says_so | sign(Sign) | strain
+
+test "the truth shows up just those whose word was taken, whatever else had said the same" (
+  tall: Tall,
+  steps: List<Persuasion>,
+) {
+  var hippo = Mind.new(:hippo).after(hare_says(Fact.hare_on_rope.affirmed(), [:hippo]))
+  var trusted = List<Speaker>()
+  for step in steps {
+    event: Event = match step {
+      :hare_says_so => :said(:hare, tall.tale())
+      :parrot_says_so => :said(:animal(:parrot), tall.tale())
+      :sign(sign) => :sign_found(sign, :river)
+      :strain => :strained(:elephant)
+    }
+
+    hippo.perceive(Scene { event, company: [:hippo] })
+    if event is :said(speaker, tale) and hippo.believes(tale) { trusted.push(speaker) }
+  }
+
+  hippo.perceive(Scene { event: tall.truth(), company: [:elephant, :hippo] })
+  for speaker in [Speaker.hare, :animal(:parrot), :animal(:elephant)] {
+    expect hippo.believes(Fact.liar(speaker).affirmed()) == trusted.has(speaker)
+  }
+}
