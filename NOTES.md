@@ -21,13 +21,14 @@ These are about Elephant, Hippo and Parrot. Hare has no mind of his own, since i
 - The narrator and the player know everything, even what happens where Hare isn't.
 - Only one animal can hide at a time, and not while another is looking. Talking to a hidden animal doesn't give it away. Nobody notices a whisper, or an invitation to follow.
 - What an animal saw, worked out or heard first-hand beats signs and hearsay. Between signs and hearsay, the latest wins.
-- Hare is caught as a liar if he is seen faking a sign, contradicts what his listener saw, invents a thought for his listener, or is later shown wrong. An insult isn't counted as a lie.
+- Hare is caught as a liar if he is seen faking a sign, contradicts what his listener saw, or invents a thought for his listener. An insult isn't counted as a lie.
+- When an animal sees or hears first-hand that a belief of its own is false, it takes everyone whose word it took for that to be a liar, even if a sign had said the same.
 - A listener "knew that already" when it hears something that it believes about its own strength, deeds, honesty or thoughts, from anyone but a known liar. That's never a lie, and changes none of its own beliefs. "Elephant thinks you are weak" is about Elephant's thoughts, so it's gossip however often it's told.
 - Every animal knows that it isn't a liar, and a giant knows that it hasn't taken the rope until it does. Others picture it so too, until they see or hear that it thinks otherwise.
 - An animal that repeats false gossip may be thought a liar by others. Gossip that an animal thinks itself a liar is weighed like any other.
 - A known liar is never believed or followed again, but what he said earlier isn't unlearned.
 - A sign stays where it was left, and works on each animal once. It means nothing to one who saw it made.
-- Each giant clears only its own side of the field, and won't head for the thorns under the other's eye. One that digs and finds no melons blames the other.
+- Each giant clears only its own side of the field, and won't head for the thorns under the other's eye. One that digs and finds no melons blames the other, and not whoever told it of them.
 - A frightened giant stays in the thorns until it stops believing in the lion, or until sunset.
 - The stump needs both giants and a tied rope. A giant that has pulled in vain thinks itself weak, and won't pull again while it does.
 - The giants compare notes whenever they are openly together, and not just at sunset. Nobody makes the same remark to the same listener twice.

@@ -19,7 +19,8 @@ pub fn Source.is_conclusion(self) -> Bool {
   self is :concluded(_) | :caught_in(_) | :caught_faking(_)
 }
 
-pub data Belief { is_true: Bool, source: Source }
+// `tellers` are all those who have said so and been believed, and who stand to be shown up.
+pub data Belief { is_true: Bool, source: Source, tellers: List<Speaker> = [] }
 
 // What a listener makes of something that it hears.
 pub type Verdict =
@@ -90,6 +91,7 @@ pub fn Beliefs.hold(edit self, fact: Fact, is_true: Bool, take source: Source) {
   proved require not (fact == :liar(:animal(@owner)) and is_true and source.is_conclusion())
 
   if @by_fact.get(fact)?.is_true != is_true { @by_fact[fact] = Belief { is_true, source } }
+  if source is :told(teller) { @by_fact[fact].tellers.push_unique(teller) }
 }
 
 pub fn is_first_hand(speaker: Speaker, statement: Statement) -> Bool {
@@ -166,11 +168,13 @@ pub fn Beliefs.accept(edit self, speaker: Speaker, statement: Statement) {
 // Learns a fact for certain, which shows up whoever had said otherwise.
 pub fn Beliefs.discover(edit self, fact: Fact, is_true: Bool, take source: Source) {
   proved require not (fact == :liar(:animal(@owner)) and is_true and source.is_conclusion())
+  claim fact is :liar(_) or @has(fact, is_true)
 
   was = @about(fact)
-  @by_fact[fact] = Belief { is_true, source }
-  if was is some(Belief { source: :told(teller), .. }) and was?.is_true != is_true {
-    @call_liar(teller, Statement { fact, is_true: not is_true })
+  @hold(fact, is_true, source)
+  @by_fact[fact].source = source
+  if was is some(mistake) and mistake.is_true != is_true {
+    for teller in mistake.tellers { @call_liar(teller, Statement { fact, is_true: not is_true }) }
   }
 
   // If the melons weren't stolen then there never were any, and it's plain whose field got dug.

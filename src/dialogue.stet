@@ -1,5 +1,4 @@
 // The words that the narrator gives to the animals when they talk to each other.
-import ./beliefs { Belief }
 import ./chronicle { Reaction }
 import ./deeds { Remark }
 import ./english { Voice, capitalized }
@@ -29,8 +28,9 @@ pub fn line(speaker: Mind, remark: Remark, listener: Giant, statement: Statement
 }
 
 fn has_heard_it_from(speaker: Mind, listener: Giant, statement: Statement) -> Bool {
-  speaker.opinion(statement.thought_by(listener.animal))
-    == Belief { is_true: statement.is_true, source: :reported(:animal(listener.animal)) }
+  speaker.opinion(statement.thought_by(listener.animal)) is some(held)
+    and held.is_true == statement.is_true
+    and held.source == :reported(:animal(listener.animal))
 }
 
 // The giants often have the same complaint, so each has its own way of putting it.

@@ -138,19 +138,24 @@ fn Mind.hear(edit self, speaker: Speaker, statement: Statement) {
 }
 
 fn Mind.accept_gossip(edit self, speaker: Speaker, statement: Statement) {
-  if is_first_hand(speaker, statement) and @who_said(statement.opposite()) is some(teller) {
-    if teller != speaker { @beliefs.call_liar(teller, statement.opposite()) }
+  if is_first_hand(speaker, statement) {
+    lie = statement.opposite()
+    for teller in @who_spread(lie, speaker) { @beliefs.call_liar(teller, lie) }
   }
 
   @impressions.push(:supposed(statement, speaker))
 }
 
-fn Mind.who_said(self, gossip: Statement) -> Speaker? {
-  for impression in reverse @impressions {
-    if impression is :supposed(statement, teller) and statement == gossip { return teller }
+// Those who were believed when they told this gossip, unless its subject bore them out afterward.
+fn Mind.who_spread(self, gossip: Statement, subject: Speaker) -> List<Speaker> {
+  var tellers = List<Speaker>()
+  for impression in @impressions {
+    if impression is :supposed(statement, teller) and statement == gossip {
+      if teller == subject { tellers.clear() } else { tellers.push_unique(teller) }
+    }
   }
 
-  none
+  tellers
 }
 
 fn Mind.evidence_about(self, other: Animal) -> List<Impression> {
