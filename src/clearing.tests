@@ -43,3 +43,9 @@ test "a frightened giant stays in the thorns until the lion is gone" {
   expect reply(hippo_bolts + "field; wait; lead hippo") == "Hippo isn't going anywhere just now."
   expect reply(hippo_bolts + "field; tell hippo the lion is gone").contains("home to the river")
 }
+
+test "a giant isn't talked out of what it has worked out, even if it had been told so first" {
+  warning = each("", "whisper elephant hippo ate the melons;")
+  day = elephant_sees_hippo_see_rinds + warning + "dismiss hippo; wait; forest;"
+  expect reply(day + "tell elephant hippo did not eat the melons").contains("Elephant knew better.")
+}

@@ -53,6 +53,14 @@ test "a watcher who sees both ends taken works out the rest" {
   expect believes(game, :parrot, "hare is a liar")
 }
 
+test "a watcher still knows what he saw after he has also heard it confessed" {
+  day = "stage furrows; river; hide hippo; forest; lead elephant; field; dismiss elephant;"
+    + "dismiss hippo; forest; hide elephant; river; challenge hippo; lead elephant"
+  expect reply(day).contains("I took a rope from that hare today")
+  expect reply(day + "; whisper elephant hippo did not take the rope")
+    .contains("Elephant knew for a fact that this was false.")
+}
+
 test "a giant that bolts drops the rope" {
   game = played(hand_out_rope + "river; tell hippo lion; tell hippo elephant thinks lion")
   expect not game.world.is_holding_rope(:hippo)
