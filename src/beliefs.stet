@@ -46,6 +46,18 @@ pub type Beliefs { pub readonly owner: Animal, by_fact: Map<Fact, Belief> }
   claim if @by_fact.get(:liar(:animal(@owner))) is some(held) {
     not (held.is_true and held.source.is_conclusion())
   }
+  // For as long as it believes what it saw, it remembers that it saw it. Who lies can't be seen.
+  claim every method {
+    every fact: Fact {
+      if (old self).about(fact) is some(was) and was.source is :seen and fact is not :liar(_) {
+        @has_seen(fact, was.is_true) or @has(fact, not was.is_true)
+      }
+    }
+  }
+
+spec fn Beliefs.has_seen(self, fact: Fact, is_true: Bool) -> Bool {
+  @has(fact, is_true) and @about(fact)?.source is some(:seen)
+}
 
 pub fn Beliefs.new(owner: Animal) -> Beliefs {
   var beliefs = Beliefs { owner, by_fact: Map() }
@@ -90,6 +102,12 @@ pub fn Beliefs.learned(self) -> List<(Statement, Source)> {
 pub fn Beliefs.hold(edit self, fact: Fact, is_true: Bool, take source: Source) {
   proved require not (fact == :liar(:animal(@owner)) and is_true and source.is_conclusion())
 
+  // Whatever it had heard before, it's sure of what it sees, works out or hears first-hand.
+  claim @has(fact, is_true)
+  claim if source is :seen { @has_seen(fact, is_true) }
+  claim if source.is_conclusion() { @is_sure_about(fact) }
+  claim if source is :told(:animal(teller)) and fact.authority() == teller { @is_sure_about(fact) }
+
   if @by_fact.get(fact)?.is_true != is_true { @by_fact[fact] = Belief { is_true, source } }
   if source is :told(teller) { @by_fact[fact].tellers.push_unique(teller) }
 }
@@ -103,6 +121,13 @@ pub fn is_first_hand(speaker: Speaker, statement: Statement) -> Bool {
 pub fn Beliefs.weigh(self, speaker: Speaker, statement: Statement) -> Verdict {
   // Nobody takes the word of a known liar, or another's word about itself.
   claim if @has(:liar(speaker)) or statement.authority() == @owner { result is not :believed }
+
+  // Hearsay is no match for what the animal is sure of.
+  claim if statement.thinkers.is_empty() and not is_first_hand(speaker, statement) {
+    result is not :believed
+      or @has(statement.fact, statement.is_true)
+      or not @is_sure_about(statement.fact)
+  }
 
   if @has(:liar(speaker)) { return :distrusted }
   if statement.authority() == @owner { return @weigh_talk_of_self(speaker, statement) }
@@ -151,6 +176,11 @@ fn suggested_by(sign: Sign) -> List<Fact> {
 }
 
 pub fn Beliefs.read_sign(edit self, sign: Sign) {
+  // A sign is no match for what the animal is sure of.
+  claim every fact: Fact {
+    if (old self).is_sure_about(fact) { @about(fact) == (old self).about(fact) }
+  }
+
   for fact in suggested_by(sign) {
     if not @is_sure_about(fact) { @hold(fact, true, :sign(sign)) }
   }
