@@ -20,7 +20,7 @@ These are about Elephant, Hippo and Parrot. Hare has no mind of his own, since i
 - Every place is one move from every other. In a turn Hare moves, then Elephant, Hippo and Parrot may each act once, and then those who are together talk.
 - The narrator and the player know everything, even what happens where Hare isn't.
 - Only one animal can hide at a time, and not while another is looking. Talking to a hidden animal doesn't give it away. Nobody notices a whisper, or an invitation to follow.
-- What an animal saw, worked out or heard first-hand beats signs and hearsay. Between signs and hearsay, the latest wins.
+- About a plain fact, what an animal saw, worked out or heard first-hand beats signs and hearsay, in whichever order they come. Between signs and hearsay, the latest wins. Gossip about what another thinks, once believed, replaces even what the listener saw or heard first-hand, since minds change.
 - Hare is caught as a liar if he is seen faking a sign, contradicts what his listener saw, or invents a thought for his listener. An insult isn't counted as a lie.
 - When an animal sees or hears first-hand that a belief of its own is false, it takes everyone whose word it took for that to be a liar, even if a sign had said the same.
 - A listener "knew that already" when it hears something that it believes about its own strength, deeds, honesty or thoughts, from anyone but a known liar. That's never a lie, and changes none of its own beliefs. "Elephant thinks you are weak" is about Elephant's thoughts, so it's gossip however often it's told.

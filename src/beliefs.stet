@@ -19,6 +19,18 @@ pub fn Source.is_conclusion(self) -> Bool {
   self is :concluded(_) | :caught_in(_) | :caught_faking(_)
 }
 
+fn Source.settles(self, fact: Fact) -> Bool {
+  match self {
+    :nature | :seen | :concluded(_) | :caught_in(_) | :caught_faking(_) => true
+    :told(teller) => is_first_hand(teller, fact.affirmed())
+    :sign(_) | :reported(_) => false
+  }
+}
+
+fn Source.is_firmer_than(self, other: Source, fact: Fact) -> Bool {
+  self is :seen or (@settles(fact) and not other.settles(fact))
+}
+
 // `tellers` are all those who have said so and been believed, and who stand to be shown up.
 pub data Belief { is_true: Bool, source: Source, tellers: List<Speaker> = [] }
 
@@ -47,13 +59,15 @@ pub type Beliefs { pub readonly owner: Animal, by_fact: Map<Fact, Belief> }
     not (held.is_true and held.source.is_conclusion())
   }
   // For as long as it believes what it saw, it remembers that it saw it. Who lies can't be seen.
-  claim every method {
-    every fact: Fact {
-      if (old self).about(fact) is some(was) and was.source is :seen and fact is not :liar(_) {
-        @has_seen(fact, was.is_true) or @has(fact, not was.is_true)
-      }
+  claim every method { keeps_sights(old self, self) }
+
+spec fn keeps_sights(before: Beliefs, after: Beliefs) -> Bool {
+  every fact: Fact {
+    if before.about(fact) is some(was) and was.source is :seen and fact is not :liar(_) {
+      after.has_seen(fact, was.is_true) or after.has(fact, not was.is_true)
     }
   }
+}
 
 spec fn Beliefs.has_seen(self, fact: Fact, is_true: Bool) -> Bool {
   @has(fact, is_true) and @about(fact)?.source is some(:seen)
@@ -98,7 +112,7 @@ pub fn Beliefs.learned(self) -> List<(Statement, Source)> {
   })
 }
 
-// A belief that's already held keeps the source that first gave it.
+// A belief that's already held keeps its source, unless this one is firmer.
 pub fn Beliefs.hold(edit self, fact: Fact, is_true: Bool, take source: Source) {
   proved require not (fact == :liar(:animal(@owner)) and is_true and source.is_conclusion())
 
@@ -108,8 +122,12 @@ pub fn Beliefs.hold(edit self, fact: Fact, is_true: Bool, take source: Source) {
   claim if source.is_conclusion() { @is_sure_about(fact) }
   claim if source is :told(:animal(teller)) and fact.authority() == teller { @is_sure_about(fact) }
 
+  claim every other: Fact { other == fact or @about(other) == (old self).about(other) }
+
   if @by_fact.get(fact)?.is_true != is_true { @by_fact[fact] = Belief { is_true, source } }
-  if source is :told(teller) { @by_fact[fact].tellers.push_unique(teller) }
+  edit held = @by_fact[fact]
+  if source is :told(teller) { held.tellers.push_unique(teller) }
+  if source.is_firmer_than(held.source, fact) { held.source = source }
 }
 
 pub fn is_first_hand(speaker: Speaker, statement: Statement) -> Bool {
@@ -158,12 +176,7 @@ fn Beliefs.weigh_plain_talk(self, statement: Statement) -> Verdict {
 
 // Whether the animal's opinion is proof against signs and hearsay.
 fn Beliefs.is_sure_about(self, fact: Fact) -> Bool {
-  held = @about(fact) else return false
-  match held.source {
-    :nature | :seen | :concluded(_) | :caught_in(_) | :caught_faking(_) => true
-    :told(teller) => is_first_hand(teller, fact.affirmed())
-    :sign(_) | :reported(_) => false
-  }
+  @about(fact) is some(held) and held.source.settles(fact)
 }
 
 // The furrows don't say which giant was dragged, but each knows that it wasn't itself.
@@ -179,6 +192,10 @@ pub fn Beliefs.read_sign(edit self, sign: Sign) {
   // A sign is no match for what the animal is sure of.
   claim every fact: Fact {
     if (old self).is_sure_about(fact) { @about(fact) == (old self).about(fact) }
+  }
+
+  claim every fact: Fact {
+    fact is :lion | :melons | :weak(_) or @about(fact) == (old self).about(fact)
   }
 
   for fact in suggested_by(sign) {
@@ -199,10 +216,12 @@ pub fn Beliefs.accept(edit self, speaker: Speaker, statement: Statement) {
 pub fn Beliefs.discover(edit self, fact: Fact, is_true: Bool, take source: Source) {
   proved require not (fact == :liar(:animal(@owner)) and is_true and source.is_conclusion())
   claim fact is :liar(_) or @has(fact, is_true)
+  claim every other: Fact {
+    other == fact or other is :liar(_) or @about(other) == (old self).about(other)
+  }
 
   was = @about(fact)
   @hold(fact, is_true, source)
-  @by_fact[fact].source = source
   if was is some(mistake) and mistake.is_true != is_true {
     for teller in mistake.tellers { @call_liar(teller, Statement { fact, is_true: not is_true }) }
   }
@@ -216,7 +235,7 @@ pub fn Beliefs.discover(edit self, fact: Fact, is_true: Bool, take source: Sourc
 // A giant that has dug for nothing would sooner suspect its rival than itself of being a fool.
 pub fn Beliefs.find_no_melons(edit self, digger: Giant) {
   if digger.animal != @owner { return @discover(:melons, false, :seen) }
-  @by_fact[:melons] = Belief { is_true: false, source: :seen }
+  @hold(:melons, false, :seen)
   theft = Fact.ate_melons(digger.rival())
   if not @is_sure_about(theft) { @hold(theft, true, :concluded([Fact.melons.denied()])) }
 }
@@ -229,11 +248,26 @@ pub fn Beliefs.see_strain(edit self, giant: Giant) {
 
 // A rope has only two ends. If each giant had one, then Hare had neither, and has beaten nobody.
 pub fn Beliefs.count_rope_ends(edit self) {
+  claim every fact: Fact {
+    fact is :liar(_) | :hare_on_rope | :weak(_) or @about(fact) == (old self).about(fact)
+  }
+
   if not (@has(:hare_on_rope) and Giant.all.all(giant => @has(:took_rope(giant)))) { return }
   both_ends = Source.concluded(Giant.all.map(giant => Fact.took_rope(giant).affirmed()))
   @hold(:hare_on_rope, false, both_ends)
   @call_liar(:hare, Fact.hare_on_rope.affirmed())
   for giant in Giant.all {
+    invariant every fact: Fact {
+      fact is :liar(_) | :hare_on_rope | :weak(_) or @about(fact) == (old self).about(fact)
+    }
+
+    invariant every other: Giant {
+      (old self).about(:weak(other))?.source is not some(:seen)
+        or @about(:weak(other)) == (old self).about(:weak(other))
+    }
+
+    invariant @has(:hare_on_rope, false)
+
     if @about(:weak(giant))?.source is some(:concluded(_)) { @hold(:weak(giant), false, both_ends) }
   }
 }

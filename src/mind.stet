@@ -118,6 +118,13 @@ fn Mind.hear(edit self, speaker: Speaker, statement: Statement) {
       or @beliefs.about(fact) == (old @beliefs).about(fact)
   }
 
+  // Talk adds nothing to the picture of an animal that neither speaks nor is said to think.
+  claim every other: Animal {
+    speaker == :animal(other)
+      or statement.thinkers.has(other)
+      or @evidence_about(other) == (old self).evidence_about(other)
+  }
+
   // This has no need of judge, which would replay other minds inside every replay of this one.
   verdict = @beliefs.weigh(speaker, statement)
   if verdict is :caught_lying { @beliefs.call_liar(speaker, statement) }
