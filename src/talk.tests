@@ -39,6 +39,12 @@ test "Parrot waits for a giant who is out" {
     .contains("flew off to find Elephant")
 }
 
+test "Parrot tells a giant who is beside her, and doesn't fly off to look for him" {
+  game = played("forest; lead elephant; waterhole; whisper parrot the rope is tied")
+  expect game.world.cast.position(:parrot).place == :waterhole
+  expect believes(game, :elephant, "the rope is tied")
+}
+
 const bring_elephant_to_hippo = "forest; lead elephant; river"
 
 test "giants who meet with nothing on their minds say nothing" {
