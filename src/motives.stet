@@ -109,6 +109,11 @@ fn errands(parrot: Mind, place: Place) -> List<Urge> {
 pub fn daytime(mind: Mind, situation: Situation) -> List<Urge> {
   claim every urge in result { has_its_own_reasons(situation.animal, urge) }
 
+  // Nobody goes looking for one whom it can see.
+  claim every urge in result {
+    if urge.action is :fly_to(sought) { not situation.in_sight.has(sought.animal) }
+  }
+
   stance = situation.position.stance
   var urges = List<Urge>()
   if situation.animal.giant() is some(giant) and stance is not :cowering {
