@@ -31,6 +31,7 @@ These are about Elephant, Hippo and Parrot. Hare has no mind of his own, since i
 - Each giant clears only its own side of the field, and won't head for the thorns under the other's eye. One that digs and finds no melons blames the other, and not whoever told it of them.
 - A frightened giant stays in the thorns until it stops believing in the lion, or until sunset.
 - The stump needs both giants and a tied rope. A giant that has pulled in vain thinks itself weak, and won't pull again while it does.
+- Parrot tells her news to a giant that she can see. Otherwise she flies to its home, and waits there if it's out.
 - The giants compare notes whenever they are openly together, and not just at sunset. Nobody makes the same remark to the same listener twice.
 - A giant that has found Hare out comes after him only if it thinks that Parrot knows. Otherwise it hushes the matter up, and the ending says whether the other giant is in on the secret.
 - A giant only sniffs when a known liar says something about the rope or the melons that it believes anyway.

@@ -3,7 +3,7 @@ import ./cast { Position, Stance }
 import ./deeds { Condition, Drive, Resolve, Urge, believing, not_believing }
 import ./mind { Mind }
 import ./reasons { has_its_own_reasons }
-import ./savanna { Animal, Giant, Place }
+import ./savanna { Animal, Giant }
 import ./statements { Fact, Statement }
 import ./talk
 
@@ -87,14 +87,16 @@ fn Situation.can_slip_away(self, giant: Giant) -> Bool {
     or (@position.stance is :hidden and @position.place != :field)
 }
 
-// Parrot flies to a giant's home with any news that she has, and waits there until she has told it.
-fn errands(parrot: Mind, place: Place) -> List<Urge> {
+// Parrot flies to a giant's home with any news that she has, unless she can see the giant, and
+// stays until she has told it.
+fn errands(parrot: Mind, situation: Situation) -> List<Urge> {
   claim every urge in result { has_its_own_reasons(:parrot, urge) }
 
+  place = situation.position.place
   var urges = List<Urge>()
   for giant in Giant.all {
     news = talk.gossip(parrot, giant)
-    if place != giant.animal.home {
+    if place != giant.animal.home and not situation.in_sight.has(giant.animal) {
       urges.append(news.map(urge => Urge { ..urge, action: :fly_to(giant) }))
     } else if news.any(urge => urge.unmet_by(parrot).is_empty()) {
       return []
@@ -124,7 +126,7 @@ pub fn daytime(mind: Mind, situation: Situation) -> List<Urge> {
     :led | :hidden => urges.push(leave_a_liar)
     :holding_rope => {}
     :cowering => urges.push(leave_the_thorns)
-    :free if situation.animal is :parrot => urges.append(errands(mind, situation.position.place))
+    :free if situation.animal is :parrot => urges.append(errands(mind, situation))
     :free => if situation.position.place != situation.animal.home { urges.push(go_home_to_eat) }
   }
 
