@@ -56,3 +56,9 @@ test "an ending only tells of a shared secret if both giants are in on it" {
     .contains("two. Elephant thinks it is a secret, and Hippo has never found Hare out, and nobody")
   expect reply(one_sided + untold).contains("and Elephant walked past it")
 }
+
+test "Parrot's tale isn't said to reach a giant that never finds Hare out" {
+  evening = reply(good_day + sow_distrust + "waterhole; tell parrot I am on the rope; sunset")
+  expect evening.contains("neither giant ever found him out")
+  expect evening.contains("so did every creature with ears, except Elephant and Hippo.")
+}
