@@ -92,6 +92,8 @@ const of_nightfall: List<Saying> = [
   saying(:elephant, "Elephant drank, and went off to supper", "", "hare lies"),
   saying(:hippo, "Hippo drank, and went off to supper", "", "hare lies"),
   saying(:parrot, "Parrot knew what Hare was", "hare lies"),
+  saying(:elephant, "every creature with ears.", "hare lies"),
+  saying(:hippo, "every creature with ears.", "hare lies"),
 ]
 
 const secret_is_kept = "Elephant thinks Hippo thinks it is a secret, and Hippo thinks Elephant does"
