@@ -2,6 +2,7 @@
 import ./cast { Stance }
 import ./chronicle { Ending }
 import ./deeds { Resolve }
+import ./english { names }
 import ./mind { Mind }
 import ./savanna { Animal }
 import ./statements { Fact }
@@ -30,7 +31,8 @@ pub fn meeting(hare_is_there: Bool, parrot: Stance?) -> Text {
   "{audience}{hare} \"Good evening,\" said Elephant. \"Is it?\" said Hippo."
 }
 
-pub fn resolves(animal: Animal, resolve: Resolve) -> Text {
+// `still_fooled` are the giants that end the day trusting Hare.
+pub fn resolves(animal: Animal, resolve: Resolve, still_fooled: [Animal]) -> Text {
   is_elephant = animal is :elephant
   match resolve {
     :chase_hare if is_elephant => {
@@ -58,8 +60,9 @@ pub fn resolves(animal: Animal, resolve: Resolve) -> Text {
     :sleep_soundly =>
       "{animal.title} drank, and went off to supper, and had not a word to say against Hare."
     :spread_the_tale => {
+      exceptions = if still_fooled.is_empty() { "" } else { ", except {names(still_fooled)}" }
       "And Parrot? Parrot knew what Hare was, and before the moon was up, so did every "
-        + "creature with ears."
+        + "creature with ears{exceptions}."
     }
   }
 }

@@ -26,7 +26,7 @@ pub fn narrate(beats: [Beat]) -> List<Text> {
   for beat in beats {
     match beat {
       :moved(move, found) => paragraphs.push([hare_moves(move, found)])
-      :did(deed, _) => paragraphs.push([animal_acts(deed)])
+      :did(deed, _) => paragraphs.push([animal_acts(deed, beats)])
       :declined(animal, unmet) => paragraphs.push([declines(animal, unmet)])
       :cleared(giant) => {
         paragraphs.push(["* And so {giant.animal.title}'s side of the field was cleared. *"])
@@ -138,7 +138,14 @@ fn who_was_there(found: [Animal]) -> Text {
   " {names(found)} {if found.size == 1 { "was" } else { "were" }} there."
 }
 
-fn animal_acts(deed: Deed) -> Text {
+fn still_fooled(beats: [Beat]) -> List<Animal> {
+  beats.filter_map(beat => {
+    :did(deed, _) = beat else return none
+    if deed.urge.action is :close_the_day(:feud | :sleep_soundly) { deed.doer() } else { none }
+  })
+}
+
+fn animal_acts(deed: Deed, beats: [Beat]) -> Text {
   doer = deed.doer()
   match deed.urge.action {
     :follow_hare(stance) => follows(doer, stance is :hidden)
@@ -164,7 +171,7 @@ fn animal_acts(deed: Deed) -> Text {
         + "itched. She flew off to {giant.animal.home.title}."
     }
     :go_to_drink => evening.arrives(doer)
-    :close_the_day(resolve) => evening.resolves(doer, resolve)
+    :close_the_day(resolve) => evening.resolves(doer, resolve, still_fooled(beats))
     :say(remark, listener, statement) => dialogue.line(deed.mind, remark, listener, statement)
   }
 }

@@ -94,6 +94,11 @@ const of_nightfall: List<Saying> = [
   saying(:parrot, "Parrot knew what Hare was", "hare lies"),
   saying(:elephant, "every creature with ears.", "hare lies"),
   saying(:hippo, "every creature with ears.", "hare lies"),
+  saying(:elephant, "with ears, except Elephant", "", "hare lies"),
+  saying(:hippo, "with ears, except Elephant.", "hare lies"),
+  saying(:hippo, "with ears, except Elephant and Hippo", "", "hare lies"),
+  saying(:hippo, "with ears, except Hippo", "", "hare lies"),
+  saying(:elephant, "with ears, except Hippo", "hare lies"),
 ]
 
 const secret_is_kept = "Elephant thinks Hippo thinks it is a secret, and Hippo thinks Elephant does"
@@ -200,6 +205,7 @@ fn fitting_ending(world: World) -> Ending {
 // Returns the sayings that came up.
 fn check_day(chronicle: [Beat]) -> List<Saying> {
   var minds = Animal.all.map(animal => Mind.new(animal)), met = List<Saying>()
+  var nightfall = List<Beat>()  // Parrot's last words depend on the giants'.
   for beat in chronicle {
     before = copy minds
     if beat is :witnessed(event, reactions) {
@@ -210,7 +216,8 @@ fn check_day(chronicle: [Beat]) -> List<Saying> {
       }
     }
 
-    told = narrator.narrate([:moved(:wait, []), beat]).join(" ")
+    told = narrator.narrate([Beat.moved(:wait, [])] + nightfall + [beat]).join(" ")
+    if beat is :did(deed, _) and deed.urge.action is :close_the_day(_) { nightfall.push(beat) }
     found = sayings.filter(row => told.contains(row.words))
     expect found.filter(row => not row.is_true_of(minds[Int(row.animal)])) == []
     check_reply(beat, told, minds)
