@@ -17,3 +17,11 @@ test "a question can go to any depth" {
   expect reply(gossip + "does hippo think " + "elephant thinks parrot thinks ".repeat(9) + "lion")
     == "No. That has not entered Hippo's head."
 }
+
+test "gossip from deep in another's mind is listed too" {
+  deep = "river; tell hippo elephant thinks parrot thinks elephant thinks there is a lion;"
+  expect reply(deep + "mind hippo") == """
+    Hippo thinks:
+      Elephant thinks Parrot thinks Elephant thinks a lion is on the prowl (on Hare's word)
+    """
+}
