@@ -1,4 +1,6 @@
+import ./mind { Scene }
 import ./playing { reply }
+import ./statements { Fact }
 
 const gossip = "river; tell hippo there is a lion; tell hippo elephant thinks there are melons;"
 
@@ -24,4 +26,25 @@ test "gossip from deep in another's mind is listed too" {
     Hippo thinks:
       Elephant thinks Parrot thinks Elephant thinks a lion is on the prowl (on Hare's word)
     """
+}
+
+test "whatever talk has put in an animal's head is listed once, and only while it's believed" (
+  listener: Animal,
+  thinkers: List<Animal>,
+  fact: Fact,
+  tellings: List<Bool>,
+) {
+  var statement = fact.affirmed(), mind = Mind.new(listener)
+  for thinker in thinkers { statement = statement.thought_by(thinker) }
+  if statement.thinkers.first() == listener { statement = statement.inner() }
+  for is_true in tellings {
+    mind.perceive(Scene { event: :said(:hare, Statement { ..statement, is_true }), company: [] })
+  }
+
+  for thought in [statement, statement.opposite()] {
+    lines = describe(mind).count("\n  {present.say(thought)} (")
+    if not Mind.new(listener).believes(thought) {
+      expect lines == if mind.believes(thought) { 1 } else { 0 }
+    }
+  }
 }
