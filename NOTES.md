@@ -35,4 +35,5 @@ These are about Elephant, Hippo and Parrot. Hare has no mind of his own, since i
 - The giants compare notes whenever they are openly together, and not just at sunset. Nobody makes the same remark to the same listener twice.
 - A giant that has found Hare out comes after him only if it thinks that Parrot knows. Otherwise it hushes the matter up, and the ending says whether the other giant is in on the secret.
 - A giant only sniffs when a known liar says something about the rope or the melons that it believes anyway.
+- `mind` goes as far as what an animal thinks a second thinks a third thinks. Beyond that it lists only gossip that the animal was told, and `does` answers the rest.
 - Nothing is random, and nothing is saved between runs.

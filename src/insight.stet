@@ -9,7 +9,9 @@ import ./statements { Statement }
 
 pub fn describe(mind: Mind) -> Text {
   owner = mind.owner()
-  notions = mind.notions(told_depth).sorted_by(notion => notion.statement.thinkers.size)
+  notions = (mind.notions(told_depth) + mind.gossip_beyond(told_depth)).sorted_by(
+    notion => notion.statement.thinkers.size
+  )
   if notions.is_empty() { return "Nothing has entered {owner.title}'s head today." }
   lines = notions.map(notion => {
     "  {present.say(notion.statement)} ({grounds(present, owner, notion.statement, notion.source)})"

@@ -227,6 +227,23 @@ pub fn Mind.notions(self, depth: Size) -> List<Notion> {
   notions
 }
 
+// The gossip that it has taken in and still believes, about minds more than `depth` deep.
+pub fn Mind.gossip_beyond(self, depth: Size) -> List<Notion> {
+  var heard = List<Statement>()
+  for impression in @impressions {
+    :supposed(statement, teller) = impression else continue
+    if statement.thinkers.size > depth and not is_first_hand(teller, statement) {
+      heard.push_unique(statement)
+    }
+  }
+
+  heard.filter_map(statement => {
+    held = try @opinion(statement)
+    if held.is_true != statement.is_true or held.source is :nature { return none }
+    Notion { statement, source: held.source }
+  })
+}
+
 pub fn Mind.after(self, scene: Scene) -> Mind {
   var later = copy self
   later.perceive(scene)
