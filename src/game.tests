@@ -12,6 +12,14 @@ test "Hare walks to an animal and tells it something" {
   expect believes(game, :hippo, "lion") and not believes(game, :elephant, "lion")
 }
 
+test "Parrot is a she too" {
+  expect reply("waterhole; tell parrot lion; does parrot think she thinks there is a lion")
+    .starts_with("Yes.")
+  expect reply("waterhole; tell parrot she is a liar").starts_with("\"You are a liar,\"")
+  expect reply("forest; tell elephant parrot thinks she is a liar")
+    .starts_with("\"Parrot thinks Parrot is a liar,\"")
+}
+
 test "the narrator says why talk fell flat" {
   expect reply("forest; tell elephant lion").contains("when he saw some sign of it")
   expect reply("forest; tell elephant hippo thinks lion").contains("would not take a hare's word")
