@@ -27,7 +27,8 @@ test "what isn't understood is refused, and never guessed at" {
   expect said_to_hippo(line) fails Puzzled { .. }
 }
 
-test "whatever Hare is shown saying can be typed back" (
+test "whatever is shown as said to an animal, or thought by it, can be typed back" (
+  animal: Animal,
   thinkers: List<Animal>,
   fact: Fact,
   is_true: Bool,
@@ -36,6 +37,7 @@ test "whatever Hare is shown saying can be typed back" (
   if fact is :something_afoot | :food_at_home | :sunset { return }
   var meant = Statement { fact, is_true }
   for thinker in thinkers { meant = meant.thought_by(thinker) }
-  voice = Voice { speaker: Speaker.hare, listener: Animal.hippo }
-  expect said_to_hippo(voice.say(meant)) == meant
+  for voice in [Voice { speaker: Speaker.hare, listener: animal }, Voice { thinker: animal }] {
+    expect statement(key_words(voice.say(meant)), animal) == meant
+  }
 }
