@@ -93,16 +93,16 @@ pub fn parse(line: Str) -> Command {
 }
 
 fn animal(name: Str) -> Animal {
-  Animal.from_name(name) else fail Puzzled { advice: "Name an animal: Elephant, Hippo or Parrot." }
+  reading.animal(name) else fail Puzzled { advice: "Name an animal: Elephant, Hippo or Parrot." }
 }
 
 fn giant(name: Str) -> Giant {
-  Giant.from_name(name) else fail Puzzled { advice: "Name a giant: Elephant or Hippo." }
+  reading.animal(name)?.giant() else fail Puzzled { advice: "Name a giant: Elephant or Hippo." }
 }
 
 // An animal's name stands for its home.
 fn place(name: Str) -> Place {
-  if Animal.from_name(name) is some(resident) { return resident.home }
+  if reading.animal(name) is some(resident) { return resident.home }
   Place.from_name(name) else fail Puzzled {
     advice: "Hare can go to the field, the forest, the river or the waterhole.",
   }

@@ -20,6 +20,8 @@ test "Parrot is a she too" {
     .starts_with("\"Parrot thinks Parrot is a liar,\"")
 }
 
+expect reply("go to her; tell her that she is strong").contains("Hippo knew that already.")
+
 test "the narrator says why talk fell flat" {
   expect reply("forest; tell elephant lion").contains("when he saw some sign of it")
   expect reply("forest; tell elephant hippo thinks lion").contains("would not take a hare's word")

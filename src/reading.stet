@@ -17,7 +17,8 @@ const negations: List<Text> = ["no", "not", "never", "gone"]
 table plain_word(word: Str) -> Str {
   "i" or "i'm" or "me"                         => "hare"
   "he" or "he's" or "him"                      => "elephant"
-  "she" or "she's" or "her" or "hippopotamus"  => "hippo"
+  "she's" or "her"                             => "she"
+  "hippopotamus"                               => "hippo"
   "you're"                                     => "you"
   "isn't" or "aren't" or "didn't" or "doesn't" => "not"
   "think" or "believe" or "believes"           => "thinks"
@@ -39,9 +40,29 @@ pub fn key_words(line: Str) -> List<Text> {
     .map(word => "{plain_word(word)}")
 }
 
+// An animal that's named by itself, outside a statement.
+pub fn animal(name: Str) -> Animal? {
+  if name == "she" { Animal.hippo } else { Animal.from_name(name) }
+}
+
+// "She" is whichever of Hippo and Parrot came up first, though Parrot can only think or lie. The
+// listener comes first of all, unless it's being called "you".
+fn who_she_is(typed: [Text], at: Int, listener: Animal) -> Animal {
+  var named = typed[..at].filter_map(word => Animal.from_name(word))
+  if not typed.has("you") { named.insert(0, listener) }
+  next = typed[at + 1..].first_where(word => not negations.has(word)) else return :hippo
+  if next is not "thinks" | "liar" | "lies" { return :hippo }
+  named.first_where(animal => animal is not :elephant) else :hippo
+}
+
 // `listener` is who "you" means.
 pub fn statement(typed: [Text], listener: Animal) -> Statement {
-  words = typed.map(word => if word == "you" { "{listener.name}" } else { "{word}" })
+  words = List.filled_by(typed.size, at => match typed[at] {
+    "you" => "{listener.name}"
+    "she" => "{who_she_is(typed, at, listener).name}"
+    else => "{typed[at]}"
+  })
+
   var thinkers = List<Animal>(), at = 0
   while words[at..] is [name, "thinks", ..] and Animal.from_name(name) is some(thinker) {
     if thinkers.last() != thinker { thinkers.push(thinker) }

@@ -13,6 +13,12 @@ expect said_to_hippo("that Elephant thinks you are weak")
 expect said_to_hippo("parrot knows parrot believes lion")
   == Fact.lion.affirmed().thought_by(:parrot)
 
+test "to Parrot, \"she\" is still Hippo where Parrot can't be meant" {
+  words = each("she is weak", "you think she is a liar", "she thinks you are a liar")
+  expect statement(key_words(words), :parrot)
+    == statement(key_words(words.replace("she", "hippo")), :parrot)
+}
+
 test "what isn't understood is refused, and never guessed at" {
   line = each(
     "",
