@@ -33,6 +33,11 @@ test "a mistake or a question costs no time and changes nothing" {
   expect played(line).world == World.new()
 }
 
+test "a line that asks for two signs, or for none, stages nothing" {
+  line = each("stage rinds and tracks", "stage no tracks", "stage elephant tracks")
+  expect played(line).world == World.new()
+}
+
 test "at any point in a day, each question and mistake is answered and changes nothing" (
   seed: u32,
   undone: Turn,

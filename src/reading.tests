@@ -28,6 +28,9 @@ test "what isn't understood is refused, and never guessed at" {
     "parrot is weak",
     "elephant is stronger than hippo",
     "the lion ate the melons",
+    "no, there is a lion",
+    "no, there is no lion",
+    "elephant has gone weak",
   )
 
   expect said_to_hippo(line) fails Puzzled { .. }
