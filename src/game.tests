@@ -38,6 +38,32 @@ test "a line that asks for two signs, or for none, stages nothing" {
   expect played(line).world == World.new()
 }
 
+test "no move is made of a line that has an unknown word in it, or that asks for two things" {
+  line = each(
+    "go river",
+    "tell hippo elephant thinks lion",
+    "whisper hippo melons",
+    "lead hippo",
+    "hide hippo",
+    "dismiss hippo",
+    "stage tracks",
+    "stage melon rinds",
+    "give hippo rope",
+    "challenge hippo",
+    "tie rope",
+    "pull stump",
+    "wait for sunset",
+  )
+
+  expect commands.parse(line) is :move(_)
+  for stray in ["zebra", "furrows", "forest", "wait"] {
+    for at, byte in "{line} ".bytes {
+      if byte != ' ' { continue }
+      expect commands.parse("{line[..at]} {stray}{line[at..]}") fails _
+    }
+  }
+}
+
 test "at any point in a day, each question and mistake is answered and changes nothing" (
   seed: u32,
   undone: Turn,

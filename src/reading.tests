@@ -50,3 +50,13 @@ test "whatever is shown as said to an animal, or thought by it, can be typed bac
     expect statement(key_words(voice.say(meant)), animal) == meant
   }
 }
+
+test "an exclamation never changes what a statement is taken to mean" (fact: Fact, is_true: Bool) {
+  meant = Statement { fact, is_true }
+  (word, pause) = (each("no", "never", "no no"), each(",", "!", "."))
+  words = english.present.say(meant)
+  for line in ["{word}{pause} {words}", "{words}{pause} {word}"] {
+    read = said_to_hippo(line) catch _ { continue }
+    expect read == meant
+  }
+}
