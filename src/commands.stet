@@ -62,8 +62,7 @@ pub fn parse(line: Str) -> Command {
     ["lead" | "bring", name] => :move(:lead(animal(name)))
     ["hide", name] => :move(:hide(animal(name)))
     ["dismiss", name] => :move(:dismiss(animal(name)))
-    ["stage", .., name] if Sign.from_name(name) is some(sign) => :move(:stage(sign))
-    ["stage", ..] => fail Puzzled { advice: "Hare can stage tracks, rinds or furrows." }
+    ["stage", ..] => :move(:stage(sign(words[1..])))
     ["challenge", name] | ["give", "rope", name] | ["give", name, "rope"] =>
       :move(:challenge(giant(name)))
     ["tie"] | ["tie", "rope"] | ["tie", "rope", "stump"] => :move(:tie)
@@ -98,6 +97,15 @@ fn animal(name: Str) -> Animal {
 
 fn giant(name: Str) -> Giant {
   reading.animal(name)?.giant() else fail Puzzled { advice: "Name a giant: Elephant or Hippo." }
+}
+
+fn sign(words: [Text]) -> Sign {
+  match words.filter(word => word is not "some" | "fake") {
+    ["tracks"] | ["lion" | "lion's", "tracks"] => :tracks
+    ["rinds"] | ["melons", "rinds"] => :rinds
+    ["furrows"] => :furrows
+    else => fail Puzzled { advice: "Hare can stage tracks, rinds or furrows." }
+  }
 }
 
 // An animal's name stands for its home.

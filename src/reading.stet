@@ -5,14 +5,13 @@ import ./statements { Fact, Statement }
 // A line that the game can't make sense of, and what to tell the player about it.
 pub data Puzzled { advice: Text }
 
-const separators = ascii_set(" \t\r,.!?:;\"")
+const pauses = ascii_set(",.!?:;")
+const spaces = ascii_set(" \t\r\"")
 
 const filler: List<Text> = [
   "a", "am", "an", "are", "at", "did", "has", "in", "is", "of", "on", "than", "that", "the",
   "there", "there's", "to", "under", "very",
 ]
-
-const negations: List<Text> = ["no", "not", "never", "gone"]
 
 table plain_word(word: Str) -> Str {
   "i" or "i'm" or "me"                         => "hare"
@@ -32,12 +31,30 @@ table plain_word(word: Str) -> Str {
   else                                         => word
 }
 
+// Whether the word stands for "not", which it doesn't in "no, there is a lion" or "gone weak".
+// `next` is empty before a pause.
+table means_not(word: Str, next: Str) -> Bool {
+  "no"    | "melons" or "lion" or "rope" => true
+  "no"    | "weak" or "strong" or "liar" => true
+  "never" | ""                           => false
+  "never" | _                            => true
+  "gone"  | ""                           => true
+  _       | _                            => false
+}
+
 // The words that carry meaning, in lower case and with one spelling each.
 pub fn key_words(line: Str) -> List<Text> {
+  var kept = List<Text>()
   lower = line.lower_ascii()
-  lower.split_in(separators)
-    .filter(word => not word.is_empty() and not filler.any(skipped => skipped == word))
-    .map(word => "{plain_word(word)}")
+  for phrase in lower.split_in(pauses) {
+    words = phrase.split_in(spaces).filter(word => not word.is_empty()).map(plain_word)
+    for at, word in words {
+      if filler.any(skipped => skipped == word) { continue }
+      kept.push(if means_not(word, words.get(at + 1) else "") { "not" } else { word })
+    }
+  }
+
+  kept
 }
 
 // An animal that's named by itself, outside a statement.
@@ -50,7 +67,7 @@ pub fn animal(name: Str) -> Animal? {
 fn who_she_is(typed: [Text], at: Int, listener: Animal) -> Animal {
   var named = typed[..at].filter_map(word => Animal.from_name(word))
   if not typed.has("you") { named.insert(0, listener) }
-  next = typed[at + 1..].first_where(word => not negations.has(word)) else return :hippo
+  next = typed[at + 1..].first_where(word => word != "not") else return :hippo
   if next is not "thinks" | "liar" | "lies" { return :hippo }
   named.first_where(animal => animal is not :elephant) else :hippo
 }
@@ -77,7 +94,7 @@ pub fn statement(typed: [Text], listener: Animal) -> Statement {
     }
   }
 
-  positive = rest.filter(word => not negations.has(word))
+  positive = rest.filter(word => word != "not")
   plain = plain_statement(positive) else fail Puzzled { advice: topics }
   is_negated = (rest.size - positive.size) % 2 == 1
   Statement { thinkers, fact: plain.fact, is_true: plain.is_true != is_negated }

@@ -4,6 +4,10 @@ fn said_to_hippo(line: Str) -> Statement { statement(key_words(line), :hippo) }
 
 expect said_to_hippo("There are MELONS!") == Fact.melons.affirmed()
 expect said_to_hippo("there's no lion") == Fact.lion.denied()
+expect said_to_hippo("The lion has gone.") == Fact.lion.denied()
+expect said_to_hippo("the lion isn't gone") == Fact.lion.affirmed()
+expect said_to_hippo("you never took the rope") == Fact.took_rope(:hippo).denied()
+expect said_to_hippo("I am no liar") == Fact.liar(:hare).denied()
 expect said_to_hippo("I'm stronger than Elephant") == Fact.weak(:elephant).affirmed()
 expect said_to_hippo("Elephant isn't weak") == Fact.weak(:elephant).denied()
 
@@ -51,12 +55,10 @@ test "whatever is shown as said to an animal, or thought by it, can be typed bac
   }
 }
 
-test "an exclamation never changes what a statement is taken to mean" (fact: Fact, is_true: Bool) {
-  meant = Statement { fact, is_true }
+test "an exclamation is never taken for part of a statement" (fact: Fact, is_true: Bool) {
   (word, pause) = (each("no", "never", "no no"), each(",", "!", "."))
-  words = english.present.say(meant)
+  words = english.present.say(Statement { fact, is_true })
   for line in ["{word}{pause} {words}", "{words}{pause} {word}"] {
-    read = said_to_hippo(line) catch _ { continue }
-    expect read == meant
+    expect said_to_hippo(line) fails Puzzled { .. }
   }
 }

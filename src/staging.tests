@@ -32,4 +32,5 @@ test "old tracks don't frighten twice" {
   expect believes(played(day), :elephant, "the lion is gone")
 }
 
+expect played("stage some fake lion tracks").world == played("stage tracks").world
 expect reply("stage tracks; stage tracks") == "The lion tracks are here already."
