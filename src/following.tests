@@ -37,6 +37,14 @@ test "nobody follows a known liar" {
     .contains("Elephant would not, for he thought Hare was a liar.")
 }
 
+test "a follower that finds Hare out in a quarrel goes no further with him" {
+  day = "stage rinds; river; tell hippo elephant thinks you are weak; forest; lead elephant; river"
+  expect believes(played(day), :elephant, "hare is a liar")
+  game = played(day + "; field")
+  expect not believes(game, :elephant, "melons")
+  expect game.world.cast.position(:elephant).place == :forest
+}
+
 test "why gives the beliefs of that moment, and not today's" {
   day = "forest; lead elephant; tell elephant you think there is a lion;"
   expect reply(day + "why elephant") == """
