@@ -73,7 +73,10 @@ fn Audit.follow_move(edit self, move: Move) {
   match move {
     :go(place) => {
       @hare_at = place
-      for animal in copy @following { @places[Int(animal)] = place }
+      for animal in copy @following {
+        if not @minds[Int(animal)].beliefs.has(:liar(:hare)) { @places[Int(animal)] = place }
+      }
+
       @foresee_sights(place)
     }
     :tell(_, statement) => @foresee(:said(:hare, statement), @hare_at)

@@ -278,6 +278,15 @@ fn World.make_move(edit self, move: Move) {
 }
 
 fn World.walk_to(edit self, place: Place) {
+  // His followers come with him, but no animal takes a step while it thinks him a liar.
+  claim every animal: Animal {
+    was = (old @cast).position(animal)
+    comes = (old self).is_following(animal)
+      and was.place == old @hare_at
+      and not @cast.mind(animal).beliefs.has(:liar(:hare))
+    @cast.position(animal) == if comes { Position { ..was, place } } else { was }
+  }
+
   for animal in Animal.all {
     if @is_following(animal) and @is_with_hare(animal) {
       @cast.put(animal, place, @cast.position(animal).stance)
