@@ -11,7 +11,7 @@ import ./talk
 // act on, and never whether it wants to.
 pub data Situation { animal: Animal, position: Position, in_sight: List<Animal> }
 
-const hare_lies = Fact.liar(:hare).affirmed()
+pub const hare_lies = Fact.liar(:hare).affirmed()
 const lion = Fact.lion.affirmed()
 
 // Elephant and Parrot can't bear to miss anything, and Hippo dreads what's done behind her back.

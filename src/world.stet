@@ -288,9 +288,11 @@ fn World.walk_to(edit self, place: Place) {
   }
 
   for animal in Animal.all {
-    if @is_following(animal) and @is_with_hare(animal) {
-      @cast.put(animal, place, @cast.position(animal).stance)
-    }
+    if not (@is_following(animal) and @is_with_hare(animal)) { continue }
+
+    // One that has found him out since its last turn stays behind, and leaves in this one.
+    if @cast.mind(animal).believes(motives.hare_lies) { continue }
+    @cast.put(animal, place, @cast.position(animal).stance)
   }
 
   @hare_at = place
