@@ -122,6 +122,11 @@ pub fn Beliefs.hold(edit self, fact: Fact, is_true: Bool, take source: Source) {
   claim if source.is_conclusion() { @is_sure_about(fact) }
   claim if source is :told(:animal(teller)) and fact.authority() == teller { @is_sure_about(fact) }
 
+  // Nor does hearing it again make it less sure.
+  claim if (old @by_fact).get(fact)?.is_true == is_true and (old self).is_sure_about(fact) {
+    @is_sure_about(fact)
+  }
+
   claim every other: Fact { other == fact or @about(other) == (old self).about(other) }
 
   if @by_fact.get(fact)?.is_true != is_true { @by_fact[fact] = Belief { is_true, source } }
