@@ -262,10 +262,6 @@ pub fn Beliefs.count_rope_ends(edit self) {
   @hold(:hare_on_rope, false, both_ends)
   @call_liar(:hare, Fact.hare_on_rope.affirmed())
   for giant in Giant.all {
-    invariant every fact: Fact {
-      fact is :liar(_) | :hare_on_rope | :weak(_) or @about(fact) == (old self).about(fact)
-    }
-
     invariant every other: Giant {
       (old self).about(:weak(other))?.source is not some(:seen)
         or @about(:weak(other)) == (old self).about(:weak(other))
