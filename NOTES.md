@@ -4,6 +4,9 @@
 - "Knew that already" holds whoever speaks, so it's also said in the giants' quarrels, where the narrator otherwise tells only the turning points. Is it wanted there?
 - One giant that hushes the matter up is enough for the best ending, and for the one below it, even if the other still trusts Hare. Should those take both giants?
 - A giant that says "I do not think you weak" or "I believe in no lion" may have no opinion either way, but listeners, `mind` and `why` take it to think the opposite. Should they only take it to have no such thought?
+- Hare is caught if he invents "you think there is a lion", but for "you think Elephant thinks there is a lion" the listener only knows better. Should that be a lie too?
+- An animal only learns that a giant has the rope by seeing it taken, or by being told. One that arrives later, and stands beside the giant as it holds the rope, notices nothing. Should it?
+- Parrot only speaks at the start of a conversation. If the giants' talk at sunset shows her that Hare is a liar, she doesn't tell them, and they may never find him out. Should she? That would turn some safe endings into the chase.
 
 ## Rules that must always hold
 These are about Elephant, Hippo and Parrot. Hare has no mind of his own, since it's the player's.
@@ -21,12 +24,12 @@ These are about Elephant, Hippo and Parrot. Hare has no mind of his own, since i
 - The narrator and the player know everything, even what happens where Hare isn't.
 - Only one animal can hide at a time, and not while another is looking. Talking to a hidden animal doesn't give it away. Nobody notices a whisper, or an invitation to follow.
 - About a plain fact, what an animal saw, worked out or heard first-hand beats signs and hearsay, in whichever order they come. Between signs and hearsay, the latest wins. Gossip about what another thinks, once believed, replaces even what the listener saw or heard first-hand, since minds change.
-- Hare is caught as a liar if he is seen faking a sign, contradicts what his listener saw, or invents a thought for his listener. An insult isn't counted as a lie.
+- Hare is caught as a liar if he is seen faking a sign, contradicts what his listener saw, or says that his listener believes a plain fact when it doesn't. An insult isn't counted as a lie.
 - When an animal sees or hears first-hand that a belief of its own is false, it takes everyone whose word it took for that to be a liar, even if a sign had said the same.
 - A listener "knew that already" when it hears something that it believes about its own strength, deeds, honesty or thoughts, from anyone but a known liar. That's never a lie, and changes none of its own beliefs. "Elephant thinks you are weak" is about Elephant's thoughts, so it's gossip however often it's told.
 - Every animal knows that it isn't a liar, and a giant knows that it hasn't taken the rope until it does. Others picture it so too, until they see or hear that it thinks otherwise.
 - An animal that repeats false gossip may be thought a liar by others. Gossip that an animal thinks itself a liar is weighed like any other.
-- A known liar is never believed or followed again, but what he said earlier isn't unlearned.
+- A known liar isn't believed or followed, but what he said earlier isn't unlearned. Hare's good name never comes back, though he can talk an animal out of a slander that it only has by hearsay.
 - A sign stays where it was left, and works on each animal once. It means nothing to one who saw it made.
 - Each giant clears only its own side of the field, and won't head for the thorns under the other's eye. One that digs and finds no melons blames the other, and not whoever told it of them.
 - A frightened giant stays in the thorns until it stops believing in the lion, or until sunset.

@@ -18,7 +18,7 @@ Build it with `stet build`, and run `tmp/main`. Type `help` for the commands, `s
 test/run.sh has a winning day, if you don't mind spoilers.
 
 ## How it works
-An animal pictures another's mind by replaying the scenes at which it saw the other present, along with any gossip that it believed. A picture is itself a mind, so they nest to any depth. A question 1,000 minds deep is answered at once, but one 10,000 deep can take two minutes. So can telling an animal that it has such a thought, since it has to ask itself whether it does.
+An animal pictures another's mind by replaying the scenes at which it saw the other present, along with any gossip that it believed. A picture is itself a mind, so they nest to any depth. Thoughts 100 minds deep cost nothing that you'd notice. Once gossip 1,000 deep has been told before two animals, asking about it can take seconds, and at 10,000 deep it can take minutes. That goes for `does`, for `mind`, and for telling an animal that it has such a thought.
 
 | In src/ | |
 |-|-|
@@ -35,9 +35,9 @@ The numbers are those of the rules in NOTES.md. The proofs cover calls that retu
 
 1. A scene changes no mind that is out of its earshot. A mind in earshot changes only by taking in that scene, and moving or hiding an animal changes no mind. Each scene is played where its event happens: a speech where the speaker stands, a sign where it was left, and the empty rope at the stump or beside the giant that reels it in. A whisper only reaches an animal that is with Hare. Which scenes follow each move or deed is only tested.
 
-   In weighing talk, an animal never finds for a known liar, or for another's word about its own strength, deeds or thoughts. Weighing talk that it turns down changes none of its beliefs about plain facts, except whether the speaker is a liar.
+   In weighing talk, an animal never finds for a known liar, or for another's word about its own strength, deeds or thoughts. Weighing talk that it turns down changes none of its beliefs about plain facts, except whether the speaker is a liar. Once it has seen a plain fact, worked it out or heard it first-hand, no sign or hearsay talks it out of that, and hearing the same thing before or after leaves it no less sure. Which talk it does believe, and whom it blames for a falsehood, are only tested.
 2. A scene leaves every other animal's mind just the same whether a watcher was hidden there or was somewhere else. Nor does a hidden watcher affect what another has the chance to do or say of its own accord before sunset, such as a giant's slipping away. An animal's picture of another stays as it was after any scene at which that other wasn't seen, didn't speak and wasn't said to think something. These are about one step each, and whole days are only tested.
-3. Every deed's reasons are true of the mind that its doer has as it is carried out, and they are just the reasons that src/reasons.stet gives for that deed by that animal. No animal follows Hare or pulls for him while it thinks him a liar, and no giant pulls while it thinks the rope tied. None digs without believing in melons, or bolts without believing in the lion. An animal believes what it says, or in a denial, doesn't believe what it denies. One that is offered a deed for which it has all the reasons doesn't stand idle. Which deeds it's offered, and the words that tell of them, are only tested.
+3. Every deed's reasons are true of the mind that its doer has as it is carried out, and they are just the reasons that src/reasons.stet gives for that deed by that animal. No animal agrees to follow Hare, walks on with him or pulls for him while it thinks him a liar, and no giant pulls while it thinks the rope tied. None digs without believing in melons, or bolts without believing in the lion. An animal believes what it says, or in a denial, doesn't believe what it denies. One that is offered a deed for which it has all the reasons doesn't stand idle. Parrot never flies off to find a giant that she can see. Which other deeds are offered, and the words that tell of them, are only tested.
 4. A side of the field is clear only if its own giant has raided it or bolted into it, and the stump is out only if both giants have heaved. No move undoes work that is done.
 5. Every move takes time, and the last always brings both giants to the waterhole, in plain sight, and gives them the chance to talk. What they say there is only tested.
 6. A line that isn't understood, a move that is refused and a question leave the whole game as it was. Which lines and moves those are is only tested.
@@ -49,7 +49,7 @@ Most of this is checked on random days (src/days.tests), which stray from six pl
 - **Who witnesses what** (src/audit.tests). An audit works out from the moves and deeds alone where everyone is, which scenes must follow and who must be at each, and rebuilds the minds from those. It also checks that a secret watcher knows it wasn't noticed, that no giant slips away under its rival's eye, and that the narrator says "knew that already" just where `does` would have answered Yes about the listener itself, whoever but a known liar speaks.
 - **Secrecy over whole days** (src/world.tests). Each day is played with a watcher hidden and again with it away. The others believe and do just the same, until the watcher itself does something different.
 - **The thoughts that the fable tells** (src/telling.tests). A table says what each set speech and ending takes an animal to believe, and that is checked against its mind. A new speech needs a new row. The ending that a day gets is checked against the minds too.
-- What each animal concludes and wants, and that following the hints wins.
+- What each animal concludes and wants, and that following the hints from the start of a day wins.
 - The reading of typed lines, and the wording of the fable and of `why`.
 - That the game never crashes, and that every conversation comes to an end.
 
