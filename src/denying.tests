@@ -1,5 +1,11 @@
 // What the listeners make of it when a giant says that it has no such thought.
+import ./chronicle { Beat }
+import ./days { random_day }
+import ./mind { Mind, Scene }
+import ./narrator
 import ./playing { reply }
+import ./savanna { Animal }
+import ./statements { Fact }
 
 const slight_is_denied = "river; tell hippo elephant thinks you are weak; sunset;"
 
@@ -56,4 +62,68 @@ test "it's the same for Hippo" {
   expect reply(day + "why hippo").contains("Hippo told Elephant that she did not think {denied},")
   expect reply(day + "does parrot think hippo thinks {opposite}")
     == "No. That has not entered Parrot's head."
+}
+
+// These are found by the fable's words, since those are all that the listeners have to go on.
+data Denial { words: Text, speaker: Animal, fact: Fact }
+
+const denials: List<Denial> = [
+  Denial { words: "but I do not think you weak", speaker: :elephant, fact: :weak(:hippo) },
+  Denial { words: "I do not think you weak. Only vain", speaker: :hippo, fact: :weak(:elephant) },
+  Denial { words: "I believe in no lion", speaker: :elephant, fact: :lion },
+  Denial { words: "There is no lion that I know of", speaker: :hippo, fact: :lion },
+]
+
+// Checks a witness's mind, and its pictures of the others who were seen there, `depth` deep.
+fn Denial.check(self, before: Mind, after: Mind, company: [Animal], depth: Size) {
+  thought = @fact.affirmed().thought_by(@speaker)
+  is_believed =
+    before.owner() != @speaker and not before.believes(Fact.liar(:animal(@speaker)).affirmed())
+  expect after.opinion(thought)
+    == if is_believed and before.believes(thought) { none } else { before.opinion(thought) }
+
+  if depth == 0 { return }
+  for other in company.filter(animal => animal != before.owner()) {
+    @check(before.picture_of(other), after.picture_of(other), company, depth - 1)
+  }
+}
+
+// Returns the denials that came up.
+fn check_denials(chronicle: [Beat]) -> List<Denial> {
+  var minds = Animal.all.map(animal => Mind.new(animal)), met = List<Denial>()
+  for at, beat in chronicle {
+    :witnessed(event, reactions) = beat else continue
+    company = reactions.filter(reaction => not reaction.is_hidden).map(reaction => reaction.animal)
+    told = if chronicle[at - 1] is :did(_, _) {
+      narrator.narrate(chronicle[at - 1..at])
+    } else {
+      []
+    }
+
+    spoken = denials.filter(denial => told.join(" ").contains(denial.words))
+    for witness in reactions.map(reaction => reaction.animal) {
+      after = minds[Int(witness)].after(Scene { event, company })
+      for denial in spoken { denial.check(minds[Int(witness)], after, company, 3) }
+      minds[Int(witness)] = after
+    }
+
+    met.append(spoken)
+  }
+
+  met
+}
+
+test "a denial that's believed takes away the thought and no more, in each mind and each picture" (
+  seed: u32,
+) {
+  set_time_limit(120s)
+  _ = check_denials(random_day(seed).world.chronicle)
+}
+
+test "the drawn days reach each of the denials" {
+  set_time_limit(120s)
+  met = List
+    .filled_by(100, seed => u32(seed))
+    .flat_map(seed => check_denials(random_day(seed).world.chronicle))
+  expect denials.filter(denial => not met.has(denial)) == []
 }

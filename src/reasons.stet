@@ -122,10 +122,10 @@ pub proof fn nobody_helps_hare_with_open_eyes(deed: Deed) {
   claim if deed.urge.action is :bolt(_) { deed.mind.believes(Statement { fact: :lion }) }
 }
 
-// A speaker believes what it says, or in a denial, at least doesn't believe what it denies.
+// A speaker believes what it says, or in denying a deed, at least doesn't believe that it did it.
 pub proof fn only_hare_tells_lies(deed: Deed) {
   claim if deed.urge.action is :say(remark, _, said) {
-    if remark is :denial {
+    if remark is :denial and said.thinkers.is_empty() {
       not said.is_true and not deed.mind.believes(Statement { fact: said.fact })
     } else {
       deed.mind.believes(said)
