@@ -3,7 +3,6 @@
 ## Open questions
 - "Knew that already" holds whoever speaks, so it's also said in the giants' quarrels, where the narrator otherwise tells only the turning points. Is it wanted there?
 - One giant that hushes the matter up is enough for the best ending, and for the one below it, even if the other still trusts Hare. Should those take both giants?
-- A giant that says "I do not think you weak" or "I believe in no lion" may have no opinion either way, but listeners, `mind` and `why` take it to think the opposite. Should they only take it to have no such thought?
 - Hare is caught if he invents "you think there is a lion", but for "you think Elephant thinks there is a lion" the listener only knows better. Should that be a lie too?
 - An animal only learns that a giant has the rope by seeing it taken, or by being told. One that arrives later, and stands beside the giant as it holds the rope, notices nothing. Should it?
 - Parrot only speaks at the start of a conversation. If the giants' talk at sunset shows her that Hare is a liar, she doesn't tell them, and they may never find him out. Should she? That would turn some safe endings into the chase.
@@ -18,6 +17,7 @@ These are about Elephant, Hippo and Parrot. Hare has no mind of his own, since i
 6. A line that the game doesn't understand, a move that can't be made and a question all cost no time and change nothing.
 7. Nobody concludes that it is itself a liar, or pictures another concluding so, at any depth.
 8. An animal is never said to know better about something that it believes.
+9. Denying a thought never makes anyone take the speaker to think the opposite.
 
 ## Other rules that a player would notice
 - Every place is one move from every other. In a turn Hare moves, then Elephant, Hippo and Parrot may each act once, and then those who are together talk.
@@ -26,6 +26,7 @@ These are about Elephant, Hippo and Parrot. Hare has no mind of his own, since i
 - About a plain fact, what an animal saw, worked out or heard first-hand beats signs and hearsay, in whichever order they come. Between signs and hearsay, the latest wins. Gossip about what another thinks, once believed, replaces even what the listener saw or heard first-hand, since minds change.
 - Hare is caught as a liar if he is seen faking a sign, contradicts what his listener saw, or says that his listener believes a plain fact when it doesn't. An insult isn't counted as a lie.
 - When an animal sees or hears first-hand that a belief of its own is false, it takes everyone whose word it took for that to be a liar, even if a sign had said the same.
+- When a giant denies thinking its rival weak, or that there's a lion, a listener that believes it takes it to have no such thought, as if that had never entered its head. One that already took it to think the opposite still does. Whoever spread the gossip is shown up.
 - A listener "knew that already" when it hears something that it believes about its own strength, deeds, honesty or thoughts, from anyone but a known liar. That's never a lie, and changes none of its own beliefs. "Elephant thinks you are weak" is about Elephant's thoughts, so it's gossip however often it's told.
 - Every animal knows that it isn't a liar, and a giant knows that it hasn't taken the rope until it does. Others picture it so too, until they see or hear that it thinks otherwise.
 - An animal that repeats false gossip may be thought a liar by others. Gossip that an animal thinks itself a liar is weighed like any other.

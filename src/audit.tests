@@ -22,7 +22,7 @@ type Audit {
   signs: List<(Sign, Place)> = [],
   is_rope_tied: Bool = false,
   holding_rope: Set<Animal> = Set(),
-  remarks: List<(Animal, Giant, Statement)> = [],
+  remarks: List<(Event, Giant)> = [],
   heaving: List<Giant> = [],              // At the latest signal.
   due: List<(Event, List<Animal>)> = [],  // The scenes that come next, each with its witnesses.
 }
@@ -67,6 +67,15 @@ fn Audit.slip_away(edit self, giant: Giant) {
   }
 
   @arrive(doer, :field)
+}
+
+fn Audit.speak(edit self, speaker: Animal, listener: Giant, speech: Event) {
+  here = @places[Int(speaker)]
+  expect @places[Int(listener.animal)] == here
+  expect not @hiding.has(speaker) and not @hiding.has(listener.animal)
+  expect not @remarks.has((speech, listener))
+  @remarks.push((speech, listener))
+  @foresee(speech, here)
 }
 
 fn Audit.follow_move(edit self, move: Move) {
@@ -139,13 +148,8 @@ fn Audit.follow_deed(edit self, deed: Deed) {
     }
     :fly_to(giant) => @arrive(doer, giant.animal.home)
     :go_to_drink => @arrive(doer, :waterhole)
-    :say(_, listener, statement) => {
-      expect @places[Int(listener.animal)] == here
-      expect not @hiding.has(doer) and not @hiding.has(listener.animal)
-      expect not @remarks.has((doer, listener, statement))
-      @remarks.push((doer, listener, statement))
-      @foresee(:said(:animal(doer), statement), here)
-    }
+    :say(_, listener, statement) => @speak(doer, listener, :said(:animal(doer), statement))
+    :disown(giant, fact) => @speak(doer, giant.rival(), :disowned(giant, fact))
     :close_the_day(_) => {}
   }
 }

@@ -59,7 +59,7 @@ pub type Beliefs { pub readonly owner: Animal, by_fact: Map<Fact, Belief> }
     not (held.is_true and held.source.is_conclusion())
   }
   // For as long as it believes what it saw, it remembers that it saw it. Who lies can't be seen.
-  claim every method { keeps_sights(old self, self) }
+  claim every method except [give_up] { keeps_sights(old self, self) }
 
 spec fn keeps_sights(before: Beliefs, after: Beliefs) -> Bool {
   every fact: Fact {
@@ -135,6 +135,16 @@ pub fn Beliefs.hold(edit self, fact: Fact, is_true: Bool, take source: Source) {
   if source.is_firmer_than(held.source, fact) { held.source = source }
 }
 
+// Stops believing that the fact is so, which isn't to believe that it's false.
+pub fn Beliefs.give_up(edit self, fact: Fact) {
+  claim @about(fact)
+    == if (old self).has(fact) { @taken_for_granted(fact) } else { (old self).about(fact) }
+
+  claim every other: Fact { other == fact or @about(other) == (old self).about(other) }
+
+  @by_fact.retain((other, belief) => not (other == fact and belief.is_true))
+}
+
 pub fn is_first_hand(speaker: Speaker, statement: Statement) -> Bool {
   speaker is :animal(animal) and statement.authority() == animal
 }
@@ -157,6 +167,11 @@ pub fn Beliefs.weigh(self, speaker: Speaker, statement: Statement) -> Verdict {
   if is_first_hand(speaker, statement) { return :believed }
   if statement.thinkers.is_empty() { return @weigh_plain_talk(statement) }
   if speaker is :hare and not takes_gossip_from_hare(@owner) { :needs_witness } else { :believed }
+}
+
+// A giant knows best what it doesn't think.
+pub fn Beliefs.weigh_disowning(self, speaker: Giant) -> Verdict {
+  if @has(:liar(:animal(speaker.animal))) { :distrusted } else { :believed }
 }
 
 // An insult isn't counted as a lie, but it's one for Hare to put a thought in the listener's head.

@@ -46,6 +46,8 @@ pub fn reaction(event: Event, before: Mind, after: Mind, is_hidden: Bool) -> Rea
   var verdict: Verdict? = none
   if event is :said(speaker, statement) and speaker != :animal(before.owner()) {
     verdict = before.judge(speaker, statement)
+  } else if event is :disowned(giant, _) and giant.animal != before.owner() {
+    verdict = before.beliefs.weigh_disowning(giant)
   }
 
   held_it_already =

@@ -3,7 +3,7 @@ import ./cast { Stance }
 import ./mind { Mind }
 import ./reasons { has_its_own_reasons }
 import ./savanna { Animal, Giant }
-import ./statements { Statement }
+import ./statements { Fact, Statement }
 
 pub type Drive = pride | hunger | fear
 
@@ -22,6 +22,7 @@ pub type Action =
   | heave(Giant)
   | fly_to(Giant)
   | say(Remark, to: Giant, Statement)
+  | disown(Giant, Fact)  // It tells its rival that it has no such thought.
   | go_to_drink
   | close_the_day(Resolve)
 

@@ -42,7 +42,8 @@ test "nor is a giant that does think it gone" {
 }
 
 test "a listener that already took the giant to think the opposite still does" {
-  day = "waterhole; lead parrot; forest; tell elephant the lion is gone; river;"
+  // Parrot mustn't take Hippo's word, or the accusation would change her mind before the denial.
+  day = "waterhole; tell parrot hippo is a liar; lead parrot; forest; tell elephant no lion; river;"
     + "whisper hippo elephant thinks there is a lion; forest; lead elephant; river;"
   expect reply(day + "tale").contains("I believe in no lion")
   expect reply(day + "does hippo think elephant thinks the lion is gone")
@@ -77,10 +78,11 @@ const denials: List<Denial> = [
 // Checks a witness's mind, and its pictures of the others who were seen there, `depth` deep.
 fn Denial.check(self, before: Mind, after: Mind, company: [Animal], depth: Size) {
   thought = @fact.affirmed().thought_by(@speaker)
-  is_believed =
-    before.owner() != @speaker and not before.believes(Fact.liar(:animal(@speaker)).affirmed())
-  expect after.opinion(thought)
-    == if is_believed and before.believes(thought) { none } else { before.opinion(thought) }
+  is_believed = not before.believes(Fact.liar(:animal(@speaker)).affirmed())
+  if before.owner() != @speaker {
+    expect after.opinion(thought)
+      == if is_believed and before.believes(thought) { none } else { before.opinion(thought) }
+  }
 
   if depth == 0 { return }
   for other in company.filter(animal => animal != before.owner()) {
@@ -103,7 +105,11 @@ fn check_denials(chronicle: [Beat]) -> List<Denial> {
     spoken = denials.filter(denial => told.join(" ").contains(denial.words))
     for witness in reactions.map(reaction => reaction.animal) {
       after = minds[Int(witness)].after(Scene { event, company })
-      for denial in spoken { denial.check(minds[Int(witness)], after, company, 3) }
+      for denial in spoken {
+        denial.check(minds[Int(witness)], after, company, 3)
+        if witness == denial.speaker { expect after.beliefs == minds[Int(witness)].beliefs }
+      }
+
       minds[Int(witness)] = after
     }
 

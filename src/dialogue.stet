@@ -27,6 +27,10 @@ pub fn line(speaker: Mind, remark: Remark, listener: Giant, statement: Statement
   }
 }
 
+pub fn disowns(speaker: Giant, fact: Fact) -> Text {
+  set_piece(speaker.animal, :denial, fact) else panic("a giant only disowns a slight or a lion")
+}
+
 fn has_heard_it_from(speaker: Mind, listener: Giant, statement: Statement) -> Bool {
   speaker.opinion(statement.thought_by(listener.animal)) is some(held)
     and held.is_true == statement.is_true
@@ -81,11 +85,11 @@ fn confession(speaker: Mind, listener: Giant) -> Text {
 }
 
 // What a giant's words did to a listener. In a quarrel, only the turning points are worth telling.
-pub fn sinks_in(heard: Statement, reaction: Reaction) -> List<Text> {
+pub fn sinks_in(topic: Fact, reaction: Reaction) -> List<Text> {
   listener = reaction.animal
   if listener is :parrot { return [] }
   if reaction.verdict == :distrusted {
-    return ["{listener.title} {scoffs(heard.fact, reaction.held_it_already)}."]
+    return ["{listener.title} {scoffs(topic, reaction.held_it_already)}."]
   }
 
   dawned = reaction.news.filter(notion => notion.is_conclusion()).map(notion => notion.statement)

@@ -66,6 +66,8 @@ fn did(doer: Animal, action: Action) -> Text {
     :fly_to(giant) => "flew off to find {giant.animal.title}"
     :say(_, listener, statement) =>
       "told {listener.animal.title} that {in_thoughts_of(doer).say(statement)}"
+    :disown(giant, fact) =>
+      "told {giant.rival().animal.title} that {english.held(doer, fact.affirmed(), false)}"
   }
 }
 

@@ -9,7 +9,8 @@ import ./statements { Fact, Statement }
 
 pub type Event =
   | said(Speaker, Statement)
-  | shown(Statement)  // Anyone there can see for themselves that this is so.
+  | disowned(Giant, Fact)  // It said "I don't think so", which isn't "I think not".
+  | shown(Statement)       // Anyone there can see for themselves that this is so.
   | sign_made(Sign, Place)
   | sign_found(Sign, Place)
   | dug(Giant)       // For melons, and found none.
@@ -23,16 +24,19 @@ pub spec fn gives_clue_about(scene: Scene, animal: Animal) -> Bool {
   scene.company.has(animal)
     or (scene.event is :said(speaker, statement)
       and (speaker == :animal(animal) or statement.thinkers.has(animal)))
+    or (scene.event is :disowned(giant, _) and giant.animal == animal)
 }
 
 type Impression =
   | witnessed(Scene)
   | supposed(Statement, on_word_of: Speaker)  // The statement is about another's mind.
+  | ruled_out(Giant, Fact)                    // The giant doesn't think this, on its own word.
 
 fn Impression.is_about(self, animal: Animal) -> Bool {
   match self {
     :witnessed(scene) => scene.company.has(animal)
     :supposed(statement, _) => statement.thinkers.first() == animal
+    :ruled_out(giant, _) => giant.animal == animal
   }
 }
 
@@ -60,6 +64,7 @@ pub fn Mind.perceive(edit self, scene: Scene) {
   @impressions.push(:witnessed(scene))
   match scene.event {
     :said(speaker, statement) => if speaker != :animal(@owner()) { @hear(speaker, statement) }
+    :disowned(giant, fact) => if giant.animal != @owner() { @hear_disowning(giant, fact) }
     :shown(statement) => @beliefs.discover(statement.fact, statement.is_true, :seen)
     :sign_made(sign, _) => @beliefs.hold(:liar(:hare), true, :caught_faking(sign))
     :sign_found(sign, _) => if not is_old_sign { @beliefs.read_sign(sign) }
@@ -78,11 +83,15 @@ fn Mind.knows_of(self, sign: Sign, place: Place) -> Bool {
   })
 }
 
-pub fn Mind.has_told(self, listener: Animal, statement: Statement) -> Bool {
-  speech = Event.said(:animal(@owner()), statement)
+// Whether the animal remembers this happening, with the other there.
+pub fn Mind.has_shared(self, event: Event, other: Animal) -> Bool {
   @impressions.any(impression => {
-    impression is :witnessed(scene) and scene.event == speech and scene.company.has(listener)
+    impression is :witnessed(scene) and scene.event == event and scene.company.has(other)
   })
+}
+
+pub fn Mind.has_told(self, listener: Animal, statement: Statement) -> Bool {
+  @has_shared(:said(:animal(@owner()), statement), listener)
 }
 
 // What the animal would make of hearing this.
@@ -134,7 +143,7 @@ fn Mind.hear(edit self, speaker: Speaker, statement: Statement) {
     if statement.thinkers.is_empty() {
       @beliefs.accept(speaker, statement)
     } else {
-      @accept_gossip(speaker, statement)
+      @impressions.push(:supposed(statement, speaker))
     }
   }
 
@@ -144,13 +153,19 @@ fn Mind.hear(edit self, speaker: Speaker, statement: Statement) {
   }
 }
 
-fn Mind.accept_gossip(edit self, speaker: Speaker, statement: Statement) {
-  if is_first_hand(speaker, statement) {
-    lie = statement.opposite()
-    for teller in @who_spread(lie, speaker) { @beliefs.call_liar(teller, lie) }
+fn Mind.hear_disowning(edit self, speaker: Giant, fact: Fact) {
+  // All that it adds to any picture is that the speaker has no such thought, if it's believed.
+  spec is_distrusted = (old @beliefs).has(:liar(:animal(speaker.animal)))
+  claim if is_distrusted { identical(self, old self) }
+  claim is_distrusted or @impressions == old @impressions + [:ruled_out(speaker, fact)]
+  claim every other: Fact {
+    other is :liar(_) or @beliefs.about(other) == (old @beliefs).about(other)
   }
 
-  @impressions.push(:supposed(statement, speaker))
+  if @beliefs.weigh_disowning(speaker) is not :believed { return }
+  lie = fact.affirmed().thought_by(speaker.animal)
+  for teller in @who_spread(lie, :animal(speaker.animal)) { @beliefs.call_liar(teller, lie) }
+  @impressions.push(:ruled_out(speaker, fact))
 }
 
 // Those who were believed when they told this gossip, unless its subject bore them out afterward.
@@ -176,6 +191,7 @@ fn imagine(other: Animal, evidence: [Impression]) -> Mind {
     match impression {
       :witnessed(scene) => picture.perceive(scene)
       :supposed(statement, teller) => picture.suppose(statement.inner(), teller)
+      :ruled_out(_, fact) => picture.beliefs.give_up(fact)
     }
   }
 

@@ -60,7 +60,7 @@ test "a speaker is taken to think what it says, even by one who disagrees" {
 
 test "a denial from the thinker himself shows up the gossip" {
   gossip = thinks([:elephant], Fact.weak(:hippo).affirmed())
-  denial = Event.said(:animal(:elephant), gossip.opposite())
+  denial = Event.disowned(:elephant, :weak(:hippo))
   hippo = Mind.new(:hippo)
     .after(hare_says(gossip, [:hippo]))
     .after(Scene { event: denial, company: [:elephant, :hippo] })
@@ -75,6 +75,7 @@ test "one who was at every scene with another pictures her beliefs rightly" (eve
       if speaker == :animal(:hippo) or statement.thinkers.has(:hippo) { continue }
     }
 
+    if event is :disowned(:hippo, _) { continue }
     scene = Scene { event, company: [:elephant, :hippo] }
     elephant.perceive(scene)
     hippo.perceive(scene)
@@ -97,7 +98,8 @@ fn Tall.tale(self) -> Statement {
 
 fn Tall.truth(self) -> Event {
   match self {
-    :weak_elephant | :scared_elephant => :said(:animal(:elephant), @tale().opposite())
+    :weak_elephant => :said(:animal(:elephant), @tale().opposite())
+    :scared_elephant => :disowned(:elephant, :lion)
     :loose_rope => :shown(@tale().opposite())
     :hidden_melons => :dug(:elephant)
   }

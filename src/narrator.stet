@@ -129,7 +129,7 @@ fn sight(event: Event, reactions: [Reaction]) -> Text? {
       "{who} saw where something very small had dragged something very large."
     :dug(_) => "But of melons there was not so much as a pip."
     :shown(Statement { fact: :rope_on_stump, .. }) => "{who} took a long look at the knot."
-    :said(_, _) | :shown(_) | :strained(_) => none
+    :said(_, _) | :disowned(_, _) | :shown(_) | :strained(_) => none
   }
 }
 
@@ -173,6 +173,7 @@ fn animal_acts(deed: Deed, beats: [Beat]) -> Text {
     :go_to_drink => evening.arrives(doer)
     :close_the_day(resolve) => evening.resolves(doer, resolve, still_fooled(beats))
     :say(remark, listener, statement) => dialogue.line(deed.mind, remark, listener, statement)
+    :disown(giant, fact) => dialogue.disowns(giant, fact)
   }
 }
 
@@ -252,6 +253,7 @@ fn declines(animal: Animal, unmet: [Condition]) -> Text {
 }
 
 fn reacts(event: Event, reaction: Reaction) -> List<Text> {
+  if event is :disowned(_, fact) { return dialogue.sinks_in(fact, reaction) }
   animal = reaction.animal
   var sentences = List<Text>()
   if reaction.verdict is some(verdict) {
@@ -261,7 +263,7 @@ fn reacts(event: Event, reaction: Reaction) -> List<Text> {
 
   if event is :said(:animal(:elephant | :hippo), heard) {
     if reaction.verdict == :knew_already { return sentences }
-    return dialogue.sinks_in(heard, reaction)
+    return dialogue.sinks_in(heard.fact, reaction)
   }
 
   var impressions = List<Statement>(), conclusions = List<Text>()

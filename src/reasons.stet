@@ -52,6 +52,9 @@ pub spec fn has_its_own_reasons(doer: Animal, urge: Urge) -> Bool {
     :say(:gossip, giant, said) => doer is :parrot and is_news(urge, giant, said)
     :say(remark, listener, said) =>
       listener.rival().animal == doer and explains_remark(urge, remark, listener, said)
+    :disown(giant, fact) => giant.animal == doer
+      and (fact is :lion or fact == :weak(giant.rival()))
+      and is_from(urge, :pride, [thinks([rival, doer], fact), doubts([], fact)])
     :go_to_drink => doer is not :parrot and is_from(urge, :hunger, [thinks([], :sunset)])
     :close_the_day(resolve) =>
       (doer is :parrot) == (resolve is :spread_the_tale) and explains_resolve(urge, resolve, rival)
@@ -76,15 +79,8 @@ spec fn explains_remark(urge: Urge, remark: Remark, listener: Giant, said: State
   match remark {
     :accusation =>
       is_from(urge, if said.fact is :ate_melons(_) { :hunger } else { :pride }, [meant])
-    // "I didn't", or "I think no such thing".
-    :denial => not said.is_true
-      and if said.thinkers.is_empty() {
-        said.fact == :ate_melons(speaker)
-          and is_from(urge, :pride, [thinks([you], said.fact), doubts([], said.fact)])
-      } else {
-        said.thinkers == [me]
-          and is_from(urge, :pride, [thinks([you, me], said.fact), doubts([], said.fact)])
-      }
+    :denial => said == Statement { fact: :ate_melons(speaker), is_true: false }
+      and is_from(urge, :pride, [thinks([you], said.fact), doubts([], said.fact)])
     :taunt => said == Statement { fact: :weak(listener) }
       and is_from(urge, :pride, [meant, thinks([you, me], said.fact)])
     :boast => said == Statement { fact: :weak(speaker), is_true: false }
@@ -131,4 +127,7 @@ pub proof fn only_hare_tells_lies(deed: Deed) {
       deed.mind.believes(said)
     }
   }
+
+  // Nor does it disown a thought that it has.
+  claim if deed.urge.action is :disown(_, fact) { not deed.mind.believes(Statement { fact }) }
 }

@@ -11,11 +11,9 @@ test "Hippo may be thought a liar for repeating gossip, but isn't pictured as th
       Hippo thinks Hare is a liar (Hippo said so)
       Parrot thinks Hippo is a liar (having found it false that Elephant thinks Hippo is no stronger than a hare)
       Parrot thinks Hare is a liar (Elephant was there when she heard it from Elephant)
-      Hippo thinks Elephant thinks Hippo is stronger than a hare (Elephant said so)
       Hippo thinks Elephant thinks Hare is a liar (Elephant was there when he heard it from Hippo)
       Hippo thinks Parrot thinks Hippo is a liar (having found it false that Elephant thinks Hippo is no stronger than a hare)
       Hippo thinks Parrot thinks Hare is a liar (Elephant was there when she heard it from Elephant)
-      Parrot thinks Elephant thinks Hippo is stronger than a hare (Elephant said so)
       Parrot thinks Elephant thinks Hare is a liar (Elephant was there when he heard it from Hippo)
       Parrot thinks Hippo thinks Hare is a liar (Elephant was there when she heard it from Elephant)
     """
@@ -24,14 +22,12 @@ test "Hippo may be thought a liar for repeating gossip, but isn't pictured as th
     Hippo thinks:
       the sun is setting (she saw it)
       Hare is a liar (having found it false that Elephant thinks Hippo is no stronger than a hare)
-      Elephant thinks Hippo is stronger than a hare (Elephant said so)
       Elephant thinks Hare is a liar (Hippo was there when he heard it from Hippo)
       Parrot thinks Hippo is a liar (having found it false that Elephant thinks Hippo is no stronger than a hare)
       Parrot thinks Hare is a liar (Hippo was there when she heard it from Elephant)
       Elephant thinks Hippo thinks Hare is a liar (Hippo said so)
       Elephant thinks Parrot thinks Hippo is a liar (having found it false that Elephant thinks Hippo is no stronger than a hare)
       Elephant thinks Parrot thinks Hare is a liar (Hippo was there when she heard it from Elephant)
-      Parrot thinks Elephant thinks Hippo is stronger than a hare (Elephant said so)
       Parrot thinks Elephant thinks Hare is a liar (Hippo was there when he heard it from Hippo)
       Parrot thinks Hippo thinks Hare is a liar (Hippo was there when she heard it from Elephant)
     """
@@ -41,13 +37,11 @@ test "Hippo may be thought a liar for repeating gossip, but isn't pictured as th
       the sun is setting (she saw it)
       Hippo is a liar (having found it false that Elephant thinks Hippo is no stronger than a hare)
       Hare is a liar (she heard it from Elephant)
-      Elephant thinks Hippo is stronger than a hare (Elephant said so)
       Elephant thinks Hare is a liar (Parrot was there when he heard it from Hippo)
       Hippo thinks Hare is a liar (Parrot was there when she heard it from Elephant)
       Elephant thinks Hippo thinks Hare is a liar (Hippo said so)
       Elephant thinks Parrot thinks Hippo is a liar (having found it false that Elephant thinks Hippo is no stronger than a hare)
       Elephant thinks Parrot thinks Hare is a liar (Parrot was there when she heard it from Elephant)
-      Hippo thinks Elephant thinks Hippo is stronger than a hare (Elephant said so)
       Hippo thinks Elephant thinks Hare is a liar (Parrot was there when he heard it from Hippo)
       Hippo thinks Parrot thinks Hippo is a liar (having found it false that Elephant thinks Hippo is no stronger than a hare)
       Hippo thinks Parrot thinks Hare is a liar (Parrot was there when she heard it from Elephant)

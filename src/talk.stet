@@ -44,16 +44,16 @@ fn notes(giant: Giant, topic: Topic) -> List<Urge> {
       is_doubted = is_strong.opposite().thought_by(rival.animal)
       is_known = believing(rival_is_weak.thought_by(giant.animal).thought_by(rival.animal))
       [
-        disown(giant, rival_is_weak),
+        disown(giant, :weak(rival)),
         remark(giant, :taunt, rival_is_weak, :pride, [believing(rival_is_weak), is_known]),
         accuse(giant, is_doubted, :pride),
         remark(giant, :boast, is_strong, :pride, [believing(is_strong), believing(is_doubted)]),
       ]
     }
-    :lion => {
-      lion = Fact.lion.affirmed()
-      [disown(giant, lion), accuse(giant, lion.thought_by(rival.animal), :pride)]
-    }
+    :lion => [
+      disown(giant, :lion),
+      accuse(giant, Fact.lion.affirmed().thought_by(rival.animal), :pride),
+    ]
     :rope => {
       took = Fact.took_rope(giant).affirmed()
       is_unknown = not_believing(took.thought_by(rival.animal))
@@ -80,10 +80,14 @@ fn accuse(giant: Giant, charge: Statement, drive: Drive) -> Urge {
 }
 
 // "You think that I think so, but I don't."
-fn disown(giant: Giant, thought: Statement) -> Urge {
+fn disown(giant: Giant, fact: Fact) -> Urge {
+  thought = fact.affirmed()
   is_supposed = believing(thought.thought_by(giant.animal).thought_by(giant.rival().animal))
-  denial = thought.opposite().thought_by(giant.animal)
-  remark(giant, :denial, denial, :pride, [is_supposed, not_believing(thought)])
+  Urge {
+    action: :disown(giant, fact),
+    drive: :pride,
+    conditions: [is_supposed, not_believing(thought)],
+  }
 }
 
 // Parrot tells a giant whatever concerns it, if she thinks that it doesn't know yet.
@@ -113,8 +117,9 @@ fn news_for(giant: Giant) -> List<Statement> {
 }
 
 fn not_yet_said(speaker: Mind, urges: [Urge]) -> List<Urge> {
-  urges.filter(urge => {
-    not (urge.action is :say(_, listener, statement)
-      and speaker.has_told(listener.animal, statement))
+  urges.filter(urge => match urge.action {
+    :say(_, listener, statement) => not speaker.has_told(listener.animal, statement)
+    :disown(giant, fact) => not speaker.has_shared(:disowned(giant, fact), giant.rival().animal)
+    else => true
   })
 }

@@ -464,6 +464,7 @@ fn World.carry_out(edit self, animal: Animal, deed: Deed) {
     :say(_, _, statement) => {
       @show(:said(:animal(animal), statement), :all_at(@cast.position(animal).place))
     }
+    :disown(giant, fact) => @show(:disowned(giant, fact), :all_at(@cast.position(animal).place))
   }
 }
 
@@ -505,6 +506,7 @@ spec fn World.is_in_its_place(self, event: Event, reach: Reach) -> Bool {
     :all_at(place) => match event {
       :said(:hare, _) => place == @hare_at
       :said(:animal(speaker), _) => place == @cast.position(speaker).place
+      :disowned(speaker, _) => place == @cast.position(speaker.animal).place
       :sign_made(_, made_at) => place == made_at and place == @hare_at
       :sign_found(sign, left_at) => place == left_at and @signs.has((sign, place))
       :dug(giant) => place is :field and place == @cast.position(giant.animal).place
