@@ -1,7 +1,7 @@
 // Plays whole days with mischief thrown in, and audits each chronicle against the rules in
 // NOTES.md.
 import ./chronicle { Beat, Move, Tug }
-import ./days { random_day }
+import ./days { day_of_calls, random_day }
 import ./deeds { Deed }
 import ./insight
 import ./mind { Event, Mind, Scene }
@@ -176,9 +176,24 @@ fn Audit.expect_giants_at(self, place: Place) {
   }
 }
 
+// However they came to be there, and whatever they have been told since.
+fn Audit.expect_rope_noticed(self) {
+  for giant in Giant.all.filter(giant => @holding_rope.has(giant.animal)) {
+    for animal in @animals_at(@places[Int(giant.animal)]) {
+      expect @minds[Int(animal)].beliefs.about(:took_rope(giant)) is some(belief)
+        and belief.is_true
+        and belief.source is :seen
+    }
+  }
+}
+
 fn Audit.follow(edit self, beat: Beat) {
   // No scene is left out. A side of the field is recorded as clear just before the giant arrives.
-  if beat is not :witnessed(_, _) | :cleared(_) { expect @due == [] }
+  if beat is not :witnessed(_, _) | :cleared(_) {
+    expect @due == []
+    @expect_rope_noticed()
+  }
+
   match beat {
     :moved(move, found) => {
       @follow_move(move)
@@ -187,6 +202,8 @@ fn Audit.follow(edit self, beat: Beat) {
       }
     }
     :did(deed, _) => @follow_deed(deed)
+    // All that a giant on the rope can refuse is to heave, and then it lets go.
+    :declined(animal, _) => _ = @holding_rope.swap_remove(animal)
     :tugged(tug) => @follow_tug(tug)
     // Each sees the sunset where it stands, with only those who stand there too.
     :sun_set => for place in Place.all { @foresee(:shown(Fact.sunset.affirmed()), place) }
@@ -249,11 +266,7 @@ fn Audit.check_telling(self, beat: Beat) {
   }
 }
 
-test "every belief comes from a scene in earshot, and every deed from the beliefs of its moment" (
-  seed: u32,
-) {
-  set_time_limit(120s)
-  world = random_day(seed).world
+fn audit_day(world: World) {
   var audit = Audit {}
   for beat in world.chronicle { audit.follow(beat) }
 
@@ -261,6 +274,18 @@ test "every belief comes from a scene in earshot, and every deed from the belief
     expect audit.minds[Int(animal)] == world.cast.mind(animal)
     expect audit.places[Int(animal)] == world.cast.position(animal).place
   }
+}
+
+test "every belief comes from a scene in earshot, and every deed from the beliefs of its moment" (
+  seed: u32,
+) {
+  set_time_limit(120s)
+  audit_day(random_day(seed).world)
+}
+
+test "whoever is with a giant that holds the rope has seen that it took it" (seed: u32) {
+  set_time_limit(120s)
+  audit_day(day_of_calls(seed).world)
 }
 
 fn count_deeds(world: World, actions: [deeds.Action]) -> Int {

@@ -69,7 +69,7 @@ spec fn keeps_sights(before: Beliefs, after: Beliefs) -> Bool {
   }
 }
 
-spec fn Beliefs.has_seen(self, fact: Fact, is_true: Bool) -> Bool {
+pub spec fn Beliefs.has_seen(self, fact: Fact, is_true: Bool) -> Bool {
   @has(fact, is_true) and @about(fact)?.source is some(:seen)
 }
 

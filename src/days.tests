@@ -145,6 +145,26 @@ pub fn random_day(seed: u32) -> Game {
   game
 }
 
+pub const hippo_holds = "river; tell hippo elephant thinks you are weak; challenge hippo;"
+
+pub const elephant_holds = "forest; hide elephant; river; tell hippo elephant is weak; forest;"
+  + "dismiss elephant; challenge elephant;"
+
+// The plans keep everyone away from a giant that holds the rope, so these days bring it callers.
+pub fn day_of_calls(seed: u32) -> Game {
+  var rng = random.new(seed)
+  var plan = pick(edit rng, [hippo_holds, elephant_holds, elephant_holds + hippo_holds])
+  for _ in 0..4 {
+    caller = pick_animal(edit rng)
+    plan.add("go {caller}; {pick(edit rng, ["lead", "hide"])} {caller};")
+    plan.add(pick(edit rng, ["river;", "forest;", "river; tell hippo lion; dismiss {caller};"]))
+  }
+
+  var game = reckless_day(edit rng, plan)
+  _ = game.respond("sunset")
+  game
+}
+
 test "each plan gets the work done" {
   expect played(plans[each(0..plans.size)]).world.work.is_all_done()
 }

@@ -1,10 +1,6 @@
 // What an animal sees when it comes upon a giant that is holding the rope.
+import ./days { elephant_holds, hippo_holds }
 import ./playing { believes, played, reply }
-
-const hippo_holds = "river; tell hippo elephant thinks you are weak; challenge hippo;"
-
-const elephant_holds = "forest; hide elephant; river; tell hippo elephant is weak; forest;"
-  + "dismiss elephant; challenge elephant;"
 
 test "a led animal sees the rope, is seen to see it, and can tell of it" {
   day = hippo_holds + "waterhole; lead parrot; river"

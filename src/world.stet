@@ -248,6 +248,7 @@ fn World.make_move(edit self, move: Move) {
   }
 
   proved require if move is :pull { @hare_at is :field }
+  claim if move is :go(place) { @is_rope_noticed(place) }
 
   if move is :go(place) { @walk_to(place) }
   found = @cast.company(:all_at(@hare_at)).filter(animal => not @is_following(animal))
@@ -482,8 +483,22 @@ fn World.clear_side(edit self, giant: Giant) {
 }
 
 fn World.send(edit self, animal: Animal, place: Place, stance: Stance) {
+  claim @is_rope_noticed(place)
+
   @cast.put(animal, place, stance)
   @show_sights(place)
+}
+
+// Whether all who are there, hidden or not, have seen that any giant who holds the rope took it.
+spec fn World.is_rope_noticed(self, place: Place) -> Bool {
+  every giant: Giant {
+    every animal: Animal {
+      if @cast.position(giant.animal) == Position { place, stance: :holding_rope }
+          and @cast.position(animal).place == place {
+        @cast.mind(animal).beliefs.has_seen(:took_rope(giant), true)
+      }
+    }
+  }
 }
 
 // When anyone arrives, all who are there see what there is to see, and see each other see it.
