@@ -4,13 +4,12 @@
 - "Knew that already" holds whoever speaks, so it's also said in the giants' quarrels, where the narrator otherwise tells only the turning points. Is it wanted there?
 - One giant that hushes the matter up is enough for the best ending, and for the one below it, even if the other still trusts Hare. Should those take both giants?
 - Hare is caught if he invents "you think there is a lion", but for "you think Elephant thinks there is a lion" the listener only knows better. Should that be a lie too?
-- An animal only learns that a giant has the rope by seeing it taken, or by being told. One that arrives later, and stands beside the giant as it holds the rope, notices nothing. Should it?
 - Parrot only speaks at the start of a conversation. If the giants' talk at sunset shows her that Hare is a liar, she doesn't tell them, and they may never find him out. Should she? That would turn some safe endings into the chase.
 
 ## Rules that must always hold
 These are about Elephant, Hippo and Parrot. Hare has no mind of his own, since it's the player's.
 1. An animal's beliefs change only through what it sees, hears or concludes from them. One that is out of earshot learns nothing.
-2. Seeing something in secret never changes what others think the watcher knows.
+2. Seeing something in secret never changes what others think the watcher knows. That goes for the rope too.
 3. Every action can be explained by the beliefs that its doer held at the time.
 4. The work is only ever done by the giants, and work that is done stays done.
 5. However the day goes, it ends with the giants meeting to compare notes.
@@ -18,6 +17,7 @@ These are about Elephant, Hippo and Parrot. Hare has no mind of his own, since i
 7. Nobody concludes that it is itself a liar, or pictures another concluding so, at any depth.
 8. An animal is never said to know better about something that it believes.
 9. Denying a thought never makes anyone take the speaker to think the opposite.
+10. Every animal that is with a giant holding the rope believes that the giant took it.
 
 ## Other rules that a player would notice
 - Every place is one move from every other. In a turn Hare moves, then Elephant, Hippo and Parrot may each act once, and then those who are together talk.
@@ -32,6 +32,7 @@ These are about Elephant, Hippo and Parrot. Hare has no mind of his own, since i
 - An animal that repeats false gossip may be thought a liar by others. Gossip that an animal thinks itself a liar is weighed like any other.
 - A known liar isn't believed or followed, but what he said earlier isn't unlearned. Hare's good name never comes back, though he can talk an animal out of a slander that it only has by hearsay.
 - A sign stays where it was left, and works on each animal once. It means nothing to one who saw it made.
+- An animal that arrives where a giant holds the rope sees that the giant took it, after any signs and before any talk, and those in plain sight see each other see it. The fable names only those to whom it's news. Once the rope is let go, there's nothing to see.
 - Each giant clears only its own side of the field, and won't head for the thorns under the other's eye. One that digs and finds no melons blames the other, and not whoever told it of them.
 - A frightened giant stays in the thorns until it stops believing in the lion, or until sunset.
 - The stump needs both giants and a tied rope. A giant that has pulled in vain thinks itself weak, and won't pull again while it does.

@@ -39,6 +39,11 @@ fn Audit.foresee_sights(edit self, place: Place) {
   }
 
   if place is :field and @is_rope_tied { @foresee(:shown(Fact.rope_on_stump.affirmed()), :field) }
+  for giant in Giant.all {
+    if place == giant.animal.home and @holding_rope.has(giant.animal) {
+      @foresee(:rope_found(giant), place)
+    }
+  }
 }
 
 fn Audit.foresee_whisper(edit self, listener: Animal, statement: Statement) {

@@ -236,6 +236,7 @@ pub fn Beliefs.accept(edit self, speaker: Speaker, statement: Statement) {
 pub fn Beliefs.discover(edit self, fact: Fact, is_true: Bool, take source: Source) {
   proved require not (fact == :liar(:animal(@owner)) and is_true and source.is_conclusion())
   claim fact is :liar(_) or @has(fact, is_true)
+  claim if source is :seen and fact is not :liar(_) { @has_seen(fact, is_true) }
   claim every other: Fact {
     other == fact or other is :liar(_) or @about(other) == (old self).about(other)
   }

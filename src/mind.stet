@@ -13,8 +13,9 @@ pub type Event =
   | shown(Statement)       // Anyone there can see for themselves that this is so.
   | sign_made(Sign, Place)
   | sign_found(Sign, Place)
-  | dug(Giant)       // For melons, and found none.
-  | strained(Giant)  // On the rope, and gained nothing.
+  | rope_found(Giant)  // In its grip, some time after it took it.
+  | dug(Giant)         // For melons, and found none.
+  | strained(Giant)    // On the rope, and gained nothing.
 
 // `company` is who could be seen to be there. It never has a secret watcher in it.
 pub data Scene { event: Event, company: List<Animal> }
@@ -60,6 +61,14 @@ pub fn Mind.perceive(edit self, scene: Scene) {
     else => @beliefs.about(:sunset) == (old @beliefs).about(:sunset)
   }
 
+  // Finding a giant with the rope is as firm as seeing it taken, and says nothing of the other.
+  claim every giant: Giant {
+    if scene.event is :rope_found(holder) {
+      @beliefs.has_seen(:took_rope(giant), true)
+        == (giant == holder or (old @beliefs).has_seen(:took_rope(giant), true))
+    }
+  }
+
   is_old_sign = scene.event is :sign_found(sign, place) and @knows_of(sign, place)
   @impressions.push(:witnessed(scene))
   match scene.event {
@@ -68,6 +77,7 @@ pub fn Mind.perceive(edit self, scene: Scene) {
     :shown(statement) => @beliefs.discover(statement.fact, statement.is_true, :seen)
     :sign_made(sign, _) => @beliefs.hold(:liar(:hare), true, :caught_faking(sign))
     :sign_found(sign, _) => if not is_old_sign { @beliefs.read_sign(sign) }
+    :rope_found(giant) => @beliefs.discover(:took_rope(giant), true, :seen)
     :dug(digger) => @beliefs.find_no_melons(digger)
     :strained(giant) => @beliefs.see_strain(giant)
   }

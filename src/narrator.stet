@@ -7,7 +7,7 @@ import ./english { Voice, in_thoughts_of, listed, names }
 import ./evening
 import ./mind { Event }
 import ./savanna { Animal, Giant, Place, Sign }
-import ./statements { Statement }
+import ./statements { Fact, Statement }
 
 pub const prologue: List<Text> = [
   "WHAT ELEPHANT THINKS HIPPO THINKS",
@@ -116,21 +116,35 @@ fn staging(sign: Sign) -> Text {
 
 // What the witnesses came upon, if it isn't plain from the action that was just told.
 fn sight(event: Event, reactions: [Reaction]) -> Text? {
-  seeing = reactions.sorted_by(reaction => reaction.is_hidden).map(reaction => {
-    "{reaction.animal.title}{if reaction.is_hidden { " (from hiding)" } else { "" }}"
-  })
-
-  who = listed(seeing)
+  who = onlookers(reactions)
   match event {
     :sign_made(_, _) => "But {who} saw him do it."
     :sign_found(:tracks, _) => "{who} saw paw prints in the ground, each as wide as a pot lid."
     :sign_found(:rinds, _) => "{who} saw wet melon rinds, stuck with thorns from Hare's field."
     :sign_found(:furrows, _) =>
       "{who} saw where something very small had dragged something very large."
+    :rope_found(giant) => rope_sight(giant, reactions)
     :dug(_) => "But of melons there was not so much as a pip."
     :shown(Statement { fact: :rope_on_stump, .. }) => "{who} took a long look at the knot."
     :said(_, _) | :disowned(_, _) | :shown(_) | :strained(_) => none
   }
+}
+
+fn onlookers(reactions: [Reaction]) -> Text {
+  seeing = reactions.sorted_by(reaction => reaction.is_hidden).map(reaction => {
+    "{reaction.animal.title}{if reaction.is_hidden { " (from hiding)" } else { "" }}"
+  })
+
+  listed(seeing)
+}
+
+// The giant itself is a witness too, so this names only those to whom it's news.
+fn rope_sight(giant: Giant, reactions: [Reaction]) -> Text? {
+  took = Fact.took_rope(giant).affirmed()
+  surprised = reactions.filter(reaction => reaction.news.any(notion => notion.statement == took))
+  if surprised.is_empty() { return none }
+  grip = if giant is :elephant { "round Elephant's trunk" } else { "in Hippo's teeth" }
+  "{onlookers(surprised)} saw the rope {grip}."
 }
 
 fn who_was_there(found: [Animal]) -> Text {

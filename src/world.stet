@@ -489,14 +489,16 @@ fn World.send(edit self, animal: Animal, place: Place, stance: Stance) {
   @show_sights(place)
 }
 
-// Whether all who are there, hidden or not, have seen that any giant who holds the rope took it.
 spec fn World.is_rope_noticed(self, place: Place) -> Bool {
-  every giant: Giant {
-    every animal: Animal {
-      if @cast.position(giant.animal) == Position { place, stance: :holding_rope }
-          and @cast.position(animal).place == place {
-        @cast.mind(animal).beliefs.has_seen(:took_rope(giant), true)
-      }
+  every giant: Giant { @is_seen_with_rope(giant, place) }
+}
+
+// If the giant holds the rope there, then all who are with it, hidden or not, have seen it.
+spec fn World.is_seen_with_rope(self, giant: Giant, place: Place) -> Bool {
+  every animal: Animal {
+    if @cast.position(giant.animal) == Position { place, stance: :holding_rope }
+        and @cast.position(animal).place == place {
+      @cast.mind(animal).beliefs.has_seen(:took_rope(giant), true)
     }
   }
 }
@@ -504,6 +506,7 @@ spec fn World.is_rope_noticed(self, place: Place) -> Bool {
 // When anyone arrives, all who are there see what there is to see, and see each other see it.
 fn World.show_sights(edit self, place: Place) {
   claim remembers_sunset(old self, self)
+  claim @is_rope_noticed(place)
 
   for (sign, left_at) in copy @signs {
     if left_at == place { @show(:sign_found(sign, place), :all_at(place)) }
@@ -511,6 +514,14 @@ fn World.show_sights(edit self, place: Place) {
 
   if place is :field and @is_rope_tied {
     @show(:shown(Fact.rope_on_stump.affirmed()), :all_at(place))
+  }
+
+  for at, giant in Giant.all {
+    invariant every other: Giant { Int(other) >= at or @is_seen_with_rope(other, place) }
+
+    if @is_holding_rope(giant.animal) and @cast.position(giant.animal).place == place {
+      @show(:rope_found(giant), :all_at(place))
+    }
   }
 }
 
@@ -524,6 +535,8 @@ spec fn World.is_in_its_place(self, event: Event, reach: Reach) -> Bool {
       :disowned(speaker, _) => place == @cast.position(speaker.animal).place
       :sign_made(_, made_at) => place == made_at and place == @hare_at
       :sign_found(sign, left_at) => place == left_at and @signs.has((sign, place))
+      :rope_found(giant) => @cast.position(giant.animal)
+        == Position { place, stance: :holding_rope }
       :dug(giant) => place is :field and place == @cast.position(giant.animal).place
       :strained(giant) => place == @cast.position(giant.animal).place
       :shown(sight) => sight.thinkers.is_empty() and @can_be_seen(sight.fact, sight.is_true, place)
@@ -558,6 +571,12 @@ fn World.show(edit self, event: Event, reach: Reach) {
   }
 
   claim event is :said(_, _) or remembers_sunset(old self, self)
+  claim every giant: Giant {
+    if event is :rope_found(holder) and reach is :all_at(place) {
+      @is_seen_with_rope(giant, place)
+        or (giant != holder and not (old self).is_seen_with_rope(giant, place))
+    }
+  }
 
   before = copy @cast
   @cast.play(event, reach)
