@@ -5,7 +5,7 @@ import ./chronicle { Beat, Ending }
 import ./deeds { Action, Remark }
 import ./game { Game }
 import ./playing { good_day, played }
-import ./savanna { Giant, Sign }
+import ./savanna { Animal, Giant, Sign }
 
 const tug_of_war = "challenge hippo; forest; challenge elephant; field; tie; pull;"
 
@@ -204,5 +204,24 @@ test "the drawn days often reach each ending, each way to move a giant and each 
         beat => beat is :did(deed, _) and deed.urge.action is :say(said, _, _) and said == kind
       )
     }) >= 5
+  }
+}
+
+test "the days of calls often show the rope to each animal, openly and in hiding" {
+  set_time_limit(120s)
+  var sightings = List<(Animal, Bool)>()
+  for seed in 0..200 {
+    for beat in day_of_calls(u32(seed)).world.chronicle {
+      :witnessed(:rope_found(giant), reactions) = beat else continue
+      for reaction in reactions.filter(reaction => reaction.animal != giant.animal) {
+        sightings.push((reaction.animal, reaction.is_hidden))
+      }
+    }
+  }
+
+  for animal in Animal.all {
+    for is_hidden in [false, true] {
+      expect sightings.count(sighting => sighting == (animal, is_hidden)) >= 5
+    }
   }
 }

@@ -1,6 +1,6 @@
 // Checks each thought that the fable's set words put in an animal's head against its mind.
 import ./chronicle { Beat, Ending }
-import ./days { random_day }
+import ./days { day_of_calls, random_day }
 import ./mind { Mind, Scene }
 import ./narrator
 import ./playing { good_day, played, reply }
@@ -164,6 +164,24 @@ fn check_reply(beat: Beat, told: Str, minds: [Mind]) {
   }
 }
 
+// The rope gets a paragraph just when it's news to someone, and that names nobody else.
+fn check_rope_sight(beat: Beat, before: [Mind]) {
+  :witnessed(:rope_found(giant), reactions) = beat else return
+  surprised = reactions
+    .map(reaction => reaction.animal)
+    .filter(animal => not before[Int(animal)].beliefs.has(:took_rope(giant)))
+  waiting = Beat.moved(:wait, [])
+  paragraphs = narrator.narrate([waiting, beat])
+  if surprised.is_empty() {
+    expect paragraphs == narrator.narrate([waiting])
+    return
+  }
+
+  expect paragraphs.size == 2
+  (named, _) = paragraphs[1].cut_text(" saw the rope ")
+  expect Animal.all.filter(animal => named.contains(animal.title)) == surprised
+}
+
 // What the narrator is given for "Now he thought", "So … thought Hippo" and "would not, for".
 fn check_record(beat: Beat, before: [Mind], after: [Mind]) {
   if beat is :declined(animal, unmet) {
@@ -228,6 +246,7 @@ fn check_day(chronicle: [Beat]) -> List<Saying> {
     }
 
     check_record(beat, before, minds)
+    check_rope_sight(beat, before)
     met.append(found)
   }
 
@@ -239,6 +258,11 @@ test "every thought that the fable tells is one that the animal has" (seed: u32)
   world = random_day(seed).world
   _ = check_day(world.chronicle)
   expect world.chronicle.last() is some(:ended(ending, _)) and ending == fitting_ending(world)
+}
+
+test "so is each thought that it tells of those who call on a giant holding the rope" (seed: u32) {
+  set_time_limit(120s)
+  _ = check_day(day_of_calls(seed).world.chronicle)
 }
 
 // These have the words that drawn days seldom reach.

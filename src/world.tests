@@ -1,6 +1,6 @@
 // Plays each day twice, once with a watcher hidden and once with it away, and compares what the
 // others believe and do.
-import ./days { random_day }
+import ./days { day_of_calls, random_day }
 import ./deeds { Action }
 import ./playing { played }
 
@@ -47,11 +47,11 @@ fn play_both(edit watched: World, edit unwatched: World, move: Move, watcher: An
   true
 }
 
-fn drawn_moves(seed: u32) -> List<Move> {
-  random_day(seed).world.chronicle.filter_map(beat => {
-    if beat is :moved(move, _) { move } else { none }
-  })
+fn moves_of(world: World) -> List<Move> {
+  world.chronicle.filter_map(beat => if beat is :moved(move, _) { move } else { none })
 }
+
+fn drawn_moves(seed: u32) -> List<Move> { moves_of(random_day(seed).world) }
 
 // Has a hidden watcher miss this turn, unless the move is made to the watcher itself.
 fn World.spirit_away(edit self, watcher: Animal, move: Move) {
@@ -79,6 +79,12 @@ test "the others believe and do the same all day, whether or not a watcher saw w
 ) {
   set_time_limit(120s)
   moves = drawn_moves(seed)
+  for watcher in Animal.all { _ = compare_with_watcher_spirited_away(moves, watcher) }
+}
+
+test "that goes for a watcher that comes upon a giant holding the rope" (seed: u32) {
+  set_time_limit(120s)
+  moves = moves_of(day_of_calls(seed).world)
   for watcher in Animal.all { _ = compare_with_watcher_spirited_away(moves, watcher) }
 }
 
