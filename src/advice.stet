@@ -97,6 +97,10 @@ fn rope_hint(world: World) -> Text {
     slight = Fact.weak(giant).affirmed().thought_by(giant.rival().animal)
     if not world.cast.mind(animal).believes(slight) {
       return match giant {
+        :elephant if world.is_holding_rope(:hippo) => {
+          "Elephant needs his pride stung, but whoever comes near Hippo now will see the rope. "
+            + "You may have to \"undo\" her challenge."
+        }
         :elephant => {
           "Elephant needs his pride stung. Have him, or Parrot, overhear you telling Hippo "
             + "that Elephant is weak."

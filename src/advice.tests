@@ -34,5 +34,15 @@ test "a player who does just as the hints say reaches the best ending" {
   expect game.world.ending() == :legend
 }
 
+test "no hint sends an eavesdropper to Hippo while she holds the rope" {
+  cleared = "stage rinds; forest; hide elephant; river; lead hippo; field; dismiss hippo; river;"
+    + "tell hippo elephant thinks you are weak; tell hippo elephant thinks there are melons; wait;"
+  expect reply(cleared + "challenge hippo; hint")
+    == "Elephant needs his pride stung, but whoever comes near Hippo now will see the rope. "
+      + "You may have to \"undo\" her challenge."
+  expect reply(cleared + each("hint", "challenge hippo; undo; hint"))
+    .starts_with("Elephant needs his pride stung. Have him, or Parrot, overhear you")
+}
+
 expect reply(good_day + "hint").starts_with("The work is done")
 expect reply("forest; stage tracks; hint").contains("while he thinks Hare is a liar")
