@@ -12,6 +12,19 @@ test "Hare walks to an animal and tells it something" {
   expect believes(game, :hippo, "lion") and not believes(game, :elephant, "lion")
 }
 
+test "going to an animal takes Hare to where it is, and costs nothing if he is there" {
+  cowering = "go hippo; tell hippo there is a lion; tell hippo elephant thinks there is a lion;"
+  expect reply(cowering + "go to hippo") == """
+    Hare hopped back to his field. Hippo was there.
+    [7:20, in the field. 32 moves until sunset.]
+    """
+
+  expect reply(cowering + "go to hippo; go hippo") == "Hare is in the field already."
+  leading = cowering + "go to hippo; go hippo; go parrot; lead parrot; go elephant;"
+  expect reply(leading + "go parrot") == "Hare is in the forest already."
+  expect played(leading + "go parrot").world.turn == 7
+}
+
 test "Parrot is a she too" {
   expect reply("waterhole; tell parrot lion; does parrot think she thinks there is a lion")
     .starts_with("Yes.")
