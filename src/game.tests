@@ -1,6 +1,7 @@
 import ./chronicle { Turn }
 import ./days { random_day }
 import ./playing { believes, good_day, played, reply }
+import ./savanna { Animal }
 
 test "Hare walks to an animal and tells it something" {
   expect reply("go to the river; Tell Hippo that Elephant thinks you are weak.") == """
@@ -23,6 +24,23 @@ test "going to an animal takes Hare to where it is, and costs nothing if he is t
   leading = cowering + "go to hippo; go hippo; go parrot; lead parrot; go elephant;"
   expect reply(leading + "go parrot") == "Hare is in the forest already."
   expect played(leading + "go parrot").world.turn == 7
+}
+
+test "at any point in a day, going to an animal is just like going to the place where it is" (
+  seed: u32,
+) {
+  set_time_limit(120s)
+  var game = random_day(seed)
+  while game.world.turn > 0 {
+    for animal in Animal.all {
+      var by_name = Game { world: game.world }, by_place = Game { world: game.world }
+      place = game.world.cast.position(animal).place
+      expect by_name.respond("go {animal.name}") == by_place.respond("go {place.name}")
+      expect by_name == by_place
+    }
+
+    _ = game.respond("undo")
+  }
 }
 
 test "Parrot is a she too" {
