@@ -41,5 +41,5 @@ These are about Elephant, Hippo and Parrot. Hare has no mind of his own, since i
 - A giant that has found Hare out comes after him only if it thinks that Parrot knows. Otherwise it hushes the matter up, and the ending says whether the other giant is in on the secret.
 - A giant only sniffs when a known liar says something about the rope or the melons that it believes anyway.
 - `mind` goes as far as what an animal thinks a second thinks a third thinks. Beyond that it lists only gossip that the animal was told, and `does` answers the rest.
-- In a typed line, "he" is Elephant. "She" is Hippo, unless Parrot came up first and could be meant. In `go`, an animal's name stands for its home, wherever the animal is.
+- In a typed line, "he" is Elephant. "She" is Hippo, unless Parrot came up first and could be meant. In `go`, an animal's name stands for the place where it is as the line is typed.
 - Nothing is random, and nothing is saved between runs.

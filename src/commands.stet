@@ -6,6 +6,7 @@ import ./statements { Statement }
 
 pub type Command =
   | move(Move)
+  | go_to(Animal)  // Wherever it is now.
   | look
   | mind(Animal)
   | ask(Animal, Statement)  // Does the animal believe this?
@@ -57,6 +58,7 @@ pub fn parse(line: Str) -> Command {
       listener = animal(name)
       :move(:whisper(listener, reading.statement(words[2..], listener)))
     }
+    ["go", name] if reading.animal(name) is some(sought) => :go_to(sought)
     ["go", name] => :move(:go(place(name)))
     [name] if Place.from_name(name) is some(named) => :move(:go(named))
     ["lead" | "bring", name] => :move(:lead(animal(name)))
@@ -108,9 +110,7 @@ fn sign(words: [Text]) -> Sign {
   }
 }
 
-// An animal's name stands for its home.
 fn place(name: Str) -> Place {
-  if reading.animal(name) is some(resident) { return resident.home }
   Place.from_name(name) else fail Puzzled {
     advice: "Hare can go to the field, the forest, the river or the waterhole.",
   }

@@ -34,15 +34,20 @@ pub fn Game.respond(edit self, line: Str) -> List<Text> {
 }
 
 spec fn Game.takes_effect(self, command: Command) -> Bool {
-  command is :undo | :again | :quit or (command is :move(move) and @world.obstacle(move) is none)
+  match command {
+    :move(move) => @world.obstacle(move) is none
+    :go_to(animal) => @world.obstacle(:go(@world.cast.position(animal).place)) is none
+    else => command is :undo | :again | :quit
+  }
 }
 
 fn Game.obey(edit self, command: Command) -> List<Text> {
-  claim command is :move(_) | :undo | :again or identical(@world, old @world)
+  claim command is :move(_) | :go_to(_) | :undo | :again or identical(@world, old @world)
   claim (old self).takes_effect(command) or identical(self, old self)
 
   match command {
     :move(move) => @play(move)
+    :go_to(animal) => @play(:go(@world.cast.position(animal).place))
     :look => [reports.look(@world)]
     :mind(animal) => [insight.describe(@world.cast.mind(animal))]
     :ask(animal, statement) => [insight.answer(@world.cast.mind(animal), statement)]
