@@ -1,10 +1,7 @@
 # Notes
 
 ## Open questions
-- "Knew that already" holds whoever speaks, so it's also said in the giants' quarrels, where the narrator otherwise tells only the turning points. Is it wanted there?
-- One giant that hushes the matter up is enough for the best ending, and for the one below it, even if the other still trusts Hare. Should those take both giants?
-- Hare is caught if he invents "you think there is a lion", but for "you think Elephant thinks there is a lion" the listener only knows better. Should that be a lie too?
-- Parrot only speaks at the start of a conversation. If the giants' talk at sunset shows her that Hare is a liar, she doesn't tell them, and they may never find him out. Should she? That would turn some safe endings into the chase.
+None.
 
 ## Rules that must always hold
 These are about Elephant, Hippo and Parrot. Hare has no mind of his own, since it's the player's.
@@ -24,21 +21,21 @@ These are about Elephant, Hippo and Parrot. Hare has no mind of his own, since i
 - The narrator and the player know everything, even what happens where Hare isn't.
 - Only one animal can hide at a time, and not while another is looking. Talking to a hidden animal doesn't give it away. Nobody notices a whisper, or an invitation to follow.
 - About a plain fact, what an animal saw, worked out or heard first-hand beats signs and hearsay, in whichever order they come. Between signs and hearsay, the latest wins. Gossip about what another thinks, once believed, replaces even what the listener saw or heard first-hand, since minds change.
-- Hare is caught as a liar if he is seen faking a sign, contradicts what his listener saw, or says that his listener believes a plain fact when it doesn't. An insult isn't counted as a lie.
+- Hare is caught as a liar if he is seen faking a sign, contradicts what his listener saw, or says that his listener believes a plain fact when it doesn't. An insult isn't counted as a lie, and nor is an invented "you think Elephant thinks ...".
 - When an animal sees or hears first-hand that a belief of its own is false, it takes everyone whose word it took for that to be a liar, even if a sign had said the same.
 - When a giant denies thinking its rival weak, or that there's a lion, a listener that believes it takes it to have no such thought, as if that had never entered its head. One that already took it to think the opposite still does. Whoever spread the gossip is shown up.
-- A listener "knew that already" when it hears something that it believes about its own strength, deeds, honesty or thoughts, from anyone but a known liar. That's never a lie, and changes none of its own beliefs. "Elephant thinks you are weak" is about Elephant's thoughts, so it's gossip however often it's told.
+- A listener "knew that already" when it hears something that it believes about its own strength, deeds, honesty or thoughts, from anyone but a known liar, even in a quarrel. That's never a lie, and changes none of its own beliefs. "Elephant thinks you are weak" is about Elephant's thoughts, so it's gossip however often it's told.
 - Every animal knows that it isn't a liar, and a giant knows that it hasn't taken the rope until it does. Others picture it so too, until they see or hear that it thinks otherwise.
 - An animal that repeats false gossip may be thought a liar by others. Gossip that an animal thinks itself a liar is weighed like any other.
 - A known liar isn't believed or followed, but what he said earlier isn't unlearned. Hare's good name never comes back, though he can talk an animal out of a slander that it only has by hearsay.
 - A sign stays where it was left, and works on each animal once. It means nothing to one who saw it made.
-- An animal that arrives where a giant holds the rope sees that the giant took it, after any signs and before any talk, and those in plain sight see each other see it. The fable names only those to whom it's news. Once the rope is let go, there's nothing to see.
+- An animal that arrives where a giant holds the rope sees that the giant took it, after any signs and before any talk, and those in plain sight see each other see it. The fable names only those to whom it's news. Coming out of hiding isn't arriving, so the giant doesn't learn that such a watcher has seen the rope. Once the rope is let go, there's nothing to see.
 - Each giant clears only its own side of the field, and won't head for the thorns under the other's eye. One that digs and finds no melons blames the other, and not whoever told it of them.
 - A frightened giant stays in the thorns until it stops believing in the lion, or until sunset.
 - The stump needs both giants and a tied rope. A giant that has pulled in vain thinks itself weak, and won't pull again while it does.
-- Parrot tells her news to a giant that she can see. Otherwise she flies to its home, and waits there if it's out.
+- Parrot tells her news to a giant that she can see. Otherwise she flies to its home, and waits there if it's out. She only speaks at the start of a conversation, so she doesn't tell the giants what she works out from their talk at sunset.
 - The giants compare notes whenever they are openly together, and not just at sunset. Nobody makes the same remark to the same listener twice.
-- A giant that has found Hare out comes after him only if it thinks that Parrot knows. Otherwise it hushes the matter up, and the ending says whether the other giant is in on the secret.
+- A giant that has found Hare out comes after him only if it thinks that Parrot knows. Otherwise it hushes the matter up. One giant that does is enough for the two best endings, which say whether the other giant is in on the secret.
 - A giant only sniffs when a known liar says something about the rope or the melons that it believes anyway.
 - `mind` goes as far as what an animal thinks a second thinks a third thinks. Beyond that it lists only gossip that the animal was told, and `does` answers the rest.
 - In a typed line, "he" is Elephant. "She" is Hippo, unless Parrot came up first and could be meant. In `go`, an animal's name stands for the place where it is as the line is typed.
