@@ -33,7 +33,7 @@ An animal pictures another's mind by replaying the scenes at which it saw the ot
 ## What's proved
 The numbers are those of the rules in NOTES.md. The proofs cover calls that return. They take "believes" to mean what `Mind.believes` answers, and that it pictures other minds rightly is only tested.
 
-1. A scene changes no mind that is out of its earshot. A mind in earshot changes only by taking in that scene, and moving or hiding an animal changes no mind. Each scene is played where its event happens: a speech where the speaker stands, a sign where it was left, and the empty rope at the stump or beside the giant that reels it in. A whisper only reaches an animal that is with Hare. Which scenes follow each move or deed is only tested.
+1. A scene changes no mind that is out of its earshot. A mind in earshot changes only by taking in that scene, and moving or hiding an animal changes no mind. Each scene is played where its event happens: a speech where the speaker stands, a sign where it was left, a held rope beside the giant that holds it, and the empty rope at the stump or beside the giant that reels it in. A whisper only reaches an animal that is with Hare. Which scenes follow each move or deed is only tested.
 
    In weighing talk, an animal never finds for a known liar, or for another's word about its own strength, deeds or thoughts. Weighing talk that it turns down changes none of its beliefs about plain facts, except whether the speaker is a liar. Once it has seen a plain fact, worked it out or heard it first-hand, no sign or hearsay talks it out of that, and hearing the same thing before or after leaves it no less sure. Which talk it does believe, and whom it blames for a falsehood, are only tested.
 2. A scene leaves every other animal's mind just the same whether a watcher was hidden there or was somewhere else. Nor does a hidden watcher affect what another has the chance to do or say of its own accord before sunset, such as a giant's slipping away. An animal's picture of another stays as it was after any scene at which that other wasn't seen, didn't speak and wasn't said to think something. These are about one step each, and whole days are only tested.
@@ -43,14 +43,17 @@ The numbers are those of the rules in NOTES.md. The proofs cover calls that retu
 6. A line that isn't understood, a move that is refused and a question leave the whole game as it was. Which lines and moves those are is only tested.
 7. No animal works out that it is itself a liar, and no picture of one does, at any depth.
 8. A listener is never recorded as knowing better about something that it believed when it heard it, or as catching a lie in it. It's judged to know a thing already just when that is about itself, it believes it, and the speaker isn't a known liar. Weighing such talk changes none of its beliefs about plain facts, including who is a liar.
+9. Hearing a giant deny a thought adds nothing to a listener's pictures of other minds but that the giant has no such thought, and not even that if the giant is a known liar. Taking a thought out of a picture never puts the opposite in, and leaves the opposite if it was there. That the replay joins these two steps up, at any depth, is only tested.
+10. Whenever Hare walks to a place, or an animal goes to one by itself, everyone there has then seen that any giant holding the rope there took it, even from hiding. That this holds at every other moment of the day is only tested.
 
 ## What's only tested
-Most of this is checked on random days (src/days.tests), which stray from six plans that between them use melons, the lion, the furrows and Parrot's errands. A test makes sure that they often reach each of the five endings.
-- **Who witnesses what** (src/audit.tests). An audit works out from the moves and deeds alone where everyone is, which scenes must follow and who must be at each, and rebuilds the minds from those. It also checks that a secret watcher knows it wasn't noticed, that no giant slips away under its rival's eye, and that the narrator says "knew that already" just where `does` would have answered Yes about the listener itself, whoever but a known liar speaks.
+Most of this is checked on random days (src/days.tests), which stray from six plans that between them use melons, the lion, the furrows and Parrot's errands. A test makes sure that they often reach each of the five endings. Other days bring callers to a giant that holds the rope.
+- **Who witnesses what** (src/audit.tests). An audit works out from the moves and deeds alone where everyone is, which scenes must follow and who must be at each, and rebuilds the minds from those. It also checks that a secret watcher knows it wasn't noticed, that no giant slips away under its rival's eye, that whoever is with a giant holding the rope has seen it, and that the narrator says "knew that already" just where `does` would have answered Yes about the listener itself, whoever but a known liar speaks.
+- **What a denial does** (src/denying.tests). Each one is checked against every witness's mind, and its pictures of the others three deep.
 - **Secrecy over whole days** (src/world.tests). Each day is played with a watcher hidden and again with it away. The others believe and do just the same, until the watcher itself does something different.
 - **The thoughts that the fable tells** (src/telling.tests). A table says what each set speech and ending takes an animal to believe, and that is checked against its mind. A new speech needs a new row. The ending that a day gets is checked against the minds too.
 - What each animal concludes and wants, and that following the hints from the start of a day wins.
-- The reading of typed lines, and the wording of the fable and of `why`.
+- The reading of typed lines, that `go` finds an animal wherever it is, and the wording of the fable and of `why`.
 - That the game never crashes, and that every conversation comes to an end.
 
 One rule is checked at run time, wherever the compiler can't prove it: a deed's first reason is something that the animal believes, and not something that it doubts.
