@@ -4,7 +4,7 @@
 None.
 
 ## Rules that must always hold
-These are about Elephant, Hippo and Parrot. Hare has no mind of his own, since it's the player's.
+These hold on all five days. Those about minds are about Elephant, Hippo and Parrot. Hare has no mind of his own, since it's the player's.
 1. An animal's beliefs change only through what it sees, hears or concludes from them. One that is out of earshot learns nothing.
 2. Seeing something in secret never changes what others think the watcher knows. That goes for the rope too.
 3. Every action can be explained by the beliefs that its doer held at the time.
@@ -15,6 +15,8 @@ These are about Elephant, Hippo and Parrot. Hare has no mind of his own, since i
 8. An animal is never said to know better about something that it believes.
 9. Denying a thought never makes anyone take the speaker to think the opposite.
 10. Every animal that is with a giant holding the rope believes that the giant took it.
+11. Every day can be won with the best ending, and doing as its hints say from the start gets there before sunset.
+12. A day plays the same, word for word, whatever was played before it.
 
 ## Other rules that a player would notice
 - Every place is one move from every other. In a turn Hare moves, then Elephant, Hippo and Parrot may each act once, and then those who are together talk.
@@ -39,4 +41,12 @@ These are about Elephant, Hippo and Parrot. Hare has no mind of his own, since i
 - A giant only sniffs when a known liar says something about the rope or the melons that it believes anyway.
 - `mind` goes as far as what an animal thinks a second thinks a third thinks. Beyond that it lists only gossip that the animal was told, and `does` answers the rest.
 - In a typed line, "he" is Elephant. "She" is Hippo, unless Parrot came up first and could be meant. In `go`, an animal's name stands for the place where it is as the line is typed.
+- The game opens on day 1. `day N` starts a day afresh at any time, `again` restarts the present one, and `undo` stops at its start. `day` takes one number in digits, with no other word, not even one that other commands skip.
+- A day's story is told as it starts, and in `tale` after the prologue. The best ending of days 1 to 4 is followed by a pointer to the next day, which `tale` leaves out.
+- Each day has 36 moves, the same goal and the same endings, and differs from day 1 in one way:
+  - Day 2: the rope is tied from the start, and no animal knows.
+  - Day 3: Parrot's home is the field until the sun sets, and then the waterhole again. She goes there unless she is led or hidden, even if Hare is standing beside her.
+  - Day 4: the animals have found tracks and then rinds at the waterhole, in sight of each other. That is in every mind and every picture of one, and nobody has acted on it or spoken of it. The signs are still there, and have had their one effect.
+  - Day 5: Hippo turns down Hare's gossip about what another thinks, as Elephant does, and so does every picture of her.
+- `study` and `hint` are true of the day being played. A hint goes by how far the player has got, and never advises a step that the day's difference defeats. On day 4 it explains the thought about a thought about a thought.
 - Nothing is random, and nothing is saved between runs.
