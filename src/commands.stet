@@ -1,4 +1,5 @@
 // Turns a typed line into a command.
+import ./calendar { Day }
 import ./chronicle { Move }
 import ./reading { Puzzled }
 import ./savanna { Animal, Giant, Place, Sign }
@@ -16,6 +17,8 @@ pub type Command =
   | tale
   | undo
   | again
+  | days
+  | start(Day)
   | help
   | topics
   | quit
@@ -44,6 +47,7 @@ pub const help = """
     topics                what can be said
     tale                  the whole fable so far
     undo, again           take back a move, or the whole day
+    days, day NUMBER      list the five days, or start one
     hint, help, quit
   """
 
@@ -84,6 +88,8 @@ pub fn parse(line: Str) -> Command {
     ["tale"] => :tale
     ["undo"] => :undo
     ["again" | "restart"] => :again
+    ["days"] => :days
+    ["day", ..] => :start(day(line))
     ["help"] => :help
     ["topics"] => :topics
     ["quit" | "exit"] => :quit
@@ -91,6 +97,15 @@ pub fn parse(line: Str) -> Command {
       advice: "The storyteller doesn't follow. Type \"help\" for what Hare can do.",
     }
   }
+}
+
+// A new day can't be undone, so this goes by the line as typed. Key words would make 5 of ".5".
+fn day(line: Str) -> Day {
+  if reading.typed_words(line) is [_, digits] and digits.to_int() is some(number) {
+    if Day.numbered(number) is some(chosen) { return chosen }
+  }
+
+  fail Puzzled { advice: "There are five days. Type \"days\" to see them." }
 }
 
 fn animal(name: Str) -> Animal {

@@ -1,5 +1,6 @@
 // One sitting of the game, which turns each line that the player types into paragraphs to print.
 import ./advice
+import ./calendar { Day }
 import ./chronicle { Move }
 import ./commands { Command }
 import ./insight
@@ -14,7 +15,7 @@ pub type Game {
   pub readonly has_quit: Bool = false,
 }
 
-pub fn Game.new() -> Game { Game { world: World.new() } }
+pub fn Game.new(day: Day = :tug_of_war) -> Game { Game { world: World.new(day) } }
 
 const goal = "You are Hare. Get the stump pulled and both sides of the field cleared by sunset, "
   + "without doing any of it yourself. Try \"help\", \"study hippo\" or \"hint\"."
@@ -37,12 +38,13 @@ spec fn Game.takes_effect(self, command: Command) -> Bool {
   match command {
     :move(move) => @world.obstacle(move) is none
     :go_to(animal) => @world.obstacle(:go(@world.cast.position(animal).place)) is none
-    else => command is :undo | :again | :quit
+    else => command is :undo | :again | :start(_) | :quit
   }
 }
 
 fn Game.obey(edit self, command: Command) -> List<Text> {
-  claim command is :move(_) | :go_to(_) | :undo | :again or identical(@world, old @world)
+  claim command is :move(_) | :go_to(_) | :undo | :again | :start(_)
+    or identical(@world, old @world)
   claim (old self).takes_effect(command) or identical(self, old self)
 
   match command {
@@ -54,14 +56,19 @@ fn Game.obey(edit self, command: Command) -> List<Text> {
     :why(animal) => reports.why(@world, animal)
     :study(animal) => advice.study(@world.cast.mind(animal))
     :hint => [advice.hint(@world)]
-    :tale => narrator.prologue + narrator.narrate(@world.chronicle)
+    :tale => narrator.prologue + narrator.story(@world.day) + narrator.narrate(@world.chronicle)
     :undo => {
       @world = @earlier.pop() else return ["Nothing has happened yet."]
       ["No, says the storyteller, that is not how it went.", reports.status(@world)]
     }
     :again => {
-      self = Game.new()
+      self = Game.new(@world.day)
       ["Some tell it another way. It was morning, and Hare had a field.", reports.status(@world)]
+    }
+    :days => [reports.days(@world.day)]
+    :start(day) => {
+      self = Game.new(day)
+      [reports.heading(day)] + narrator.story(day) + [reports.status(@world)]
     }
     :help => [commands.help]
     :topics => [reading.topics]

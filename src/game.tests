@@ -105,7 +105,7 @@ test "at any point in a day, each question and mistake is answered and changes n
   before = copy game
   asked = "look; hint; why; tale; topics; study elephant; study hippo; mind parrot; why hippo;"
     + "does elephant think hippo thinks lion; tell lion melons; challenge parrot; stage dance;"
-    + "go {game.world.hare_at.name}"
+    + "days; day; day 6; go {game.world.hare_at.name}"
   for line in asked.split(';') {
     expect not game.respond(line).is_empty()
     expect game == before

@@ -1,5 +1,6 @@
 // Tells the chronicle as a fable. It knows everything, but changes nothing.
 import ./beliefs { Verdict }
+import ./calendar { Day }
 import ./chronicle { Beat, Move, Reaction, Tug }
 import ./deeds { Condition, Deed }
 import ./dialogue { quote }
@@ -19,6 +20,23 @@ pub const prologue: List<Text> = [
     + "in the river. They met only at sunset, at the waterhole where Parrot lived, and "
     + "neither did anything all day without wondering what the other would think.",
 ]
+
+// What had happened before the day's first move.
+pub fn story(day: Day) -> List<Text> {
+  match day {
+    :tug_of_war => []
+    :knot => ["Hare had tied the rope to the stump in the night, when nobody was looking."]
+    :bird => ["That morning Parrot made herself at home in Hare's field, to see what he was up to."]
+    :open_secret => [
+      "The evening before, all three animals had found lion tracks and melon rinds at the "
+        + "waterhole, and had seen each other find them.",
+    ]
+    :wary_hippo => [
+      "Hippo had stopped taking a hare's word for what was in another's head, and everyone "
+        + "knew it.",
+    ]
+  }
+}
 
 // Each action begins a paragraph, and what the witnesses made of it follows in the same one.
 pub fn narrate(beats: [Beat]) -> List<Text> {

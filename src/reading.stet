@@ -57,6 +57,12 @@ pub fn key_words(line: Str) -> List<Text> {
   kept
 }
 
+// Every word, with nothing left out but the punctuation at either end of the line.
+pub fn typed_words(line: Str) -> List<Text> {
+  words = line.trim_chars(spaces).trim_chars(pauses).split_in(spaces)
+  words.filter(word => not word.is_empty()).map(word => "{word}")
+}
+
 // An animal that's named by itself, outside a statement.
 pub fn animal(name: Str) -> Animal? {
   if name == "she" { Animal.hippo } else { Animal.from_name(name) }

@@ -1,4 +1,5 @@
 // Answers the player's questions, in the present tense and from outside the story.
+import ./calendar { Day }
 import ./chronicle { Turn, turns_in_a_day }
 import ./english { capitalized }
 import ./insight
@@ -20,6 +21,16 @@ pub fn status(world: World) -> Text {
 
   left = turns_in_a_day - world.turn
   "[{clock(world.turn)}, {world.hare_at.at}. {left.with_noun("move", "moves")} until sunset.]"
+}
+
+pub fn heading(day: Day) -> Text { "DAY {day.number()}: {day.title.upper_ascii()}" }
+
+pub fn days(today: Day) -> Text {
+  lines = Day.all.map(day => {
+    "  {day.number()}  {day.title}{if day == today { " (today)" } else { "" }}"
+  })
+
+  "The five days:\n{lines.join("\n")}"
 }
 
 pub fn look(world: World) -> Text {

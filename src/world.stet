@@ -1,4 +1,5 @@
 // The day as it really goes: Hare makes a move, and then the animals do as their beliefs say.
+import ./calendar { Day }
 import ./cast { Cast, Position, Reach, Stance }
 import ./chronicle { Beat, Ending, Move, Tug, Turn, reaction, turns_in_a_day }
 import ./deeds { Action, Deed, Resolve, Urge }
@@ -42,6 +43,7 @@ pub fn Work.is_all_done(self) -> Bool {
 }
 
 pub type World {
+  pub readonly day: Day,
   pub readonly cast: Cast,
   pub readonly hare_at: Place = :field,
   pub readonly turn: Turn = 0,
@@ -75,7 +77,7 @@ spec fn has_done(chronicle: [Beat], animal: Animal, action: Action) -> Bool {
   })
 }
 
-pub fn World.new() -> World { World { cast: Cast.new() } }
+pub fn World.new(day: Day = :tug_of_war) -> World { World { day, cast: Cast.new() } }
 
 pub fn World.is_over(self) -> Bool { @turn == turns_in_a_day }
 

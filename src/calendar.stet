@@ -1,0 +1,13 @@
+// The five days, and what sets each apart from the first.
+
+pub table Day | title: Str {
+  tug_of_war  | "The Tug-of-War"
+  knot        | "The Knot"
+  bird        | "The Bird on the Stump"
+  open_secret | "The Open Secret"
+  wary_hippo  | "Hippo Grows Wary"
+}
+
+pub fn Day.number(self) -> Int { Int(self) + 1 }
+
+pub fn Day.numbered(number: Int) -> Day? { Day.all.first_where(day => day.number() == number) }

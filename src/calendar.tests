@@ -1,0 +1,83 @@
+// Choosing a day.
+import ./game { Game }
+import ./narrator
+import ./playing { good_day, played, reply }
+
+const dawn = "[6:00, in the field. 36 moves until sunset.]"
+
+test "the list of days marks the present one" {
+  expect reply("days") == """
+    The five days:
+      1  The Tug-of-War (today)
+      2  The Knot
+      3  The Bird on the Stump
+      4  The Open Secret
+      5  Hippo Grows Wary
+    """
+
+  expect reply("day 4; days") == """
+    The five days:
+      1  The Tug-of-War
+      2  The Knot
+      3  The Bird on the Stump
+      4  The Open Secret (today)
+      5  Hippo Grows Wary
+    """
+}
+
+expect reply("help").contains("""
+    undo, again           take back a move, or the whole day
+    days, day NUMBER      list the five days, or start one
+  """)
+
+test "a day opens with its heading, its story and the clock" {
+  expect reply("day 1") == "DAY 1: THE TUG-OF-WAR\n{dawn}"
+  expect reply(each("day 2", "Day 2.", " \"day  2\"\r")) == """
+    DAY 2: THE KNOT
+    Hare had tied the rope to the stump in the night, when nobody was looking.
+    {dawn}
+    """
+
+  expect reply("day 3") == """
+    DAY 3: THE BIRD ON THE STUMP
+    That morning Parrot made herself at home in Hare's field, to see what he was up to.
+    {dawn}
+    """
+
+  expect reply("day 4") == """
+    DAY 4: THE OPEN SECRET
+    The evening before, all three animals had found lion tracks and melon rinds at the waterhole, and had seen each other find them.
+    {dawn}
+    """
+
+  expect reply("day 5") == """
+    DAY 5: HIPPO GROWS WARY
+    Hippo had stopped taking a hare's word for what was in another's head, and everyone knew it.
+    {dawn}
+    """
+}
+
+test "anything but one number from 1 to 5 starts no day" {
+  wrong = each("", "0", "6", "-1", "2 3", "2.5", ".5", "two", "2 a", "2nd", "99999999999999999999")
+  expect reply("river; day {wrong}") == "There are five days. Type \"days\" to see them."
+  expect played("river; day {wrong}") == played("river")
+}
+
+test "a day starts afresh at any time, and undo and again stay inside it" {
+  day = each(Day.all)
+  start = each("", "day 4; forest; day 5; river;", good_day + "sunset;") + "day {day.number()};"
+  expect played(start) == Game.new(day)
+  expect played(start + "river; sunset; again") == Game.new(day)
+  expect played(start + "river; undo; undo") == Game.new(day)
+  expect reply(start + each("undo", "river; again; undo")) == "Nothing has happened yet."
+}
+
+test "the tale has the day's story between the prologue and the first move" {
+  prologue = narrator.prologue.join("\n")
+  expect reply("day 1; wait; tale") == "{prologue}\nHare washed his ears, and waited."
+  expect reply("day 2; forest; again; wait; tale") == """
+    {prologue}
+    Hare had tied the rope to the stump in the night, when nobody was looking.
+    Hare washed his ears, and waited.
+    """
+}
