@@ -77,7 +77,9 @@ spec fn has_done(chronicle: [Beat], animal: Animal, action: Action) -> Bool {
   })
 }
 
-pub fn World.new(day: Day = :tug_of_war) -> World { World { day, cast: Cast.new() } }
+pub fn World.new(day: Day = :tug_of_war) -> World {
+  World { day, cast: Cast.new(), is_rope_tied: day is :knot }
+}
 
 pub fn World.is_over(self) -> Bool { @turn == turns_in_a_day }
 

@@ -1,0 +1,33 @@
+// Day 2, on which the rope is tied from the start.
+import ./playing { good_day, played, reply }
+import ./savanna { Animal }
+import ./world { World }
+
+test "the rope is tied, and no animal knows" {
+  expect reply("day 2; look").ends_with("The stump stands, with the rope tied to it.")
+  expect reply("day 2;" + each("tie", "again; undo; tie")) == "The rope is tied already."
+  animal = each(Animal.all)
+  expect reply("day 2; mind {animal.name}") == "Nothing has entered {animal.title}'s head today."
+  expect World.new(:knot).cast.position(animal) == World.new().cast.position(animal)
+}
+
+test "whoever comes to the field sees the knot" {
+  day = "day 2; forest; lead elephant; field"
+  expect reply(day) == """
+    Hare hopped back to his field.
+    Elephant took a long look at the knot. Now Elephant thought the rope was tied to the stump.
+    [7:00, in the field. 33 moves until sunset.]
+    """
+
+  expect reply(day + "; does hippo think the rope is tied")
+    == "No. That has not entered Hippo's head."
+}
+
+test "the knot spoils the usual way, but the day can be won" {
+  expect not played("day 2;" + good_day).world.work.is_stump_out
+  day = "day 2; stage rinds; forest; hide elephant; river; tell hippo elephant is weak;"
+    + "whisper hippo elephant thinks you are weak; forest; dismiss elephant; challenge elephant;"
+    + "river; challenge hippo; field; pull; forest; hide elephant; river; lead hippo; field;"
+    + "dismiss hippo; river; tell hippo elephant thinks there are melons; waterhole; hide parrot;"
+  expect played(day + "sunset").world.ending() == :legend
+}
