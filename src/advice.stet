@@ -1,4 +1,5 @@
 // What Hare knows of his neighbors, and hints for a player who is stuck.
+import ./calendar { Day }
 import ./deeds { Urge }
 import ./english { present }
 import ./mind { Mind }
@@ -7,12 +8,18 @@ import ./savanna { Animal, Giant }
 import ./statements { Fact }
 import ./world { World }
 
-fn temperament(animal: Animal) -> Text {
+fn temperament(animal: Animal, day: Day) -> Text {
   match animal {
     :elephant => {
       "Elephant is vain. He will believe most of what he is told, but not in a lion until "
         + "he sees some sign of one. As for what Hippo thinks, he won't take Hare's word. He "
         + "must see or hear her learn it, or else have it from Parrot."
+    }
+    :hippo if day is :wary_hippo => {
+      "Hippo is anxious, and wary. She will believe in any danger. As for what Elephant "
+        + "thinks, she won't take Hare's word. She must see or hear him learn it, or else have "
+        + "it from Parrot. About food she trusts only her own eyes and nose. Elephant knows all "
+        + "this."
     }
     :hippo => {
       "Hippo is anxious. She will believe in any danger, and any gossip about what "
@@ -31,9 +38,10 @@ fn temperament(animal: Animal) -> Text {
 // The lists are the very conditions that the animal acts on, ticked by what it believes now.
 pub fn study(mind: Mind) -> List<Text> {
   animal = mind.owner()
-  giant = animal.giant() else return [temperament(animal)]
+  portrait = temperament(animal, mind.day())
+  giant = animal.giant() else return [portrait]
   [
-    temperament(animal),
+    portrait,
     checklist(mind, "dig up {animal.his} side of the field", motives.raid(giant)),
     checklist(mind, "flatten {animal.his} side of the field", motives.bolt(giant)),
     checklist(mind, "take the rope when challenged", motives.take_rope(giant)),

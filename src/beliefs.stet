@@ -1,5 +1,6 @@
 // One animal's beliefs about plain facts, and how it weighs what it's told. What it thinks that
 // others believe is in mind.stet.
+import ./calendar { Day }
 import ./savanna { Animal, Giant, Sign, Speaker }
 import ./statements { Fact, Statement }
 
@@ -50,9 +51,11 @@ table needs_sign(listener: Animal, fact: Fact) -> Bool {
   _         | _       => false
 }
 
-fn takes_gossip_from_hare(listener: Animal) -> Bool { listener is :hippo }
+fn takes_gossip_from_hare(listener: Animal, day: Day) -> Bool {
+  listener is :hippo and day is not :wary_hippo
+}
 
-pub type Beliefs { pub readonly owner: Animal, by_fact: Map<Fact, Belief> }
+pub type Beliefs { pub readonly owner: Animal, pub readonly day: Day, by_fact: Map<Fact, Belief> }
   // Nobody works out that it is itself a liar. This covers the pictures of other minds too, at any
   // depth, since each has Beliefs of its own.
   claim if @by_fact.get(:liar(:animal(@owner))) is some(held) {
@@ -73,8 +76,8 @@ pub spec fn Beliefs.has_seen(self, fact: Fact, is_true: Bool) -> Bool {
   @has(fact, is_true) and @about(fact)?.source is some(:seen)
 }
 
-pub fn Beliefs.new(owner: Animal) -> Beliefs {
-  var beliefs = Beliefs { owner, by_fact: Map() }
+pub fn Beliefs.new(owner: Animal, day: Day = :tug_of_war) -> Beliefs {
+  var beliefs = Beliefs { owner, day, by_fact: Map() }
   beliefs.hold(:food_at_home, true, :nature)
   if owner.giant() is some(giant) {
     beliefs.hold(:weak(giant), false, :nature)
@@ -166,7 +169,8 @@ pub fn Beliefs.weigh(self, speaker: Speaker, statement: Statement) -> Verdict {
   if statement.authority() == @owner { return @weigh_talk_of_self(speaker, statement) }
   if is_first_hand(speaker, statement) { return :believed }
   if statement.thinkers.is_empty() { return @weigh_plain_talk(statement) }
-  if speaker is :hare and not takes_gossip_from_hare(@owner) { :needs_witness } else { :believed }
+  if speaker is :hare and not takes_gossip_from_hare(@owner, @day) { return :needs_witness }
+  :believed
 }
 
 // A giant knows best what it doesn't think.

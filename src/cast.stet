@@ -1,5 +1,6 @@
 // Where the animals are, and so who sees and hears each scene. The minds are private to this
 // module, so nothing else can put a thought in one.
+import ./calendar { Day }
 import ./mind { Event, Mind, Scene }
 import ./savanna { Animal, Place }
 
@@ -21,9 +22,9 @@ pub type Cast { minds: [Mind; 3], positions: [Position; 3] }
   // Only a scene changes a mind.
   claim every method except [play] { identical(@minds, old @minds) }
 
-pub fn Cast.new() -> Cast {
+pub fn Cast.new(day: Day = :tug_of_war) -> Cast {
   Cast {
-    minds: [Mind.new(:elephant), Mind.new(:hippo), Mind.new(:parrot)],
+    minds: [Mind.new(:elephant, day), Mind.new(:hippo, day), Mind.new(:parrot, day)],
     positions: [at_home(:elephant), at_home(:hippo), at_home(:parrot)],
   }
 }

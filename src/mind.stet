@@ -4,6 +4,7 @@
 // which it saw the other present, along with what it has been told the other thinks. So pictures
 // nest to any depth, and are wrong just where the animal missed something.
 import ./beliefs { Belief, Beliefs, Source, Verdict, is_first_hand }
+import ./calendar { Day }
 import ./savanna { Animal, Giant, Place, Sign, Speaker }
 import ./statements { Fact, Statement }
 
@@ -43,9 +44,13 @@ fn Impression.is_about(self, animal: Animal) -> Bool {
 
 pub type Mind { pub readonly beliefs: Beliefs, impressions: List<Impression> = [] }
 
-pub fn Mind.new(owner: Animal) -> Mind { Mind { beliefs: Beliefs.new(owner) } }
+pub fn Mind.new(owner: Animal, day: Day = :tug_of_war) -> Mind {
+  Mind { beliefs: Beliefs.new(owner, day) }
+}
 
 pub fn Mind.owner(self) -> Animal { @beliefs.owner }
+
+pub fn Mind.day(self) -> Day { @beliefs.day }
 
 // This is the only way for another module to change a mind.
 pub fn Mind.perceive(edit self, scene: Scene) {
@@ -194,9 +199,9 @@ fn Mind.evidence_about(self, other: Animal) -> List<Impression> {
   @impressions.filter(impression => impression.is_about(other))
 }
 
-// The mind that this animal thinks the other one has.
-fn imagine(other: Animal, evidence: [Impression]) -> Mind {
-  var picture = Mind.new(other)
+// The mind that this animal thinks the other one has. Everyone knows the day's temperaments.
+fn imagine(other: Animal, day: Day, evidence: [Impression]) -> Mind {
+  var picture = Mind.new(other, day)
   for impression in evidence {
     match impression {
       :witnessed(scene) => picture.perceive(scene)
@@ -217,7 +222,7 @@ fn Mind.suppose(edit self, statement: Statement, teller: Speaker) {
 }
 
 pub fn Mind.picture_of(self, other: Animal) -> Mind {
-  if other == @owner() { self } else { imagine(other, @evidence_about(other)) }
+  if other == @owner() { self } else { imagine(other, @day(), @evidence_about(other)) }
 }
 
 // The opinion, for or against, that's held at the end of the statement's chain of thinkers.
