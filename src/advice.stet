@@ -35,10 +35,18 @@ fn temperament(animal: Animal, day: Day) -> Text {
   }
 }
 
+fn news_of(animal: Animal, day: Day) -> Text {
+  match day {
+    :bird if animal is :parrot =>
+      " Until then, her home today is Hare's field, and she sees all " + "that is done there."
+    else => ""
+  }
+}
+
 // The lists are the very conditions that the animal acts on, ticked by what it believes now.
 pub fn study(mind: Mind) -> List<Text> {
   animal = mind.owner()
-  portrait = temperament(animal, mind.day())
+  portrait = temperament(animal, mind.day()) + news_of(animal, mind.day())
   giant = animal.giant() else return [portrait]
   [
     portrait,

@@ -134,7 +134,7 @@ fn Audit.follow_deed(edit self, deed: Deed) {
         @hiding.add(doer)
       }
     }
-    :go_home => @arrive(doer, doer.home)
+    :go_home(_) => @arrive(doer, doer.home)
     :raid(giant) => {
       @slip_away(giant)
       @foresee(:dug(giant), :field)

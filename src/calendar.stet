@@ -1,4 +1,5 @@
 // The five days, and what sets each apart from the first.
+import ./savanna { Animal, Place }
 
 pub table Day | title: Str {
   tug_of_war  | "The Tug-of-War"
@@ -11,3 +12,8 @@ pub table Day | title: Str {
 pub fn Day.number(self) -> Int { Int(self) + 1 }
 
 pub fn Day.numbered(number: Int) -> Day? { Day.all.first_where(day => day.number() == number) }
+
+// Where the animal lives from sunrise until sunset.
+pub fn Day.home_of(self, animal: Animal) -> Place {
+  if self is :bird and animal is :parrot { :field } else { animal.home }
+}

@@ -25,11 +25,13 @@ pub type Cast { minds: [Mind; 3], positions: [Position; 3] }
 pub fn Cast.new(day: Day = :tug_of_war) -> Cast {
   Cast {
     minds: [Mind.new(:elephant, day), Mind.new(:hippo, day), Mind.new(:parrot, day)],
-    positions: [at_home(:elephant), at_home(:hippo), at_home(:parrot)],
+    positions: [at_home(:elephant, day), at_home(:hippo, day), at_home(:parrot, day)],
   }
 }
 
-fn at_home(animal: Animal) -> Position { Position { place: animal.home, stance: :free } }
+fn at_home(animal: Animal, day: Day) -> Position {
+  Position { place: day.home_of(animal), stance: :free }
+}
 
 pub fn Cast.mind(self, animal: Animal) -> read Mind { @minds[Int(animal)] }
 

@@ -2,7 +2,7 @@
 import ./cast { Stance }
 import ./mind { Mind }
 import ./reasons { has_its_own_reasons }
-import ./savanna { Animal, Giant }
+import ./savanna { Animal, Giant, Place }
 import ./statements { Fact, Statement }
 
 pub type Drive = pride | hunger | fear
@@ -15,7 +15,7 @@ pub type Remark = gossip | accusation | denial | taunt | boast | confession
 
 pub type Action =
   | follow_hare(Stance)
-  | go_home
+  | go_home(Place)
   | raid(Giant)
   | bolt(Giant)
   | take_rope(Giant)

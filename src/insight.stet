@@ -52,7 +52,7 @@ fn did(doer: Animal, action: Action) -> Text {
   match action {
     :follow_hare(:hidden) => "crept after Hare"
     :follow_hare(_) => "went along with Hare"
-    :go_home => "went home"
+    :go_home(_) => "went home"
     :raid(_) => "dug for melons"
     :bolt(_) => "bolted into the thorns"
     :take_rope(_) => "took the rope"

@@ -3,7 +3,7 @@ import ./cast { Position, Stance }
 import ./deeds { Condition, Drive, Resolve, Urge, believing, not_believing }
 import ./mind { Mind }
 import ./reasons { has_its_own_reasons }
-import ./savanna { Animal, Giant }
+import ./savanna { Animal, Giant, Place }
 import ./statements { Fact, Statement }
 import ./talk
 
@@ -23,18 +23,18 @@ pub fn follow_hare(animal: Animal, stance: Stance) -> Urge {
   }
 }
 
-const leave_a_liar = Urge { action: :go_home, drive: :pride, conditions: [believing(hare_lies)] }
-
-const go_home_to_eat = Urge {
-  action: :go_home,
-  drive: :hunger,
-  conditions: [believing(Fact.food_at_home.affirmed())],
+fn leave_a_liar(home: Place) -> Urge {
+  Urge { action: :go_home(home), drive: :pride, conditions: [believing(hare_lies)] }
 }
 
-const leave_the_thorns = Urge {
-  action: :go_home,
-  drive: :hunger,
-  conditions: [believing(Fact.food_at_home.affirmed()), not_believing(lion)],
+fn go_home_to_eat(home: Place) -> Urge {
+  conditions = [believing(Fact.food_at_home.affirmed())]
+  Urge { action: :go_home(home), drive: :hunger, conditions }
+}
+
+fn leave_the_thorns(home: Place) -> Urge {
+  conditions = [believing(Fact.food_at_home.affirmed()), not_believing(lion)]
+  Urge { action: :go_home(home), drive: :hunger, conditions }
 }
 
 // The giant believes it, thinks that its rival does, and thinks the rival unaware that it does.
@@ -103,7 +103,8 @@ fn errands(parrot: Mind, situation: Situation) -> List<Urge> {
     }
   }
 
-  if place != Animal.parrot.home { urges.push(go_home_to_eat) }
+  home = parrot.day().home_of(:parrot)
+  if place != home { urges.push(go_home_to_eat(home)) }
   urges
 }
 
@@ -117,17 +118,18 @@ pub fn daytime(mind: Mind, situation: Situation) -> List<Urge> {
   }
 
   stance = situation.position.stance
+  home = mind.day().home_of(situation.animal)
   var urges = List<Urge>()
   if situation.animal.giant() is some(giant) and stance is not :cowering {
     if situation.can_slip_away(giant) { urges.extend([bolt(giant), raid(giant)]) }
   }
 
   match stance {
-    :led | :hidden => urges.push(leave_a_liar)
+    :led | :hidden => urges.push(leave_a_liar(home))
     :holding_rope => {}
-    :cowering => urges.push(leave_the_thorns)
+    :cowering => urges.push(leave_the_thorns(home))
     :free if situation.animal is :parrot => urges.append(errands(mind, situation))
-    :free => if situation.position.place != situation.animal.home { urges.push(go_home_to_eat) }
+    :free => if situation.position.place != home { urges.push(go_home_to_eat(home)) }
   }
 
   urges
@@ -142,8 +144,9 @@ pub fn at_sunset(situation: Situation) -> List<Urge> {
     return [Urge { action: :go_to_drink, drive: :hunger, conditions: [believing(sunset)] }]
   }
 
+  // Wherever she has spent the day, she roosts at the waterhole.
   is_out_alone = situation.position.stance is :free and situation.position.place != :waterhole
-  if is_out_alone { [go_home_to_eat] } else { [] }
+  if is_out_alone { [go_home_to_eat(:waterhole)] } else { [] }
 }
 
 // Chasing a hare would tell the world that they were fooled, so the giants only do it if they

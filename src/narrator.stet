@@ -181,11 +181,11 @@ fn animal_acts(deed: Deed, beats: [Beat]) -> Text {
   doer = deed.doer()
   match deed.urge.action {
     :follow_hare(stance) => follows(doer, stance is :hidden)
-    :go_home if deed.urge.drive is :pride => {
+    :go_home(_) if deed.urge.drive is :pride => {
       "{doer.title} would not be seen trailing after a liar, and went back to {doer.his} "
         + "own affairs."
     }
-    :go_home => "{doer.title} remembered {doer.his} stomach, and went home to {doer.home.title}."
+    :go_home(home) => "{doer.title} remembered {doer.his} stomach, and went home to {home.title}."
     :raid(giant) => raids(giant)
     :bolt(giant) => bolts(giant)
     :take_rope(:elephant) => {

@@ -26,7 +26,7 @@ pub spec fn has_its_own_reasons(doer: Animal, urge: Urge) -> Bool {
       thinks([], :something_afoot),
       doubts([], hare_lies),
     ])
-    :go_home => is_from(urge, :pride, [thinks([], hare_lies)])
+    :go_home(_) => is_from(urge, :pride, [thinks([], hare_lies)])
       or is_from(urge, :hunger, [thinks([], :food_at_home)])
       or is_from(urge, :hunger, [thinks([], :food_at_home), doubts([], :lion)])
     :raid(giant) => giant.animal == doer and is_from(urge, :hunger, [

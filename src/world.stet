@@ -434,7 +434,7 @@ fn World.carry_out(edit self, animal: Animal, deed: Deed) {
   proved require deed.doer() == animal and identical(deed.mind, @cast.mind(animal))
   claim has_done(@chronicle, animal, deed.urge.action)
   claim if deed.urge.action is :go_to_drink { @is_drinking(animal) }
-  claim if deed.urge.action is :go_to_drink | :go_home { remembers_sunset(old self, self) }
+  claim if deed.urge.action is :go_to_drink | :go_home(_) { remembers_sunset(old self, self) }
 
   // A deed moves nobody but its doer.
   claim every other: Animal {
@@ -448,7 +448,7 @@ fn World.carry_out(edit self, animal: Animal, deed: Deed) {
   @chronicle.push(:did(deed, @turn))
   match deed.urge.action {
     :follow_hare(stance) => @cast.put(animal, @hare_at, stance)
-    :go_home => @send(animal, animal.home, :free)
+    :go_home(home) => @send(animal, home, :free)
     :raid(giant) => {
       @clear_side(giant)
       @send(animal, :field, :free)
