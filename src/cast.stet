@@ -24,9 +24,19 @@ pub type Cast { minds: [Mind; 3], positions: [Position; 3] }
 
 pub fn Cast.new(day: Day = :tug_of_war) -> Cast {
   Cast {
-    minds: [Mind.new(:elephant, day), Mind.new(:hippo, day), Mind.new(:parrot, day)],
+    minds: [at_dawn(:elephant, day), at_dawn(:hippo, day), at_dawn(:parrot, day)],
     positions: [at_home(:elephant, day), at_home(:hippo, day), at_home(:parrot, day)],
   }
+}
+
+// Since everyone was seen to be there, the old signs are in each picture of a mind too.
+fn at_dawn(animal: Animal, day: Day) -> Mind {
+  var mind = Mind.new(animal, day)
+  for (sign, place) in day.old_signs() {
+    mind.perceive(Scene { event: :sign_found(sign, place), company: copy Animal.all })
+  }
+
+  mind
 }
 
 fn at_home(animal: Animal, day: Day) -> Position {

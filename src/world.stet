@@ -78,7 +78,7 @@ spec fn has_done(chronicle: [Beat], animal: Animal, action: Action) -> Bool {
 }
 
 pub fn World.new(day: Day = :tug_of_war) -> World {
-  World { day, cast: Cast.new(day), is_rope_tied: day is :knot }
+  World { day, cast: Cast.new(day), is_rope_tied: day is :knot, signs: day.old_signs() }
 }
 
 pub fn World.is_over(self) -> Bool { @turn == turns_in_a_day }
