@@ -54,4 +54,9 @@ test "she spoils the usual way, but the day can be won" {
     + "tell hippo elephant thinks there are melons; wait; challenge hippo; forest;"
     + "challenge elephant; field; hide parrot; tie; pull; waterhole;"
   expect played(day + "sunset").world.ending() == :legend
+  expect reply(day + "sunset").contains("""
+    (The field, a whole skin and the fame: this is the best of the endings.)
+    There is another tale of Hare. Type "day 4" to hear it.
+    [The end.
+    """)
 }

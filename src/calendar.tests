@@ -1,7 +1,8 @@
 // Choosing a day.
+import ./days { random_day }
 import ./game { Game }
 import ./narrator
-import ./playing { good_day, played, reply }
+import ./playing { good_day, played, reply, type_in }
 
 const dawn = "[6:00, in the field. 36 moves until sunset.]"
 
@@ -80,4 +81,21 @@ test "the tale has the day's story between the prologue and the first move" {
     Hare had tied the rope to the stump in the night, when nobody was looking.
     Hare washed his ears, and waited.
     """
+}
+
+test "the best ending points to the next day, which isn't part of the tale" {
+  won = good_day + "waterhole; hide parrot; sunset"
+  expect reply(won).ends_with("""
+    (The field, a whole skin and the fame: this is the best of the endings.)
+    There is another tale of Hare. Type "day 2" to hear it.
+    [The end. You can still ask why, hear the whole tale, undo, play again or quit.]
+    """)
+  expect reply(won + "; tale").ends_with("this is the best of the endings.)")
+}
+
+test "no other ending points to it" (seed: u32) {
+  set_time_limit(120s)
+  var game = random_day(seed)
+  told = type_in(edit game, "undo; sunset")
+  expect told.contains("another tale") == told.contains("the best of the endings")
 }

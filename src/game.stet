@@ -88,5 +88,6 @@ fn Game.play(edit self, move: Move) -> List<Text> {
   before = copy @world
   @world.play(move) catch obstacle { return [reports.refusal(@world, obstacle)] }
   @earlier.push(before)
-  narrator.narrate(@world.chronicle[before.chronicle.size..]) + [reports.status(@world)]
+  told = narrator.narrate(@world.chronicle[before.chronicle.size..])
+  told + reports.pointer(@world) + [reports.status(@world)]
 }

@@ -30,4 +30,9 @@ test "the knot spoils the usual way, but the day can be won" {
     + "river; challenge hippo; field; pull; forest; hide elephant; river; lead hippo; field;"
     + "dismiss hippo; river; tell hippo elephant thinks there are melons; waterhole; hide parrot;"
   expect played(day + "sunset").world.ending() == :legend
+  expect reply(day + "sunset").contains("""
+    (The field, a whole skin and the fame: this is the best of the endings.)
+    There is another tale of Hare. Type "day 3" to hear it.
+    [The end.
+    """)
 }

@@ -66,4 +66,9 @@ test "the open secret spoils the usual way, but the day can be won" {
     + "tell hippo elephant thinks you are weak; challenge hippo; forest; challenge elephant; field;"
     + "tie; pull; waterhole; hide parrot;"
   expect played(day + "sunset").world.ending() == :legend
+  expect reply(day + "sunset").contains("""
+    (The field, a whole skin and the fame: this is the best of the endings.)
+    There is another tale of Hare. Type "day 5" to hear it.
+    [The end.
+    """)
 }

@@ -33,6 +33,13 @@ pub fn days(today: Day) -> Text {
   "The five days:\n{lines.join("\n")}"
 }
 
+// After the best ending, where there's a next day.
+pub fn pointer(world: World) -> List<Text> {
+  if not (world.is_over() and world.ending() is :legend) { return [] }
+  next = Day.numbered(world.day.number() + 1) else return []
+  ["There is another tale of Hare. Type \"day {next.number()}\" to hear it."]
+}
+
 pub fn look(world: World) -> Text {
   var lines: List<Text> = ["Hare is {world.hare_at.at}."]
   for animal in Animal.all {

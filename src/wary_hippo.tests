@@ -53,4 +53,7 @@ test "her wariness spoils the usual way, but the day can be won" {
     + "tell hippo the lion is gone; river; challenge hippo; forest; challenge elephant; field; tie;"
     + "pull; waterhole; hide parrot;"
   expect played(day + "sunset").world.ending() == :legend
+
+  // There's no next day to point to.
+  expect reply(day + "sunset").contains("this is the best of the endings.)\n[The end.")
 }
