@@ -1,5 +1,6 @@
 // Plays whole days with mischief thrown in, and audits each chronicle against the rules in
 // NOTES.md.
+import ./calendar { Day }
 import ./chronicle { Beat, Move, Tug }
 import ./days { day_of_calls, random_day }
 import ./deeds { Deed }
@@ -15,16 +16,36 @@ import ./world { World }
 // who was where, which scenes must follow and who must witness each.
 type Audit {
   hare_at: Place = :field,
+  homes: List<Place> = [:forest, :river, :waterhole],
   places: List<Place> = [:forest, :river, :waterhole],
   following: Set<Animal> = Set(),
   hiding: Set<Animal> = Set(),
-  minds: List<Mind> = [Mind.new(:elephant), Mind.new(:hippo), Mind.new(:parrot)],
+  minds: List<Mind>,
   signs: List<(Sign, Place)> = [],
   is_rope_tied: Bool = false,
   holding_rope: Set<Animal> = Set(),
   remarks: List<(Event, Giant)> = [],
   heaving: List<Giant> = [],              // At the latest signal.
   due: List<(Event, List<Animal>)> = [],  // The scenes that come next, each with its witnesses.
+}
+
+fn Audit.at_dawn(day: Day) -> Audit {
+  var audit = Audit { minds: Animal.all.map(animal => Mind.new(animal, day)) }
+  match day {
+    :tug_of_war | :wary_hippo => {}
+    :knot => audit.is_rope_tied = true
+    :bird => {
+      audit.homes[Int(Animal.parrot)] = :field
+      audit.places[Int(Animal.parrot)] = :field
+    }
+    :open_secret => for sign in [Sign.tracks, :rinds] {
+      audit.signs.push((sign, :waterhole))
+      audit.due.push((:sign_found(sign, :waterhole), copy Animal.all))
+      audit.follow_scene(:sign_found(sign, :waterhole), Animal.all)
+    }
+  }
+
+  audit
 }
 
 fn Audit.animals_at(self, place: Place) -> List<Animal> {
@@ -134,7 +155,10 @@ fn Audit.follow_deed(edit self, deed: Deed) {
         @hiding.add(doer)
       }
     }
-    :go_home(_) => @arrive(doer, doer.home)
+    :go_home(home) => {
+      expect home == @homes[Int(doer)]
+      @arrive(doer, home)
+    }
     :raid(giant) => {
       @slip_away(giant)
       @foresee(:dug(giant), :field)
@@ -211,12 +235,16 @@ fn Audit.follow(edit self, beat: Beat) {
     :declined(animal, _) => _ = @holding_rope.swap_remove(animal)
     :tugged(tug) => @follow_tug(tug)
     // Each sees the sunset where it stands, with only those who stand there too.
-    :sun_set => for place in Place.all { @foresee(:shown(Fact.sunset.affirmed()), place) }
+    :sun_set => {
+      for place in Place.all { @foresee(:shown(Fact.sunset.affirmed()), place) }
+      @homes[Int(Animal.parrot)] = :waterhole
+    }
     :came_face_to_face(place) => @expect_giants_at(place)
     :giants_met(hare_is_there, parrot) => {
       @expect_giants_at(:waterhole)
       expect hare_is_there == (@hare_at is :waterhole)
       expect (parrot is not none) == @animals_at(:waterhole).has(:parrot)
+      expect parrot is not none or @following.has(:parrot)
       if parrot is some(stance) { expect (stance is :hidden) == @hiding.has(:parrot) }
     }
     :witnessed(event, reactions) => {
@@ -272,7 +300,7 @@ fn Audit.check_telling(self, beat: Beat) {
 }
 
 fn audit_day(world: World) {
-  var audit = Audit {}
+  var audit = Audit.at_dawn(world.day)
   for beat in world.chronicle { audit.follow(beat) }
 
   for animal in Animal.all {
@@ -285,12 +313,12 @@ test "every belief comes from a scene in earshot, and every deed from the belief
   seed: u32,
 ) {
   set_time_limit(120s)
-  audit_day(random_day(seed).world)
+  audit_day(random_day(seed, each(Day.all)).world)
 }
 
 test "whoever is with a giant that holds the rope has seen that it took it" (seed: u32) {
   set_time_limit(120s)
-  audit_day(day_of_calls(seed).world)
+  audit_day(day_of_calls(seed, each(Day.all)).world)
 }
 
 fn count_deeds(world: World, actions: [deeds.Action]) -> Int {
@@ -299,7 +327,7 @@ fn count_deeds(world: World, actions: [deeds.Action]) -> Int {
 
 test "the giants do all the work, and every day ends with their meeting" (seed: u32) {
   set_time_limit(120s)
-  var game = random_day(seed)
+  var game = random_day(seed, each(Day.all))
   world = game.world
   for giant in Giant.all {
     expect world.work.is_cleared_by(giant) == (count_deeds(world, [:raid(giant), :bolt(giant)]) > 0)

@@ -1,5 +1,5 @@
 // Day 3, on which Parrot lives in the field until sunset.
-import ./playing { good_day, played, reply }
+import ./playing { good_day, good_bird_day, played, reply }
 
 test "Parrot starts in the field" {
   expect reply("day 3; look").contains("Hippo is at the river.\nParrot is in the field.\n")
@@ -49,10 +49,7 @@ expect reply("day 3; {each("lead", "hide")} parrot; sunset").contains("Parrot wa
 
 test "she spoils the usual way, but the day can be won" {
   expect not played("day 3;" + good_day).world.work.is_stump_out
-  day = "day 3; waterhole; stage rinds; forest; hide elephant; river; tell hippo elephant is weak;"
-    + "lead hippo; waterhole; dismiss hippo; river; tell hippo elephant thinks you are weak;"
-    + "tell hippo elephant thinks there are melons; wait; challenge hippo; forest;"
-    + "challenge elephant; field; hide parrot; tie; pull; waterhole;"
+  day = "day 3;" + good_bird_day + "waterhole;"
   expect played(day + "sunset").world.ending() == :legend
   expect reply(day + "sunset").contains("""
     (The field, a whole skin and the fame: this is the best of the endings.)

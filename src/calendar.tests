@@ -1,4 +1,5 @@
 // Choosing a day.
+import random
 import ./days { random_day }
 import ./game { Game }
 import ./narrator
@@ -95,7 +96,23 @@ test "the best ending points to the next day, which isn't part of the tale" {
 
 test "no other ending points to it" (seed: u32) {
   set_time_limit(120s)
-  var game = random_day(seed)
+  var game = random_day(seed, each(Day.all))
   told = type_in(edit game, "undo; sunset")
-  expect told.contains("another tale") == told.contains("the best of the endings")
+  expect told.contains("another tale")
+    == (told.contains("the best of the endings") and game.world.day.number() < 5)
+}
+
+test "a day plays the same, word for word, whatever was played before it" (
+  seed: u32,
+  earlier: Day,
+  undone: u8,
+) {
+  set_time_limit(120s)
+  day = each(Day.all)
+  var fresh = Game.new(), worn = random_day(seed, earlier), rng = random.new(seed)
+  _ = type_in(edit worn, "undo;".repeat(undone % 4))
+  var lines = "day {day.number()}; undo;"
+  for line in good_day.split(';') { lines.add("{line}; {days.mischief(edit rng)}; hint;") }
+  lines.add("sunset; why hippo; mind elephant; study parrot; tale; days; again; look")
+  expect type_in(edit worn, lines) == type_in(edit fresh, lines)
 }

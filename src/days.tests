@@ -1,6 +1,7 @@
 // Draws whole days for other tests to check. Pure chance seldom gets a giant to move, so each day
 // strays from a plan that works.
 import random
+import ./calendar { Day }
 import ./chronicle { Beat, Ending }
 import ./deeds { Action, Remark }
 import ./game { Game }
@@ -37,6 +38,20 @@ const plans: List<Text> = [
     + "forest; hide elephant; river; tell hippo lion; field; river;"
     + "tell hippo elephant thinks lion;",
 ]
+
+// The other days spoil most of those, so they usually get a plan of their own.
+fn pick_plan(edit rng: random.Rng, day: Day) -> Text {
+  usual = pick(edit rng, plans)
+  own = match day {
+    :tug_of_war => return usual
+    :knot => playing.good_knot_day
+    :bird => playing.good_bird_day + "waterhole;"
+    :open_secret => playing.good_open_secret_day
+    :wary_hippo => playing.good_wary_day
+  }
+
+  pick(edit rng, [usual, own, own, own])
+}
 
 // Once the work is done, the ending turns on who trusts whom, and on where Parrot is.
 const slanders: List<Text> = [
@@ -94,8 +109,8 @@ pub fn mischief(edit rng: random.Rng) -> Text {
 }
 
 // The player doesn't care what the mischief does to the plan.
-fn reckless_day(edit rng: random.Rng, plan: Str) -> Game {
-  var game = Game.new()
+fn reckless_day(edit rng: random.Rng, day: Day, plan: Str) -> Game {
+  var game = Game.new(day)
   percent_mischief = [10, 30, 60, 95][rng.below(4)]
   for line in plan.split(';') {
     while rng.below(100) < percent_mischief { _ = game.respond(mischief(edit rng)) }
@@ -106,8 +121,8 @@ fn reckless_day(edit rng: random.Rng, plan: Str) -> Game {
 }
 
 // The player undoes any mischief that would leave the work unfinished.
-fn careful_day(edit rng: random.Rng, plan: Str) -> Game {
-  var game = Game.new()
+fn careful_day(edit rng: random.Rng, day: Day, plan: Str) -> Game {
+  var game = Game.new(day)
   lines = plan.split(';').list()
   for at, line in lines {
     if rng.below(3) == 0 {
@@ -132,13 +147,13 @@ fn gets_done(take game: Game, lines: [Str]) -> Bool {
 }
 
 // A whole day, to its ending. The same seed gives the same day.
-pub fn random_day(seed: u32) -> Game {
+pub fn random_day(seed: u32, day: Day = :tug_of_war) -> Game {
   var rng = random.new(seed)
-  plan = pick(edit rng, plans) + pick(edit rng, slanders) + pick(edit rng, parrot_plans)
+  plan = pick_plan(edit rng, day) + pick(edit rng, slanders) + pick(edit rng, parrot_plans)
   var game = if rng.below(2) == 0 {
-    reckless_day(edit rng, plan)
+    reckless_day(edit rng, day, plan)
   } else {
-    careful_day(edit rng, plan)
+    careful_day(edit rng, day, plan)
   }
 
   _ = game.respond("sunset")
@@ -150,17 +165,21 @@ pub const hippo_holds = "river; tell hippo elephant thinks you are weak; challen
 pub const elephant_holds = "forest; hide elephant; river; tell hippo elephant is weak; forest;"
   + "dismiss elephant; challenge elephant;"
 
+const wary_hippo_holds =
+  "river; hide hippo; forest; tell elephant hippo is weak; river; challenge hippo;"
+
 // The plans keep everyone away from a giant that holds the rope, so these days bring it callers.
-pub fn day_of_calls(seed: u32) -> Game {
+pub fn day_of_calls(seed: u32, day: Day = :tug_of_war) -> Game {
   var rng = random.new(seed)
-  var plan = pick(edit rng, [hippo_holds, elephant_holds, elephant_holds + hippo_holds])
+  she_holds = if day is :wary_hippo { wary_hippo_holds } else { hippo_holds }
+  var plan = pick(edit rng, [she_holds, elephant_holds, elephant_holds + she_holds])
   for _ in 0..4 {
     caller = pick_animal(edit rng)
     plan.add("go {caller}; {pick(edit rng, ["lead", "hide"])} {caller};")
     plan.add(pick(edit rng, ["river;", "forest;", "river; tell hippo lion; dismiss {caller};"]))
   }
 
-  var game = reckless_day(edit rng, plan)
+  var game = reckless_day(edit rng, day, plan)
   _ = game.respond("sunset")
   game
 }
@@ -205,6 +224,13 @@ test "the drawn days often reach each ending, each way to move a giant and each 
       )
     }) >= 5
   }
+}
+
+test "the draws for each of the other days reach all five endings" {
+  set_time_limit(120s)
+  day = each(Day.all[1..])
+  endings = List.filled_by(100, seed => random_day(u32(seed), day).world.ending())
+  expect Ending.all.filter(ending => not endings.has(ending)) == []
 }
 
 test "the days of calls often show the rope to each animal, openly and in hiding" {

@@ -1,11 +1,12 @@
 // What the listeners make of it when a giant says that it has no such thought.
-import ./chronicle { Beat }
+import ./calendar { Day }
 import ./days { random_day }
 import ./mind { Mind, Scene }
 import ./narrator
-import ./playing { reply }
+import ./playing { minds_at_dawn, reply }
 import ./savanna { Animal }
 import ./statements { Fact }
+import ./world { World }
 
 const slight_is_denied = "river; tell hippo elephant thinks you are weak; sunset;"
 
@@ -91,8 +92,9 @@ fn Denial.check(self, before: Mind, after: Mind, company: [Animal], depth: Size)
 }
 
 // Returns the denials that came up.
-fn check_denials(chronicle: [Beat]) -> List<Denial> {
-  var minds = Animal.all.map(animal => Mind.new(animal)), met = List<Denial>()
+fn check_denials(world: World) -> List<Denial> {
+  chronicle = world.chronicle
+  var minds = minds_at_dawn(world.day), met = List<Denial>()
   for at, beat in chronicle {
     :witnessed(event, reactions) = beat else continue
     company = reactions.filter(reaction => not reaction.is_hidden).map(reaction => reaction.animal)
@@ -123,13 +125,13 @@ test "a denial that's believed takes away the thought and no more, in each mind 
   seed: u32,
 ) {
   set_time_limit(120s)
-  _ = check_denials(random_day(seed).world.chronicle)
+  _ = check_denials(random_day(seed, each(Day.all)).world)
 }
 
 test "the drawn days reach each of the denials" {
   set_time_limit(120s)
   met = List
     .filled_by(100, seed => u32(seed))
-    .flat_map(seed => check_denials(random_day(seed).world.chronicle))
+    .flat_map(seed => check_denials(random_day(seed).world))
   expect denials.filter(denial => not met.has(denial)) == []
 }

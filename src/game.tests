@@ -1,3 +1,4 @@
+import ./calendar { Day }
 import ./chronicle { Turn }
 import ./days { random_day }
 import ./playing { believes, good_day, played, reply }
@@ -30,7 +31,7 @@ test "at any point in a day, going to an animal is just like going to the place 
   seed: u32,
 ) {
   set_time_limit(120s)
-  var game = random_day(seed)
+  var game = random_day(seed, each(Day.all))
   while game.world.turn > 0 {
     for animal in Animal.all {
       var by_name = Game { world: game.world }, by_place = Game { world: game.world }
@@ -100,7 +101,7 @@ test "at any point in a day, each question and mistake is answered and changes n
   undone: Turn,
 ) {
   set_time_limit(120s)
-  var game = random_day(seed)
+  var game = random_day(seed, each(Day.all))
   for _ in 0..undone { _ = game.respond("undo") }
   before = copy game
   asked = "look; hint; why; tale; topics; study elephant; study hippo; mind parrot; why hippo;"

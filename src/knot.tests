@@ -1,5 +1,5 @@
 // Day 2, on which the rope is tied from the start.
-import ./playing { good_day, played, reply }
+import ./playing { good_day, good_knot_day, played, reply }
 import ./savanna { Animal }
 import ./world { World }
 
@@ -25,10 +25,7 @@ test "whoever comes to the field sees the knot" {
 
 test "the knot spoils the usual way, but the day can be won" {
   expect not played("day 2;" + good_day).world.work.is_stump_out
-  day = "day 2; stage rinds; forest; hide elephant; river; tell hippo elephant is weak;"
-    + "whisper hippo elephant thinks you are weak; forest; dismiss elephant; challenge elephant;"
-    + "river; challenge hippo; field; pull; forest; hide elephant; river; lead hippo; field;"
-    + "dismiss hippo; river; tell hippo elephant thinks there are melons; waterhole; hide parrot;"
+  day = "day 2;" + good_knot_day + "waterhole; hide parrot;"
   expect played(day + "sunset").world.ending() == :legend
   expect reply(day + "sunset").contains("""
     (The field, a whole skin and the fame: this is the best of the endings.)

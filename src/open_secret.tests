@@ -1,5 +1,5 @@
 // Day 4, on which everyone knows that everyone has seen the tracks and the rinds.
-import ./playing { believes, good_day, played, reply }
+import ./playing { believes, good_day, good_open_secret_day, played, reply }
 import ./savanna { Animal, Sign }
 import ./statements { Fact }
 import ./world { World }
@@ -60,11 +60,7 @@ test "the old signs have had their one effect, and a fresh one still works" {
 
 test "the open secret spoils the usual way, but the day can be won" {
   expect not played("day 4;" + good_day).world.work.is_all_done()
-  day = "day 4; forest; tell elephant no melons; hide elephant; river; tell hippo elephant is weak;"
-    + "tell hippo elephant thinks no melons; whisper elephant melons; whisper elephant no lion;"
-    + "wait; tell hippo elephant thinks you think no lion; field; tell hippo no lion; river;"
-    + "tell hippo elephant thinks you are weak; challenge hippo; forest; challenge elephant; field;"
-    + "tie; pull; waterhole; hide parrot;"
+  day = "day 4;" + good_open_secret_day + "waterhole; hide parrot;"
   expect played(day + "sunset").world.ending() == :legend
   expect reply(day + "sunset").contains("""
     (The field, a whole skin and the fame: this is the best of the endings.)

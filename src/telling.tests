@@ -1,9 +1,10 @@
 // Checks each thought that the fable's set words put in an animal's head against its mind.
+import ./calendar { Day }
 import ./chronicle { Beat, Ending }
 import ./days { day_of_calls, random_day }
 import ./mind { Mind, Scene }
 import ./narrator
-import ./playing { good_day, played, reply }
+import ./playing { good_day, minds_at_dawn, played, reply }
 import ./reading
 import ./savanna { Animal, Giant }
 import ./statements { Fact }
@@ -221,10 +222,10 @@ fn fitting_ending(world: World) -> Ending {
 }
 
 // Returns the sayings that came up.
-fn check_day(chronicle: [Beat]) -> List<Saying> {
-  var minds = Animal.all.map(animal => Mind.new(animal)), met = List<Saying>()
+fn check_day(world: World) -> List<Saying> {
+  var minds = minds_at_dawn(world.day), met = List<Saying>()
   var nightfall = List<Beat>()  // Parrot's last words depend on the giants'.
-  for beat in chronicle {
+  for beat in world.chronicle {
     before = copy minds
     if beat is :witnessed(event, reactions) {
       company =
@@ -255,14 +256,14 @@ fn check_day(chronicle: [Beat]) -> List<Saying> {
 
 test "every thought that the fable tells is one that the animal has" (seed: u32) {
   set_time_limit(120s)
-  world = random_day(seed).world
-  _ = check_day(world.chronicle)
+  world = random_day(seed, each(Day.all)).world
+  _ = check_day(world)
   expect world.chronicle.last() is some(:ended(ending, _)) and ending == fitting_ending(world)
 }
 
 test "so is each thought that it tells of those who call on a giant holding the rope" (seed: u32) {
   set_time_limit(120s)
-  _ = check_day(day_of_calls(seed).world.chronicle)
+  _ = check_day(day_of_calls(seed, each(Day.all)).world)
 }
 
 // These have the words that drawn days seldom reach.
@@ -276,8 +277,8 @@ const rare_days: List<Text> = [
 test "each of the sayings comes up" {
   set_time_limit(120s)
   var met = List<Saying>()
-  for seed in 0..100 { met.append(check_day(random_day(u32(seed)).world.chronicle)) }
-  for day in rare_days { met.append(check_day(played(day).world.chronicle)) }
+  for seed in 0..100 { met.append(check_day(random_day(u32(seed)).world)) }
+  for day in rare_days { met.append(check_day(played(day).world)) }
   expect sayings.filter(row => not met.has(row)) == []
 }
 
@@ -289,5 +290,5 @@ test "a giant doesn't call it a lie when a liar says what it believes anyway" {
   cleared = "forest; tell elephant hippo is a liar; tell elephant hippo did not eat the melons;"
     + "river; tell hippo elephant thinks you ate the melons; sunset"
   expect reply(cleared).contains("since last year's rains.\" Elephant only sniffed.")
-  _ = check_day(played(each(spied, cleared)).world.chronicle)
+  _ = check_day(played(each(spied, cleared)).world)
 }

@@ -1,7 +1,7 @@
 // Day 5, on which Hippo won't take Hare's word for what another thinks.
 import ./calendar { Day }
 import ./mind { Mind, Scene }
-import ./playing { believes, good_day, played, reply }
+import ./playing { believes, good_day, good_wary_day, played, reply }
 import ./savanna { Animal, Speaker }
 import ./statements { Fact }
 
@@ -47,11 +47,7 @@ expect reply("day 5; study hippo").starts_with(
 
 test "her wariness spoils the usual way, but the day can be won" {
   expect not played("day 5;" + good_day).world.work.is_stump_out
-  day = "day 5; stage tracks; forest; hide elephant; river; tell hippo elephant is weak;"
-    + "tell hippo there is a lion; field; tell elephant the lion is gone; river; hide hippo; forest;"
-    + "tell elephant hippo is weak; lead elephant; field; dismiss elephant;"
-    + "tell hippo the lion is gone; river; challenge hippo; forest; challenge elephant; field; tie;"
-    + "pull; waterhole; hide parrot;"
+  day = "day 5;" + good_wary_day + "waterhole; hide parrot;"
   expect played(day + "sunset").world.ending() == :legend
 
   // There's no next day to point to.

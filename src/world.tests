@@ -51,7 +51,7 @@ fn moves_of(world: World) -> List<Move> {
   world.chronicle.filter_map(beat => if beat is :moved(move, _) { move } else { none })
 }
 
-fn drawn_moves(seed: u32) -> List<Move> { moves_of(random_day(seed).world) }
+fn drawn_moves(seed: u32, day: Day) -> List<Move> { moves_of(random_day(seed, day).world) }
 
 // Has a hidden watcher miss this turn, unless the move is made to the watcher itself.
 fn World.spirit_away(edit self, watcher: Animal, move: Move) {
@@ -63,8 +63,8 @@ fn World.spirit_away(edit self, watcher: Animal, move: Move) {
 
 // Returns the number of turns after which the watcher knew more in one day than in the other, and
 // the two were still in step.
-fn compare_with_watcher_spirited_away(moves: [Move], watcher: Animal) -> Int {
-  var watched = World.new(), unwatched = World.new(), secret_turns = 0
+fn compare_with_watcher_spirited_away(day: Day, moves: [Move], watcher: Animal) -> Int {
+  var watched = World.new(day), unwatched = World.new(day), secret_turns = 0
   for move in moves {
     unwatched.spirit_away(watcher, move)
     if not play_both(edit watched, edit unwatched, move, watcher) { unwatched = copy watched }
@@ -78,21 +78,23 @@ test "the others believe and do the same all day, whether or not a watcher saw w
   seed: u32,
 ) {
   set_time_limit(120s)
-  moves = drawn_moves(seed)
-  for watcher in Animal.all { _ = compare_with_watcher_spirited_away(moves, watcher) }
+  day = each(Day.all)
+  moves = drawn_moves(seed, day)
+  for watcher in Animal.all { _ = compare_with_watcher_spirited_away(day, moves, watcher) }
 }
 
 test "that goes for a watcher that comes upon a giant holding the rope" (seed: u32) {
   set_time_limit(120s)
-  moves = moves_of(day_of_calls(seed).world)
-  for watcher in Animal.all { _ = compare_with_watcher_spirited_away(moves, watcher) }
+  day = each(Day.all)
+  moves = moves_of(day_of_calls(seed, day).world)
+  for watcher in Animal.all { _ = compare_with_watcher_spirited_away(day, moves, watcher) }
 }
 
 test "each animal spends many turns of those days with a secret" {
   set_time_limit(120s)
-  days = List.filled_by(60, seed => drawn_moves(u32(seed)))
+  days = List.filled_by(60, seed => drawn_moves(u32(seed), :tug_of_war))
   for watcher in Animal.all {
-    expect days.sum(moves => compare_with_watcher_spirited_away(moves, watcher)) >= 30
+    expect days.sum(moves => compare_with_watcher_spirited_away(:tug_of_war, moves, watcher)) >= 30
   }
 }
 
@@ -102,7 +104,7 @@ fn is_called_on(world: World, move: Move, watcher: Animal) -> Bool {
   later.play(move)
   later.is_over()
     or Animal.all.any(
-      other => other != watcher and later.cast.position(other).place == watcher.home
+      other => other != watcher and later.cast.position(other).place == world.day.home_of(watcher)
     )
 }
 
@@ -111,13 +113,19 @@ test "they believe and do the same as if the watcher had stayed at home, until t
   seed: u32,
 ) {
   set_time_limit(120s)
-  moves = drawn_moves(seed)
+  day = each(Day.all)
+  moves = drawn_moves(seed, day)
   for watcher in Animal.all {
-    var watched = played("go {watcher.name}; hide {watcher.name}; go field").world
-    var unwatched = played("go {watcher.name}; wait; go field").world
+    home = day.home_of(watcher)
+    (call, away) = (
+      "day {day.number()}; go {watcher.name}",
+      if home is :field { "go waterhole" } else { "go field" },
+    )
+    var watched = played("{call}; hide {watcher.name}; {away}").world
+    var unwatched = played("{call}; wait; {away}").world
     for move in moves {
       if watched.obstacle(move) is not none or unwatched.obstacle(move) is not none { continue }
-      if move == :go(watcher.home) or is_called_on(unwatched, move, watcher) { continue }
+      if move == :go(home) or is_called_on(unwatched, move, watcher) { continue }
       if not play_both(edit watched, edit unwatched, move, watcher) { break }
     }
   }
