@@ -6,6 +6,7 @@ import ./mind { Mind }
 import ./motives
 import ./savanna { Animal, Giant }
 import ./statements { Fact }
+import ./talk
 import ./world { World }
 
 fn temperament(animal: Animal, day: Day) -> Text {
@@ -82,6 +83,10 @@ pub fn hint(world: World) -> Text {
     if setback(world, giant) is some(advice) { return advice }
   }
 
+  if world.day is not :tug_of_war {
+    if later_hint(world) is some(advice) { return advice }
+  }
+
   if not world.work.is_cleared_by(:hippo) {
     return "Hippo is the easier. Tell her that there is a lion, and then tell her what Elephant "
       + "thinks about that. \"study hippo\" shows how far you have got."
@@ -96,10 +101,58 @@ pub fn hint(world: World) -> Text {
   rope_hint(world)
 }
 
+const undo_hint = "You may have to \"undo\" a few moves."
+
+// Where the way through days 2 to 5 parts from the way through day 1.
+fn later_hint(world: World) -> Text? {
+  for giant in Giant.all {
+    if later_setback(world, giant) is some(advice) { return advice }
+  }
+
+  if is_knot_a_danger(world) {
+    return "{rope_hint(world)} A giant that hears of the knot won't pull, so keep all three "
+      + "animals out of the field until the stump is out."
+  }
+
+  // Neither giant can be led about while it holds the rope.
+  if Giant.all.any(giant => world.is_holding_rope(giant.animal)) { return rope_hint(world) }
+  none
+}
+
+fn is_knot_a_danger(world: World) -> Bool { world.day is :knot and not world.work.is_stump_out }
+
+fn are_both_ends_held(world: World) -> Bool {
+  Giant.all.all(giant => world.is_holding_rope(giant.animal))
+}
+
+fn later_setback(world: World, giant: Giant) -> Text? {
+  animal = giant.animal
+  mind = world.cast.mind(animal)
+  if not world.work.is_cleared_by(giant) and mind.believes(motives.hare_lies) {
+    return "{animal.title} won't listen while {animal.he} thinks Hare is a liar. {undo_hint}"
+  }
+
+  // Parrot can be kept from the giants for as long as it takes to pull, but not to challenge them.
+  is_kept_away = are_both_ends_held(world) and world.is_following(:parrot)
+  is_distrusted = mind.believes(Fact.liar(:animal(:parrot)).affirmed())
+  if world.work.is_stump_out or is_kept_away or is_distrusted { return none }
+  parrot = world.cast.mind(:parrot)
+  for urge in talk.gossip(parrot, giant) {
+    :say(_, _, news) = urge.action else continue
+    if motives.take_rope(giant).conditions.has(deeds.not_believing(news))
+        and urge.unmet_by(parrot).is_empty() {
+      return "Parrot will tell {animal.title} that {present.say(news)} as soon as she can, and "
+        + "then {animal.he} won't pull. {undo_hint}"
+    }
+  }
+
+  none
+}
+
 fn setback(world: World, giant: Giant) -> Text? {
   animal = giant.animal
   mind = world.cast.mind(animal)
-  if world.cast.position(animal).stance is :cowering {
+  if world.cast.position(animal).stance is :cowering and not is_knot_a_danger(world) {
     return "{animal.title} will stay in the thorns until somebody tells {animal.him} that the "
       + "lion is gone."
   }
@@ -108,7 +161,7 @@ fn setback(world: World, giant: Giant) -> Text? {
   objection =
     try motives.take_rope(giant).unmet_by(mind).first_where(unmet => not unmet.is_believed)
   "{animal.title} won't pull while {animal.he} thinks "
-    + "{present.say(objection.statement)}. You may have to \"undo\" a few moves."
+    + "{present.say(objection.statement)}. {undo_hint}"
 }
 
 fn rope_hint(world: World) -> Text {

@@ -85,7 +85,7 @@ pub fn World.is_over(self) -> Bool { @turn == turns_in_a_day }
 
 fn World.is_with_hare(self, animal: Animal) -> Bool { @cast.position(animal).place == @hare_at }
 
-fn World.is_following(self, animal: Animal) -> Bool {
+pub fn World.is_following(self, animal: Animal) -> Bool {
   @cast.position(animal).stance is :led | :hidden
 }
 

@@ -1,0 +1,110 @@
+// Does as the hints say on days 2 to 5. Day 1's hints are in advice.tests.
+import ./calendar { Day }
+import ./days { random_day }
+import ./game { Game }
+import ./playing { reply, type_in }
+import ./savanna { Giant }
+
+const later_days: List<Day> = [:knot]
+
+// A move that can't be made costs nothing, so these only send away those who are there.
+const alone = "dismiss elephant; dismiss hippo; dismiss parrot;"
+
+// Where a hint lets a giant or Parrot overhear, the player may take either way.
+type Listener = giant | parrot
+
+fn slight(giant: Giant, listener: Listener) -> Text {
+  (him, rival) = (giant.name, giant.rival().name)
+  match listener {
+    :giant => "{alone} go {him}; hide {him}; go {rival}; tell {rival} {him} is weak"
+    :parrot => "{alone} go parrot; lead parrot; go {rival}; tell {rival} {him} is weak; {alone}"
+  }
+}
+
+fn challenge(giant: Giant) -> Text {
+  others = "dismiss {giant.rival().name}; dismiss parrot;"
+  "{others} {giant.animal.home.name}; challenge {giant.name}"
+}
+
+// What a player would type on reading a hint that has these words. The first row that fits counts.
+fn readings(listener: Listener) -> List<(Text, Text)> {
+  [
+    ("Elephant will stay in the thorns", "field; tell elephant the lion is gone"),
+    ("Hippo will stay in the thorns", "field; tell hippo the lion is gone"),
+    (
+      "Tell her that there is a lion",
+      "{alone} go hippo; tell hippo lion; tell hippo elephant thinks lion",
+    ),
+    (
+      "Stage rinds where nobody is looking. Then hide him",
+      "{alone} field; stage rinds; go elephant; hide elephant; go hippo; lead hippo; field; dismiss hippo; wait",
+    ),
+    ("overhear you telling Hippo that Elephant is weak", slight(:elephant, listener)),
+    (
+      "Tell her that Elephant thinks she is weak",
+      "{alone} go hippo; tell hippo elephant thinks she is weak",
+    ),
+    ("Challenge Elephant in the forest", challenge(:elephant)),
+    ("Challenge Hippo at the river", challenge(:hippo)),
+    ("Go to the field, see that the rope is tied, and pull", "field; tie; pull"),
+    ("whether they think Parrot has heard", "{alone} go parrot; hide parrot"),
+    ("if she hears nothing", "waterhole"),
+    ("Wait for sunset", "sunset"),
+  ]
+}
+
+// Returns what to type, or none if the hint is to undo.
+fn read_hint(edit game: Game, listener: Listener) -> Text? {
+  hint = type_in(edit game, "hint")
+  if hint.contains("\"undo\"") { return none }
+  rows = readings(listener)
+  (_, moves) =
+    rows.first_where(((words, _)) => hint.contains(words)) else panic("no row fits a hint")
+  moves
+}
+
+test "doing as the hints say from the start reaches the best ending, with time to spare" {
+  (day, listener) = (each(later_days), each(Listener.all))
+  var game = Game.new(day)
+  for _ in 0..36 {
+    moves = read_hint(edit game, listener) else break
+    if moves == "sunset" { expect game.world.turn <= 32 }
+    _ = type_in(edit game, moves)
+  }
+
+  expect game.world.is_over() and game.world.ending() == :legend
+}
+
+// Whether the day's difference has spoiled what the player did between `before` and `after`.
+fn is_defeated(before: Game, after: Game) -> Bool {
+  match before.world.day {
+    :knot => not after.world.work.is_stump_out
+      and Giant.all.any(giant => { playing.believes(after, giant.animal, "the rope is tied") })
+    else => false
+  }
+}
+
+test "at any point in a day, the hint's step isn't one that the day's difference defeats" (
+  seed: u32,
+  listener: Listener,
+) {
+  set_time_limit(120s)
+  var game = random_day(seed, each(later_days))
+  while game.world.turn > 0 {
+    _ = game.respond("undo")
+    var trial = copy game
+    moves = read_hint(edit trial, listener) else continue
+    _ = type_in(edit trial, moves)
+    expect not is_defeated(game, trial)
+  }
+}
+
+test "on day 2 the stump comes first" {
+  expect reply("day 2; hint").starts_with("Elephant needs his pride stung.")
+  expect reply("day 2; hint")
+    .ends_with("keep all three animals out of the field until the stump is out.")
+  expect reply("day 2; river; tell hippo lion; tell hippo elephant thinks lion; hint")
+    == "Hippo won't pull while she thinks the rope is tied to the stump. You may have to \"undo\" a few moves."
+  expect reply("day 2; waterhole; lead parrot; field; hint")
+    .starts_with("Parrot will tell Elephant that the rope is tied to the stump as soon as she can")
+}
