@@ -101,6 +101,7 @@ pub fn hint(world: World) -> Text {
   rope_hint(world)
 }
 
+const melons = Fact.melons.affirmed()
 const undo_hint = "You may have to \"undo\" a few moves."
 
 // Where the way through days 2 to 5 parts from the way through day 1.
@@ -116,7 +117,45 @@ fn later_hint(world: World) -> Text? {
 
   // Neither giant can be led about while it holds the rope.
   if Giant.all.any(giant => world.is_holding_rope(giant.animal)) { return rope_hint(world) }
+  if world.work.is_cleared_by(:hippo) and not world.work.is_cleared_by(:elephant) {
+    return digging_hint(world, :elephant)
+  }
+
   none
+}
+
+// The next step toward a raid, going by which of its reasons the giant still lacks.
+fn digging_hint(world: World, giant: Giant) -> Text {
+  (animal, rival) = (giant.animal, giant.rival().animal)
+  mind = world.cast.mind(animal)
+  if mind.judge(:hare, melons) is :caught_lying {
+    return "{animal.title} has seen that there are no melons, so only a lion will move "
+      + "{animal.him} now. {undo_hint}"
+  }
+
+  if not mind.believes(melons.thought_by(rival)) { return rinds_hint(world, giant) }
+  if not mind.believes(melons) {
+    return "{animal.title} thinks {rival.title} knows of melons. Tell {animal.him} that there "
+      + "are melons, out of {rival.his} hearing."
+  }
+
+  if mind.believes(Fact.lion.affirmed()) {
+    return "{animal.title} won't dig with a lion about. Tell {animal.him} that the lion is gone."
+  }
+
+  "{animal.title} is ready to dig, but never under {rival.title}'s eye. Part them, and wait."
+}
+
+fn rinds_hint(world: World, giant: Giant) -> Text {
+  (animal, rival) = (giant.animal, giant.rival().animal)
+  staging = if world.day is :bird {
+    "Parrot would catch you at it in the field, so leave her there, and stage rinds at the waterhole."
+  } else {
+    "Stage fresh rinds where nobody is looking."
+  }
+
+  "{animal.title} must see things for {animal.him}self. {staging} Then hide {animal.him}, lead "
+    + "{rival.title} to the rinds while {animal.he} watches, and dismiss {rival.him}."
 }
 
 fn is_knot_a_danger(world: World) -> Bool { world.day is :knot and not world.work.is_stump_out }
@@ -188,6 +227,12 @@ fn rope_hint(world: World) -> Text {
     if not world.is_holding_rope(animal) {
       return "Challenge {animal.title} {animal.home.at}, with nobody else there to see."
     }
+  }
+
+  will_follow = not world.cast.mind(:parrot).believes(motives.hare_lies)
+  if world.day is :bird and will_follow and not world.is_following(:parrot) {
+    return "Both ends are held, but Parrot would see the knot and fly off to tell. Hide her "
+      + "first, so that she stays with you."
   }
 
   "Both ends are held. Go to the field, see that the rope is tied, and pull."

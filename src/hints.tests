@@ -2,10 +2,11 @@
 import ./calendar { Day }
 import ./days { random_day }
 import ./game { Game }
+import ./narrator
 import ./playing { reply, type_in }
 import ./savanna { Giant }
 
-const later_days: List<Day> = [:knot]
+const later_days: List<Day> = [:knot, :bird]
 
 // A move that can't be made costs nothing, so these only send away those who are there.
 const alone = "dismiss elephant; dismiss hippo; dismiss parrot;"
@@ -19,6 +20,12 @@ fn slight(giant: Giant, listener: Listener) -> Text {
     :giant => "{alone} go {him}; hide {him}; go {rival}; tell {rival} {him} is weak"
     :parrot => "{alone} go parrot; lead parrot; go {rival}; tell {rival} {him} is weak; {alone}"
   }
+}
+
+fn rinds(giant: Giant, place: Str) -> Text {
+  (him, rival) = (giant.name, giant.rival().name)
+  "{alone} {place}; stage rinds; go {him}; hide {him}; go {rival}; lead {rival}; {place};"
+    + "dismiss {rival}"
 }
 
 fn challenge(giant: Giant) -> Text {
@@ -35,10 +42,12 @@ fn readings(listener: Listener) -> List<(Text, Text)> {
       "Tell her that there is a lion",
       "{alone} go hippo; tell hippo lion; tell hippo elephant thinks lion",
     ),
-    (
-      "Stage rinds where nobody is looking. Then hide him",
-      "{alone} field; stage rinds; go elephant; hide elephant; go hippo; lead hippo; field; dismiss hippo; wait",
-    ),
+    ("Stage fresh rinds where nobody is looking. Then hide him", rinds(:elephant, "field")),
+    ("stage rinds at the waterhole. Then hide him", rinds(:elephant, "waterhole")),
+    ("Tell him that there are melons", "go elephant; whisper elephant melons"),
+    ("Tell him that the lion is gone", "go elephant; tell elephant the lion is gone"),
+    ("Part them, and wait", "{alone} wait"),
+    ("Hide her first", "go parrot; hide parrot"),
     ("overhear you telling Hippo that Elephant is weak", slight(:elephant, listener)),
     (
       "Tell her that Elephant thinks she is weak",
@@ -80,6 +89,12 @@ fn is_defeated(before: Game, after: Game) -> Bool {
   match before.world.day {
     :knot => not after.world.work.is_stump_out
       and Giant.all.any(giant => { playing.believes(after, giant.animal, "the rope is tied") })
+    :bird => {
+      // She sees a sign faked, or carries word of the knot before the stump is out.
+      told = narrator.narrate(after.world.chronicle[before.world.chronicle.size..]).join(" ")
+      told.contains("Parrot saw him do it")
+        or (told.contains("The rope is tied to the stump!") and not after.world.work.is_stump_out)
+    }
     else => false
   }
 }
@@ -107,4 +122,11 @@ test "on day 2 the stump comes first" {
     == "Hippo won't pull while she thinks the rope is tied to the stump. You may have to \"undo\" a few moves."
   expect reply("day 2; waterhole; lead parrot; field; hint")
     .starts_with("Parrot will tell Elephant that the rope is tied to the stump as soon as she can")
+}
+
+test "on day 3 Parrot is hidden before the rope is tied" {
+  held = "day 3;" + days.elephant_holds + days.hippo_holds
+  expect reply(held + "hint").starts_with("Both ends are held, but Parrot would see the knot")
+  expect reply(held + "field; hide parrot;" + each("hint", "tie; hint"))
+    == "Both ends are held. Go to the field, see that the rope is tied, and pull."
 }
