@@ -80,13 +80,11 @@ pub fn hint(world: World) -> Text {
 
   if world.work.is_all_done() { return evening_hint(world) }
   for giant in Giant.all {
+    if later_setback(world, giant) is some(advice) { return advice }
     if setback(world, giant) is some(advice) { return advice }
   }
 
-  if world.day is not :tug_of_war {
-    if later_hint(world) is some(advice) { return advice }
-  }
-
+  if later_hint(world) is some(advice) { return advice }
   if not world.work.is_cleared_by(:hippo) {
     return "Hippo is the easier. Tell her that there is a lion, and then tell her what Elephant "
       + "thinks about that. \"study hippo\" shows how far you have got."
@@ -106,10 +104,7 @@ const undo_hint = "You may have to \"undo\" a few moves."
 
 // Where the way through days 2 to 5 parts from the way through day 1.
 fn later_hint(world: World) -> Text? {
-  for giant in Giant.all {
-    if later_setback(world, giant) is some(advice) { return advice }
-  }
-
+  if world.day is :tug_of_war { return none }
   if is_knot_a_danger(world) {
     return "{rope_hint(world)} A giant that hears of the knot won't pull, so keep all three "
       + "animals out of the field until the stump is out."
@@ -117,11 +112,38 @@ fn later_hint(world: World) -> Text? {
 
   // Neither giant can be led about while it holds the rope.
   if Giant.all.any(giant => world.is_holding_rope(giant.animal)) { return rope_hint(world) }
-  if world.work.is_cleared_by(:hippo) and not world.work.is_cleared_by(:elephant) {
-    return digging_hint(world, :elephant)
-  }
-
+  if not world.work.is_cleared_by(:hippo) { return hippo_hint(world) }
+  if not world.work.is_cleared_by(:elephant) { return digging_hint(world, :elephant) }
   none
+}
+
+// Whether the giant thinks its rival knows that it thinks so, and so can't act on the quiet.
+fn feels_watched(world: World, giant: Giant, fact: Fact) -> Bool {
+  thought = fact.affirmed().thought_by(giant.animal)
+  world.cast.mind(giant.animal).believes(thought.thought_by(giant.rival().animal))
+}
+
+fn hippo_hint(world: World) -> Text? {
+  if not feels_watched(world, :hippo, :lion) { return none }
+  "Hippo won't run while she thinks Elephant thinks she thinks there is a lion, for he would "
+    + "know why she ran. That is a thought about a thought about a thought, and it can be "
+    + "changed without changing what she thinks of the lion. Tell her that Elephant thinks she "
+    + "thinks the lion is gone, and mind that he isn't by."
+}
+
+// He won't take Hare's word for it, and would know a lie about his own thoughts if he overheard
+// one.
+fn watched_elephant_hint(world: World) -> Text {
+  idea =
+    "Elephant won't dig while he thinks Hippo thinks he thinks there are melons, for she would "
+      + "know whom to blame. To change that thought about a thought about a thought, he must "
+      + "overhear her being told that he thinks there are none."
+  if world.cast.mind(:elephant).believes(melons.opposite()) {
+    "{idea} Hide him, and tell her so while he listens."
+  } else {
+    "{idea} He would know that for a lie, so first make it true. Tell him that there are no "
+      + "melons, out of her hearing."
+  }
 }
 
 // The next step toward a raid, going by which of its reasons the giant still lacks.
@@ -133,6 +155,7 @@ fn digging_hint(world: World, giant: Giant) -> Text {
       + "{animal.him} now. {undo_hint}"
   }
 
+  if feels_watched(world, giant, :melons) { return watched_elephant_hint(world) }
   if not mind.believes(melons.thought_by(rival)) { return rinds_hint(world, giant) }
   if not mind.believes(melons) {
     return "{animal.title} thinks {rival.title} knows of melons. Tell {animal.him} that there "
@@ -165,9 +188,12 @@ fn are_both_ends_held(world: World) -> Bool {
 }
 
 fn later_setback(world: World, giant: Giant) -> Text? {
+  if world.day is :tug_of_war { return none }
   animal = giant.animal
   mind = world.cast.mind(animal)
-  if not world.work.is_cleared_by(giant) and mind.believes(motives.hare_lies) {
+  must_listen =
+    not world.work.is_cleared_by(giant) or world.cast.position(animal).stance is :cowering
+  if must_listen and mind.believes(motives.hare_lies) {
     return "{animal.title} won't listen while {animal.he} thinks Hare is a liar. {undo_hint}"
   }
 

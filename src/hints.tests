@@ -6,7 +6,7 @@ import ./narrator
 import ./playing { reply, type_in }
 import ./savanna { Giant }
 
-const later_days: List<Day> = [:knot, :bird]
+const later_days: List<Day> = [:knot, :bird, :open_secret]
 
 // A move that can't be made costs nothing, so these only send away those who are there.
 const alone = "dismiss elephant; dismiss hippo; dismiss parrot;"
@@ -46,6 +46,15 @@ fn readings(listener: Listener) -> List<(Text, Text)> {
     ("stage rinds at the waterhole. Then hide him", rinds(:elephant, "waterhole")),
     ("Tell him that there are melons", "go elephant; whisper elephant melons"),
     ("Tell him that the lion is gone", "go elephant; tell elephant the lion is gone"),
+    (
+      "Tell her that Elephant thinks she thinks the lion is gone",
+      "{alone} go hippo; tell hippo elephant thinks she thinks the lion is gone",
+    ),
+    ("Tell him that there are no melons", "go elephant; whisper elephant there are no melons"),
+    (
+      "Hide him, and tell her so while he listens",
+      "{alone} go elephant; hide elephant; go hippo; tell hippo elephant thinks there are no melons",
+    ),
     ("Part them, and wait", "{alone} wait"),
     ("Hide her first", "go parrot; hide parrot"),
     ("overhear you telling Hippo that Elephant is weak", slight(:elephant, listener)),
@@ -111,6 +120,12 @@ test "at any point in a day, the hint's step isn't one that the day's difference
     moves = read_hint(edit trial, listener) else continue
     _ = type_in(edit trial, moves)
     expect not is_defeated(game, trial)
+
+    // On day 4 the usual steps would simply change nothing. The evening's hints name no step, and
+    // the way by Parrot is closed on any day once Hare has slandered her.
+    if listener is :giant and not game.world.work.is_all_done() {
+      expect trial.respond("hint") != game.respond("hint")
+    }
   }
 }
 
@@ -129,4 +144,21 @@ test "on day 3 Parrot is hidden before the rope is tied" {
   expect reply(held + "hint").starts_with("Both ends are held, but Parrot would see the knot")
   expect reply(held + "field; hide parrot;" + each("hint", "tie; hint"))
     == "Both ends are held. Go to the field, see that the rope is tied, and pull."
+}
+
+test "on day 4 the hints explain the thought about a thought about a thought" {
+  hippo_done = "river; tell hippo elephant thinks she thinks no lion; field; tell hippo no lion;"
+  (earlier, thought) = each(
+    ("", "she thinks Elephant thinks she thinks there is a lion"),
+    (hippo_done[..], "he thinks Hippo thinks he thinks there are melons"),
+  )
+
+  hint = reply("day 4; {earlier} hint")
+  expect hint.contains(thought) and hint.contains("thought about a thought about a thought")
+}
+
+test "no hint is to talk a giant out of the thorns once it thinks Hare a liar" {
+  expect reply(
+    "day 4; river; tell hippo elephant thinks she thinks no lion; field; stage furrows; hint"
+  ) == "Hippo won't listen while she thinks Hare is a liar. You may have to \"undo\" a few moves."
 }
