@@ -2,7 +2,7 @@
 import ./calendar { Day }
 import ./deeds { Urge }
 import ./english { present }
-import ./mind { Mind }
+import ./mind { Mind, Scene }
 import ./motives
 import ./savanna { Animal, Giant }
 import ./statements { Fact }
@@ -124,6 +124,7 @@ fn feels_watched(world: World, giant: Giant, fact: Fact) -> Bool {
 }
 
 fn hippo_hint(world: World) -> Text? {
+  if world.day is :wary_hippo { return digging_hint(world, :hippo) }
   if not feels_watched(world, :hippo, :lion) { return none }
   "Hippo won't run while she thinks Elephant thinks she thinks there is a lion, for he would "
     + "know why she ran. That is a thought about a thought about a thought, and it can be "
@@ -139,7 +140,7 @@ fn watched_elephant_hint(world: World) -> Text {
       + "know whom to blame. To change that thought about a thought about a thought, he must "
       + "overhear her being told that he thinks there are none."
   if world.cast.mind(:elephant).believes(melons.opposite()) {
-    "{idea} Hide him, and tell her so while he listens."
+    "{idea} Hide him, and while he listens, tell her that Elephant thinks there are no melons."
   } else {
     "{idea} He would know that for a lie, so first make it true. Tell him that there are no "
       + "melons, out of her hearing."
@@ -155,9 +156,16 @@ fn digging_hint(world: World, giant: Giant) -> Text {
       + "{animal.him} now. {undo_hint}"
   }
 
-  if feels_watched(world, giant, :melons) { return watched_elephant_hint(world) }
+  if feels_watched(world, giant, :melons) {
+    if world.day is not :wary_hippo { return watched_elephant_hint(world) }
+    return "{animal.title} won't dig while {animal.he} thinks {rival.title} thinks {animal.he} "
+      + "thinks there are melons, and today neither will take your word about the other. "
+      + undo_hint
+  }
+
   if not mind.believes(melons.thought_by(rival)) { return rinds_hint(world, giant) }
   if not mind.believes(melons) {
+    if giant is :hippo { return rinds_hint(world, giant) }
     return "{animal.title} thinks {rival.title} knows of melons. Tell {animal.him} that there "
       + "are melons, out of {rival.his} hearing."
   }
@@ -171,14 +179,38 @@ fn digging_hint(world: World, giant: Giant) -> Text {
 
 fn rinds_hint(world: World, giant: Giant) -> Text {
   (animal, rival) = (giant.animal, giant.rival().animal)
+  opening = "{animal.title} must see things for {animal.him}self."
+  hiding = "hide {animal.him}, lead {rival.title} to the rinds"
+  watching = "while {animal.he} watches, and dismiss {rival.him}."
+
+  // On day 5 there is hardly time to have each giant overhear a slight as well.
+  wants_furrows = world.day is :wary_hippo and not world.work.is_stump_out
+  stinging = "to sting {animal.his} pride as well."
+
+  // Rinds that are there already will do, unless they have had their one effect.
+  for (sign, place) in world.signs.filter(((sign, _)) => sign is :rinds) {
+    watched = Scene { event: :sign_found(sign, place), company: [rival] }
+    mind = world.cast.mind(animal).after(watched)
+    if not (mind.believes(melons) and mind.believes(melons.thought_by(rival))) { continue }
+    is_alone_there =
+      world.hare_at == place and Animal.all.all(other => world.cast.position(other).place != place)
+    if wants_furrows and is_alone_there and not world.signs.has((:furrows, place)) {
+      return "{opening} Stage furrows here too, {stinging} Then {hiding} {place.at} {watching}"
+    }
+
+    return "{opening} So {hiding} {place.at} {watching}"
+  }
+
   staging = if world.day is :bird {
-    "Parrot would catch you at it in the field, so leave her there, and stage rinds at the waterhole."
+    "Parrot would catch you at it in the field, so leave her there, and stage rinds at the "
+      + "waterhole."
+  } else if wants_furrows {
+    "Stage rinds where nobody is looking, and furrows beside them, {stinging}"
   } else {
     "Stage fresh rinds where nobody is looking."
   }
 
-  "{animal.title} must see things for {animal.him}self. {staging} Then hide {animal.him}, lead "
-    + "{rival.title} to the rinds while {animal.he} watches, and dismiss {rival.him}."
+  "{opening} {staging} Then {hiding} {watching}"
 }
 
 fn is_knot_a_danger(world: World) -> Bool { world.day is :knot and not world.work.is_stump_out }
@@ -229,27 +261,45 @@ fn setback(world: World, giant: Giant) -> Text? {
     + "{present.say(objection.statement)}. {undo_hint}"
 }
 
+// None if the giant's pride is stung already.
+fn slight_hint(world: World, giant: Giant) -> Text? {
+  slight = Fact.weak(giant).affirmed().thought_by(giant.rival().animal)
+  if world.cast.mind(giant.animal).believes(slight) { return none }
+  match giant {
+    :elephant if world.is_holding_rope(:hippo) => {
+      "Elephant needs his pride stung, but whoever comes near Hippo now will see the rope. "
+        + "You may have to \"undo\" her challenge."
+    }
+    :elephant => {
+      "Elephant needs his pride stung. Have him, or Parrot, overhear you telling Hippo "
+        + "that Elephant is weak."
+    }
+    :hippo if world.day is not :wary_hippo => {
+      "Hippo needs her pride stung. Tell her that Elephant thinks she is weak, and mind "
+        + "that he doesn't hear you."
+    }
+    :hippo if world.is_holding_rope(:elephant) => {
+      "Hippo needs her pride stung, but she won't take your word, and whoever comes near "
+        + "Elephant now will see the rope. You may have to \"undo\" his challenge."
+    }
+    :hippo => {
+      "Hippo needs her pride stung, but she won't take your word. Before you challenge anyone, "
+        + "have her, or Parrot, overhear you telling Elephant that Hippo is weak."
+    }
+  }
+}
+
 fn rope_hint(world: World) -> Text {
+  // When both must overhear, neither can be given the rope until both have.
+  if world.day is :wary_hippo {
+    for giant in Giant.all {
+      if slight_hint(world, giant) is some(advice) { return advice }
+    }
+  }
+
   for giant in Giant.all {
     animal = giant.animal
-    slight = Fact.weak(giant).affirmed().thought_by(giant.rival().animal)
-    if not world.cast.mind(animal).believes(slight) {
-      return match giant {
-        :elephant if world.is_holding_rope(:hippo) => {
-          "Elephant needs his pride stung, but whoever comes near Hippo now will see the rope. "
-            + "You may have to \"undo\" her challenge."
-        }
-        :elephant => {
-          "Elephant needs his pride stung. Have him, or Parrot, overhear you telling Hippo "
-            + "that Elephant is weak."
-        }
-        :hippo => {
-          "Hippo needs her pride stung. Tell her that Elephant thinks she is weak, and mind "
-            + "that he doesn't hear you."
-        }
-      }
-    }
-
+    if slight_hint(world, giant) is some(advice) { return advice }
     if not world.is_holding_rope(animal) {
       return "Challenge {animal.title} {animal.home.at}, with nobody else there to see."
     }

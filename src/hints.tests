@@ -4,9 +4,7 @@ import ./days { random_day }
 import ./game { Game }
 import ./narrator
 import ./playing { reply, type_in }
-import ./savanna { Giant }
-
-const later_days: List<Day> = [:knot, :bird, :open_secret]
+import ./savanna { Giant, Place }
 
 // A move that can't be made costs nothing, so these only send away those who are there.
 const alone = "dismiss elephant; dismiss hippo; dismiss parrot;"
@@ -22,10 +20,14 @@ fn slight(giant: Giant, listener: Listener) -> Text {
   }
 }
 
-fn rinds(giant: Giant, place: Str) -> Text {
+fn showing_rinds(hint: Str) -> Text {
+  giant: Giant = if hint.starts_with("Elephant") { :elephant } else { :hippo }
   (him, rival) = (giant.name, giant.rival().name)
-  "{alone} {place}; stage rinds; go {him}; hide {him}; go {rival}; lead {rival}; {place};"
-    + "dismiss {rival}"
+  place = Place.all.first_where(place => hint.contains("rinds {place.at}")) else :field
+  var moves: Text = alone
+  if hint.lower_ascii().contains("stage") { moves.add("{place.name}; stage rinds;") }
+  if hint.contains("furrows") { moves.add("stage furrows;") }
+  moves + "go {him}; hide {him}; go {rival}; lead {rival}; {place.name}; dismiss {rival}"
 }
 
 fn challenge(giant: Giant) -> Text {
@@ -42,8 +44,8 @@ fn readings(listener: Listener) -> List<(Text, Text)> {
       "Tell her that there is a lion",
       "{alone} go hippo; tell hippo lion; tell hippo elephant thinks lion",
     ),
-    ("Stage fresh rinds where nobody is looking. Then hide him", rinds(:elephant, "field")),
-    ("stage rinds at the waterhole. Then hide him", rinds(:elephant, "waterhole")),
+    ("Tell her that the lion is gone", "go hippo; tell hippo the lion is gone"),
+    ("overhear you telling Elephant that Hippo is weak", slight(:hippo, listener)),
     ("Tell him that there are melons", "go elephant; whisper elephant melons"),
     ("Tell him that the lion is gone", "go elephant; tell elephant the lion is gone"),
     (
@@ -52,7 +54,7 @@ fn readings(listener: Listener) -> List<(Text, Text)> {
     ),
     ("Tell him that there are no melons", "go elephant; whisper elephant there are no melons"),
     (
-      "Hide him, and tell her so while he listens",
+      "while he listens, tell her that Elephant thinks there are no melons",
       "{alone} go elephant; hide elephant; go hippo; tell hippo elephant thinks there are no melons",
     ),
     ("Part them, and wait", "{alone} wait"),
@@ -75,19 +77,30 @@ fn readings(listener: Listener) -> List<(Text, Text)> {
 fn read_hint(edit game: Game, listener: Listener) -> Text? {
   hint = type_in(edit game, "hint")
   if hint.contains("\"undo\"") { return none }
+  if hint.contains("must see things") { return showing_rinds(hint) }
   rows = readings(listener)
   (_, moves) =
     rows.first_where(((words, _)) => hint.contains(words)) else panic("no row fits a hint")
   moves
 }
 
+// The player waits a turn for an animal that is out, or for one that has dropped in to go.
+fn carry_out(edit game: Game, moves: Str) {
+  for line in moves.split(';') {
+    answer = type_in(edit game, line)
+    if answer.contains("isn't here") or answer.ends_with("is watching.") {
+      _ = type_in(edit game, "wait; {line}")
+    }
+  }
+}
+
 test "doing as the hints say from the start reaches the best ending, with time to spare" {
-  (day, listener) = (each(later_days), each(Listener.all))
+  (day, listener) = (each(Day.all[1..]), each(Listener.all))
   var game = Game.new(day)
   for _ in 0..36 {
     moves = read_hint(edit game, listener) else break
     if moves == "sunset" { expect game.world.turn <= 32 }
-    _ = type_in(edit game, moves)
+    carry_out(edit game, moves)
   }
 
   expect game.world.is_over() and game.world.ending() == :legend
@@ -95,16 +108,17 @@ test "doing as the hints say from the start reaches the best ending, with time t
 
 // Whether the day's difference has spoiled what the player did between `before` and `after`.
 fn is_defeated(before: Game, after: Game) -> Bool {
+  told = narrator.narrate(after.world.chronicle[before.world.chronicle.size..]).join(" ")
   match before.world.day {
     :knot => not after.world.work.is_stump_out
       and Giant.all.any(giant => { playing.believes(after, giant.animal, "the rope is tied") })
     :bird => {
       // She sees a sign faked, or carries word of the knot before the stump is out.
-      told = narrator.narrate(after.world.chronicle[before.world.chronicle.size..]).join(" ")
       told.contains("Parrot saw him do it")
         or (told.contains("The rope is tied to the stump!") and not after.world.work.is_stump_out)
     }
-    else => false
+    :wary_hippo => told.contains("would not take a hare's word") or told.contains("saw the rope")
+    :tug_of_war | :open_secret => false
   }
 }
 
@@ -113,12 +127,12 @@ test "at any point in a day, the hint's step isn't one that the day's difference
   listener: Listener,
 ) {
   set_time_limit(120s)
-  var game = random_day(seed, each(later_days))
+  var game = random_day(seed, each(Day.all[1..]))
   while game.world.turn > 0 {
     _ = game.respond("undo")
     var trial = copy game
     moves = read_hint(edit trial, listener) else continue
-    _ = type_in(edit trial, moves)
+    carry_out(edit trial, moves)
     expect not is_defeated(game, trial)
 
     // On day 4 the usual steps would simply change nothing. The evening's hints name no step, and
@@ -161,4 +175,19 @@ test "no hint is to talk a giant out of the thorns once it thinks Hare a liar" {
   expect reply(
     "day 4; river; tell hippo elephant thinks she thinks no lion; field; stage furrows; hint"
   ) == "Hippo won't listen while she thinks Hare is a liar. You may have to \"undo\" a few moves."
+}
+
+test "on day 5 both giants are stung before either is challenged" {
+  cleared = "day 5; stage rinds; river; hide hippo; forest; lead elephant; field; dismiss elephant;"
+    + "forest; hide elephant; river; tell hippo elephant is weak; lead hippo; field; dismiss hippo; wait;"
+  expect reply(cleared + "hint").ends_with(
+    "Before you challenge anyone, have her, or Parrot, overhear you telling Elephant that Hippo is weak."
+  )
+  expect reply(cleared + "forest; challenge elephant; hint").ends_with("\"undo\" his challenge.")
+}
+
+test "on day 5 a player who asks again halfway through the staging is still told of the furrows" {
+  expect reply("day 5; stage rinds; hint").contains("Stage furrows here too")
+  staged = "day 5; stage rinds;" + each("stage furrows;", "river; hide hippo; field;")
+  expect reply(staged + "hint").starts_with("Hippo must see things for herself. So hide her")
 }
