@@ -165,6 +165,12 @@ pub fn Beliefs.weigh(self, speaker: Speaker, statement: Statement) -> Verdict {
       or not @is_sure_about(statement.fact)
   }
 
+  // Only Hippo takes Hare's word for what another thinks, and not on day 5. An animal's is good.
+  claim if statement.thinkers is [thinker, ..] and thinker != @owner and not @has(:liar(speaker)) {
+    (result is :believed)
+      == (speaker is not :hare or (@owner is :hippo and @day is not :wary_hippo))
+  }
+
   if @has(:liar(speaker)) { return :distrusted }
   if statement.authority() == @owner { return @weigh_talk_of_self(speaker, statement) }
   if is_first_hand(speaker, statement) { return :believed }

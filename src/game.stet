@@ -14,8 +14,14 @@ pub type Game {
   earlier: List<World> = [],  // The world before each move, for undo.
   pub readonly has_quit: Bool = false,
 }
+  // Undo never leads to another day.
+  claim every before in @earlier { before.day == @world.day }
 
-pub fn Game.new(day: Day = :tug_of_war) -> Game { Game { world: World.new(day) } }
+pub fn Game.new(day: Day = :tug_of_war) -> Game {
+  claim result.world.day == day and result.world.turn == 0 and result.earlier.is_empty()
+
+  Game { world: World.new(day) }
+}
 
 const goal = "You are Hare. Get the stump pulled and both sides of the field cleared by sunset, "
   + "without doing any of it yourself. Try \"help\", \"study hippo\" or \"hint\"."
@@ -46,6 +52,11 @@ fn Game.obey(edit self, command: Command) -> List<Text> {
   claim command is :move(_) | :go_to(_) | :undo | :again | :start(_)
     or identical(@world, old @world)
   claim (old self).takes_effect(command) or identical(self, old self)
+
+  // Nothing of what was played before is left in a day that's started, or started again.
+  claim if command is :start(day) { identical(self, Game.new(day)) }
+  claim if command is :again { identical(self, Game.new((old @world).day)) }
+  claim command is :start(_) or @world.day == (old @world).day
 
   match command {
     :move(move) => @play(move)

@@ -222,6 +222,9 @@ fn Mind.suppose(edit self, statement: Statement, teller: Speaker) {
 }
 
 pub fn Mind.picture_of(self, other: Animal) -> Mind {
+  // A picture is of that animal as it is today, and so is any picture inside it.
+  claim result.owner() == other and result.day() == @day()
+
   if other == @owner() { self } else { imagine(other, @day(), @evidence_about(other)) }
 }
 

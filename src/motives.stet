@@ -112,6 +112,14 @@ fn errands(parrot: Mind, situation: Situation) -> List<Urge> {
 pub fn daytime(mind: Mind, situation: Situation) -> List<Urge> {
   claim every urge in result { has_its_own_reasons(situation.animal, urge) }
 
+  // Home is the field for Parrot on day 3, and otherwise the usual place.
+  claim every urge in result {
+    if urge.action is :go_home(place) {
+      is_moved = situation.animal is :parrot and mind.day() is :bird
+      place == if is_moved { :field } else { situation.animal.home }
+    }
+  }
+
   // Nobody goes looking for one whom it can see.
   claim every urge in result {
     if urge.action is :fly_to(sought) { not situation.in_sight.has(sought.animal) }
@@ -139,6 +147,9 @@ const sunset = Fact.sunset.affirmed()
 
 pub fn at_sunset(situation: Situation) -> List<Urge> {
   claim every urge in result { has_its_own_reasons(situation.animal, urge) }
+  claim every urge in result {
+    if urge.action is :go_home(place) { place is :waterhole }
+  }
 
   if situation.animal is not :parrot {
     return [Urge { action: :go_to_drink, drive: :hunger, conditions: [believing(sunset)] }]

@@ -52,6 +52,8 @@ pub type World {
   pub readonly signs: List<(Sign, Place)> = [],
   pub readonly chronicle: List<Beat> = [],
 }
+  // Each animal has the temperament of the day that's being played.
+  claim every animal: Animal { @cast.mind(animal).day() == @day }
   // No work is done but by a giant's own deed, and the stump takes both of them.
   claim every giant: Giant {
     if @work.is_cleared_by(giant) {
