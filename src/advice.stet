@@ -41,8 +41,8 @@ fn news_of(animal: Animal, day: Day) -> Text {
     :bird if animal is :parrot =>
       " Until then, her home today is Hare's field, and she sees all " + "that is done there."
     :open_secret => {
-      " {animal.title} has seen the tracks and the rinds at the waterhole, and only fresh "
-        + "signs will sway {animal.him} again."
+      " {animal.title} has seen the tracks and the rinds at the waterhole, and those have "
+        + "had their one effect on {animal.him}."
     }
     else => ""
   }

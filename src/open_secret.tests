@@ -55,7 +55,7 @@ test "the old signs have had their one effect, and a fresh one still works" {
   calmed = "day 4; stage tracks; forest; tell elephant the lion is gone; lead elephant;"
   expect not believes(played(calmed + "waterhole"), :elephant, "lion")
   expect believes(played(calmed + "field"), :elephant, "lion")
-  expect reply("day 4; study elephant").contains("only fresh signs will sway him again.")
+  expect reply("day 4; study elephant").contains("those have had their one effect on him.")
 }
 
 test "the open secret spoils the usual way, but the day can be won" {
