@@ -41,6 +41,7 @@ DAY
 expect_text 'And so the stump was pulled.'
 expect_text 'has only two ends'
 expect_text 'this is the best of the endings'
+expect_text 'Type "day 2" to hear it.'
 if grep -E '^.{79}' out; then echo 'those lines are too wide'; exit 1; fi
 
 # Each line is answered before the next is sent.
@@ -70,3 +71,9 @@ expect_text 'Yes. Hippo thinks Elephant thinks Hippo thinks'
 # An animal knows its own thought at that depth too.
 printf 'river\ntell hippo %s lion\ntell hippo you think %s lion\n' "$chain" "$chain" | "$PROGRAM" > out
 expect_text 'Hippo knew that already.'
+
+# The evening before day 4 is in the picture at that depth, and so is Hippo's wariness on day 5.
+printf 'day 4\ndoes hippo think %s lion\n' "$chain" | "$PROGRAM" > out
+expect_text 'saw the lion tracks).'
+printf 'day 5\nriver\ntell hippo %s lion\ndoes hippo think %s lion\n' "$chain" "$chain" | "$PROGRAM" > out
+expect_text "No. That has not entered Hippo's head."
