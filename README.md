@@ -15,7 +15,15 @@ Build it with `stet build`, and run `tmp/main`. Type `help` for the commands, `s
 
 > No. That has not entered Hippo's head.
 
-test/run.sh has a winning day, if you don't mind spoilers.
+There are five days to play, and each after the first spoils the usual way to win. `days` lists them, and `day 2` starts the second.
+
+1. The Tug-of-War
+2. The Knot
+3. The Bird on the Stump
+4. The Open Secret
+5. Hippo Grows Wary
+
+The tests have a way to win each, if you don't mind spoilers.
 
 ## How it works
 An animal pictures another's mind by replaying the scenes at which it saw the other present, along with any gossip that it believed. A picture is itself a mind, so they nest to any depth. Thoughts 100 minds deep cost nothing that you'd notice. Once gossip 1,000 deep has been told before two animals, asking about it can take seconds, and at 10,000 deep it can take minutes. That goes for `does`, for `mind`, and for telling an animal that it has such a thought.
@@ -23,6 +31,7 @@ An animal pictures another's mind by replaying the scenes at which it saw the ot
 | In src/ | |
 |-|-|
 | savanna, statements | the characters, and what can be believed |
+| calendar | the five days |
 | beliefs, mind, cast | weighing talk, picturing other minds, and who is in earshot |
 | deeds, motives, talk | which beliefs lead to which actions and remarks |
 | reasons | the same again, written separately for the prover to compare |
@@ -31,7 +40,7 @@ An animal pictures another's mind by replaying the scenes at which it saw the ot
 | reading, commands, reports, insight, advice, game, main | the player's side |
 
 ## What's proved
-The numbers are those of the rules in NOTES.md. The proofs cover calls that return. They take "believes" to mean what `Mind.believes` answers, and that it pictures other minds rightly is only tested.
+The numbers are those of the rules in NOTES.md. The proofs cover all five days, and calls that return. They take "believes" to mean what `Mind.believes` answers, and that it pictures other minds rightly is only tested.
 
 1. A scene changes no mind that is out of its earshot. A mind in earshot changes only by taking in that scene, and moving or hiding an animal changes no mind. Each scene is played where its event happens: a speech where the speaker stands, a sign where it was left, a held rope beside the giant that holds it, and the empty rope at the stump or beside the giant that reels it in. A whisper only reaches an animal that is with Hare. Which scenes follow each move or deed is only tested.
 
@@ -46,13 +55,18 @@ The numbers are those of the rules in NOTES.md. The proofs cover calls that retu
 9. Hearing a giant deny a thought adds nothing to a listener's pictures of other minds but that the giant has no such thought, and not even that if the giant is a known liar. Taking a thought out of a picture never puts the opposite in, and leaves the opposite if it was there. That the replay joins these two steps up, at any depth, is only tested.
 10. Whenever Hare walks to a place, or an animal goes to one by itself, everyone there has then seen that any giant holding the rope there took it, even from hiding. That this holds at every other moment of the day is only tested.
 
+Rule 11 is only tested. For rule 12, `day N` and `again` leave the game just as a new game of that day would be, and no other command, not even `undo`, changes which day it is.
+
+Of what sets the days apart, two things are proved. Every mind, and every picture of one at any depth, weighs gossip by the day being played: nobody takes Hare's word for what another thinks but Hippo, and on day 5 she doesn't either, while a trusted animal's word is always taken. And an animal that sets off for home heads for its usual one, except that it's the field for Parrot on day 3 until the sun sets. That she does set off, and how each day begins, are only tested.
+
 ## What's only tested
-Most of this is checked on random days (src/days.tests), which stray from six plans that between them use melons, the lion, the furrows and Parrot's errands. A test makes sure that they often reach each of the five endings. Other days bring callers to a giant that holds the rope.
+Most of this is checked on random days (src/days.tests), which stray from six plans that between them use melons, the lion, the furrows and Parrot's errands. They are drawn for all five days, and days 2 to 5 have a plan of their own as well. Tests make sure that they reach each of the five endings, on each day. Other days bring callers to a giant that holds the rope.
 - **Who witnesses what** (src/audit.tests). An audit works out from the moves and deeds alone where everyone is, which scenes must follow and who must be at each, and rebuilds the minds from those. It also checks that a secret watcher knows it wasn't noticed, that no giant slips away under its rival's eye, that whoever is with a giant holding the rope has seen it, and that the narrator says "knew that already" just where `does` would have answered Yes about the listener itself, whoever but a known liar speaks.
 - **What a denial does** (src/denying.tests). Each one is checked against every witness's mind, and its pictures of the others three deep.
 - **Secrecy over whole days** (src/world.tests). Each day is played with a watcher hidden and again with it away. The others believe and do just the same, until the watcher itself does something different.
 - **The thoughts that the fable tells** (src/telling.tests). A table says what each set speech and ending takes an animal to believe, and that is checked against its mind. A new speech needs a new row. The ending that a day gets is checked against the minds too.
-- What each animal concludes and wants, and that following the hints from the start of a day wins.
+- **The hints** (src/advice.tests and src/hints.tests). Doing as they say from the start of each day reaches the best ending. On days 2 to 5, the hint is also followed from each point of a drawn day, and the day's difference mustn't defeat it. The tests turn a hint's words into moves by a table, so a new hint needs a new row.
+- What each animal concludes and wants.
 - The reading of typed lines, that `go` finds an animal wherever it is, and the wording of the fable and of `why`.
 - That the game never crashes, and that every conversation comes to an end.
 
