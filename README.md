@@ -44,7 +44,7 @@ The numbers are those of the rules in NOTES.md. The proofs cover all five days, 
 
 1. A scene changes no mind that is out of its earshot. A mind in earshot changes only by taking in that scene, and moving or hiding an animal changes no mind. Each scene is played where its event happens: a speech where the speaker stands, a sign where it was left, a held rope beside the giant that holds it, and the empty rope at the stump or beside the giant that reels it in. A whisper only reaches an animal that is with Hare. Which scenes follow each move or deed is only tested.
 
-   In weighing talk, an animal never finds for a known liar, or for another's word about its own strength, deeds or thoughts. Weighing talk that it turns down changes none of its beliefs about plain facts, except whether the speaker is a liar. Once it has seen a plain fact, worked it out or heard it first-hand, no sign or hearsay talks it out of that, and hearing the same thing before or after leaves it no less sure. Which talk it does believe, and whom it blames for a falsehood, are only tested.
+   In weighing talk, an animal never finds for a known liar, or for another's word about its own strength, deeds or thoughts. Weighing talk that it turns down changes none of its beliefs about plain facts, except whether the speaker is a liar. Once it has seen a plain fact, worked it out or heard it first-hand, no sign or hearsay talks it out of that, and hearing the same thing before or after leaves it no less sure. Which talk of plain facts it does believe, and whom it blames for a falsehood, are only tested.
 2. A scene leaves every other animal's mind just the same whether a watcher was hidden there or was somewhere else. Nor does a hidden watcher affect what another has the chance to do or say of its own accord before sunset, such as a giant's slipping away. An animal's picture of another stays as it was after any scene at which that other wasn't seen, didn't speak and wasn't said to think something. These are about one step each, and whole days are only tested.
 3. Every deed's reasons are true of the mind that its doer has as it is carried out, and they are just the reasons that src/reasons.stet gives for that deed by that animal. No animal agrees to follow Hare, walks on with him or pulls for him while it thinks him a liar, and no giant pulls while it thinks the rope tied. None digs without believing in melons, or bolts without believing in the lion. An animal believes what it says, or in a denial, doesn't believe what it denies. One that is offered a deed for which it has all the reasons doesn't stand idle. Parrot never flies off to find a giant that she can see. Which other deeds are offered, and the words that tell of them, are only tested.
 4. A side of the field is clear only if its own giant has raided it or bolted into it, and the stump is out only if both giants have heaved. No move undoes work that is done.
@@ -57,7 +57,7 @@ The numbers are those of the rules in NOTES.md. The proofs cover all five days, 
 
 Rule 11 is only tested. For rule 12, `day N` and `again` leave the game just as a new game of that day would be, and no other command, not even `undo`, changes which day it is.
 
-Of what sets the days apart, two things are proved. Every mind, and every picture of one at any depth, weighs gossip by the day being played: nobody takes Hare's word for what another thinks but Hippo, and on day 5 she doesn't either, while a trusted animal's word is always taken. And an animal that sets off for home heads for its usual one, except that it's the field for Parrot on day 3 until the sun sets. That she does set off, and how each day begins, are only tested.
+Of what sets the days apart, two things are proved. Every mind, and every picture of one at any depth, weighs gossip by the day being played: nobody takes Hare's word for what another thinks but Hippo, and on day 5 she doesn't either, while a trusted animal's word about another is always taken. And an animal that goes home ends up at its usual one, except that it's the field for Parrot on day 3 until the sun sets. That she does set off, and how each day begins, are only tested.
 
 ## What's only tested
 Most of this is checked on random days (src/days.tests), which stray from six plans that between them use melons, the lion, the furrows and Parrot's errands. They are drawn for all five days, and days 2 to 5 have a plan of their own as well. Tests make sure that they reach each of the five endings, on each day. Other days bring callers to a giant that holds the rope.

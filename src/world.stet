@@ -436,6 +436,7 @@ fn World.carry_out(edit self, animal: Animal, deed: Deed) {
   proved require deed.doer() == animal and identical(deed.mind, @cast.mind(animal))
   claim has_done(@chronicle, animal, deed.urge.action)
   claim if deed.urge.action is :go_to_drink { @is_drinking(animal) }
+  claim if deed.urge.action is :go_home(home) { @cast.position(animal).place == home }
   claim if deed.urge.action is :go_to_drink | :go_home(_) { remembers_sunset(old self, self) }
 
   // A deed moves nobody but its doer.
