@@ -1,7 +1,7 @@
 # Notes
 
 ## Open questions
-None.
+- Should Hare walk over when the move would then be refused? The two typed lines would spend a move on the walk, but rule 6 says that a move that can't be made costs no time and changes nothing. Rule 6 is kept: he stays put, and the answer is still "Hippo isn't here, but at the river."
 
 ## Rules that must always hold
 These hold on all five days. Those about minds are about Elephant, Hippo and Parrot. Hare has no mind of his own, since it's the player's.
@@ -17,9 +17,13 @@ These hold on all five days. Those about minds are about Elephant, Hippo and Par
 10. Every animal that is with a giant holding the rope believes that the giant took it.
 11. Every day can be won with the best ending, and doing as its hints say from the start gets there before sunset.
 12. A day plays the same, word for word, whatever was played before it.
+13. Once Hare has walked over by himself and made his move, the day stands just as the two lines would have left it. The shortcut saves typing, and never daylight.
+14. A line for an animal that is already with Hare is one move at most, with no walk.
 
 ## Other rules that a player would notice
 - Every place is one move from every other. In a turn Hare moves, then Elephant, Hippo and Parrot may each act once, and then those who are together talk.
+- When `tell`, `whisper`, `lead`, `hide` or `challenge` names an animal that is somewhere else, Hare first walks there, as `go` would take him. That is two moves with a turn for the animals after each, one answer with one clock, and one `undo`. No other command makes him walk.
+- He only sets out if the move can be made once he's there. So he stays put if the animal would have left by then, if it couldn't be led, hidden or challenged there, or if the walk would be the day's last move. An animal that hears him out and says no has still cost him both moves.
 - The narrator and the player know everything, even what happens where Hare isn't.
 - Only one animal can hide at a time, and not while another is looking. Talking to a hidden animal doesn't give it away. Nobody notices a whisper, or an invitation to follow.
 - About a plain fact, what an animal saw, worked out or heard first-hand beats signs and hearsay, in whichever order they come. Between signs and hearsay, the latest wins. Gossip about what another thinks, once believed, replaces even what the listener saw or heard first-hand, since minds change.
