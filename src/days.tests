@@ -3,6 +3,7 @@
 import random
 import ./calendar { Day }
 import ./chronicle { Beat, Ending }
+import ./commands
 import ./deeds { Action, Remark }
 import ./game { Game }
 import ./playing { good_day, played }
@@ -108,13 +109,22 @@ pub fn mischief(edit rng: random.Rng) -> Text {
   }
 }
 
+// Skips a line for an animal that is somewhere else. If Hare walked over, he would be off his plan
+// so often that few days got far, and `undo` would no longer step through every turn of a drawn
+// day.
+fn try_here(edit game: Game, line: Str) {
+  command = commands.parse(line) catch _ { return }
+  if command is :move(move) and game.world.obstacle(move) is some(:not_here(_)) { return }
+  _ = game.respond(line)
+}
+
 // The player doesn't care what the mischief does to the plan.
 fn reckless_day(edit rng: random.Rng, day: Day, plan: Str) -> Game {
   var game = Game.new(day)
   percent_mischief = [10, 30, 60, 95][rng.below(4)]
   for line in plan.split(';') {
-    while rng.below(100) < percent_mischief { _ = game.respond(mischief(edit rng)) }
-    _ = game.respond(line)
+    while rng.below(100) < percent_mischief { try_here(edit game, mischief(edit rng)) }
+    try_here(edit game, line)
   }
 
   game
@@ -127,11 +137,11 @@ fn careful_day(edit rng: random.Rng, day: Day, plan: Str) -> Game {
   for at, line in lines {
     if rng.below(3) == 0 {
       turn = game.world.turn
-      _ = game.respond(mischief(edit rng))
+      try_here(edit game, mischief(edit rng))
       if game.world.turn > turn and not gets_done(game, lines[at..]) { _ = game.respond("undo") }
     }
 
-    _ = game.respond(line)
+    try_here(edit game, line)
   }
 
   game
@@ -140,7 +150,7 @@ fn careful_day(edit rng: random.Rng, day: Day, plan: Str) -> Game {
 fn gets_done(take game: Game, lines: [Str]) -> Bool {
   for line in lines {
     if game.world.work.is_all_done() { break }
-    _ = game.respond(line)
+    try_here(edit game, line)
   }
 
   game.world.work.is_all_done()

@@ -11,7 +11,7 @@ import ./world { World }
 
 pub type Game {
   pub readonly world: World,
-  earlier: List<World> = [],  // The world before each move, for undo.
+  earlier: List<World> = [],  // The world before each line that took time, for undo.
   pub readonly has_quit: Bool = false,
 }
   // Undo never leads to another day.
@@ -42,10 +42,15 @@ pub fn Game.respond(edit self, line: Str) -> List<Text> {
 
 spec fn Game.takes_effect(self, command: Command) -> Bool {
   match command {
-    :move(move) => @world.obstacle(move) is none
+    :move(move) => @can_make(move)
     :go_to(animal) => @world.obstacle(:go(@world.cast.position(animal).place)) is none
     else => command is :undo | :again | :start(_) | :quit
   }
+}
+
+// Whether nothing stands in the move's way, either here or once Hare has walked to its animal.
+spec fn Game.can_make(self, move: Move) -> Bool {
+  @world.obstacle(move) is none or walked_over(@world, move) is not none
 }
 
 fn Game.obey(edit self, command: Command) -> List<Text> {
@@ -91,14 +96,27 @@ fn Game.obey(edit self, command: Command) -> List<Text> {
 }
 
 fn Game.play(edit self, move: Move) -> List<Text> {
-  claim if (old @world).obstacle(move) is not none { identical(self, old self) }
+  claim if not (old self).can_make(move) { identical(self, old self) }
 
   // Any other move does take time.
-  claim if (old @world).obstacle(move) is none { @world.turn > (old @world).turn }
+  claim if (old self).can_make(move) { @world.turn > (old @world).turn }
 
   before = copy @world
+  if walked_over(@world, move) is some(arrived) { @world = arrived }
   @world.play(move) catch obstacle { return [reports.refusal(@world, obstacle)] }
   @earlier.push(before)
   told = narrator.narrate(@world.chronicle[before.chronicle.size..])
   told + reports.pointer(@world) + [reports.status(@world)]
+}
+
+// The world once Hare has walked to the animal that a move is for. It's none if he needn't walk, or
+// if the move would be refused when he got there, since a move that can't be made costs no time.
+fn walked_over(world: World, move: Move) -> World? {
+  some(:not_here(animal)) = world.obstacle(move) else return none
+  var arrived = copy world
+  arrived.play(:go(world.cast.position(animal).place)) catch _ {
+    panic("Hare can always walk to an animal that isn't with him")
+  }
+
+  if arrived.obstacle(move) is none { arrived } else { none }
 }

@@ -61,7 +61,7 @@ test "the narrator says why talk fell flat" {
 }
 
 test "a mistake or a question costs no time and changes nothing" {
-  line = each("", "dance", "go moon", "go field", "tell hippo lion", "tell", "look", "help")
+  line = each("", "dance", "go moon", "go field", "dismiss hippo", "tell", "look", "help")
   expect played(line).world == World.new()
 }
 
@@ -112,8 +112,6 @@ test "at any point in a day, each question and mistake is answered and changes n
     expect game == before
   }
 }
-
-expect reply("tell hippo lion") == "Hippo isn't here, but at the river."
 
 test "the day has 36 moves" {
   expect not played("wait;".repeat(35)).world.is_over()

@@ -84,7 +84,8 @@ fn read_hint(edit game: Game, listener: Listener) -> Text? {
   moves
 }
 
-// The player waits a turn for an animal that is out, or for one that has dropped in to go.
+// The player waits a turn for an animal that Hare can't walk over to, or for one that has dropped
+// in to go.
 fn carry_out(edit game: Game, moves: Str) {
   for line in moves.split(';') {
     answer = type_in(edit game, line)

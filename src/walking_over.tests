@@ -1,0 +1,133 @@
+// Hare walks over by himself to the animal that a move is for.
+import ./days { hippo_holds }
+import ./game { Game }
+import ./playing { good_day, played, reply, type_in }
+
+const taken_back = "No, says the storyteller, that is not how it went."
+
+test "the walk and the move take two moves, and have one answer with one clock" {
+  expect reply("tell hippo there is a lion") == """
+    Hare went down to the river, picking his way over the mud. Hippo was there.
+    "A lion is on the prowl," Hare told Hippo. Hippo believed it.
+    [6:40, at the river. 34 moves until sunset.]
+    """
+
+  expect reply("tell hippo there is a lion; mind hippo")
+    == "Hippo thinks:\n  a lion is on the prowl (she heard it from Hare)"
+}
+
+test "one undo takes back both" {
+  expect reply("tell hippo there is a lion; undo")
+    == "{taken_back}\n[6:00, in the field. 36 moves until sunset.]"
+  expect played("tell hippo there is a lion; undo") == Game.new()
+  expect reply("challenge elephant; lead parrot; whisper hippo elephant thinks lion; undo; undo")
+    == "{taken_back}\n[6:40, in the forest. 34 moves until sunset.]"
+}
+
+test "a hidden follower comes along, and overhears" {
+  spied = "hide elephant; tell hippo elephant is weak;"
+  asked = "does elephant think hippo thinks he is weak"
+  expect reply(spied + asked).starts_with("Yes.")
+  expect reply(spied + "why elephant").starts_with("At 6:40 Elephant crept after Hare")
+  expect reply(spied + "undo;" + asked) == "No. That has not entered Elephant's head."
+  expect reply(spied + "undo; tale") == reply("forest; hide elephant; tale")
+}
+
+test "Hare goes to where the animal is now, and not to its home" {
+  cowering = "river; tell hippo there is a lion; tell hippo elephant thinks there is a lion;"
+  expect reply(cowering + "whisper hippo the lion is gone") == """
+    Hare hopped back to his field. Hippo was there.
+    "The lion is gone," Hare whispered in Hippo's ear. Hippo believed it.
+    Hippo remembered her stomach, and went home to the river.
+    [7:40, in the field. 31 moves until sunset.]
+    """
+}
+
+test "the animals have their turn between the walk and the move" {
+  cowering = "day 4; lead parrot; tell hippo elephant thinks you think the lion is gone;"
+  expect reply(cowering + "hint")
+    == "Hippo will stay in the thorns until somebody tells her that the lion is gone."
+  expect reply(cowering + "tell hippo the lion is gone") == """
+    Hare hopped back to his field. Hippo was there.
+    "Have you heard, Hippo?" shrieked Parrot. "Elephant thinks you think a lion is on the prowl!" Hippo believed it.
+    "The lion is gone," Hare told Hippo. Hippo believed it. Parrot believed it.
+    Hippo remembered her stomach, and went home to the river.
+    [8:00, in the field. 30 moves until sunset.]
+    """
+}
+
+test "an animal that says no has still cost both moves" {
+  expect reply("challenge elephant").ends_with("""
+    But Elephant would not, for he did not think Hippo thought he was no stronger than a hare.
+    [6:40, in the forest. 34 moves until sunset.]
+    """)
+}
+
+test "a day can be won with no walk typed but those to the field" {
+  short = "stage rinds; hide elephant; tell hippo elephant is weak; lead hippo; field;"
+    + "dismiss hippo; tell hippo elephant thinks you are weak;"
+    + "tell hippo elephant thinks there are melons; wait; challenge hippo; challenge elephant;"
+    + "field; tie; pull; hide parrot; sunset"
+  expect played(short).world.ending() == :legend
+  expect played(short).world == played(good_day + "waterhole; hide parrot; sunset").world
+}
+
+test "every way of typing the five commands makes Hare walk" {
+  line = each(
+    "Tell her that there is a lion.",
+    "whisper to the hippopotamus melons",
+    "lead hippo",
+    "bring hippo",
+    "hide her",
+    "challenge hippo",
+    "give the rope to Hippo",
+    "give hippo the rope",
+  )
+
+  expect played(line).world.turn == 2
+  expect played(line).world == played("go hippo; {line}").world
+}
+
+test "nothing else makes him walk" {
+  var game = played(hippo_holds + "waterhole")
+  before = copy game
+  _ = type_in(
+    edit game,
+    "dismiss hippo; tie; pull; study hippo; mind hippo; why hippo; does hippo think lion;"
+      + "tell hippo zebra; challenge parrot",
+  )
+
+  expect game == before
+  expect played("river; waterhole; stage tracks").world.signs == [(:tracks, :waterhole)]
+}
+
+test "Hare stays put if the move would be refused when he got there" {
+  errand = "lead parrot; tell hippo elephant is weak; dismiss parrot;"
+  cowering = "tell hippo lion; tell hippo elephant thinks lion;"
+  (earlier, line, answer) = each(
+    // The walk would be the day's last move.
+    ("wait;".repeat(35), "tell hippo lion", "Hippo isn't here, but at the river."),
+    // She would have flown home.
+    ("{errand}", "tell parrot lion", "Parrot isn't here, but in the forest."),
+    // Parrot would be watching, or would have the only cover.
+    ("lead parrot;", "hide elephant", "Elephant isn't here, but in the forest."),
+    ("hide parrot;", "hide elephant", "Elephant isn't here, but in the forest."),
+    // Hippo is busy with the rope, or is nowhere near its end.
+    ("{hippo_holds} field;", "lead hippo", "Hippo isn't here, but at the river."),
+    ("{hippo_holds} field;", "challenge hippo", "Hippo isn't here, but at the river."),
+    ("{cowering}", "challenge hippo", "Hippo isn't here, but in the field."),
+    // It makes no difference where the animal is.
+    ("{good_day}", "challenge hippo", "The stump is out, and the rope has done its work."),
+    ("sunset;", "tell hippo lion", "The day is over."),
+  )
+
+  expect reply(earlier + line) == answer
+  expect played(earlier + line) == played(earlier)
+}
+
+test "the day's last two moves are enough, and the sunset follows" {
+  late = "wait;".repeat(34)
+  expect reply(late + "tell hippo lion").contains("MORAL")
+  expect played(late + "tell hippo lion").world == played(late + "river; tell hippo lion").world
+  expect played(late + "tell hippo lion; undo") == played(late)
+}
