@@ -1,7 +1,11 @@
 // Hare walks over by himself to the animal that a move is for.
-import ./days { hippo_holds }
+import ./calendar { Day }
+import ./chronicle { Turn }
+import ./commands
+import ./days { day_of_calls, hippo_holds, random_day }
 import ./game { Game }
 import ./playing { good_day, played, reply, type_in }
+import ./savanna { Animal }
 
 const taken_back = "No, says the storyteller, that is not how it went."
 
@@ -130,4 +134,72 @@ test "the day's last two moves are enough, and the sunset follows" {
   expect reply(late + "tell hippo lion").contains("MORAL")
   expect played(late + "tell hippo lion").world == played(late + "river; tell hippo lion").world
   expect played(late + "tell hippo lion; undo") == played(late)
+}
+
+type Outcome = at_hand | walked | stayed_put
+
+// Checks a line for an animal against the long way, which is to type "go" first.
+fn compare_with_two_lines(game: Game, animal: Animal, line: Str) -> Outcome {
+  var short = copy game, long = copy game
+  answer = short.respond(line)
+  if game.world.cast.position(animal).place == game.world.hare_at {
+    var world = copy game.world
+    if commands.parse(line) is :move(move) and world.obstacle(move) is none { world.play(move) }
+    expect short.world == world
+    return :at_hand
+  }
+
+  walk = long.respond("go {animal.name}")
+  arrival = long.world.turn
+  has_left = long.world.cast.position(animal).place != long.world.hare_at
+  rest = long.respond(line)
+
+  // If the animal has left, the second line would be a walk of its own. Hare gives no chase.
+  if has_left or long.world.turn == arrival {
+    expect short == game and answer.size == 1
+    return :stayed_put
+  }
+
+  expect answer == walk[..walk.size - 1] + rest
+  expect short.world == long.world and short.world.turn == game.world.turn + 2
+  asked = "tale; why; mind {animal.name}; hint"
+  expect type_in(edit short, asked) == type_in(edit long, asked)
+  expect type_in(edit short, "undo").starts_with(taken_back)
+  expect short == game
+  :walked
+}
+
+// Tries each of the five commands on each animal, some way into a drawn day.
+fn compare_all(seed: u32, day: Day, undone: Turn) -> List<Outcome> {
+  var game = if seed % 3 == 0 { day_of_calls(seed, day) } else { random_day(seed, day) }
+  _ = type_in(edit game, "undo;".repeat(undone))
+  var outcomes = List<Outcome>()
+  for animal in Animal.all {
+    name = animal.name
+    var lines: List<Text> = [
+      "tell {name} hippo thinks lion",
+      "whisper {name} melons",
+      "lead {name}",
+      "hide {name}",
+    ]
+    if animal is not :parrot { lines.push("challenge {name}") }
+    for line in lines { outcomes.push(compare_with_two_lines(game, animal, line)) }
+  }
+
+  outcomes
+}
+
+test "at any point in a day, one line does what two would have, or else nothing" (
+  seed: u32,
+  undone: Turn,
+) {
+  set_time_limit(120s)
+  _ = compare_all(seed, each(Day.all), undone)
+}
+
+test "those comparisons often meet each outcome" {
+  set_time_limit(120s)
+  day = each(Day.all)
+  outcomes = List.filled_by(20, at => compare_all(u32(at), day, at + 1)).join([])
+  for outcome in Outcome.all { expect outcomes.count(met => met == outcome) >= 20 }
 }
