@@ -7,6 +7,7 @@ import ./insight
 import ./narrator
 import ./reading
 import ./reports
+import ./savanna { Animal }
 import ./world { World }
 
 pub type Game {
@@ -119,4 +120,54 @@ fn walked_over(world: World, move: Move) -> World? {
   }
 
   if arrived.obstacle(move) is none { arrived } else { none }
+}
+
+// The animal that Hare has to be with, for the five moves that he'll walk over for.
+spec fn addressee(move: Move) -> Animal? {
+  match move {
+    :tell(animal, _) | :whisper(animal, _) | :lead(animal) | :hide(animal) => animal
+    :challenge(giant) => giant.animal
+    else => none
+  }
+}
+
+// Makes a move for an animal that is somewhere else, and plays the walk and the move one at a time
+// beside it. If both can be made, the two days end up just the same. If not, nothing has changed.
+pub fn walking_over_saves_no_daylight(game: Game, move: Move, animal: Animal) -> ProofOnly<Bool> {
+  claim result
+
+  place = game.world.cast.position(animal).place
+  var short = copy game, long = copy game.world, can_do_both = true
+  _ = short.obey(:move(move))
+  long.play(:go(place)) catch _ { can_do_both = false }
+  long.play(move) catch _ { can_do_both = false }
+  proof_only(
+    if addressee(move) == animal and place != game.world.hare_at {
+      if can_do_both { identical(short.world, long) } else { identical(short, game) }
+    }
+  )
+}
+
+// A move for an animal that is with Hare, or any but those five, is played by itself or refused.
+pub fn nothing_else_makes_hare_walk(game: Game, move: Move) -> ProofOnly<Bool> {
+  claim result
+
+  var typed = copy game, plain = copy game.world
+  _ = typed.obey(:move(move))
+  plain.play(move) catch _ {}
+  proof_only(
+    (addressee(move) is some(animal)
+        and game.world.cast.position(animal).place != game.world.hare_at)
+      or identical(typed.world, plain)
+  )
+}
+
+// Whether or not Hare had to walk over for a move, one undo leaves the game as it was before.
+pub fn one_undo_takes_back_a_line(game: Game, move: Move) -> ProofOnly<Bool> {
+  claim result
+
+  var later = copy game
+  _ = later.obey(:move(move))
+  if later.world.turn != game.world.turn { _ = later.obey(:undo) }
+  proof_only(identical(later, game))
 }
