@@ -77,3 +77,8 @@ printf 'day 4\ndoes hippo think %s lion\n' "$chain" | "$PROGRAM" > out
 expect_text 'saw the lion tracks).'
 printf 'day 5\nriver\ntell hippo %s lion\ndoes hippo think %s lion\n' "$chain" "$chain" | "$PROGRAM" > out
 expect_text "No. That has not entered Hippo's head."
+
+# Hare walks over by himself with a thought that deep, and one undo takes back both moves.
+printf 'tell hippo %s lion\ndoes hippo think %s lion\nundo\nundo\n' "$chain" "$chain" | "$PROGRAM" > out
+expect_text 'Hippo believed it.  [6:40, at the river. 34 moves until sunset.]  Yes.'
+expect_text '[6:00, in the field. 36 moves until sunset.]  Nothing has happened yet.'
