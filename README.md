@@ -15,6 +15,8 @@ Build it with `stet build`, and run `tmp/main`. Type `help` for the commands, `s
 
 > No. That has not entered Hippo's head.
 
+You needn't type those two `go` lines. If `tell`, `whisper`, `lead`, `hide` or `challenge` names an animal that is somewhere else, Hare walks over first, with whoever is following him. That still takes two moves, and one `undo` takes back both. If the move couldn't be made once he got there, he stays put and no time passes.
+
 There are five days to play, and each after the first spoils the usual way to win. `days` lists them, and `day 2` starts the second.
 
 1. The Tug-of-War
@@ -49,13 +51,15 @@ The numbers are those of the rules in NOTES.md. The proofs cover all five days, 
 3. Every deed's reasons are true of the mind that its doer has as it is carried out, and they are just the reasons that src/reasons.stet gives for that deed by that animal. No animal agrees to follow Hare, walks on with him or pulls for him while it thinks him a liar, and no giant pulls while it thinks the rope tied. None digs without believing in melons, or bolts without believing in the lion. An animal believes what it says, or in a denial, doesn't believe what it denies. One that is offered a deed for which it has all the reasons doesn't stand idle. Parrot never flies off to find a giant that she can see. Which other deeds are offered, and the words that tell of them, are only tested.
 4. A side of the field is clear only if its own giant has raided it or bolted into it, and the stump is out only if both giants have heaved. No move undoes work that is done.
 5. Every move takes time, and the last always brings both giants to the waterhole, in plain sight, and gives them the chance to talk. What they say there is only tested.
-6. A line that isn't understood, a move that is refused and a question leave the whole game as it was. Which lines and moves those are is only tested.
+6. A line that isn't understood, a move that is refused and a question leave the whole game as it was. So does a move that would be refused once Hare had walked over for it. Which lines and moves those are is only tested.
 7. No animal works out that it is itself a liar, and no picture of one does, at any depth.
 8. A listener is never recorded as knowing better about something that it believed when it heard it, or as catching a lie in it. It's judged to know a thing already just when that is about itself, it believes it, and the speaker isn't a known liar. Weighing such talk changes none of its beliefs about plain facts, including who is a liar.
 9. Hearing a giant deny a thought adds nothing to a listener's pictures of other minds but that the giant has no such thought, and not even that if the giant is a known liar. Taking a thought out of a picture never puts the opposite in, and leaves the opposite if it was there. That the replay joins these two steps up, at any depth, is only tested.
 10. Whenever Hare walks to a place, or an animal goes to one by itself, everyone there has then seen that any giant holding the rope there took it, even from hiding. That this holds at every other moment of the day is only tested.
 
 Rule 11 is only tested. For rule 12, `day N` and `again` leave the game just as a new game of that day would be, and no other command, not even `undo`, changes which day it is.
+
+For rules 13 and 14, `tell`, `whisper`, `lead`, `hide` or `challenge` for an animal that is somewhere else leaves the day just as the walk and then the move would, whenever both can be made. For an animal that is with Hare, and for every other move, the day is left as by that move alone. After any move that took time, with a walk or without, one `undo` leaves the game just as it was. What is printed is only tested.
 
 Of what sets the days apart, two things are proved. Every mind, and every picture of one at any depth, weighs gossip by the day being played: nobody takes Hare's word for what another thinks but Hippo, and on day 5 she doesn't either, while a trusted animal's word about another is always taken. And an animal that goes home ends up at its usual one, except that it's the field for Parrot on day 3 until the sun sets. That she does set off, and how each day begins, are only tested.
 
@@ -66,6 +70,7 @@ Most of this is checked on random days (src/days.tests), which stray from six pl
 - **Secrecy over whole days** (src/world.tests). Each day is played with a watcher hidden and again with it away. The others believe and do just the same, until the watcher itself does something different.
 - **The thoughts that the fable tells** (src/telling.tests). A table says what each set speech and ending takes an animal to believe, and that is checked against its mind. A new speech needs a new row. The ending that a day gets is checked against the minds too.
 - **The hints** (src/advice.tests and src/hints.tests). Doing as they say from the start of each day reaches the best ending. On days 2 to 5, the hint is also followed from each point of a drawn day, and the day's difference mustn't defeat it. The tests turn a hint's words into moves by a table, so a new hint needs a new row.
+- **The shortcut's answer** (src/walking_over.tests). At some point in a drawn day, each of the five commands is tried on each animal, and what it prints is compared with the two lines, as are `tale`, `why`, `mind` and `hint` afterwards.
 - What each animal concludes and wants.
 - The reading of typed lines, that `go` finds an animal wherever it is, and the wording of the fable and of `why`.
 - That the game never crashes, and that every conversation comes to an end.
