@@ -42,26 +42,30 @@ An animal pictures another's mind by replaying the scenes at which it saw the ot
 | reading, commands, reports, insight, advice, game, main | the player's side |
 
 ## What's proved
-The numbers are those of the rules in NOTES.md. The proofs cover all five days, and calls that return. They take "believes" to mean what `Mind.believes` answers, and that it pictures other minds rightly is only tested.
+The numbers are those of the rules in NOTES.md. The proofs cover all five days, but don't rule out a crash or a hang. A *scene* is one thing that is said or seen.
 
-1. A scene changes no mind that is out of its earshot. A mind in earshot changes only by taking in that scene, and moving or hiding an animal changes no mind. Each scene is played where its event happens: a speech where the speaker stands, a sign where it was left, a held rope beside the giant that holds it, and the empty rope at the stump or beside the giant that reels it in. A whisper only reaches an animal that is with Hare. Which scenes follow each move or deed is only tested.
+Four things are only tested, for all the rules alike: that a typed line is read as it was meant, that the right scenes follow each move or deed, that an animal pictures other minds rightly from what it has seen and heard, and that the printed words tell what happened.
 
-   In weighing talk, an animal never finds for a known liar, or for another's word about its own strength, deeds or thoughts. Weighing talk that it turns down changes none of its beliefs about plain facts, except whether the speaker is a liar. Once it has seen a plain fact, worked it out or heard it first-hand, no sign or hearsay talks it out of that, and hearing the same thing before or after leaves it no less sure. Which talk of plain facts it does believe, and whom it blames for a falsehood, are only tested.
+1. A scene changes no mind that is out of its earshot. A mind in earshot changes only by taking in that scene, and nothing but a scene changes a mind. Each scene is played where its event happens: a speech where the speaker stands, a sign where it was left, a held rope beside the giant that holds it, and the empty rope at the stump or beside the giant that reels it in. A whisper only reaches an animal that is with Hare.
+
+   An animal never takes the word of a known liar, or another's word about its own strength, deeds or thoughts. Turning talk down changes none of its beliefs about plain facts, except whether the speaker is a liar. Once it has seen a plain fact, worked it out or heard it first-hand, it turns down any sign or hearsay to the contrary, and hearing the same thing before or after leaves it no less sure. Hearsay about something else can still lead it to a new conclusion. Which talk of plain facts it does believe, what it concludes, and whom it blames for a falsehood, are only tested.
 2. A scene leaves every other animal's mind just the same whether a watcher was hidden there or was somewhere else. Nor does a hidden watcher affect what another has the chance to do or say of its own accord before sunset, such as a giant's slipping away. An animal's picture of another stays as it was after any scene at which that other wasn't seen, didn't speak and wasn't said to think something. These are about one step each, and whole days are only tested.
-3. Every deed's reasons are true of the mind that its doer has as it is carried out, and they are just the reasons that src/reasons.stet gives for that deed by that animal. No animal agrees to follow Hare, walks on with him or pulls for him while it thinks him a liar, and no giant pulls while it thinks the rope tied. None digs without believing in melons, or bolts without believing in the lion. An animal believes what it says, or in a denial, doesn't believe what it denies. One that is offered a deed for which it has all the reasons doesn't stand idle. Parrot never flies off to find a giant that she can see. Which other deeds are offered, and the words that tell of them, are only tested.
-4. A side of the field is clear only if its own giant has raided it or bolted into it, and the stump is out only if both giants have heaved. No move undoes work that is done.
+3. Every deed's reasons are true of the mind that its doer has as it is carried out, and they are just the reasons that src/reasons.stet gives for that deed by that animal. No animal agrees to follow Hare, walks on with him or pulls for him while it thinks him a liar, and no giant pulls while it thinks the rope tied. None digs without believing in melons, or bolts without believing in the lion. An animal believes what it says, or in a denial, doesn't believe what it denies. Parrot never flies off to find a giant that she can see. An animal that has the chance of a deed, and all the reasons for it, never chooses to stand idle. That it gets those chances, and does what it chose, is only tested.
+4. A side of the field is clear only if its own giant has raided it or bolted into it, and the stump is out only if both giants have heaved. No move undoes work that is done. That the giants must heave together, on a tied rope, is only tested.
 5. Every move takes time, and the last always brings both giants to the waterhole, in plain sight, and gives them the chance to talk. What they say there is only tested.
 6. A line that isn't understood, a move that is refused and a question leave the whole game as it was. So does a move that would be refused once Hare had walked over for it. Which lines and moves those are is only tested.
 7. No animal works out that it is itself a liar, and no picture of one does, at any depth.
-8. A listener is never recorded as knowing better about something that it believed when it heard it, or as catching a lie in it. It's judged to know a thing already just when that is about itself, it believes it, and the speaker isn't a known liar. Weighing such talk changes none of its beliefs about plain facts, including who is a liar.
-9. Hearing a giant deny a thought adds nothing to a listener's pictures of other minds but that the giant has no such thought, and not even that if the giant is a known liar. Taking a thought out of a picture never puts the opposite in, and leaves the opposite if it was there. That the replay joins these two steps up, at any depth, is only tested.
-10. Whenever Hare walks to a place, or an animal goes to one by itself, everyone there has then seen that any giant holding the rope there took it, even from hiding. That this holds at every other moment of the day is only tested.
+8. A listener is never recorded as knowing better about something that it believed when it heard it, or as catching a lie in it. It's judged to know a thing already just when that is about itself, it believes it, and the speaker isn't a known liar. Hearing such talk changes none of its beliefs about plain facts, including who is a liar.
+9. When a giant denies a thought, all that a listener takes on its word is that it has no such thought, and not even that if the giant is a known liar. Taking a thought out of a picture never puts the opposite in, and leaves the opposite if it was there. How the listener then pictures the giant, and what it thinks the other listeners made of the denial, are only tested.
+10. Whenever Hare walks to where a giant holds the rope, every animal there has then seen that the giant took it, even from hiding. The same goes for the step that takes an animal somewhere by itself. That all its journeys use that step, and that the rule holds at every other moment, are only tested.
 
 Rule 11 is only tested. For rule 12, `day N` and `again` leave the game just as a new game of that day would be, and no other command, not even `undo`, changes which day it is.
 
-For rules 13 and 14, `tell`, `whisper`, `lead`, `hide` or `challenge` for an animal that is somewhere else leaves the day just as the walk and then the move would, whenever both can be made. For an animal that is with Hare, and for every other move, the day is left as by that move alone. After any move that took time, with a walk or without, one `undo` leaves the game just as it was. What is printed is only tested.
+For rules 13 and 14, `tell`, `whisper`, `lead`, `hide` or `challenge` for an animal that is somewhere else leaves the day just as the walk and then the move would, whenever both can be made. For an animal that is with Hare, and for every other move, the day is left as by that move alone. After any move that took time, with a walk or without, one `undo` leaves the game just as it was.
 
-Of what sets the days apart, two things are proved. Every mind, and every picture of one at any depth, weighs gossip by the day being played: nobody takes Hare's word for what another thinks but Hippo, and on day 5 she doesn't either, while a trusted animal's word about another is always taken. And an animal that goes home ends up at its usual one, except that it's the field for Parrot on day 3 until the sun sets. That she does set off, and how each day begins, are only tested.
+Of what sets the days apart, two things are proved. How each day begins is only tested.
+- Nobody but Hippo accepts Hare's word for what another thinks, and on day 5 she doesn't either. The same gossip from a trusted animal is always accepted. That goes for every picture of a mind too, at any depth. That the listener's picture of the other then takes in just the gossip that it accepted is only tested.
+- An animal that goes home ends up at its usual one, except that it's the field for Parrot on day 3 until the sun sets. That she does set off is only tested.
 
 ## What's only tested
 Most of this is checked on random days (src/days.tests), which stray from six plans that between them use melons, the lion, the furrows and Parrot's errands. They are drawn for all five days, and days 2 to 5 have a plan of their own as well. Tests make sure that they reach each of the five endings, on each day. Other days bring callers to a giant that holds the rope.
