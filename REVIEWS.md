@@ -27,3 +27,33 @@ These look deliberate, or nothing rules them out, but they could hurt a player.
 - Following the hints from the start of each day, by the shortcut, with a giant or Parrot overhearing. All 22 routes that were played out reached the best ending. Day 1's way by tracks makes Hippo bolt a second time, and clears Elephant's side if she's then calmed in a whisper, but not aloud.
 - Pronouns, negatives, odd day numbers, CRLF, bytes that aren't text, a 70 MB line, and piping the game into itself.
 - Deep gossip. A day of thoughts 100 deep takes a tenth of a second, and one question 10,000 deep took 24 seconds, which is within README.md's warning.
+
+## 2027-01-09, a second review, at ba113a2
+The code is as it was for the review above, so its bugs still stand. Inputs are written in the same way.
+
+### Bugs
+1. **An animal believes gossip, and concludes from the same words that they were found false.** It happens when Hare says what an animal thinks while that animal is in plain sight, and it can cost the best ending.
+   - Input: `tell parrot there is a lion; lead parrot; tell hippo parrot thinks there is a lion; mind hippo`
+   - Right answer: Hippo thinks that Parrot thinks there's a lion, and nothing about a lie. Hare told the truth, "Hippo believed it", and "Parrot knew that already". By SPEC.md a belief comes from what an animal sees, hears or concludes from them. Having taken the words for true, Hippo has nothing from which to conclude that Parrot knows them to be false.
+   - The program lists both: "Parrot thinks Hare is a liar (having found it false that Parrot thinks a lion is on the prowl)" and "Parrot thinks a lion is on the prowl (on Hare's word)". The fable says nothing of the first.
+   - The cost: `stage rinds; hide elephant; tell hippo elephant is weak; lead hippo; field; dismiss hippo; tell hippo elephant thinks you are weak; tell hippo elephant thinks there are melons; wait; challenge hippo; challenge elephant; field; tie; pull; tell parrot there is a lion; lead parrot; tell hippo parrot thinks there is a lion; waterhole; hide parrot; sunset`. Hippo says "Parrot knows" and chases Hare, and `why hippo` gives that same reason. With `whisper` for the last `tell`, the day has the best ending.
+   - It goes for a giant too (`tell elephant there are melons; lead elephant; tell hippo elephant thinks there are melons; mind hippo`). Hippo then pictures him as deaf to all that Hare says.
+2. **"Did you know …?" makes Hare a known liar.**
+   - Input: `tell hippo did you know there is a lion?`
+   - Right answer: Hare tells her that there's a lion, since this is the usual way to pass on news. Or else the line is refused at no cost, as `do you know there is a lion` and `didn't you know there is a lion?` are.
+   - The program: `"You think a lion is on the prowl," Hare told Hippo. Hippo knew for a fact that this was false. So Hare was a liar, thought Hippo.` She never trusts him again, unless the player undoes it.
+   - So does `tell hippo you know, there is a lion`. And `tell hippo did you know that elephant thinks you are weak?` spends its moves without stinging her.
+   - One more input for the first bug of the review above, with a single "not": `tell hippo you are weak, not me` tells her "You are stronger than a hare".
+3. **A question about a command carries it out, and can lose the day.** This one is small, since few players will type it.
+   - Input: `tell hippo lion; tell hippo elephant thinks lion; is there a restart?; undo`
+   - Right answer: nothing changes. By rule 6, neither a question nor a line that isn't understood changes anything, and `is there a day 2?` is refused.
+   - The program starts the day again, with Hippo's side back in thorns, and `undo` says "Nothing has happened yet." Likewise `is there an exit?` quits, and `is there an undo?` takes back a move.
+
+### For the owner to decide
+- **A lone "her" is Hippo, even when Hare is alone with Parrot.** NOTES.md says so, but with the shortcut it now spends moves: `waterhole; tell her there is a lion` walks to the river and tells Hippo. And day 3's hint says of Parrot "Hide her first", but `hide her` answers "Hippo isn't here, but at the river."
+
+### What was tried
+- 3,000 drawn days over all five, through the built program, with the reports checked against each other. At every fourth line and at the end, `does` gave Yes and the same grounds for what `mind` listed, wherever that can be typed. No belief was listed twice, no animal forgot that Hare was a liar, and no remark was made twice. No giant with a full `study` list for the thorns, and the chance to go, stayed put. Looking for minds that contradict themselves found bug 1.
+- Reading the different sentences of the fable, and the reasons in `why`, that those days produced.
+- About 90 lines in ordinary English: questions, asides, comparisons, curly quotes, and questions about commands.
+- Play through a terminal and through pipes a line at a time, Ctrl-D, a byte-order mark, a closed input, a folder as input, a full disk as output, and stray arguments. No fault was found.
