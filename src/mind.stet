@@ -75,8 +75,13 @@ pub fn Mind.perceive(edit self, scene: Scene) {
   }
 
   is_old_sign = scene.event is :sign_found(sign, place) and @knows_of(sign, place)
+
+  // Hare's gossip, if it's believed, is about what the thinker thought already. So it goes into the
+  // thinker's picture ahead of the scene, where it would otherwise be pictured as catching a lie.
+  if scene.event is :said(:hare, statement) { @hear(:hare, statement) }
   @impressions.push(:witnessed(scene))
   match scene.event {
+    :said(:hare, statement) => if @is_said_to_think_as_it_does(statement) { return }
     :said(speaker, statement) => if speaker != :animal(@owner()) { @hear(speaker, statement) }
     :disowned(giant, fact) => if giant.animal != @owner() { @hear_disowning(giant, fact) }
     :shown(statement) => @beliefs.discover(statement.fact, statement.is_true, :seen)
@@ -88,6 +93,12 @@ pub fn Mind.perceive(edit self, scene: Scene) {
   }
 
   @beliefs.count_rope_ends()
+}
+
+// Such talk gives it nothing new to work out, so it can't be pictured as reasoning its way out of
+// the very thought that it was said to have.
+fn Mind.is_said_to_think_as_it_does(self, statement: Statement) -> Bool {
+  statement.thinkers.last() == @owner() and @beliefs.has(statement.fact, statement.is_true)
 }
 
 // A sign is news only the first time, and never to one who saw it made.
