@@ -36,6 +36,9 @@ pub fn Game.respond(edit self, line: Str) -> List<Text> {
     (old self).takes_effect(command) or identical(self, old self)
   }
 
+  // However it's read, a line with a question mark can cost the player nothing.
+  claim if line.has('?') { identical(self, old self) }
+
   if line.is_blank() { return [] }
   command = commands.parse(line) catch puzzled { return [puzzled.advice] }
   @obey(command)

@@ -1,7 +1,12 @@
 // Asides and questions, which are refused because they might be misread.
+import ./commands
+import ./days
+import ./english { Voice }
 import ./game { Game }
 import ./playing { played, reply }
-import ./reading { topics }
+import ./reading { Puzzled, topics }
+import ./savanna { Animal, Speaker }
+import ./statements { Fact, Statement }
 
 const not_followed = "The storyteller doesn't follow. Type \"help\" for what Hare can do."
 
@@ -33,4 +38,108 @@ test "punctuation around the words is fine, and so is a question that only asks"
   expect reply(told + "does hippo think there is a lion?")
     == "Yes. Hippo thinks a lion is on the prowl (she heard it from Hare)."
   expect reply(told + "hint?") == reply(told + "hint")
+}
+
+type Pause = comma | period | exclamation | question | colon | semicolon
+
+fn Pause.mark(self) -> Text { ",.!?:;"[Int(self)..Int(self) + 1] }
+
+test "a pause is refused between any two words of a statement, and is fine around them" (
+  thinkers: List<Animal>,
+  fact: Fact,
+  is_true: Bool,
+  pause: Pause,
+) {
+  // Hare can't bring these three up.
+  if fact is :something_afoot | :food_at_home | :sunset { return }
+  var meant = Statement { fact, is_true }
+  for thinker in thinkers { meant = meant.thought_by(thinker) }
+  words = Voice { speaker: Speaker.hare, listener: Animal.hippo }.say(meant)
+  command = each("tell hippo", "Whisper to the hippopotamus", "does she think")
+  mark = pause.mark()
+  for at, byte in words.bytes {
+    if byte != ' ' { continue }
+    for gap in ["{mark} ", " {mark}", "{mark}", "\"{mark}\t"] {
+      expect commands.parse("{command} {words[..at]}{gap}{words[at + 1..]}") fails Puzzled {
+        advice: topics,
+      }
+    }
+  }
+
+  if pause is :question and not command.starts_with("does") { return }
+  for line in ["{mark}{command}{mark}{words}{mark}", "{command}{mark} \"{words}{mark}\" {mark}"] {
+    expect commands.parse(line) == commands.parse("{command} {words}")
+  }
+}
+
+// The ways to make a question of a line, or of Hare's words.
+fn questions(words: Str) -> List<Text> {
+  var asked: List<Text> = ["{words}?", "? {words}", "{words} ?!"]
+  for opener in ["is", "are", "did", "Is there a", "... \"DID"] { asked.push("{opener} {words}") }
+  asked
+}
+
+test "no question makes a move, undoes, restarts, starts a day or quits" {
+  line = each(
+    "go forest",
+    "go parrot",
+    "waterhole",
+    "tell hippo lion",
+    "whisper hippo lion",
+    "lead parrot",
+    "hide hippo",
+    "dismiss hippo",
+    "stage tracks",
+    "challenge hippo",
+    "tie",
+    "pull",
+    "wait",
+    "sunset",
+    "undo",
+    "again",
+    "restart",
+    "day 2",
+    "quit",
+    "exit",
+  )
+
+  before = played(days.elephant_holds + "lead hippo; field")
+  var game = copy before
+  for question in questions(line) {
+    expect game.respond(question).size == 1
+    expect game == before
+  }
+
+  _ = game.respond(line)
+  expect game != before
+}
+
+test "Hare asks no questions, whatever comes before his words" {
+  command = each("tell hippo", "tell the hippo,", "WHISPER to her:")
+  for question in questions(each("you weak", "lion", "you know there is a lion")) {
+    expect commands.parse("{command} {question}") fails Puzzled { advice: topics }
+  }
+}
+
+test "\"did\" and \"are\" make no question later in Hare's words" {
+  expect commands.parse("tell hippo you did take the rope") is :move(_)
+  expect commands.parse("tell hippo there are melons") is :move(_)
+}
+
+test "a command that changes nothing can be put as a question" {
+  line = each(
+    "look",
+    "mind hippo",
+    "does hippo think lion",
+    "why",
+    "why hippo",
+    "study hippo",
+    "hint",
+    "tale",
+    "days",
+    "help",
+    "topics",
+  )
+
+  for question in questions(line) { expect commands.parse(question) == commands.parse(line) }
 }
