@@ -17,6 +17,12 @@ Build it with `stet build`, and run `tmp/main`. Type `help` for the commands, `s
 
 You needn't type those two `go` lines. If `tell`, `whisper`, `lead`, `hide` or `challenge` names an animal that is somewhere else, Hare walks over first, with whoever is following him. That still takes two moves, and one `undo` takes back both. If the move couldn't be made once he got there, he stays put and no time passes.
 
+Say one plain thing at a time. The game goes by key words, so it refuses these, at no cost:
+- Hare's words, or the thought after `does`, with any of `,.!?:;` between two of their words, as in `tell hippo you are weak, not me`. Punctuation before or after them is fine, but for a question mark on Hare's.
+- A question that would make a move, undo, restart, start a day or quit. A question is a line with a question mark, or one in which the command or Hare's words begin with "is", "are" or "did". `hint?` and `does hippo think there is a lion?` still work.
+
+An unpunctuated aside may still be misread: `tell hippo there is a lion isn't there` says that the lion is gone. The answer shows what Hare said, and `undo` takes it back.
+
 There are five days to play, and each after the first spoils the usual way to win. `days` lists them, and `day 2` starts the second.
 
 1. The Tug-of-War

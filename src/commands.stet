@@ -23,6 +23,21 @@ pub type Command =
   | topics
   | quit
 
+fn Command.only_asks(self) -> Bool {
+  self is :look
+    | :mind(_)
+    | :ask(_, _)
+    | :why(_)
+    | :study(_)
+    | :hint
+    | :tale
+    | :days
+    | :help
+    | :topics
+}
+
+const not_followed = "The storyteller doesn't follow. Type \"help\" for what Hare can do."
+
 pub const help = """
   Hare's moves, each of which takes twenty minutes:
     go PLACE              to the field, forest, river or waterhole
@@ -51,15 +66,31 @@ pub const help = """
     hint, help, quit
   """
 
+// Key words leave out what makes a line a question, so no question is acted on.
 pub fn parse(line: Str) -> Command {
+  command = by_key_words(line)
+  if command is :move(:tell(_, _) | :whisper(_, _)) {
+    if reading.is_question(line) or reading.is_question(reading.after_key_words(line, 2)) {
+      fail Puzzled { advice: reading.topics }
+    }
+  } else if reading.is_question(line) and not command.only_asks() {
+    fail Puzzled { advice: not_followed }
+  }
+
+  command
+}
+
+fn by_key_words(line: Str) -> Command {
   words = reading.key_words(line)
   match words {
     ["tell", name, ..] => {
       listener = animal(name)
+      refuse_asides(reading.after_key_words(line, 2))
       :move(:tell(listener, reading.statement(words[2..], listener)))
     }
     ["whisper", name, ..] => {
       listener = animal(name)
+      refuse_asides(reading.after_key_words(line, 2))
       :move(:whisper(listener, reading.statement(words[2..], listener)))
     }
     ["go", name] if reading.animal(name) is some(sought) => :go_to(sought)
@@ -79,6 +110,7 @@ pub fn parse(line: Str) -> Command {
     ["mind", name] => :mind(animal(name))
     ["does", name, "thinks", ..] => {
       thinker = animal(name)
+      refuse_asides(reading.after_key_words(line, 3))
       :ask(thinker, reading.statement(words[1..], thinker).inner())
     }
     ["why"] => :why(none)
@@ -93,10 +125,13 @@ pub fn parse(line: Str) -> Command {
     ["help"] => :help
     ["topics"] => :topics
     ["quit" | "exit"] => :quit
-    else => fail Puzzled {
-      advice: "The storyteller doesn't follow. Type \"help\" for what Hare can do.",
-    }
+    else => fail Puzzled { advice: not_followed }
   }
+}
+
+// The words of an aside would be read as part of the statement, and its "not" would reverse that.
+fn refuse_asides(statement: Str) {
+  if reading.has_pause(statement) { fail Puzzled { advice: reading.topics } }
 }
 
 // A new day can't be undone, so this goes by the line as typed. Key words would make 5 of ".5".

@@ -82,13 +82,13 @@ fn questions(words: Str) -> List<Text> {
 test "no question makes a move, undoes, restarts, starts a day or quits" {
   line = each(
     "go forest",
-    "go parrot",
+    "go hippo",
     "waterhole",
     "tell hippo lion",
     "whisper hippo lion",
-    "lead parrot",
-    "hide hippo",
-    "dismiss hippo",
+    "lead hippo",
+    "hide parrot",
+    "dismiss parrot",
     "stage tracks",
     "challenge hippo",
     "tie",
@@ -103,7 +103,8 @@ test "no question makes a move, undoes, restarts, starts a day or quits" {
     "exit",
   )
 
-  before = played(days.elephant_holds + "lead hippo; field")
+  // From here, each of those lines would change the game.
+  before = played(days.elephant_holds + "lead parrot; field")
   var game = copy before
   for question in questions(line) {
     expect game.respond(question).size == 1

@@ -7,6 +7,7 @@ pub data Puzzled { advice: Text }
 
 const pauses = ascii_set(",.!?:;")
 const spaces = ascii_set(" \t\r\"")
+const gaps = ascii_set_where(byte => pauses.has(byte) or spaces.has(byte))
 
 const filler: List<Text> = [
   "a", "am", "an", "are", "at", "did", "has", "in", "is", "of", "on", "than", "that", "the",
@@ -61,6 +62,32 @@ pub fn key_words(line: Str) -> List<Text> {
 pub fn typed_words(line: Str) -> List<Text> {
   words = line.trim_chars(spaces).trim_chars(pauses).split_in(spaces)
   words.filter(word => not word.is_empty()).map(word => "{word}")
+}
+
+// The first word, and all that was typed after it.
+fn cut_word(typed: Str) -> (Str, Str) {
+  rest = typed[typed.bytes.skip(0, gaps)..]
+  end = rest.bytes.find_in(gaps) else rest.size
+  (rest[..end], rest[end..])
+}
+
+// All that was typed after the line's first few key words.
+pub fn after_key_words(line: Str, count: Size) -> Str {
+  var rest = line, passed = 0
+  while passed < count and not rest.is_empty() {
+    (word, after) = cut_word(rest)
+    passed += key_words(word).size
+    rest = after
+  }
+
+  rest
+}
+
+// Whether there's punctuation between two of the words.
+pub fn has_pause(typed: Str) -> Bool { typed.trim_chars(gaps).bytes.find_in(pauses) is not none }
+
+pub fn is_question(typed: Str) -> Bool {
+  typed.has('?') or cut_word(typed).0.lower_ascii() is "is" | "are" | "did"
 }
 
 // An animal that's named by itself, outside a statement.
