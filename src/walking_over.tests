@@ -105,21 +105,35 @@ test "nothing else makes him walk" {
   expect played("river; waterhole; stage tracks").world.signs == [(:tracks, :waterhole)]
 }
 
-test "Hare stays put if the move would be refused when he got there" {
+test "Hare stays put if the move would be refused when he got there, and says why" {
   errand = "lead parrot; tell hippo elephant is weak; dismiss parrot;"
   cowering = "tell hippo lion; tell hippo elephant thinks lion;"
   (earlier, line, answer) = each(
-    // The walk would be the day's last move.
-    ("wait;".repeat(35), "tell hippo lion", "Hippo isn't here, but at the river."),
+    // The walk would be the day's last move, whatever else would stand in the way.
+    ("wait;".repeat(35), "tell hippo lion", "There is no time left to go to Hippo for that."),
+    ("wait;".repeat(35), "hide parrot", "There is no time left to go to Parrot for that."),
+    (
+      "wait;".repeat(33) + "lead parrot;",
+      "hide hippo",
+      "There is no time left to go to Hippo for that.",
+    ),
     // She would have flown home.
-    ("{errand}", "tell parrot lion", "Parrot isn't here, but in the forest."),
-    // Parrot would be watching, or would have the only cover.
-    ("lead parrot;", "hide elephant", "Elephant isn't here, but in the forest."),
-    ("hide parrot;", "hide elephant", "Elephant isn't here, but in the forest."),
-    // Hippo is busy with the rope, or is nowhere near its end.
-    ("{hippo_holds} field;", "lead hippo", "Hippo isn't here, but at the river."),
-    ("{hippo_holds} field;", "challenge hippo", "Hippo isn't here, but at the river."),
-    ("{cowering}", "challenge hippo", "Hippo isn't here, but in the field."),
+    ("{errand}", "tell parrot lion", "Parrot would be gone by the time Hare got there."),
+    ("day 3; stage furrows;", "lead parrot", "Parrot would be gone by the time Hare got there."),
+    // Another would be watching, or would have the only cover.
+    ("lead parrot;", "hide hippo", "Hippo can't slip out of sight while Parrot is watching."),
+    ("lead parrot;", "hide elephant", "Elephant can't slip out of sight while Parrot is watching."),
+    ("hide parrot;", "hide elephant", "There is only cover for one, and Parrot has it."),
+    ("hide hippo;", "hide elephant", "There is only cover for one, and Hippo has it."),
+    // Hippo is busy with the rope, or is cowering nowhere near its end.
+    ("{hippo_holds} field;", "lead hippo", "Hippo isn't going anywhere just now."),
+    ("{hippo_holds} field;", "challenge hippo", "Hippo is doing that already."),
+    ("{cowering}", "lead hippo", "Hippo isn't going anywhere just now."),
+    (
+      "{cowering}",
+      "challenge hippo",
+      "The rope runs from the forest to the river, so Hippo has to be challenged at the river.",
+    ),
     // It makes no difference where the animal is.
     ("{good_day}", "challenge hippo", "The stump is out, and the rope has done its work."),
     ("sunset;", "tell hippo lion", "The day is over."),
