@@ -1,6 +1,6 @@
 // Hare walks over by himself to the animal that a move is for.
 import ./calendar { Day }
-import ./chronicle { Turn }
+import ./chronicle { Turn, turns_in_a_day }
 import ./commands
 import ./days { day_of_calls, hippo_holds, random_day }
 import ./game { Game }
@@ -170,7 +170,22 @@ fn compare_with_two_lines(game: Game, animal: Animal, line: Str) -> Outcome {
 
   // If the animal has left, the second line would be a walk of its own. Hare gives no chase.
   if has_left or long.world.turn == arrival {
-    expect short == game and answer.size == 1
+    expect short == game
+
+    // The reason is what the walk would have shown, unless it makes no difference where Hare is.
+    reason: List<Text> = if game.world.is_over() {
+      ["The day is over."]
+    } else if line.starts_with("challenge") and game.world.work.is_stump_out {
+      ["The stump is out, and the rope has done its work."]
+    } else if arrival == turns_in_a_day {
+      ["There is no time left to go to {animal.title} for that."]
+    } else if has_left {
+      ["{animal.title} would be gone by the time Hare got there."]
+    } else {
+      rest
+    }
+
+    expect answer == reason and answer.size == 1
     return :stayed_put
   }
 
@@ -203,7 +218,7 @@ fn compare_all(seed: u32, day: Day, undone: Turn) -> List<Outcome> {
   outcomes
 }
 
-test "at any point in a day, one line does what two would have, or else nothing" (
+test "at any point in a day, one line does what two would have, or else only says why not" (
   seed: u32,
   undone: Turn,
 ) {
