@@ -1,7 +1,7 @@
 # Notes
 
 ## Open questions
-- Should Hare walk over when the move would then be refused? The two typed lines would spend a move on the walk, but rule 6 says that a move that can't be made costs no time and changes nothing. Rule 6 is kept: he stays put, and the answer is still "Hippo isn't here, but at the river."
+None.
 
 ## Rules that must always hold
 These hold on all five days. Those about minds are about Elephant, Hippo and Parrot. Hare has no mind of his own, since it's the player's.
@@ -10,7 +10,7 @@ These hold on all five days. Those about minds are about Elephant, Hippo and Par
 3. Every action can be explained by the beliefs that its doer held at the time.
 4. The work is only ever done by the giants, and work that is done stays done.
 5. However the day goes, it ends with the giants meeting to compare notes.
-6. A line that the game doesn't understand, a move that can't be made and a question all cost no time and change nothing.
+6. A line that the game doesn't understand, a move that can't be made and a question all cost no time and change nothing. A refused line gives a true reason.
 7. Nobody concludes that it is itself a liar, or pictures another concluding so, at any depth.
 8. An animal is never said to know better about something that it believes.
 9. Denying a thought never makes anyone take the speaker to think the opposite.
@@ -24,7 +24,7 @@ These hold on all five days. Those about minds are about Elephant, Hippo and Par
 ## Other rules that a player would notice
 - Every place is one move from every other. In a turn Hare moves, then Elephant, Hippo and Parrot may each act once, and then those who are together talk.
 - When `tell`, `whisper`, `lead`, `hide` or `challenge` names an animal that is somewhere else, Hare first walks there, as `go` would take him. That is two moves with a turn for the animals after each, one answer with one clock, and one `undo`. No other command makes him walk.
-- He only sets out if the move can be made once he's there. So he stays put if the animal would have left by then, if it couldn't be led, hidden or challenged there, or if the walk would be the day's last move. An animal that hears him out and says no has still cost him both moves.
+- He only sets out if the move can be made once he's there. So he stays put if the animal would have left by then, if it couldn't be led, hidden or challenged there, or if the walk would be the day's last move. The answer is then that there is no time left, or else that the animal would be gone, or else the refusal that he'd meet on arriving. An animal that hears him out and says no has still cost him both moves.
 - The narrator and the player know everything, even what happens where Hare isn't.
 - Only one animal can hide at a time, and not while another is looking. Talking to a hidden animal doesn't give it away. Nobody notices a whisper, or an invitation to follow.
 - About a plain fact, what an animal saw, worked out or heard first-hand beats signs and hearsay, in whichever order they come. Between signs and hearsay, the latest wins. Gossip about what another thinks, once believed, replaces even what the listener saw or heard first-hand, since minds change.

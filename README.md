@@ -15,7 +15,7 @@ Build it with `stet build`, and run `tmp/main`. Type `help` for the commands, `s
 
 > No. That has not entered Hippo's head.
 
-You needn't type those two `go` lines. If `tell`, `whisper`, `lead`, `hide` or `challenge` names an animal that is somewhere else, Hare walks over first, with whoever is following him. That still takes two moves, and one `undo` takes back both. If the move couldn't be made once he got there, he stays put and no time passes.
+You needn't type those two `go` lines. If `tell`, `whisper`, `lead`, `hide` or `challenge` names an animal that is somewhere else, Hare walks over first, with whoever is following him. That still takes two moves, and one `undo` takes back both. If the move couldn't be made once he got there, he stays put, no time passes, and the answer says what would have stopped him.
 
 Say one plain thing at a time. The game goes by key words, so it refuses these, at no cost:
 - Hare's words, or the thought after `does`, with any of `,.!?:;` between two of their words, as in `tell hippo you are weak, not me`. Punctuation before or after them is fine, but for a question mark on Hare's.

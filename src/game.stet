@@ -54,7 +54,9 @@ spec fn Game.takes_effect(self, command: Command) -> Bool {
 
 // Whether nothing stands in the move's way, either here or once Hare has walked to its animal.
 spec fn Game.can_make(self, move: Move) -> Bool {
-  @world.obstacle(move) is none or walked_over(@world, move) is not none
+  @world.obstacle(move) is none
+    or (@world.obstacle(move) is some(:not_here(animal))
+      and walked_over(@world, animal).obstacle(move) is none)
 }
 
 fn Game.obey(edit self, command: Command) -> List<Text> {
@@ -106,23 +108,30 @@ fn Game.play(edit self, move: Move) -> List<Text> {
   claim if (old self).can_make(move) { @world.turn > (old @world).turn }
 
   before = copy @world
-  if walked_over(@world, move) is some(arrived) { @world = arrived }
+  if @world.obstacle(move) is some(:not_here(animal)) {
+    // A move that can't be made costs no time, so Hare only sets out if it can be made there.
+    arrived = walked_over(@world, animal)
+    if arrived.obstacle(move) is some(obstacle) {
+      return [reports.refusal_on_arrival(arrived, animal, obstacle)]
+    }
+
+    @world = arrived
+  }
+
   @world.play(move) catch obstacle { return [reports.refusal(@world, obstacle)] }
   @earlier.push(before)
   told = narrator.narrate(@world.chronicle[before.chronicle.size..])
   told + reports.pointer(@world) + [reports.status(@world)]
 }
 
-// The world once Hare has walked to the animal that a move is for. It's none if he needn't walk, or
-// if the move would be refused when he got there, since a move that can't be made costs no time.
-fn walked_over(world: World, move: Move) -> World? {
-  some(:not_here(animal)) = world.obstacle(move) else return none
+// The world once Hare has walked to an animal that isn't with him.
+fn walked_over(world: World, animal: Animal) -> World {
   var arrived = copy world
   arrived.play(:go(world.cast.position(animal).place)) catch _ {
     panic("Hare can always walk to an animal that isn't with him")
   }
 
-  if arrived.obstacle(move) is none { arrived } else { none }
+  arrived
 }
 
 // The animal that Hare has to be with, for the five moves that he'll walk over for.

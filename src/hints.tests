@@ -89,7 +89,7 @@ fn read_hint(edit game: Game, listener: Listener) -> Text? {
 fn carry_out(edit game: Game, moves: Str) {
   for line in moves.split(';') {
     answer = type_in(edit game, line)
-    if answer.contains("isn't here") or answer.ends_with("is watching.") {
+    if answer.contains("would be gone") or answer.ends_with("is watching.") {
       _ = type_in(edit game, "wait; {line}")
     }
   }

@@ -77,7 +77,8 @@ pub fn refusal(world: World, obstacle: Obstacle) -> Text {
   match obstacle {
     :day_is_over => "The day is over."
     :already_there => "Hare is {world.hare_at.at} already."
-    :not_here(animal) => "{animal.title} isn't here, but {world.cast.position(animal).place.at}."
+    // Hare walks over to an animal that's somewhere else, so he only meets this on arriving.
+    :not_here(animal) => "{animal.title} would be gone by the time Hare got there."
     :already_doing(animal) => "{animal.title} is doing that already."
     :not_following(animal) => "{animal.title} isn't following Hare."
     :watched(animal, by) => "{animal.title} can't slip out of sight while {by.title} is watching."
@@ -93,6 +94,16 @@ pub fn refusal(world: World, obstacle: Obstacle) -> Text {
     :nobody_on_rope => "Nobody is holding the rope, and Hare is certainly not going to pull it."
     :stump_is_out => "The stump is out, and the rope has done its work."
   }
+}
+
+// Why Hare doesn't set out. `arrived` is the world as he would find it, having walked to the
+// animal.
+pub fn refusal_on_arrival(arrived: World, animal: Animal, obstacle: Obstacle) -> Text {
+  if obstacle is :day_is_over {
+    return "There is no time left to go to {animal.title} for that."
+  }
+
+  refusal(arrived, obstacle)
 }
 
 // Explains all of one animal's deeds, or else those of the latest turn that had any.
