@@ -1,4 +1,5 @@
 // What the animals make of talk about themselves, and what they are pictured as making of it.
+import ./days
 import ./playing { good_day, reply }
 
 const slight_comes_out = "river; tell hippo elephant thinks you are weak; sunset;"
@@ -107,7 +108,26 @@ test "a giant that has pulled in vain knows that it's weak, and that it took the
   expect reply(day + "tell hippo you are weak").contains("Hippo knew that already.")
   expect reply(day + "tell hippo you took the rope").contains("Hippo knew that already.")
   expect reply(day + "tell hippo you are strong").contains("Hippo knew better.")
-  expect reply(day + "tell hippo you did not take the rope").contains("Hippo knew better.")
+  expect reply(day + "tell hippo you did not take the rope").contains("So Hare was a liar")
+}
+
+test "a giant that saw itself take the rope catches Hare denying it" {
+  day = "tell hippo elephant thinks you are weak; challenge hippo;"
+  lie = "tell hippo you did not take the rope"
+  expect reply(day + lie) == """
+    "You did not take the rope," Hare told Hippo. Hippo knew for a fact that this was false. So Hare was a liar, thought Hippo.
+    [7:20, at the river. 32 moves until sunset.]
+    """
+
+  expect reply(day + lie + "; tell hippo lion").contains("Hippo would not listen to a liar.")
+  expect reply(days.elephant_holds + "whisper elephant you did not take the rope")
+    .contains("So Hare was a liar, thought Elephant.")
+}
+
+test "other talk of a giant's strength or deeds is no lie" {
+  day = "tell hippo elephant thinks you are weak; challenge hippo;"
+  expect reply(day + "tell hippo you {each("ate the melons", "are weak")}").contains("knew better.")
+  expect reply("tell hippo you took the rope").contains("Hippo knew better.")
 }
 
 test "it's the same when Parrot or a giant speaks" {
