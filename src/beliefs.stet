@@ -165,6 +165,15 @@ pub fn Beliefs.weigh(self, speaker: Speaker, statement: Statement) -> Verdict {
       or not @is_sure_about(statement.fact)
   }
 
+  // Hare's talk of a plain fact is caught as a lie just when it goes against what the animal saw,
+  // whomever it's about. Who lies can't be seen.
+  claim if speaker is :hare
+      and statement.thinkers.is_empty()
+      and statement.fact is not :liar(_)
+      and not @has(:liar(:hare)) {
+    (result is :caught_lying) == @has_seen(statement.fact, not statement.is_true)
+  }
+
   // Only Hippo takes Hare's word for what another thinks, and not on day 5. An animal's is good.
   claim if statement.thinkers is [thinker, ..] and thinker != @owner and not @has(:liar(speaker)) {
     (result is :believed)
