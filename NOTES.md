@@ -28,7 +28,7 @@ These hold on all five days. Those about minds are about Elephant, Hippo and Par
 - The narrator and the player know everything, even what happens where Hare isn't.
 - Only one animal can hide at a time, and not while another is looking. Talking to a hidden animal doesn't give it away. Nobody notices a whisper, or an invitation to follow.
 - About a plain fact, what an animal saw, worked out or heard first-hand beats signs and hearsay, in whichever order they come. Between signs and hearsay, the latest wins. Gossip about what another thinks, once believed, replaces even what the listener saw or heard first-hand, since minds change.
-- Hare is caught as a liar if he is seen faking a sign, contradicts what his listener saw, or says that his listener believes a plain fact when it doesn't. An insult isn't counted as a lie, and nor is an invented "you think Elephant thinks ...".
+- Hare is caught as a liar if he is seen faking a sign, contradicts what his listener saw (a giant sees itself take the rope), or says that his listener believes a plain fact when it doesn't. Other talk of the listener's own strength or deeds isn't counted as a lie, and nor is an invented "you think Elephant thinks ...".
 - A listener that believes Hare about what an animal in sight thinks takes that animal to have thought it already, and so not to have caught him lying. Every picture of a mind does likewise. The animal itself may still catch him, and a listener that doesn't believe him may picture it doing so. If the thought leaves the animal with the means to count the rope's ends, it's pictured as doing that at a later scene, and not on hearing those words.
 - When an animal sees or hears first-hand that a belief of its own is false, it takes everyone whose word it took for that to be a liar, even if a sign had said the same.
 - When a giant denies thinking its rival weak, or that there's a lion, a listener that believes it takes it to have no such thought, as if that had never entered its head. One that already took it to think the opposite still does. Whoever spread the gossip is shown up.

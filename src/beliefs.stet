@@ -193,9 +193,14 @@ pub fn Beliefs.weigh_disowning(self, speaker: Giant) -> Verdict {
   if @has(:liar(:animal(speaker.animal))) { :distrusted } else { :believed }
 }
 
-// An insult isn't counted as a lie, but it's one for Hare to put a thought in the listener's head.
+// An insult isn't counted as a lie. It's one to deny what the listener saw itself do, and for Hare
+// to put a thought in the listener's head.
 fn Beliefs.weigh_talk_of_self(self, speaker: Speaker, statement: Statement) -> Verdict {
   claim result is not :believed
+
+  if statement.thinkers.is_empty() and @about(statement.fact) is some(held) {
+    if held.source is :seen and held.is_true != statement.is_true { return :caught_lying }
+  }
 
   is_invented = statement.thinkers.size == 1 and not @has(statement.fact, statement.is_true)
   if speaker is :hare and is_invented { :caught_lying } else { :knows_better }
