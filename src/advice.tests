@@ -46,3 +46,8 @@ test "no hint sends an eavesdropper to Hippo while she holds the rope" {
 
 expect reply(good_day + "hint").starts_with("The work is done")
 expect reply("forest; stage tracks; hint").contains("while he thinks Hare is a liar")
+
+test "no hint on day 1 is to talk to a giant that thinks Hare a liar" {
+  expect reply("tell hippo lion; tell hippo elephant thinks lion; field; stage tracks; hint")
+    == "Hippo won't listen while she thinks Hare is a liar. You may have to \"undo\" a few moves."
+}
