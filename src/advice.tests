@@ -1,4 +1,5 @@
-import ./playing { good_day, played, reply, type_in }
+import ./days { random_day }
+import ./playing { believes, good_day, played, reply, type_in }
 
 test "a study ticks off what the animal believes now" {
   expect reply("river; tell hippo lion; study hippo").contains("""
@@ -50,4 +51,29 @@ expect reply("forest; stage tracks; hint").contains("while he thinks Hare is a l
 test "no hint on day 1 is to talk to a giant that thinks Hare a liar" {
   expect reply("tell hippo lion; tell hippo elephant thinks lion; field; stage tracks; hint")
     == "Hippo won't listen while she thinks Hare is a liar. You may have to \"undo\" a few moves."
+}
+
+test "on any day, the hint is that a giant won't listen just when that is what holds Hare up" (
+  seed: u32,
+) {
+  set_time_limit(120s)
+  var game = random_day(seed, each(Day.all))
+  while game.world.turn > 0 {
+    _ = game.respond("undo")
+    if game.world.work.is_all_done() { continue }
+    advised = type_in(edit game, "hint")
+    for giant in Giant.all {
+      animal = giant.animal
+      is_needed = not game.world.work.is_cleared_by(giant)
+        or game.world.cast.position(animal).stance is :cowering
+      is_deaf = is_needed and believes(game, animal, "hare is a liar")
+
+      // Whatever is wrong with Elephant is mentioned first.
+      is_put_off = giant is :hippo
+        and ["Elephant won't", "Elephant will stay", "Parrot will tell Elephant"].any(
+          words => advised.starts_with(words)
+        )
+      expect advised.starts_with("{animal.title} won't listen") == (is_deaf and not is_put_off)
+    }
+  }
 }
