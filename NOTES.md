@@ -56,5 +56,6 @@ These hold on all five days. Those about minds are about Elephant, Hippo and Par
   - Day 4: the animals have found tracks and then rinds at the waterhole, in sight of each other. That is in every mind and every picture of one, and nobody has acted on it or spoken of it. The signs are still there, and have had their one effect.
   - Day 5: Hippo turns down Hare's gossip about what another thinks, as Elephant does, and so does every picture of her.
 - `study` and `hint` are true of the day being played. A hint goes by how far the player has got, and never advises a step that the day's difference defeats. On day 4 it explains the thought about a thought about a thought.
-- On days 2 to 5, a hint suggests `undo` when a giant that Hare still needs to talk to thinks him a liar, or when Parrot is about to tell a giant something that would stop it pulling. Once a giant holds the rope, the hints see to the stump before the thorns.
+- On every day, a hint suggests `undo` when a giant that Hare still needs to talk to thinks him a liar. What is wrong with Elephant is mentioned before what is wrong with Hippo.
+- On days 2 to 5, a hint also suggests `undo` when Parrot is about to tell a giant something that would stop it pulling. On those days, once a giant holds the rope, the hints see to the stump before the thorns.
 - Nothing is random, and nothing is saved between runs.

@@ -80,6 +80,7 @@ pub fn hint(world: World) -> Text {
 
   if world.work.is_all_done() { return evening_hint(world) }
   for giant in Giant.all {
+    if distrust_hint(world, giant) is some(advice) { return advice }
     if later_setback(world, giant) is some(advice) { return advice }
     if setback(world, giant) is some(advice) { return advice }
   }
@@ -219,15 +220,19 @@ fn are_both_ends_held(world: World) -> Bool {
   Giant.all.all(giant => world.is_holding_rope(giant.animal))
 }
 
+// None unless Hare still needs to talk to the giant, and it thinks him a liar.
+fn distrust_hint(world: World, giant: Giant) -> Text? {
+  animal = giant.animal
+  must_listen =
+    not world.work.is_cleared_by(giant) or world.cast.position(animal).stance is :cowering
+  if not (must_listen and world.cast.mind(animal).believes(motives.hare_lies)) { return none }
+  "{animal.title} won't listen while {animal.he} thinks Hare is a liar. {undo_hint}"
+}
+
 fn later_setback(world: World, giant: Giant) -> Text? {
   if world.day is :tug_of_war { return none }
   animal = giant.animal
   mind = world.cast.mind(animal)
-  must_listen =
-    not world.work.is_cleared_by(giant) or world.cast.position(animal).stance is :cowering
-  if must_listen and mind.believes(motives.hare_lies) {
-    return "{animal.title} won't listen while {animal.he} thinks Hare is a liar. {undo_hint}"
-  }
 
   // Parrot can be kept from the giants for as long as it takes to pull, but not to challenge them.
   is_kept_away = are_both_ends_held(world) and world.is_following(:parrot)
