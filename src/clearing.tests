@@ -49,3 +49,13 @@ test "a giant isn't talked out of what it has worked out, even if it had been to
   day = elephant_sees_hippo_see_rinds + warning + "dismiss hippo; wait; forest;"
   expect reply(day + "tell elephant hippo did not eat the melons").contains("Elephant knew better.")
 }
+
+test "a giant that bolts to a side that's already clear goes through stubble" {
+  again = hippo_bolts + "tell hippo the lion is gone; tell hippo there is a lion"
+  expect reply(again).contains("She went through the stubble of Hare's field like a boulder,")
+  expect reply(again + "; tale").contains("She went through the thorns of Hare's field")
+
+  dug = elephant_sees_hippo_see_rinds + "dismiss hippo; wait; wait;"
+  expect reply(dug + "stage tracks; hide elephant; tell hippo lion; field")
+    .contains("He hit the stubble of Hare's field with his ears out,")
+}
