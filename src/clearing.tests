@@ -1,4 +1,5 @@
 import ./playing { believes, played, reply }
+import ./savanna { Giant }
 import ./world { Work }
 
 const elephant_sees_hippo_see_rinds =
@@ -58,4 +59,32 @@ test "a giant that bolts to a side that's already clear goes through stubble" {
   dug = elephant_sees_hippo_see_rinds + "dismiss hippo; wait; wait;"
   expect reply(dug + "stage tracks; hide elephant; tell hippo lion; field")
     .contains("He hit the stubble of Hare's field with his ears out,")
+}
+
+// Each way to move each giant. The drawn days seldom send one to a side that's already clear.
+const tricks: List<Text> = [
+  "{hippo_bolts} tell hippo no lion;",
+  "field; stage tracks; hide elephant; tell hippo lion; field; tell elephant no lion;",
+  "field; {elephant_sees_hippo_see_rinds} dismiss hippo; wait; wait;",
+  "field; stage rinds; lead hippo; field; dismiss hippo; tell hippo elephant thinks melons; wait;",
+]
+
+test "a giant bolts through thorns until the fable has cleared its side, and stubble after" {
+  giant = each(Giant.all)
+  name = giant.animal.title
+  var late_bolts = 0
+  for first in tricks {
+    for second in tricks {
+      var is_clear = false
+      for paragraph in reply(first + second + "tale").lines() {
+        if paragraph.contains("{name}'s side of the field was cleared") { is_clear = true }
+        if not paragraph.starts_with("\"A lion,\" thought {name}") { continue }
+        expect paragraph.contains("the stubble of Hare's field") == is_clear
+        expect paragraph.contains("thorns") != is_clear
+        if is_clear { late_bolts += 1 }
+      }
+    }
+  }
+
+  expect late_bolts > 0
 }
