@@ -1,7 +1,7 @@
 # Notes
 
 ## Open questions
-None.
+- Should the other words for a side that's already clear change too? A second bolt goes through "stubble", but Elephant still flings "whole thorn bushes" when he digs there, and `why` and `hint` still have a frightened giant in "the thorns". They are left as they were, since the owner has only reworded the bolt.
 
 ## Rules that must always hold
 These hold on all five days. Those about minds are about Elephant, Hippo and Parrot. Hare has no mind of his own, since it's the player's.
@@ -39,7 +39,7 @@ These hold on all five days. Those about minds are about Elephant, Hippo and Par
 - A sign stays where it was left, and works on each animal once. It means nothing to one who saw it made.
 - An animal that arrives where a giant holds the rope sees that the giant took it, after any signs and before any talk, and those in plain sight see each other see it. The fable names only those to whom it's news. Coming out of hiding isn't arriving, so the giant doesn't learn that such a watcher has seen the rope. Once the rope is let go, there's nothing to see.
 - Each giant clears only its own side of the field, and won't head for the thorns under the other's eye. One that digs and finds no melons blames the other, and not whoever told it of them.
-- A frightened giant stays in the thorns until it stops believing in the lion, or until sunset.
+- A frightened giant stays in the thorns until it stops believing in the lion, or until sunset. If its side was clear already, the fable has it bolt through "the stubble of Hare's field".
 - The stump needs both giants and a tied rope. A giant that has pulled in vain thinks itself weak, and won't pull again while it does.
 - Parrot tells her news to a giant that she can see. Otherwise she flies to its home, and waits there if it's out. She only speaks at the start of a conversation, so she doesn't tell the giants what she works out from their talk at sunset.
 - The giants compare notes whenever they are openly together, and not just at sunset. Nobody makes the same remark to the same listener twice.

@@ -41,10 +41,13 @@ pub fn story(day: Day) -> List<Text> {
 // Each action begins a paragraph, and what the witnesses made of it follows in the same one.
 pub fn narrate(beats: [Beat]) -> List<Text> {
   var paragraphs = List<List<Text>>()
-  for beat in beats {
+  for at, beat in beats {
     match beat {
       :moved(move, found) => paragraphs.push([hare_moves(move, found)])
-      :did(deed, _) => paragraphs.push([animal_acts(deed, beats)])
+      :did(deed, _) => {
+        clears_side = beats.get(at + 1) is some(:cleared(_))
+        paragraphs.push([animal_acts(deed, beats, clears_side)])
+      }
       :declined(animal, unmet) => paragraphs.push([declines(animal, unmet)])
       :cleared(giant) => {
         paragraphs.push(["* And so {giant.animal.title}'s side of the field was cleared. *"])
@@ -177,7 +180,7 @@ fn still_fooled(beats: [Beat]) -> List<Animal> {
   })
 }
 
-fn animal_acts(deed: Deed, beats: [Beat]) -> Text {
+fn animal_acts(deed: Deed, beats: [Beat], clears_side: Bool) -> Text {
   doer = deed.doer()
   match deed.urge.action {
     :follow_hare(stance) => follows(doer, stance is :hidden)
@@ -187,7 +190,7 @@ fn animal_acts(deed: Deed, beats: [Beat]) -> Text {
     }
     :go_home(home) => "{doer.title} remembered {doer.his} stomach, and went home to {home.title}."
     :raid(giant) => raids(giant)
-    :bolt(giant) => bolts(giant)
+    :bolt(giant) => bolts(giant, clears_side)
     :take_rope(:elephant) => {
       "On any other day Elephant would have laughed. But Hippo, he thought, would say that "
         + "he had been afraid. He wound the rope twice round his trunk."
@@ -250,18 +253,20 @@ fn raids(giant: Giant) -> Text {
   }
 }
 
-fn bolts(giant: Giant) -> Text {
+// A bolt only fails to clear the giant's side if that's clear already.
+fn bolts(giant: Giant, clears_side: Bool) -> Text {
+  growth = if clears_side { "thorns" } else { "stubble" }
   match giant {
     :elephant => {
       "\"A lion,\" thought Elephant, \"and even Hippo thinks so, and she need never know "
         + "why I left.\" He left at a run, for the one place where no lion will follow. He hit "
-        + "the thorns of Hare's field with his ears out, trampled round and round, and stood "
+        + "the {growth} of Hare's field with his ears out, trampled round and round, and stood "
         + "there trembling."
     }
     :hippo => {
       "\"A lion,\" thought Hippo, \"and if even Elephant thinks so, it is a big one. And "
         + "he need never know why I left.\" She bolted for the one place where no lion will "
-        + "follow. She went through the thorns of Hare's field like a boulder, rolled twice, "
+        + "follow. She went through the {growth} of Hare's field like a boulder, rolled twice, "
         + "and lay there quaking."
     }
   }
