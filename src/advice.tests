@@ -77,3 +77,7 @@ test "on any day, the hint is that a giant won't listen just when that is what h
     }
   }
 }
+
+expect reply("study parrot").starts_with(
+  "Parrot believes anything but Hare's word for what another thinks, and her gossip is first-hand."
+)
