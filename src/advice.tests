@@ -81,3 +81,13 @@ test "on any day, the hint is that a giant won't listen just when that is what h
 expect reply("study parrot").starts_with(
   "Parrot believes anything but Hare's word for what another thinks, and her gossip is first-hand."
 )
+
+test "a study warns that an animal won't take Hare's word for a thought just when it won't" {
+  (day, listener, thinker) = (each(Day.all), each(Animal.all), each(Animal.all))
+  if thinker == listener { return }
+  start = "day {day.number()};"
+  studied = reply(start + "study {listener.name}")
+  answer = reply(start + "whisper {listener.name} {thinker.name} thinks there are melons")
+  expect studied.contains("Hare's word") == answer.contains("would not take a hare's word")
+  expect studied.contains("Hare's word") != answer.contains("{listener.title} believed it.")
+}
