@@ -28,10 +28,11 @@ fn temperament(animal: Animal, day: Day) -> Text {
         + "knows that."
     }
     :parrot => {
-      "Parrot believes anything, but her gossip is first-hand. If she is there when a "
-        + "giant learns something that touches its rival, she flies off to tell the rival as "
-        + "soon as she is free, and the giants believe her. She also tells them about ropes "
-        + "and liars. At sunset she is in her tree at the waterhole, unless she is with Hare."
+      "Parrot believes anything but Hare's word for what another thinks, and her gossip is "
+        + "first-hand. If she is there when a giant learns something that touches its rival, "
+        + "she flies off to tell the rival as soon as she is free, and the giants believe her. "
+        + "She also tells them about ropes and liars. At sunset she is in her tree at the "
+        + "waterhole, unless she is with Hare."
     }
   }
 }
