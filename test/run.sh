@@ -82,3 +82,9 @@ expect_text "No. That has not entered Hippo's head."
 printf 'tell hippo %s lion\ndoes hippo think %s lion\nundo\nundo\n' "$chain" "$chain" | "$PROGRAM" > out
 expect_text 'Hippo believed it.  [6:40, at the river. 34 moves until sunset.]  Yes.'
 expect_text '[6:00, in the field. 36 moves until sunset.]  Nothing has happened yet.'
+
+# Such a thought is believed with its thinker in sight, and refused with an aside or as a question.
+printf 'lead elephant\ntell hippo %s lion\ndoes hippo think %s lion\n' "$chain" "$chain" | "$PROGRAM" > out
+expect_text 'Yes. Hippo thinks Elephant thinks Hippo thinks'
+printf 'tell hippo %s lion, not gone\ntell hippo %s lion?\nundo\n' "$chain" "$chain" | "$PROGRAM" > out
+expect_text 'as deep as you like.  Nothing has happened yet.'
