@@ -46,7 +46,7 @@ These hold on all five days. Those about minds are about Elephant, Hippo and Par
 - A giant that has found Hare out comes after him only if it thinks that Parrot knows. Otherwise it hushes the matter up. One giant that does is enough for the two best endings, which say whether the other giant is in on the secret.
 - A giant only sniffs when a known liar says something about the rope or the melons that it believes anyway.
 - `mind` goes as far as what an animal thinks a second thinks a third thinks. Beyond that it lists only gossip that the animal was told, and `does` answers the rest.
-- Hare's words are all that follows the listener's name, and the thought after `does` is all that follows "think". A pause in either, or a `tell` or `whisper` that is a question, is answered with the topics. Any other question that's refused gets "The storyteller doesn't follow", unless the line has some other fault as well.
+- Hare's words are all that follows the listener's name, and the thought after `does` is all that follows "think". Punctuation inside either, or a `tell` or `whisper` that is a question, is answered with the topics. Any other question that's refused gets "The storyteller doesn't follow", unless the line has some other fault as well.
 - In a typed line, "he" is Elephant. "She" is Hippo, unless Parrot came up first and could be meant. In `go`, an animal's name stands for the place where it is as the line is typed.
 - The game opens on day 1. `day N` starts a day afresh at any time, `again` restarts the present one, and `undo` stops at its start. `day` takes one number in digits, with no other word, not even one that other commands skip.
 - A day's story is told as it starts, and in `tale` after the prologue. The best ending of days 1 to 4 is followed by a pointer to the next day, which `tale` leaves out.

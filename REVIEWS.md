@@ -1,4 +1,5 @@
 # Reviews
+The five bugs below have been fixed since, and a refused shortcut now gives its real reason. The other points for the owner still stand.
 
 ## 2027-01-09, at c635604
 Semicolons part the typed lines, and each input starts from a new game.
