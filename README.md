@@ -65,9 +65,9 @@ Four things are only tested, for all the rules alike: that a typed line is read 
 9. When a giant denies a thought, all that a listener takes on its word is that it has no such thought, and not even that if the giant is a known liar. Taking a thought out of a picture never puts the opposite in, and leaves the opposite if it was there. How the listener then pictures the giant, and what it thinks the other listeners made of the denial, are only tested.
 10. Whenever Hare walks to where a giant holds the rope, every animal there has then seen that the giant took it, even from hiding. The same goes for the step that takes an animal somewhere by itself. That all its journeys use that step, and that the rule holds at every other moment, are only tested.
 
-Rules 11 and 15 are only tested. For rule 12, `day N` and `again` leave the game just as a new game of that day would be, and no other command, not even `undo`, changes which day it is.
+Rules 11 and 14 are only tested. For rule 12, `day N` and `again` leave the game just as a new game of that day would be, and no other command, not even `undo`, changes which day it is.
 
-For rules 13 and 14, `tell`, `whisper`, `lead`, `hide` or `challenge` for an animal that is somewhere else leaves the day just as the walk and then the move would, whenever both can be made. For an animal that is with Hare, and for every other move, the day is left as by that move alone. After any move that took time, with a walk or without, one `undo` leaves the game just as it was.
+For rule 13, `tell`, `whisper`, `lead`, `hide` or `challenge` for an animal that is somewhere else leaves the day just as the walk and then the move would, whenever both can be made. For an animal that is with Hare, and for every other move, the day is left as by that move alone. After any move that took time, with a walk or without, one `undo` leaves the game just as it was.
 
 Of what sets the days apart, two things are proved. How each day begins is only tested.
 - Nobody but Hippo accepts Hare's word for what another thinks, and on day 5 she doesn't either. The same gossip from a trusted animal is always accepted. That goes for every picture of a mind too, at any depth. That the listener's picture of the other then takes in just the gossip that it accepted is only tested.
