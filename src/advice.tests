@@ -1,5 +1,6 @@
 import ./days { random_day }
-import ./playing { believes, good_day, played, reply, type_in }
+import ./plans { good_day, hippo_bolts }
+import ./playing { believes, played, reply, type_in }
 
 test "a study ticks off what the animal believes now" {
   expect reply("river; tell hippo lion; study hippo").contains("""
@@ -12,7 +13,7 @@ test "a study ticks off what the animal believes now" {
 
 test "a player who does just as the hints say reaches the best ending" {
   steps = [
-    ("Hippo is the easier", "river; tell hippo lion; tell hippo elephant thinks there is a lion"),
+    ("Hippo is the easier", "river; {hippo_bolts}"),
     ("Hippo will stay in the thorns", "field; tell hippo the lion is gone"),
     ("Elephant must see", "stage rinds; forest; hide elephant; river; lead hippo; field"),
     ("Elephant must see", "dismiss hippo; wait"),
@@ -49,7 +50,7 @@ expect reply(good_day + "hint").starts_with("The work is done")
 expect reply("forest; stage tracks; hint").contains("while he thinks Hare is a liar")
 
 test "no hint on day 1 is to talk to a giant that thinks Hare a liar" {
-  expect reply("tell hippo lion; tell hippo elephant thinks lion; field; stage tracks; hint")
+  expect reply(hippo_bolts + "field; stage tracks; hint")
     == "Hippo won't listen while she thinks Hare is a liar. You may have to \"undo\" a few moves."
 }
 

@@ -1,5 +1,5 @@
 // Day 3, on which Parrot lives in the field until sunset.
-import ./playing { good_day, good_bird_day, played, reply }
+import ./playing { played, reply }
 
 test "Parrot starts in the field" {
   expect reply("day 3; look").contains("Hippo is at the river.\nParrot is in the field.\n")
@@ -46,14 +46,3 @@ test "on the last move, her home is the field until the sun has set" {
 }
 
 expect reply("day 3; {each("lead", "hide")} parrot; sunset").contains("Parrot was not in it.")
-
-test "she spoils the usual way, but the day can be won" {
-  expect not played("day 3;" + good_day).world.work.is_stump_out
-  day = "day 3;" + good_bird_day + "waterhole;"
-  expect played(day + "sunset").world.ending() == :legend
-  expect reply(day + "sunset").contains("""
-    (The field, a whole skin and the fame: this is the best of the endings.)
-    There is another tale of Hare. Type "day 4" to hear it.
-    [The end.
-    """)
-}

@@ -3,7 +3,8 @@ import random
 import ./days { random_day }
 import ./game { Game }
 import ./narrator
-import ./playing { good_day, played, reply, type_in }
+import ./plans { good_day, good_plan }
+import ./playing { played, reply, type_in }
 
 const dawn = "[6:00, in the field. 36 moves until sunset.]"
 
@@ -94,7 +95,31 @@ test "the best ending points to the next day, which isn't part of the tale" {
   expect reply(won + "; tale").ends_with("this is the best of the endings.)")
 }
 
-test "no other ending points to it" (seed: u32) {
+test "each later day spoils the usual way, but can be won" {
+  day = each(Day.all[1..])
+  start = "day {day.number()};"
+  usual = played(start + good_day).world.work
+  expect not usual.is_all_done()
+  expect day is :open_secret or not usual.is_stump_out
+
+  // Day 3's plan has hidden Parrot already.
+  evening = if day is :bird { "sunset" } else { "waterhole; hide parrot; sunset" }
+  won = start + good_plan(day) + evening
+  expect played(won).world.ending() == :legend
+
+  // After day 5 there's no next day to point to.
+  pointer: Text = if day is :wary_hippo {
+    ""
+  } else {
+    "There is another tale of Hare. Type \"day {day.number() + 1}\" to hear it.\n"
+  }
+
+  expect reply(won).contains(
+    "(The field, a whole skin and the fame: this is the best of the endings.)\n{pointer}[The end."
+  )
+}
+
+test "no other ending points to the next day" (seed: u32) {
   set_time_limit(120s)
   var game = random_day(seed, each(Day.all))
   told = type_in(edit game, "undo; sunset")

@@ -1,11 +1,10 @@
+import ./plans { hippo_bolts }
 import ./playing { believes, played, reply }
 import ./savanna { Giant }
 import ./world { Work }
 
 const elephant_sees_hippo_see_rinds =
   "stage rinds; forest; hide elephant; river; lead hippo; field;"
-
-const hippo_bolts = "river; tell hippo lion; tell hippo elephant thinks there is a lion;"
 
 test "a giant that secretly sees its rival learn of melons digs for them, once she has gone" {
   expect played(elephant_sees_hippo_see_rinds + "wait").world.work == Work {}

@@ -6,13 +6,14 @@ import ./chronicle { Beat, Ending }
 import ./commands
 import ./deeds { Action, Remark }
 import ./game { Game }
-import ./playing { good_day, played }
+import ./plans { elephant_holds, good_day, good_plan, hippo_bolts, hippo_holds, wary_hippo_holds }
+import ./playing { played }
 import ./savanna { Animal, Giant, Sign }
 
 const tug_of_war = "challenge hippo; forest; challenge elephant; field; tie; pull;"
 
 // Each of these gets all the work done, in a way of its own.
-const plans: List<Text> = [
+const usual_plans: List<Text> = [
   // Melons.
   good_day,
   // The lion, with Parrot to carry the slight.
@@ -25,8 +26,8 @@ const plans: List<Text> = [
     + "forest; hide elephant; river; lead hippo; field; dismiss hippo; river;{tug_of_war}",
   // Parrot carries news of the melons and the furrows.
   "stage rinds; stage furrows; waterhole; lead parrot; river; lead hippo; field; dismiss hippo;"
-    + "dismiss parrot; forest; tell elephant melons; river; tell hippo lion;"
-    + "tell hippo elephant thinks lion; field; tell hippo no lion; river;"
+    + "dismiss parrot; forest; tell elephant melons; river; {hippo_bolts}"
+    + "field; tell hippo no lion; river;"
     + "tell hippo elephant thinks you are weak;{tug_of_war}",
   // Parrot carries news of the lion.
   "stage tracks; forest; lead elephant; field; dismiss elephant; waterhole; lead parrot; river;"
@@ -42,15 +43,9 @@ const plans: List<Text> = [
 
 // The other days spoil most of those, so they usually get a plan of their own.
 fn pick_plan(edit rng: random.Rng, day: Day) -> Text {
-  usual = pick(edit rng, plans)
-  own = match day {
-    :tug_of_war => return usual
-    :knot => playing.good_knot_day
-    :bird => playing.good_bird_day + "waterhole;"
-    :open_secret => playing.good_open_secret_day
-    :wary_hippo => playing.good_wary_day
-  }
-
+  usual = pick(edit rng, usual_plans)
+  if day is :tug_of_war { return usual }
+  own: Text = good_plan(day)
   pick(edit rng, [usual, own, own, own])
 }
 
@@ -170,14 +165,6 @@ pub fn random_day(seed: u32, day: Day = :tug_of_war) -> Game {
   game
 }
 
-pub const hippo_holds = "river; tell hippo elephant thinks you are weak; challenge hippo;"
-
-pub const elephant_holds = "forest; hide elephant; river; tell hippo elephant is weak; forest;"
-  + "dismiss elephant; challenge elephant;"
-
-const wary_hippo_holds =
-  "river; hide hippo; forest; tell elephant hippo is weak; river; challenge hippo;"
-
 // The plans keep everyone away from a giant that holds the rope, so these days bring it callers.
 pub fn day_of_calls(seed: u32, day: Day = :tug_of_war) -> Game {
   var rng = random.new(seed)
@@ -195,7 +182,7 @@ pub fn day_of_calls(seed: u32, day: Day = :tug_of_war) -> Game {
 }
 
 test "each plan gets the work done" {
-  expect played(plans[each(0..plans.size)]).world.work.is_all_done()
+  expect played(usual_plans[each(0..usual_plans.size)]).world.work.is_all_done()
 }
 
 fn has_deed(beats: [Beat], action: Action) -> Bool {

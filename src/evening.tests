@@ -1,4 +1,5 @@
-import ./playing { believes, good_day, played, reply }
+import ./plans { good_day }
+import ./playing { believes, played, reply }
 
 fn ending(lines: Str) -> Ending { played(lines + "sunset").world.ending() }
 

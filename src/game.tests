@@ -1,7 +1,8 @@
 import ./calendar { Day }
 import ./chronicle { Turn }
 import ./days { random_day }
-import ./playing { believes, good_day, played, reply }
+import ./plans { good_day, hippo_bolts }
+import ./playing { believes, played, reply }
 import ./savanna { Animal }
 
 test "Hare walks to an animal and tells it something" {
@@ -15,7 +16,7 @@ test "Hare walks to an animal and tells it something" {
 }
 
 test "going to an animal takes Hare to where it is, and costs nothing if he is there" {
-  cowering = "go hippo; tell hippo there is a lion; tell hippo elephant thinks there is a lion;"
+  cowering = "go hippo; {hippo_bolts}"
   expect reply(cowering + "go to hippo") == """
     Hare hopped back to his field. Hippo was there.
     [7:20, in the field. 32 moves until sunset.]

@@ -3,6 +3,7 @@ import ./calendar { Day }
 import ./chronicle { Turn }
 import ./days { random_day }
 import ./mind { Mind, Scene }
+import ./plans { short_good_day }
 import ./playing { believes, played, reply, type_in }
 import ./savanna { Animal }
 import ./statements { Fact, Statement }
@@ -33,10 +34,7 @@ test "the thinker itself still catches the lie, unknown to the listener that bel
 }
 
 test "true gossip about Parrot, told in front of her, doesn't cost the best ending" {
-  day = "stage rinds; hide elephant; tell hippo elephant is weak; lead hippo; field;"
-    + "dismiss hippo; tell hippo elephant thinks you are weak;"
-    + "tell hippo elephant thinks there are melons; wait; challenge hippo; challenge elephant;"
-    + "field; tie; pull; {parrot_is_brought} tell hippo {gossip} waterhole; hide parrot; sunset"
+  day = short_good_day + "{parrot_is_brought} tell hippo {gossip} waterhole; hide parrot; sunset"
   expect played(day).world.ending() == :legend
 }
 

@@ -3,6 +3,7 @@ import ./calendar { Day }
 import ./days { random_day }
 import ./game { Game }
 import ./narrator
+import ./plans { elephant_holds, hippo_bolts, hippo_holds }
 import ./playing { reply, type_in }
 import ./savanna { Giant, Place }
 
@@ -40,10 +41,7 @@ fn readings(listener: Listener) -> List<(Text, Text)> {
   [
     ("Elephant will stay in the thorns", "field; tell elephant the lion is gone"),
     ("Hippo will stay in the thorns", "field; tell hippo the lion is gone"),
-    (
-      "Tell her that there is a lion",
-      "{alone} go hippo; tell hippo lion; tell hippo elephant thinks lion",
-    ),
+    ("Tell her that there is a lion", "{alone} go hippo; {hippo_bolts}"),
     ("Tell her that the lion is gone", "go hippo; tell hippo the lion is gone"),
     ("overhear you telling Elephant that Hippo is weak", slight(:hippo, listener)),
     ("Tell him that there are melons", "go elephant; whisper elephant melons"),
@@ -148,14 +146,14 @@ test "on day 2 the stump comes first" {
   expect reply("day 2; hint").starts_with("Elephant needs his pride stung.")
   expect reply("day 2; hint")
     .ends_with("keep all three animals out of the field until the stump is out.")
-  expect reply("day 2; river; tell hippo lion; tell hippo elephant thinks lion; hint")
+  expect reply("day 2; river; {hippo_bolts} hint")
     == "Hippo won't pull while she thinks the rope is tied to the stump. You may have to \"undo\" a few moves."
   expect reply("day 2; waterhole; lead parrot; field; hint")
     .starts_with("Parrot will tell Elephant that the rope is tied to the stump as soon as she can")
 }
 
 test "on day 3 Parrot is hidden before the rope is tied" {
-  held = "day 3;" + days.elephant_holds + days.hippo_holds
+  held = "day 3;" + elephant_holds + hippo_holds
   expect reply(held + "hint").starts_with("Both ends are held, but Parrot would see the knot")
   expect reply(held + "field; hide parrot;" + each("hint", "tie; hint"))
     == "Both ends are held. Go to the field, see that the rope is tied, and pull."

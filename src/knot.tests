@@ -1,5 +1,5 @@
 // Day 2, on which the rope is tied from the start.
-import ./playing { good_day, good_knot_day, played, reply }
+import ./playing { played, reply }
 import ./savanna { Animal }
 import ./world { World }
 
@@ -21,15 +21,4 @@ test "whoever comes to the field sees the knot" {
 
   expect reply(day + "; does hippo think the rope is tied")
     == "No. That has not entered Hippo's head."
-}
-
-test "the knot spoils the usual way, but the day can be won" {
-  expect not played("day 2;" + good_day).world.work.is_stump_out
-  day = "day 2;" + good_knot_day + "waterhole; hide parrot;"
-  expect played(day + "sunset").world.ending() == :legend
-  expect reply(day + "sunset").contains("""
-    (The field, a whole skin and the fame: this is the best of the endings.)
-    There is another tale of Hare. Type "day 3" to hear it.
-    [The end.
-    """)
 }

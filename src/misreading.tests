@@ -1,8 +1,8 @@
 // Asides and questions, which are refused because they might be misread.
 import ./commands
-import ./days
 import ./english { Voice }
 import ./game { Game }
+import ./plans { elephant_holds }
 import ./playing { played, reply }
 import ./reading { Puzzled, topics }
 import ./savanna { Animal, Speaker }
@@ -104,7 +104,7 @@ test "no question makes a move, undoes, restarts, starts a day or quits" {
   )
 
   // From here, each of those lines would change the game.
-  before = played(days.elephant_holds + "lead parrot; field")
+  before = played(elephant_holds + "lead parrot; field")
   var game = copy before
   for question in questions(line) {
     expect game.respond(question).size == 1

@@ -1,5 +1,5 @@
 // Day 4, on which everyone knows that everyone has seen the tracks and the rinds.
-import ./playing { believes, good_day, good_open_secret_day, played, reply }
+import ./playing { believes, played, reply }
 import ./savanna { Animal, Sign }
 import ./statements { Fact }
 import ./world { World }
@@ -56,15 +56,4 @@ test "the old signs have had their one effect, and a fresh one still works" {
   expect not believes(played(calmed + "waterhole"), :elephant, "lion")
   expect believes(played(calmed + "field"), :elephant, "lion")
   expect reply("day 4; study elephant").contains("those have had their one effect on him.")
-}
-
-test "the open secret spoils the usual way, but the day can be won" {
-  expect not played("day 4;" + good_day).world.work.is_all_done()
-  day = "day 4;" + good_open_secret_day + "waterhole; hide parrot;"
-  expect played(day + "sunset").world.ending() == :legend
-  expect reply(day + "sunset").contains("""
-    (The field, a whole skin and the fame: this is the best of the endings.)
-    There is another tale of Hare. Type "day 5" to hear it.
-    [The end.
-    """)
 }

@@ -1,3 +1,4 @@
+import ./plans { hippo_bolts }
 import ./playing { believes, played, reply }
 
 const sting_both = "forest; hide elephant; river; tell hippo elephant is weak; dismiss elephant;"
@@ -62,7 +63,7 @@ test "a watcher still knows what he saw after he has also heard it confessed" {
 }
 
 test "a giant that bolts drops the rope" {
-  game = played(hand_out_rope + "river; tell hippo lion; tell hippo elephant thinks lion")
+  game = played(hand_out_rope + "river; {hippo_bolts}")
   expect not game.world.is_holding_rope(:hippo)
 }
 

@@ -1,5 +1,5 @@
 // What an animal sees when it comes upon a giant that is holding the rope.
-import ./days { elephant_holds, hippo_holds }
+import ./plans { elephant_holds, hippo_bolts, hippo_holds }
 import ./playing { believes, played, reply }
 
 test "a led animal sees the rope, is seen to see it, and can tell of it" {
@@ -74,10 +74,7 @@ test "a rope that is seen being taken isn't told of twice" {
 }
 
 test "once the rope is let go, there is nothing to see" {
-  letting_go = each(
-    "field; tie; pull;",
-    "tell hippo lion; tell hippo elephant thinks lion; field; tell hippo no lion;",
-  )
+  letting_go = each("field; tie; pull;", "{hippo_bolts} field; tell hippo no lion;")
 
   game = played(hippo_holds + letting_go + "waterhole; lead parrot; river")
   expect not believes(game, :parrot, "hippo took the rope")

@@ -1,6 +1,6 @@
 // What the animals make of talk about themselves, and what they are pictured as making of it.
-import ./days
-import ./playing { good_day, reply }
+import ./plans { elephant_holds, good_day }
+import ./playing { reply }
 
 const slight_comes_out = "river; tell hippo elephant thinks you are weak; sunset;"
 
@@ -120,7 +120,7 @@ test "a giant that saw itself take the rope catches Hare denying it" {
     """
 
   expect reply(day + lie + "; tell hippo lion").contains("Hippo would not listen to a liar.")
-  expect reply(days.elephant_holds + "whisper elephant you did not take the rope")
+  expect reply(elephant_holds + "whisper elephant you did not take the rope")
     .contains("So Hare was a liar, thought Elephant.")
 }
 

@@ -4,7 +4,8 @@ import ./chronicle { Beat, Ending }
 import ./days { day_of_calls, random_day }
 import ./mind { Mind, Scene }
 import ./narrator
-import ./playing { good_day, minds_at_dawn, played, reply }
+import ./plans { good_day }
+import ./playing { minds_at_dawn, played, reply }
 import ./reading
 import ./savanna { Animal, Giant }
 import ./statements { Fact }

@@ -2,9 +2,10 @@
 import ./calendar { Day }
 import ./chronicle { Turn, turns_in_a_day }
 import ./commands
-import ./days { day_of_calls, hippo_holds, random_day }
+import ./days { day_of_calls, random_day }
 import ./game { Game }
-import ./playing { good_day, played, reply, type_in }
+import ./plans { good_day, hippo_bolts, hippo_holds, short_good_day }
+import ./playing { played, reply, type_in }
 import ./savanna { Animal }
 
 const taken_back = "No, says the storyteller, that is not how it went."
@@ -38,8 +39,7 @@ test "a hidden follower comes along, and overhears" {
 }
 
 test "Hare goes to where the animal is now, and not to its home" {
-  cowering = "river; tell hippo there is a lion; tell hippo elephant thinks there is a lion;"
-  expect reply(cowering + "whisper hippo the lion is gone") == """
+  expect reply(hippo_bolts + "whisper hippo the lion is gone") == """
     Hare hopped back to his field. Hippo was there.
     "The lion is gone," Hare whispered in Hippo's ear. Hippo believed it.
     Hippo remembered her stomach, and went home to the river.
@@ -68,10 +68,7 @@ test "an animal that says no has still cost both moves" {
 }
 
 test "a day can be won with no walk typed but those to the field" {
-  short = "stage rinds; hide elephant; tell hippo elephant is weak; lead hippo; field;"
-    + "dismiss hippo; tell hippo elephant thinks you are weak;"
-    + "tell hippo elephant thinks there are melons; wait; challenge hippo; challenge elephant;"
-    + "field; tie; pull; hide parrot; sunset"
+  short = short_good_day + "hide parrot; sunset"
   expect played(short).world.ending() == :legend
   expect played(short).world == played(good_day + "waterhole; hide parrot; sunset").world
 }
@@ -107,7 +104,6 @@ test "nothing else makes him walk" {
 
 test "Hare stays put if the move would be refused when he got there, and says why" {
   errand = "lead parrot; tell hippo elephant is weak; dismiss parrot;"
-  cowering = "tell hippo lion; tell hippo elephant thinks lion;"
   (earlier, line, answer) = each(
     // The walk would be the day's last move, whatever else would stand in the way.
     ("wait;".repeat(35), "tell hippo lion", "There is no time left to go to Hippo for that."),
@@ -128,9 +124,9 @@ test "Hare stays put if the move would be refused when he got there, and says wh
     // Hippo is busy with the rope, or is cowering nowhere near its end.
     ("{hippo_holds} field;", "lead hippo", "Hippo isn't going anywhere just now."),
     ("{hippo_holds} field;", "challenge hippo", "Hippo is doing that already."),
-    ("{cowering}", "lead hippo", "Hippo isn't going anywhere just now."),
+    ("{hippo_bolts}", "lead hippo", "Hippo isn't going anywhere just now."),
     (
-      "{cowering}",
+      "{hippo_bolts}",
       "challenge hippo",
       "The rope runs from the forest to the river, so Hippo has to be challenged at the river.",
     ),

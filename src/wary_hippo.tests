@@ -1,7 +1,7 @@
 // Day 5, on which Hippo won't take Hare's word for what another thinks.
 import ./calendar { Day }
 import ./mind { Mind, Scene }
-import ./playing { believes, good_day, good_wary_day, played, reply }
+import ./playing { believes, played, reply }
 import ./savanna { Animal, Speaker }
 import ./statements { Fact }
 
@@ -44,12 +44,3 @@ expect reply("day 5; study hippo").starts_with(
     + "won't take Hare's word. She must see or hear him learn it, or else have it from Parrot. "
     + "About food she trusts only her own eyes and nose. Elephant knows all this.\nOut of hunger"
 )
-
-test "her wariness spoils the usual way, but the day can be won" {
-  expect not played("day 5;" + good_day).world.work.is_stump_out
-  day = "day 5;" + good_wary_day + "waterhole; hide parrot;"
-  expect played(day + "sunset").world.ending() == :legend
-
-  // There's no next day to point to.
-  expect reply(day + "sunset").contains("this is the best of the endings.)\n[The end.")
-}
