@@ -1,6 +1,6 @@
-import ./days { random_day }
+import ./days { at_each_point, random_day }
 import ./plans { good_day, hippo_bolts }
-import ./playing { believes, played, reply, type_in }
+import ./playing { answer_to, believes, played, reply, type_in }
 
 test "a study ticks off what the animal believes now" {
   expect reply("river; tell hippo lion; study hippo").contains("""
@@ -58,11 +58,9 @@ test "on any day, the hint is that a giant won't listen just when that is what h
   seed: u32,
 ) {
   set_time_limit(120s)
-  var game = random_day(seed, each(Day.all))
-  while game.world.turn > 0 {
-    _ = game.respond("undo")
-    if game.world.work.is_all_done() { continue }
-    advised = type_in(edit game, "hint")
+  at_each_point(random_day(seed, each(Day.all)), game => {
+    if game.world.is_over() or game.world.work.is_all_done() { return }
+    advised = answer_to(game, "hint")
     for giant in Giant.all {
       animal = giant.animal
       is_needed = not game.world.work.is_cleared_by(giant)
@@ -76,7 +74,7 @@ test "on any day, the hint is that a giant won't listen just when that is what h
         )
       expect advised.starts_with("{animal.title} won't listen") == (is_deaf and not is_put_off)
     }
-  }
+  })
 }
 
 expect reply("study parrot").starts_with(

@@ -1,6 +1,6 @@
 // Choosing a day.
 import random
-import ./days { random_day }
+import ./days { random_day, wound_back }
 import ./game { Game }
 import ./narrator
 import ./plans { good_day, good_plan }
@@ -134,8 +134,8 @@ test "a day plays the same, word for word, whatever was played before it" (
 ) {
   set_time_limit(120s)
   day = each(Day.all)
-  var fresh = Game.new(), worn = random_day(seed, earlier), rng = random.new(seed)
-  _ = type_in(edit worn, "undo;".repeat(undone % 4))
+  var fresh = Game.new(), worn = wound_back(random_day(seed, earlier), undone % 4)
+  var rng = random.new(seed)
   var lines = "day {day.number()}; undo;"
   for line in good_day.split(';') { lines.add("{line}; {days.mischief(edit rng)}; hint;") }
   lines.add("sunset; why hippo; mind elephant; study parrot; tale; days; again; look")

@@ -181,6 +181,21 @@ pub fn day_of_calls(seed: u32, day: Day = :tug_of_war) -> Game {
   game
 }
 
+// The game as it stood that many moves ago, or at dawn if there weren't so many.
+pub fn wound_back(take game: Game, moves: Size) -> Game {
+  for _ in 0..moves { _ = game.respond("undo") }
+  game
+}
+
+// Checks the game as it stands, and then as it stood before each move, back to dawn.
+pub fn at_each_point(take game: Game, check: fn(Game)) {
+  check(game)
+  while game.world.turn > 0 {
+    game = wound_back(game, 1)
+    check(game)
+  }
+}
+
 test "each plan gets the work done" {
   expect played(usual_plans[each(0..usual_plans.size)]).world.work.is_all_done()
 }

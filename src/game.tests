@@ -1,6 +1,6 @@
 import ./calendar { Day }
 import ./chronicle { Turn }
-import ./days { random_day }
+import ./days { at_each_point, random_day, wound_back }
 import ./plans { good_day, hippo_bolts }
 import ./playing { believes, played, reply }
 import ./savanna { Animal }
@@ -32,17 +32,14 @@ test "at any point in a day, going to an animal is just like going to the place 
   seed: u32,
 ) {
   set_time_limit(120s)
-  var game = random_day(seed, each(Day.all))
-  while game.world.turn > 0 {
+  at_each_point(random_day(seed, each(Day.all)), game => {
     for animal in Animal.all {
       var by_name = Game { world: game.world }, by_place = Game { world: game.world }
       place = game.world.cast.position(animal).place
       expect by_name.respond("go {animal.name}") == by_place.respond("go {place.name}")
       expect by_name == by_place
     }
-
-    _ = game.respond("undo")
-  }
+  })
 }
 
 test "Parrot is a she too" {
@@ -102,8 +99,7 @@ test "at any point in a day, each question and mistake is answered and changes n
   undone: Turn,
 ) {
   set_time_limit(120s)
-  var game = random_day(seed, each(Day.all))
-  for _ in 0..undone { _ = game.respond("undo") }
+  var game = wound_back(random_day(seed, each(Day.all)), undone)
   before = copy game
   asked = "look; hint; why; tale; topics; study elephant; study hippo; mind parrot; why hippo;"
     + "does elephant think hippo thinks lion; tell lion melons; challenge parrot; stage dance;"

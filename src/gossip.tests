@@ -1,7 +1,7 @@
 // What the listeners make of it when Hare says what an animal thinks, and that animal is in sight.
 import ./calendar { Day }
 import ./chronicle { Turn }
-import ./days { random_day }
+import ./days { random_day, wound_back }
 import ./mind { Mind, Scene }
 import ./plans { short_good_day }
 import ./playing { believes, played, reply, type_in }
@@ -83,8 +83,7 @@ test "at any point in a day, gossip that's believed does nothing else to the thi
   is_true: Bool,
 ) {
   set_time_limit(120s)
-  var game = random_day(seed, each(Day.all))
-  _ = type_in(edit game, "undo;".repeat(undone))
+  game = wound_back(random_day(seed, each(Day.all)), undone)
   for animal in Animal.all {
     check_thoughts(game.world.cast.mind(animal), thinkers, fact, is_true)
   }

@@ -1,10 +1,10 @@
 // Does as the hints say on days 2 to 5. Day 1's hints are in advice.tests.
 import ./calendar { Day }
-import ./days { random_day }
+import ./days { at_each_point, random_day }
 import ./game { Game }
 import ./narrator
 import ./plans { elephant_holds, hippo_bolts, hippo_holds }
-import ./playing { reply, type_in }
+import ./playing { answer_to, reply, type_in }
 import ./savanna { Giant, Place }
 
 // A move that can't be made costs nothing, so these only send away those who are there.
@@ -126,20 +126,18 @@ test "at any point in a day, the hint's step isn't one that the day's difference
   listener: Listener,
 ) {
   set_time_limit(120s)
-  var game = random_day(seed, each(Day.all[1..]))
-  while game.world.turn > 0 {
-    _ = game.respond("undo")
+  at_each_point(random_day(seed, each(Day.all[1..])), game => {
     var trial = copy game
-    moves = read_hint(edit trial, listener) else continue
+    moves = read_hint(edit trial, listener) else return
     carry_out(edit trial, moves)
     expect not is_defeated(game, trial)
 
     // On day 4 the usual steps would simply change nothing. The evening's hints name no step, and
     // the way by Parrot is closed on any day once Hare has slandered her.
     if listener is :giant and not game.world.work.is_all_done() {
-      expect trial.respond("hint") != game.respond("hint")
+      expect type_in(edit trial, "hint") != answer_to(game, "hint")
     }
-  }
+  })
 }
 
 test "on day 2 the stump comes first" {

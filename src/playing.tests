@@ -13,6 +13,9 @@ pub fn type_in(edit game: Game, lines: Str) -> Text {
   printed.join("\n")
 }
 
+// What would be printed for the lines, leaving the game as it is.
+pub fn answer_to(take game: Game, lines: Str) -> Text { type_in(edit game, lines) }
+
 pub fn played(lines: Str) -> Game {
   var game = Game.new()
   _ = type_in(edit game, lines)
@@ -22,8 +25,7 @@ pub fn played(lines: Str) -> Game {
 // What's printed for the last of the lines.
 pub fn reply(lines: Str) -> Text {
   (earlier, some(last)) = lines.cut_last(';') else return reply(";{lines}")
-  var game = played(earlier)
-  type_in(edit game, last)
+  answer_to(played(earlier), last)
 }
 
 pub fn believes(game: Game, animal: Animal, words: Str) -> Bool {

@@ -2,7 +2,7 @@
 import ./calendar { Day }
 import ./chronicle { Turn, turns_in_a_day }
 import ./commands
-import ./days { day_of_calls, random_day }
+import ./days { day_of_calls, random_day, wound_back }
 import ./game { Game }
 import ./plans { good_day, hippo_bolts, hippo_holds, short_good_day }
 import ./playing { played, reply, type_in }
@@ -196,8 +196,8 @@ fn compare_with_two_lines(game: Game, animal: Animal, line: Str) -> Outcome {
 
 // Tries each of the five commands on each animal, some way into a drawn day.
 fn compare_all(seed: u32, day: Day, undone: Turn) -> List<Outcome> {
-  var game = if seed % 3 == 0 { day_of_calls(seed, day) } else { random_day(seed, day) }
-  _ = type_in(edit game, "undo;".repeat(undone))
+  drawn = if seed % 3 == 0 { day_of_calls(seed, day) } else { random_day(seed, day) }
+  game = wound_back(drawn, undone)
   var outcomes = List<Outcome>()
   for animal in Animal.all {
     name = animal.name
