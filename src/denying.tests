@@ -3,7 +3,8 @@ import ./calendar { Day }
 import ./days { random_day }
 import ./mind { Mind, Scene }
 import ./narrator
-import ./playing { minds_at_dawn, reply }
+import ./playing { reply }
+import ./replaying { company_of, replay }
 import ./savanna { Animal }
 import ./statements { Fact }
 import ./world { World }
@@ -94,10 +95,9 @@ fn Denial.check(self, before: Mind, after: Mind, company: [Animal], depth: Size)
 // Returns the denials that came up.
 fn check_denials(world: World) -> List<Denial> {
   chronicle = world.chronicle
-  var minds = minds_at_dawn(world.day), met = List<Denial>()
-  for at, beat in chronicle {
-    :witnessed(event, reactions) = beat else continue
-    company = reactions.filter(reaction => not reaction.is_hidden).map(reaction => reaction.animal)
+  var met = List<Denial>()
+  replay(world, (at, before, after) => {
+    :witnessed(_, reactions) = chronicle[at] else return
     told = if chronicle[at - 1] is :did(_, _) {
       narrator.narrate(chronicle[at - 1..at])
     } else {
@@ -106,17 +106,15 @@ fn check_denials(world: World) -> List<Denial> {
 
     spoken = denials.filter(denial => told.join(" ").contains(denial.words))
     for witness in reactions.map(reaction => reaction.animal) {
-      after = minds[Int(witness)].after(Scene { event, company })
+      (was, now) = (before[Int(witness)], after[Int(witness)])
       for denial in spoken {
-        denial.check(minds[Int(witness)], after, company, 3)
-        if witness == denial.speaker { expect after.beliefs == minds[Int(witness)].beliefs }
+        denial.check(was, now, company_of(reactions), 3)
+        if witness == denial.speaker { expect now.beliefs == was.beliefs }
       }
-
-      minds[Int(witness)] = after
     }
 
     met.append(spoken)
-  }
+  })
 
   met
 }

@@ -7,7 +7,7 @@ fn hare_says(statement: Statement, company: [Animal]) -> Scene {
   Scene { event: :said(:hare, statement), company }
 }
 
-fn thinks(thinkers: [Animal], statement: Statement) -> Statement {
+fn attributed_to(thinkers: [Animal], statement: Statement) -> Statement {
   Statement { ..statement, thinkers: thinkers + statement.thinkers }
 }
 
@@ -19,47 +19,47 @@ test "what's said in the open is known to be known, to any depth" {
     chain = chain.thought_by(:hippo).thought_by(:parrot)
   }
 
-  expect not hippo.believes(thinks([:elephant], lion))
+  expect not hippo.believes(attributed_to([:elephant], lion))
 }
 
 test "an eavesdropper knows what was heard, and that he wasn't noticed" {
   scene = hare_says(Fact.rope_on_stump.affirmed(), [:hippo])
   elephant = Mind.new(:elephant).after(scene)
   tied = Fact.rope_on_stump.affirmed()
-  expect elephant.believes(tied) and elephant.believes(thinks([:hippo], tied))
-  expect not elephant.believes(thinks([:hippo, :elephant], tied))
-  expect not Mind.new(:hippo).after(scene).believes(thinks([:elephant], tied))
+  expect elephant.believes(tied) and elephant.believes(attributed_to([:hippo], tied))
+  expect not elephant.believes(attributed_to([:hippo, :elephant], tied))
+  expect not Mind.new(:hippo).after(scene).believes(attributed_to([:elephant], tied))
 }
 
 test "a picture has the other's temperament, and not one's own" {
   elephant = Mind.new(:elephant).after(hare_says(lion, [:hippo])).after(hare_says(melons, [:hippo]))
-  expect not elephant.believes(lion) and elephant.believes(thinks([:hippo], lion))
-  expect elephant.believes(melons) and not elephant.believes(thinks([:hippo], melons))
+  expect not elephant.believes(lion) and elephant.believes(attributed_to([:hippo], lion))
+  expect elephant.believes(melons) and not elephant.believes(attributed_to([:hippo], melons))
 }
 
 test "a picture is wrong where its owner missed something" {
   warning = hare_says(lion, [:hippo, :parrot])
   hippo = Mind.new(:hippo).after(warning).after(hare_says(lion.opposite(), [:hippo]))
   parrot = Mind.new(:parrot).after(warning)
-  expect not hippo.believes(lion) and parrot.believes(thinks([:hippo], lion))
+  expect not hippo.believes(lion) and parrot.believes(attributed_to([:hippo], lion))
 }
 
 test "gossip changes the picture, and not the belief itself" {
-  gossip = thinks([:elephant, :hippo], melons)
+  gossip = attributed_to([:elephant, :hippo], melons)
   hippo = Mind.new(:hippo).after(hare_says(gossip, [:hippo]))
   expect hippo.believes(gossip)
-  expect not hippo.believes(melons) and not hippo.believes(thinks([:elephant], melons))
+  expect not hippo.believes(melons) and not hippo.believes(attributed_to([:elephant], melons))
 }
 
 test "a speaker is taken to think what it says, even by one who disagrees" {
   insult = Fact.weak(:elephant).affirmed()
   scene = Scene { event: :said(:animal(:hippo), insult), company: [:elephant, :hippo] }
   elephant = Mind.new(:elephant).after(scene)
-  expect not elephant.believes(insult) and elephant.believes(thinks([:hippo], insult))
+  expect not elephant.believes(insult) and elephant.believes(attributed_to([:hippo], insult))
 }
 
 test "a denial from the thinker himself shows up the gossip" {
-  gossip = thinks([:elephant], Fact.weak(:hippo).affirmed())
+  gossip = attributed_to([:elephant], Fact.weak(:hippo).affirmed())
   denial = Event.disowned(:elephant, :weak(:hippo))
   hippo = Mind.new(:hippo)
     .after(hare_says(gossip, [:hippo]))
@@ -92,7 +92,7 @@ fn Tall.tale(self) -> Statement {
     :weak_elephant => Fact.weak(:elephant).affirmed()
     :loose_rope => Fact.rope_on_stump.denied()
     :hidden_melons => melons
-    :scared_elephant => thinks([:elephant], lion)
+    :scared_elephant => attributed_to([:elephant], lion)
   }
 }
 

@@ -1,10 +1,9 @@
 // Helpers for tests that play the game as a player would.
-import ./calendar { Day }
-import ./cast { Cast }
 import ./game { Game }
 import ./mind { Mind }
 import ./reading
 import ./savanna { Animal }
+import ./statements { Statement }
 
 // Types each of the lines, which are separated by semicolons, and returns all that was printed.
 pub fn type_in(edit game: Game, lines: Str) -> Text {
@@ -28,11 +27,13 @@ pub fn reply(lines: Str) -> Text {
   answer_to(played(earlier), last)
 }
 
-pub fn believes(game: Game, animal: Animal, words: Str) -> Bool {
-  game.world.cast.mind(animal).believes(reading.statement(reading.key_words(words), animal))
+// The statement that Hare would make by saying these words to the listener.
+pub fn meaning(words: Str, listener: Animal) -> Statement {
+  reading.statement(reading.key_words(words), listener)
 }
 
-pub fn minds_at_dawn(day: Day) -> List<Mind> {
-  cast = Cast.new(day)
-  Animal.all.map(animal => cast.mind(animal))
+pub fn mind_believes(mind: Mind, words: Str) -> Bool { mind.believes(meaning(words, mind.owner())) }
+
+pub fn believes(game: Game, animal: Animal, words: Str) -> Bool {
+  mind_believes(game.world.cast.mind(animal), words)
 }

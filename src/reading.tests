@@ -1,6 +1,7 @@
 import ./english { Voice }
+import ./playing { meaning }
 
-fn said_to_hippo(line: Str) -> Statement { statement(key_words(line), :hippo) }
+fn said_to_hippo(line: Str) -> Statement { meaning(line, :hippo) }
 
 expect said_to_hippo("There are MELONS!") == Fact.melons.affirmed()
 expect said_to_hippo("there's no lion") == Fact.lion.denied()
@@ -19,8 +20,7 @@ expect said_to_hippo("parrot knows parrot believes lion")
 
 test "to Parrot, \"she\" is still Hippo where Parrot can't be meant" {
   words = each("she is weak", "you think she is a liar", "she thinks you are a liar")
-  expect statement(key_words(words), :parrot)
-    == statement(key_words(words.replace("she", "hippo")), :parrot)
+  expect meaning(words, :parrot) == meaning(words.replace("she", "hippo"), :parrot)
 }
 
 test "what isn't understood is refused, and never guessed at" {
@@ -51,7 +51,7 @@ test "whatever is shown as said to an animal, or thought by it, can be typed bac
   var meant = Statement { fact, is_true }
   for thinker in thinkers { meant = meant.thought_by(thinker) }
   for voice in [Voice { speaker: Speaker.hare, listener: animal }, Voice { thinker: animal }] {
-    expect statement(key_words(voice.say(meant)), animal) == meant
+    expect meaning(voice.say(meant), animal) == meant
   }
 }
 

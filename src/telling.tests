@@ -5,8 +5,8 @@ import ./days { day_of_calls, random_day }
 import ./mind { Mind, Scene }
 import ./narrator
 import ./plans { good_day }
-import ./playing { minds_at_dawn, played, reply }
-import ./reading
+import ./playing { mind_believes, played, reply }
+import ./replaying { replay }
 import ./savanna { Animal, Giant }
 import ./statements { Fact }
 import ./world { World }
@@ -137,12 +137,9 @@ const sayings = of_deeds + of_quarrels + of_nightfall + of_endings
 
 fn Saying.is_true_of(self, mind: Mind) -> Bool {
   [(@thinks[..], true), (@doubts[..], false)].all(((thoughts, is_believed)) => {
-    thoughts.split(';').all(thought => thought.is_empty() or thinks(mind, thought) == is_believed)
+    thoughts.split(';')
+      .all(thought => thought.is_empty() or mind_believes(mind, thought) == is_believed)
   })
-}
-
-fn thinks(mind: Mind, words: Str) -> Bool {
-  mind.believes(reading.statement(reading.key_words(words), mind.owner()))
 }
 
 // The words that depend on what was said, or on who said it before.
@@ -215,27 +212,20 @@ fn check_record(beat: Beat, before: [Mind], after: [Mind]) {
 // The game goes by the deeds at nightfall, and this by the minds alone.
 fn fitting_ending(world: World) -> Ending {
   if not world.work.is_all_done() { return :unfinished }
-  undeceived =
-    Giant.all.map(giant => world.cast.mind(giant.animal)).filter(mind => thinks(mind, "hare lies"))
+  undeceived = Giant.all
+    .map(giant => world.cast.mind(giant.animal))
+    .filter(mind => mind_believes(mind, "hare lies"))
   if undeceived.is_empty() { return :unsuspected }
-  if undeceived.any(mind => thinks(mind, "parrot thinks hare lies")) { return :chased }
-  if thinks(world.cast.mind(:parrot), "hare lies") { :legend } else { :hushed_up }
+  if undeceived.any(mind => mind_believes(mind, "parrot thinks hare lies")) { return :chased }
+  if mind_believes(world.cast.mind(:parrot), "hare lies") { :legend } else { :hushed_up }
 }
 
 // Returns the sayings that came up.
 fn check_day(world: World) -> List<Saying> {
-  var minds = minds_at_dawn(world.day), met = List<Saying>()
+  var met = List<Saying>()
   var nightfall = List<Beat>()  // Parrot's last words depend on the giants'.
-  for beat in world.chronicle {
-    before = copy minds
-    if beat is :witnessed(event, reactions) {
-      company =
-        reactions.filter(reaction => not reaction.is_hidden).map(reaction => reaction.animal)
-      for reaction in reactions {
-        minds[Int(reaction.animal)].perceive(Scene { event, company })
-      }
-    }
-
+  replay(world, (at, before, minds) => {
+    beat = world.chronicle[at]
     told = narrator.narrate([Beat.moved(:wait, [])] + nightfall + [beat]).join(" ")
     if beat is :did(deed, _) and deed.urge.action is :close_the_day(_) { nightfall.push(beat) }
     found = sayings.filter(row => told.contains(row.words))
@@ -243,14 +233,15 @@ fn check_day(world: World) -> List<Saying> {
     check_reply(beat, told, minds)
 
     // "Ever" and "never" are about the whole day, so nobody may forget that Hare is a liar.
-    for at, mind in minds {
-      expect thinks(mind, "hare lies") or not thinks(before[at], "hare lies")
+    for mind in minds {
+      expect mind_believes(mind, "hare lies")
+        or not mind_believes(before[Int(mind.owner())], "hare lies")
     }
 
     check_record(beat, before, minds)
     check_rope_sight(beat, before)
     met.append(found)
-  }
+  })
 
   met
 }
