@@ -1,4 +1,4 @@
-import ./plans { good_day }
+import ./plans { good_day, short_good_day }
 import ./playing { believes, played, reply }
 
 fn ending(lines: Str) -> Ending { played(lines + "sunset").world.ending() }
@@ -62,4 +62,20 @@ test "Parrot's tale isn't said to reach a giant that never finds Hare out" {
   evening = reply(good_day + sow_distrust + "waterhole; tell parrot I am on the rope; sunset")
   expect evening.contains("neither giant ever found him out")
   expect evening.contains("so did every creature with ears, except Elephant and Hippo.")
+}
+
+test "giants that take each other for liars part in a feud" {
+  slanders = "tell elephant hippo is a liar; tell hippo elephant is a liar;"
+  expect reply(short_good_day + slanders + "sunset").contains("""
+    "You are a liar!" trumpeted Elephant. Hippo only sniffed.
+    "You are a liar!" bellowed Hippo. Elephant only sniffed.
+    Elephant turned his back on Hippo. What a mercy, he thought, to have one honest friend like Hare.
+    Hippo swore never to speak to Elephant again. That nice Hare had been right about him.
+    So Hare planted his field, and the rains came, and neither giant ever found him out.
+    """)
+}
+
+test "a Parrot hidden anywhere but at the waterhole has no tale to tell" {
+  expect reply(short_good_day + "hide parrot; field; sunset")
+    .contains("(A safe ending, but the tale is never told. There is one better.)")
 }

@@ -104,3 +104,19 @@ test "that holds even of a thought that the thinker has the means to see through
 
   check_thoughts(hippo, [thinker, outer, thinker], last, true)
 }
+
+test "the thinker is pictured as counting the rope's ends at the next scene, and not before" {
+  told = "whisper hippo parrot thinks hippo took the rope;"
+    + "whisper hippo parrot thinks elephant took the rope; lead parrot;"
+    + "whisper parrot I am on the rope; tell hippo parrot thinks hare is on the rope;"
+  expect reply(told + "mind hippo") == """
+    Hippo thinks:
+      Parrot thinks Hippo took the rope (on Hare's word)
+      Parrot thinks Elephant took the rope (on Hare's word)
+      Parrot thinks Hare is on the far end of the rope (on Hare's word)
+    """
+
+  expect reply(told + "tell hippo lion; does hippo think parrot thinks hare is on the rope")
+    == "No. Hippo thinks Parrot thinks Hare is not on the far end of the rope (since Elephant took "
+      + "the rope and Hippo took the rope)."
+}

@@ -3,8 +3,8 @@ import ./calendar { Day }
 import ./days { at_each_point, random_day }
 import ./game { Game }
 import ./narrator
-import ./plans { elephant_holds, hippo_bolts, hippo_holds }
-import ./playing { answer_to, reply, type_in }
+import ./plans { elephant_holds, hippo_bolts, hippo_holds, short_good_day }
+import ./playing { answer_to, expect_answers, reply, type_in }
 import ./savanna { Giant, Place }
 
 // A move that can't be made costs nothing, so these only send away those who are there.
@@ -187,4 +187,111 @@ test "on day 5 a player who asks again halfway through the staging is still told
   expect reply("day 5; stage rinds; hint").contains("Stage furrows here too")
   staged = "day 5; stage rinds;" + each("stage furrows;", "river; hide hippo; field;")
   expect reply(staged + "hint").starts_with("Hippo must see things for herself. So hide her")
+}
+
+test "Parrot's news is no setback on day 1, and days 2 and 5 open in their own ways" {
+  expect_answers([
+    (
+      "tie; lead parrot; field; hint",
+      "Hippo is the easier. Tell her that there is a lion, and then tell her what Elephant "
+        + "thinks about that. \"study hippo\" shows how far you have got.",
+    ),
+    (
+      "day 2; hint",
+      "Elephant needs his pride stung. Have him, or Parrot, overhear you telling Hippo that "
+        + "Elephant is weak. A giant that hears of the knot won't pull, so keep all three animals "
+        + "out of the field until the stump is out.",
+    ),
+    (
+      "lead parrot; field; hint",
+      "Parrot will tell Elephant that the rope is tied to the stump as soon as she can, and "
+        + "then he won't pull. You may have to \"undo\" a few moves.",
+    ),
+    (
+      "day 5; hint",
+      "Hippo must see things for herself. Stage rinds where nobody is looking, and furrows "
+        + "beside them, to sting her pride as well. Then hide her, lead Elephant to the rinds while "
+        + "she watches, and dismiss him.",
+    ),
+    (
+      "stage rinds; hint",
+      "Hippo must see things for herself. Stage furrows here too, to sting her pride as well. "
+        + "Then hide her, lead Elephant to the rinds in the field while she watches, and dismiss "
+        + "him.",
+    ),
+    (
+      "stage furrows; hint",
+      "Hippo must see things for herself. So hide her, lead Elephant to the rinds in the field "
+        + "while she watches, and dismiss him.",
+    ),
+  ])
+}
+
+test "day 3's hints, word for word" {
+  expect_answers([
+    (
+      "day 3; {hippo_bolts} tell hippo the lion is gone; hint",
+      "Elephant must see things for himself. Parrot would catch you at it in the field, so "
+        + "leave her there, and stage rinds at the waterhole. Then hide him, lead Hippo to the "
+        + "rinds while he watches, and dismiss her.",
+    ),
+    (
+      "hide elephant; tell hippo elephant is weak; forest; dismiss elephant;"
+        + "challenge elephant; hint",
+      "Hippo needs her pride stung. Tell her that Elephant thinks she is weak, and mind that he "
+        + "doesn't hear you.",
+    ),
+    (
+      "tell hippo elephant thinks you are weak; challenge hippo; hint",
+      "Both ends are held, but Parrot would see the knot and fly off to tell. Hide her first, "
+        + "so that she stays with you.",
+    ),
+    (
+      "hide parrot; hint",
+      "Both ends are held. Go to the field, see that the rope is tied, and pull.",
+    ),
+  ])
+}
+
+test "day 4's hints, word for word" {
+  expect_answers([
+    (
+      "day 4; hint",
+      "Hippo won't run while she thinks Elephant thinks she thinks there is a lion, for he "
+        + "would know why she ran. That is a thought about a thought about a thought, and it can be "
+        + "changed without changing what she thinks of the lion. Tell her that Elephant thinks she "
+        + "thinks the lion is gone, and mind that he isn't by.",
+    ),
+    (
+      "tell hippo elephant thinks she thinks the lion is gone; hint",
+      "Hippo will stay in the thorns until somebody tells her that the lion is gone.",
+    ),
+    (
+      "tell hippo the lion is gone; hint",
+      "Elephant won't dig while he thinks Hippo thinks he thinks there are melons, for she "
+        + "would know whom to blame. To change that thought about a thought about a thought, he "
+        + "must overhear her being told that he thinks there are none. He would know that for a "
+        + "lie, so first make it true. Tell him that there are no melons, out of her hearing.",
+    ),
+    (
+      "tell elephant there are no melons; hint",
+      "Elephant won't dig while he thinks Hippo thinks he thinks there are melons, for she "
+        + "would know whom to blame. To change that thought about a thought about a thought, he "
+        + "must overhear her being told that he thinks there are none. Hide him, and while he "
+        + "listens, tell her that Elephant thinks there are no melons.",
+    ),
+  ])
+}
+
+test "the evening's hints go by where Parrot is" {
+  expect_answers([
+    (
+      short_good_day + "hint",
+      "The work is done, but at sunset the giants will compare notes. What they do next depends "
+        + "on whether they think Parrot has heard, which is not the same as whether she has.",
+    ),
+    ("sunset; hint", `Type "undo" to take back the last move, or "again" for a new day.`),
+    ("undo; hide parrot; hint", "The stage is set. Wait for sunset."),
+    ("field; hint", "Parrot is out of the way. But if she hears nothing, who will tell the tale?"),
+  ])
 }

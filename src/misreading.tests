@@ -3,12 +3,16 @@ import ./commands
 import ./english { Voice }
 import ./game { Game }
 import ./plans { elephant_holds }
-import ./playing { played, reply }
+import ./playing { expect_answers, played, reply }
 import ./reading { Puzzled, topics }
 import ./savanna { Animal, Speaker }
 import ./statements { Fact, Statement }
 
 const not_followed = "The storyteller doesn't follow. Type \"help\" for what Hare can do."
+const no_such_day = "There are five days. Type \"days\" to see them."
+
+const misplaced_not = "Say what Elephant, Hippo or Parrot does think, and put any \"not\" at the "
+  + "end, as in \"Hippo thinks there are no melons\"."
 
 test "words with a pause in them, or put as a question, aren't understood" {
   line = each(
@@ -143,4 +147,45 @@ test "a command that changes nothing can be put as a question" {
   )
 
   for question in questions(line) { expect commands.parse(question) == commands.parse(line) }
+}
+
+test "a line that isn't understood is answered by what's wrong with it" {
+  expect_answers([
+    ("Go to the moon", "Hare can go to the field, the forest, the river or the waterhole."),
+    ("tell lion hello", "Name an animal: Elephant, Hippo or Parrot."),
+    ("challenge parrot", "Name a giant: Elephant or Hippo."),
+    ("stage dance", "Hare can stage tracks, rinds or furrows."),
+    ("tell hippo elephant doesn't think there is a lion", misplaced_not),
+    ("day .5", no_such_day),
+    ("is day 3", no_such_day),
+    ("tell the hippo, did you take the rope", topics),
+  ])
+}
+
+test "a wrong name is reported before an aside, and any other fault before a question" {
+  expect_answers([
+    ("tell lion you are weak, not me?", "Name an animal: Elephant, Hippo or Parrot."),
+    ("tell hippo elephant doesn't think, lion", topics),
+    ("does hippo think elephant doesn't think, lion", topics),
+    ("tell hippo elephant doesn't think lion?", misplaced_not),
+    ("day 6?", no_such_day),
+  ])
+}
+
+test "ordinary English gets through" {
+  expect_answers([
+    (
+      `Day 2.; Whisper to the hippopotamus: "I'm stronger than Elephant!"; mind hippo`,
+      "Hippo thinks:\n  Elephant is no stronger than a hare (she heard it from Hare)",
+    ),
+    (
+      "tell her you did not take the rope",
+      "\"You did not take the rope,\" Hare told Hippo. Hippo knew that already.\n"
+        + "[7:00, at the river. 33 moves until sunset.]",
+    ),
+    (
+      "does the hippo think that he is weak?",
+      "Yes. Hippo thinks Elephant is no stronger than a hare (she heard it from Hare).",
+    ),
+  ])
 }

@@ -27,6 +27,15 @@ pub fn reply(lines: Str) -> Text {
   answer_to(played(earlier), last)
 }
 
+// Plays one game. Each step has some lines to type, and the answer to the last of them.
+pub fn expect_answers(steps: [(Text, Text)]) {
+  var typed = ""
+  for (lines, answer) in steps {
+    typed.add(";{lines}")
+    expect reply(typed) == answer
+  }
+}
+
 // The statement that Hare would make by saying these words to the listener.
 pub fn meaning(words: Str, listener: Animal) -> Statement {
   reading.statement(reading.key_words(words), listener)

@@ -1,4 +1,4 @@
-import ./plans { hippo_bolts }
+import ./plans { hippo_bolts, hippo_holds }
 import ./playing { believes, played, reply }
 
 const sting_both = "forest; hide elephant; river; tell hippo elephant is weak; dismiss elephant;"
@@ -70,3 +70,27 @@ test "a giant that bolts drops the rope" {
 expect reply("pull").starts_with("Nobody is holding the rope")
 expect reply("river; tie").starts_with("Hare has to be at the stump")
 expect reply("river; lead hippo; field; challenge hippo").ends_with("challenged at the river.")
+
+test "the fable tells of a rope that comes slack, one that's dropped, and a stalemate" {
+  expect reply(hippo_holds + "field; pull").contains("""
+    At the river, Hippo thought of Elephant's sneer, and heaved.
+    Hippo went over backward, and the whole rope came snaking after, with nobody on the end of it. Now Hippo thought Hare was not on the far end of the rope. So Hare was a liar, thought Hippo.
+    """)
+
+  dropped = hippo_holds + "field; tie; {hippo_bolts}"
+  expect reply(dropped + "tale").contains("Hippo let the rope fall.\n\"A lion,\" thought Hippo")
+  expect reply(dropped + "look") == """
+    Hare is at the river.
+    Elephant is in the forest.
+    Hippo is in the field, cowering until she hears that the lion is gone.
+    Parrot is at the waterhole.
+    Elephant's side of the field is all thorns.
+    Hippo's side of the field is clear.
+    The stump stands, with the rope tied to it.
+    """
+
+  expect reply(hand_out_rope + "pull").contains(
+    "It was the greatest tug-of-war there ever was, and it moved nothing at all. So he was no "
+      + "stronger than a hare, thought Elephant. So she was no stronger than a hare, thought Hippo."
+  )
+}
