@@ -74,4 +74,4 @@ An animal pictures another's mind by replaying the scenes at which it saw the ot
 | reasons | the same again, written separately for the prover to compare |
 | world, chronicle | a day's turns, and the record of them |
 | english, narrator, dialogue, evening | the fable's words |
-| reading, commands, reports, insight, advice, game, main | the player's side |
+| reading, commands, reports, insight, study, hints, game, main | the player's side |

@@ -1,13 +1,14 @@
 // One sitting of the game, which turns each line that the player types into paragraphs to print.
-import ./advice
 import ./calendar { Day }
 import ./chronicle { Move }
 import ./commands { Command }
+import ./hints
 import ./insight
 import ./narrator
 import ./reading
 import ./reports
 import ./savanna { Animal }
+import ./study
 import ./world { World }
 
 pub type Game {
@@ -76,8 +77,8 @@ fn Game.obey(edit self, command: Command) -> List<Text> {
     :mind(animal) => [insight.describe(@world.cast.mind(animal))]
     :ask(animal, statement) => [insight.answer(@world.cast.mind(animal), statement)]
     :why(animal) => reports.why(@world, animal)
-    :study(animal) => advice.study(@world.cast.mind(animal))
-    :hint => [advice.hint(@world)]
+    :study(animal) => study.describe(@world.cast.mind(animal))
+    :hint => [hints.hint(@world)]
     :tale => narrator.prologue + narrator.story(@world.day) + narrator.narrate(@world.chronicle)
     :undo => {
       @world = @earlier.pop() else return ["Nothing has happened yet."]

@@ -1,10 +1,10 @@
-// Does as the hints say on days 2 to 5. Day 1's hints are in advice.tests.
+// Does as the hints say, and checks their words.
 import ./calendar { Day }
 import ./days { at_each_point, random_day }
 import ./game { Game }
 import ./narrator
-import ./plans { elephant_holds, hippo_bolts, hippo_holds, short_good_day }
-import ./playing { answer_to, expect_answers, reply, type_in }
+import ./plans { elephant_holds, good_day, hippo_bolts, hippo_holds, short_good_day }
+import ./playing { answer_to, believes, expect_answers, played, reply, type_in }
 import ./savanna { Giant, Place }
 
 // A move that can't be made costs nothing, so these only send away those who are there.
@@ -93,7 +93,73 @@ fn carry_out(edit game: Game, moves: Str) {
   }
 }
 
-test "doing as the hints say from the start reaches the best ending, with time to spare" {
+test "on day 1, a player who does just as the hints say reaches the best ending" {
+  steps = [
+    ("Hippo is the easier", "river; {hippo_bolts}"),
+    ("Hippo will stay in the thorns", "field; tell hippo the lion is gone"),
+    ("Elephant must see", "stage rinds; forest; hide elephant; river; lead hippo; field"),
+    ("Elephant must see", "dismiss hippo; wait"),
+    ("Elephant needs his pride", "waterhole; lead parrot; river; tell hippo elephant is weak"),
+    ("Elephant needs his pride", "dismiss parrot"),
+    ("Challenge Elephant", "forest; challenge elephant"),
+    ("Hippo needs her pride", "river; tell hippo elephant thinks she is weak"),
+    ("Challenge Hippo", "challenge hippo"),
+    ("Both ends are held", "field; tie; pull"),
+    ("The work is done", "waterhole; hide parrot"),
+    ("The stage is set", "sunset"),
+  ]
+
+  var game = played("")
+  for (hinted, moves) in steps {
+    expect type_in(edit game, "hint").starts_with(hinted)
+    _ = type_in(edit game, moves)
+  }
+
+  expect game.world.ending() == :legend
+}
+
+test "no hint sends an eavesdropper to Hippo while she holds the rope" {
+  cleared = "stage rinds; forest; hide elephant; river; lead hippo; field; dismiss hippo; river;"
+    + "tell hippo elephant thinks you are weak; tell hippo elephant thinks there are melons; wait;"
+  expect reply(cleared + "challenge hippo; hint")
+    == "Elephant needs his pride stung, but whoever comes near Hippo now will see the rope. "
+      + "You may have to \"undo\" her challenge."
+  expect reply(cleared + each("hint", "challenge hippo; undo; hint"))
+    .starts_with("Elephant needs his pride stung. Have him, or Parrot, overhear you")
+}
+
+expect reply(good_day + "hint").starts_with("The work is done")
+expect reply("forest; stage tracks; hint").contains("while he thinks Hare is a liar")
+
+test "no hint on day 1 is to talk to a giant that thinks Hare a liar" {
+  expect reply(hippo_bolts + "field; stage tracks; hint")
+    == "Hippo won't listen while she thinks Hare is a liar. You may have to \"undo\" a few moves."
+}
+
+test "on any day, the hint is that a giant won't listen just when that is what holds Hare up" (
+  seed: u32,
+) {
+  set_time_limit(120s)
+  at_each_point(random_day(seed, each(Day.all)), game => {
+    if game.world.is_over() or game.world.work.is_all_done() { return }
+    advised = answer_to(game, "hint")
+    for giant in Giant.all {
+      animal = giant.animal
+      is_needed = not game.world.work.is_cleared_by(giant)
+        or game.world.cast.position(animal).stance is :cowering
+      is_deaf = is_needed and believes(game, animal, "hare is a liar")
+
+      // Whatever is wrong with Elephant is mentioned first.
+      is_put_off = giant is :hippo
+        and ["Elephant won't", "Elephant will stay", "Parrot will tell Elephant"].any(
+          words => advised.starts_with(words)
+        )
+      expect advised.starts_with("{animal.title} won't listen") == (is_deaf and not is_put_off)
+    }
+  })
+}
+
+test "on days 2 to 5, doing as the hints say reaches the best ending, with time to spare" {
   (day, listener) = (each(Day.all[1..]), each(Listener.all))
   var game = Game.new(day)
   for _ in 0..36 {
