@@ -8,49 +8,116 @@ import ./statements { Fact }
 import ./talk
 import ./world { World }
 
+const melons = Fact.melons.affirmed()
+const may_have_to_undo = "You may have to \"undo\" a few moves."
+
+// On every day, the hint is the first of these that applies.
 pub fn hint(world: World) -> Text {
   if world.is_over() {
     return "Type \"undo\" to take back the last move, or \"again\" for a new day."
   }
 
   if world.work.is_all_done() { return evening_hint(world) }
-  for giant in Giant.all {
-    if distrust_hint(world, giant) is some(advice) { return advice }
-    if later_setback(world, giant) is some(advice) { return advice }
-    if setback(world, giant) is some(advice) { return advice }
-  }
-
-  if later_hint(world) is some(advice) { return advice }
-  if not world.work.is_cleared_by(:hippo) {
-    return "Hippo is the easier. Tell her that there is a lion, and then tell her what Elephant "
-      + "thinks about that. \"study hippo\" shows how far you have got."
-  }
-
-  if not world.work.is_cleared_by(:elephant) {
-    return "Elephant must see things for himself. Stage rinds where nobody is looking. Then "
-      + "hide him, lead Hippo to the rinds while he watches, and dismiss her. (Tracks can do "
-      + "it too, if he has overheard her being warned of a lion.)"
-  }
-
-  rope_hint(world)
+  if setback(world, :elephant) is some(warning) { return warning }
+  if setback(world, :hippo) is some(warning) { return warning }
+  if is_stump_urgent(world) { return stump_hint(world) }
+  if not world.work.is_cleared_by(:hippo) { return hippo_side_hint(world) }
+  if not world.work.is_cleared_by(:elephant) { return elephant_side_hint(world) }
+  stump_hint(world)
 }
 
-const melons = Fact.melons.affirmed()
-const undo_hint = "You may have to \"undo\" a few moves."
+// Whether the stump comes before the thorns. Clearing them would bring a giant to day 2's knot, and
+// neither giant can be led about while it holds the rope. Day 1's hints keep to the one order.
+fn is_stump_urgent(world: World) -> Bool {
+  if world.day is :tug_of_war { return false }
+  is_knot_a_danger(world) or Giant.all.any(giant => world.is_holding_rope(giant.animal))
+}
 
-// Where the way through days 2 to 5 parts from the way through day 1.
-fn later_hint(world: World) -> Text? {
-  if world.day is :tug_of_war { return none }
-  if is_knot_a_danger(world) {
-    return "{rope_hint(world)} A giant that hears of the knot won't pull, so keep all three "
-      + "animals out of the field until the stump is out."
+fn is_knot_a_danger(world: World) -> Bool { world.day is :knot and not world.work.is_stump_out }
+
+// What has gone wrong with this giant, and has to be put right before the work can go on.
+fn setback(world: World, giant: Giant) -> Text? {
+  distrust_setback(world, giant)
+    else gossip_setback(world, giant)
+    else cowering_setback(world, giant)
+    else objection_setback(world, giant)
+}
+
+// Hare still needs to talk to the giant, and it thinks him a liar.
+fn distrust_setback(world: World, giant: Giant) -> Text? {
+  animal = giant.animal
+  must_listen =
+    not world.work.is_cleared_by(giant) or world.cast.position(animal).stance is :cowering
+  if not (must_listen and world.cast.mind(animal).believes(motives.hare_lies)) { return none }
+  "{animal.title} won't listen while {animal.he} thinks Hare is a liar. {may_have_to_undo}"
+}
+
+// Parrot has news that will stop the giant pulling. Day 1's hints don't look so far ahead.
+fn gossip_setback(world: World, giant: Giant) -> Text? {
+  if world.day is :tug_of_war or world.work.is_stump_out { return none }
+  animal = giant.animal
+
+  // Parrot can be kept from the giants for as long as it takes to pull, but not to challenge them.
+  is_kept_away = are_both_ends_held(world) and world.is_following(:parrot)
+  is_distrusted = world.cast.mind(animal).believes(Fact.liar(:animal(:parrot)).affirmed())
+  if is_kept_away or is_distrusted { return none }
+  parrot = world.cast.mind(:parrot)
+  for urge in talk.gossip(parrot, giant) {
+    :say(_, _, news) = urge.action else continue
+    if motives.take_rope(giant).conditions.has(deeds.not_believing(news))
+        and urge.unmet_by(parrot).is_empty() {
+      return "Parrot will tell {animal.title} that {present.say(news)} as soon as she can, and "
+        + "then {animal.he} won't pull. {may_have_to_undo}"
+    }
   }
 
-  // Neither giant can be led about while it holds the rope.
-  if Giant.all.any(giant => world.is_holding_rope(giant.animal)) { return rope_hint(world) }
-  if not world.work.is_cleared_by(:hippo) { return hippo_hint(world) }
-  if not world.work.is_cleared_by(:elephant) { return digging_hint(world, :elephant) }
   none
+}
+
+fn are_both_ends_held(world: World) -> Bool {
+  Giant.all.all(giant => world.is_holding_rope(giant.animal))
+}
+
+// The giant is in the thorns. If it has seen day 2's knot there, calming it is no help.
+fn cowering_setback(world: World, giant: Giant) -> Text? {
+  animal = giant.animal
+  if world.cast.position(animal).stance is not :cowering or is_knot_a_danger(world) { return none }
+  "{animal.title} will stay in the thorns until somebody tells {animal.him} that the lion is gone."
+}
+
+// The giant believes something that stops it pulling.
+fn objection_setback(world: World, giant: Giant) -> Text? {
+  if world.work.is_stump_out { return none }
+  animal = giant.animal
+  unmet = motives.take_rope(giant).unmet_by(world.cast.mind(animal))
+  objection = try unmet.first_where(condition => not condition.is_believed)
+  "{animal.title} won't pull while {animal.he} thinks {present.say(objection.statement)}. "
+    + may_have_to_undo
+}
+
+// Hippo is frightened into clearing her side, unless she won't take the gossip that does it.
+fn hippo_side_hint(world: World) -> Text {
+  match world.day {
+    :wary_hippo => digging_hint(world, :hippo)
+    :knot | :bird | :open_secret if feels_watched(world, :hippo, :lion) => {
+      "Hippo won't run while she thinks Elephant thinks she thinks there is a lion, for he would "
+        + "know why she ran. That is a thought about a thought about a thought, and it can be "
+        + "changed without changing what she thinks of the lion. Tell her that Elephant thinks she "
+        + "thinks the lion is gone, and mind that he isn't by."
+    }
+    :tug_of_war | :knot | :bird | :open_secret => {
+      "Hippo is the easier. Tell her that there is a lion, and then tell her what Elephant "
+        + "thinks about that. \"study hippo\" shows how far you have got."
+    }
+  }
+}
+
+// Day 1 gives the whole trick at once, and the other days a step at a time.
+fn elephant_side_hint(world: World) -> Text {
+  if world.day is not :tug_of_war { return digging_hint(world, :elephant) }
+  "Elephant must see things for himself. Stage rinds where nobody is looking. Then "
+    + "hide him, lead Hippo to the rinds while he watches, and dismiss her. (Tracks can do "
+    + "it too, if he has overheard her being warned of a lion.)"
 }
 
 // Whether the giant thinks its rival knows that it thinks so, and so can't act on the quiet.
@@ -59,13 +126,34 @@ fn feels_watched(world: World, giant: Giant, fact: Fact) -> Bool {
   world.cast.mind(giant.animal).believes(thought.thought_by(giant.rival().animal))
 }
 
-fn hippo_hint(world: World) -> Text? {
-  if world.day is :wary_hippo { return digging_hint(world, :hippo) }
-  if not feels_watched(world, :hippo, :lion) { return none }
-  "Hippo won't run while she thinks Elephant thinks she thinks there is a lion, for he would "
-    + "know why she ran. That is a thought about a thought about a thought, and it can be "
-    + "changed without changing what she thinks of the lion. Tell her that Elephant thinks she "
-    + "thinks the lion is gone, and mind that he isn't by."
+// The next step toward a raid, going by which of its reasons the giant still lacks.
+fn digging_hint(world: World, giant: Giant) -> Text {
+  (animal, rival) = (giant.animal, giant.rival().animal)
+  mind = world.cast.mind(animal)
+  if mind.judge(:hare, melons) is :caught_lying {
+    return "{animal.title} has seen that there are no melons, so only a lion will move "
+      + "{animal.him} now. {may_have_to_undo}"
+  }
+
+  if feels_watched(world, giant, :melons) {
+    if world.day is not :wary_hippo { return watched_elephant_hint(world) }
+    return "{animal.title} won't dig while {animal.he} thinks {rival.title} thinks {animal.he} "
+      + "thinks there are melons, and today neither will take your word about the other. "
+      + may_have_to_undo
+  }
+
+  if not mind.believes(melons.thought_by(rival)) { return rinds_hint(world, giant) }
+  if not mind.believes(melons) {
+    if giant is :hippo { return rinds_hint(world, giant) }
+    return "{animal.title} thinks {rival.title} knows of melons. Tell {animal.him} that there "
+      + "are melons, out of {rival.his} hearing."
+  }
+
+  if mind.believes(Fact.lion.affirmed()) {
+    return "{animal.title} won't dig with a lion about. Tell {animal.him} that the lion is gone."
+  }
+
+  "{animal.title} is ready to dig, but never under {rival.title}'s eye. Part them, and wait."
 }
 
 // He won't take Hare's word for it, and would know a lie about his own thoughts if he overheard
@@ -81,36 +169,6 @@ fn watched_elephant_hint(world: World) -> Text {
     "{idea} He would know that for a lie, so first make it true. Tell him that there are no "
       + "melons, out of her hearing."
   }
-}
-
-// The next step toward a raid, going by which of its reasons the giant still lacks.
-fn digging_hint(world: World, giant: Giant) -> Text {
-  (animal, rival) = (giant.animal, giant.rival().animal)
-  mind = world.cast.mind(animal)
-  if mind.judge(:hare, melons) is :caught_lying {
-    return "{animal.title} has seen that there are no melons, so only a lion will move "
-      + "{animal.him} now. {undo_hint}"
-  }
-
-  if feels_watched(world, giant, :melons) {
-    if world.day is not :wary_hippo { return watched_elephant_hint(world) }
-    return "{animal.title} won't dig while {animal.he} thinks {rival.title} thinks {animal.he} "
-      + "thinks there are melons, and today neither will take your word about the other. "
-      + undo_hint
-  }
-
-  if not mind.believes(melons.thought_by(rival)) { return rinds_hint(world, giant) }
-  if not mind.believes(melons) {
-    if giant is :hippo { return rinds_hint(world, giant) }
-    return "{animal.title} thinks {rival.title} knows of melons. Tell {animal.him} that there "
-      + "are melons, out of {rival.his} hearing."
-  }
-
-  if mind.believes(Fact.lion.affirmed()) {
-    return "{animal.title} won't dig with a lion about. Tell {animal.him} that the lion is gone."
-  }
-
-  "{animal.title} is ready to dig, but never under {rival.title}'s eye. Part them, and wait."
 }
 
 fn rinds_hint(world: World, giant: Giant) -> Text {
@@ -149,56 +207,37 @@ fn rinds_hint(world: World, giant: Giant) -> Text {
   "{opening} {staging} Then {hiding} {watching}"
 }
 
-fn is_knot_a_danger(world: World) -> Bool { world.day is :knot and not world.work.is_stump_out }
-
-fn are_both_ends_held(world: World) -> Bool {
-  Giant.all.all(giant => world.is_holding_rope(giant.animal))
+fn stump_hint(world: World) -> Text {
+  step = rope_hint(world)
+  if not is_knot_a_danger(world) { return step }
+  "{step} A giant that hears of the knot won't pull, so keep all three animals out of the field "
+    + "until the stump is out."
 }
 
-// None unless Hare still needs to talk to the giant, and it thinks him a liar.
-fn distrust_hint(world: World, giant: Giant) -> Text? {
-  animal = giant.animal
-  must_listen =
-    not world.work.is_cleared_by(giant) or world.cast.position(animal).stance is :cowering
-  if not (must_listen and world.cast.mind(animal).believes(motives.hare_lies)) { return none }
-  "{animal.title} won't listen while {animal.he} thinks Hare is a liar. {undo_hint}"
-}
-
-fn later_setback(world: World, giant: Giant) -> Text? {
-  if world.day is :tug_of_war { return none }
-  animal = giant.animal
-  mind = world.cast.mind(animal)
-
-  // Parrot can be kept from the giants for as long as it takes to pull, but not to challenge them.
-  is_kept_away = are_both_ends_held(world) and world.is_following(:parrot)
-  is_distrusted = mind.believes(Fact.liar(:animal(:parrot)).affirmed())
-  if world.work.is_stump_out or is_kept_away or is_distrusted { return none }
-  parrot = world.cast.mind(:parrot)
-  for urge in talk.gossip(parrot, giant) {
-    :say(_, _, news) = urge.action else continue
-    if motives.take_rope(giant).conditions.has(deeds.not_believing(news))
-        and urge.unmet_by(parrot).is_empty() {
-      return "Parrot will tell {animal.title} that {present.say(news)} as soon as she can, and "
-        + "then {animal.he} won't pull. {undo_hint}"
+// The next step toward the tug-of-war.
+fn rope_hint(world: World) -> Text {
+  // When both must overhear, neither can be given the rope until both have.
+  if world.day is :wary_hippo {
+    for giant in Giant.all {
+      if slight_hint(world, giant) is some(advice) { return advice }
     }
   }
 
-  none
-}
-
-fn setback(world: World, giant: Giant) -> Text? {
-  animal = giant.animal
-  mind = world.cast.mind(animal)
-  if world.cast.position(animal).stance is :cowering and not is_knot_a_danger(world) {
-    return "{animal.title} will stay in the thorns until somebody tells {animal.him} that the "
-      + "lion is gone."
+  for giant in Giant.all {
+    animal = giant.animal
+    if slight_hint(world, giant) is some(advice) { return advice }
+    if not world.is_holding_rope(animal) {
+      return "Challenge {animal.title} {animal.home.at}, with nobody else there to see."
+    }
   }
 
-  if world.work.is_stump_out { return none }
-  objection =
-    try motives.take_rope(giant).unmet_by(mind).first_where(unmet => not unmet.is_believed)
-  "{animal.title} won't pull while {animal.he} thinks "
-    + "{present.say(objection.statement)}. {undo_hint}"
+  will_follow = not world.cast.mind(:parrot).believes(motives.hare_lies)
+  if world.day is :bird and will_follow and not world.is_following(:parrot) {
+    return "Both ends are held, but Parrot would see the knot and fly off to tell. Hide her "
+      + "first, so that she stays with you."
+  }
+
+  "Both ends are held. Go to the field, see that the rope is tied, and pull."
 }
 
 // None if the giant's pride is stung already.
@@ -227,31 +266,6 @@ fn slight_hint(world: World, giant: Giant) -> Text? {
         + "have her, or Parrot, overhear you telling Elephant that Hippo is weak."
     }
   }
-}
-
-fn rope_hint(world: World) -> Text {
-  // When both must overhear, neither can be given the rope until both have.
-  if world.day is :wary_hippo {
-    for giant in Giant.all {
-      if slight_hint(world, giant) is some(advice) { return advice }
-    }
-  }
-
-  for giant in Giant.all {
-    animal = giant.animal
-    if slight_hint(world, giant) is some(advice) { return advice }
-    if not world.is_holding_rope(animal) {
-      return "Challenge {animal.title} {animal.home.at}, with nobody else there to see."
-    }
-  }
-
-  will_follow = not world.cast.mind(:parrot).believes(motives.hare_lies)
-  if world.day is :bird and will_follow and not world.is_following(:parrot) {
-    return "Both ends are held, but Parrot would see the knot and fly off to tell. Hide her "
-      + "first, so that she stays with you."
-  }
-
-  "Both ends are held. Go to the field, see that the rope is tied, and pull."
 }
 
 fn evening_hint(world: World) -> Text {
