@@ -1,7 +1,7 @@
 // Turns a typed line into a command.
 import ./calendar { Day }
 import ./chronicle { Move }
-import ./reading { Puzzled }
+import ./reading { Puzzled, Word }
 import ./savanna { Animal, Giant, Place, Sign }
 import ./statements { Statement }
 
@@ -68,30 +68,21 @@ pub const help = """
 
 // Key words leave out what makes a line a question, so no question is acted on.
 pub fn parse(line: Str) -> Command {
-  command = by_key_words(line)
-  if command is :move(:tell(_, _) | :whisper(_, _)) {
-    if reading.is_question(line) or reading.is_question(reading.after_key_words(line, 2)) {
-      fail Puzzled { advice: reading.topics }
-    }
-  } else if reading.is_question(line) and not command.only_asks() {
-    fail Puzzled { advice: not_followed }
-  }
-
+  lower_line = line.lower_ascii()
+  words = reading.words(lower_line)
+  is_question = line.has('?') or reading.opens_question(words)
+  command = by_key_words(line, words, is_question)
+  if is_question and not command.only_asks() { fail Puzzled { advice: not_followed } }
   command
 }
 
-fn by_key_words(line: Str) -> Command {
-  words = reading.key_words(line)
-  match words {
-    ["tell", name, ..] => {
+fn by_key_words(line: Str, words: [Word], is_question: Bool) -> Command {
+  keys = reading.key_words(words)
+  match keys {
+    [verb, name, ..] if verb is "tell" | "whisper" => {
       listener = animal(name)
-      refuse_asides(reading.after_key_words(line, 2))
-      :move(:tell(listener, reading.statement(words[2..], listener)))
-    }
-    ["whisper", name, ..] => {
-      listener = animal(name)
-      refuse_asides(reading.after_key_words(line, 2))
-      :move(:whisper(listener, reading.statement(words[2..], listener)))
+      said = hares_words(reading.after(words, name), listener, is_question)
+      :move(if verb == "tell" { :tell(listener, said) } else { :whisper(listener, said) })
     }
     ["go", name] if reading.animal(name) is some(sought) => :go_to(sought)
     ["go", name] => :move(:go(place(name)))
@@ -99,7 +90,7 @@ fn by_key_words(line: Str) -> Command {
     ["lead" | "bring", name] => :move(:lead(animal(name)))
     ["hide", name] => :move(:hide(animal(name)))
     ["dismiss", name] => :move(:dismiss(animal(name)))
-    ["stage", ..] => :move(:stage(sign(words[1..])))
+    ["stage", ..] => :move(:stage(sign(keys[1..])))
     ["challenge", name] | ["give", "rope", name] | ["give", name, "rope"] =>
       :move(:challenge(giant(name)))
     ["tie"] | ["tie", "rope"] | ["tie", "rope", "stump"] => :move(:tie)
@@ -110,8 +101,8 @@ fn by_key_words(line: Str) -> Command {
     ["mind", name] => :mind(animal(name))
     ["does", name, "thinks", ..] => {
       thinker = animal(name)
-      refuse_asides(reading.after_key_words(line, 3))
-      :ask(thinker, reading.statement(words[1..], thinker).inner())
+      refuse_asides(reading.after(words, "thinks"))
+      :ask(thinker, reading.statement(keys[1..], thinker).inner())
     }
     ["why"] => :why(none)
     ["why", name] => :why(animal(name))
@@ -129,15 +120,23 @@ fn by_key_words(line: Str) -> Command {
   }
 }
 
+// Hare says one plain thing, with no aside and no question.
+fn hares_words(said: [Word], listener: Animal, is_in_question: Bool) -> Statement {
+  refuse_asides(said)
+  statement = reading.statement(reading.key_words(said), listener)
+  if is_in_question or reading.opens_question(said) { fail Puzzled { advice: reading.topics } }
+  statement
+}
+
 // The words of an aside would be read as part of the statement, and its "not" would reverse that.
-fn refuse_asides(statement: Str) {
+fn refuse_asides(statement: [Word]) {
   if reading.has_pause(statement) { fail Puzzled { advice: reading.topics } }
 }
 
-// A new day can't be undone, so this goes by the line as typed. Key words would make 5 of ".5".
+// A new day can't be undone, so no word is skipped in looking for its number.
 fn day(line: Str) -> Day {
-  if reading.typed_words(line) is [_, digits] and digits.to_int() is some(number) {
-    if Day.numbered(number) is some(chosen) { return chosen }
+  if reading.lone_number(line) is some(number) and Day.numbered(number) is some(chosen) {
+    return chosen
   }
 
   fail Puzzled { advice: "There are five days. Type \"days\" to see them." }
@@ -151,7 +150,7 @@ fn giant(name: Str) -> Giant {
   reading.animal(name)?.giant() else fail Puzzled { advice: "Name a giant: Elephant or Hippo." }
 }
 
-fn sign(words: [Text]) -> Sign {
+fn sign(words: [Str]) -> Sign {
   match words.filter(word => word is not "some" | "fake") {
     ["tracks"] | ["lion" | "lion's", "tracks"] => :tracks
     ["rinds"] | ["melons", "rinds"] => :rinds

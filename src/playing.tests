@@ -38,7 +38,8 @@ pub fn expect_answers(steps: [(Text, Text)]) {
 
 // The statement that Hare would make by saying these words to the listener.
 pub fn meaning(words: Str, listener: Animal) -> Statement {
-  reading.statement(reading.key_words(words), listener)
+  lower = words.lower_ascii()
+  reading.statement(reading.key_words(reading.words(lower)), listener)
 }
 
 pub fn mind_believes(mind: Mind, words: Str) -> Bool { mind.believes(meaning(words, mind.owner())) }

@@ -7,7 +7,6 @@ pub data Puzzled { advice: Text }
 
 const pauses = ascii_set(",.!?:;")
 const spaces = ascii_set(" \t\r\"")
-const gaps = ascii_set_where(byte => pauses.has(byte) or spaces.has(byte))
 
 const filler: List<Text> = [
   "a", "am", "an", "are", "at", "did", "has", "in", "is", "of", "on", "than", "that", "the",
@@ -43,51 +42,55 @@ table means_not(word: Str, next: Str) -> Bool {
   _       | _                            => false
 }
 
-// The words that carry meaning, in lower case and with one spelling each.
-pub fn key_words(line: Str) -> List<Text> {
-  var kept = List<Text>()
-  lower = line.lower_ascii()
-  for phrase in lower.split_in(pauses) {
-    words = phrase.split_in(spaces).filter(word => not word.is_empty()).map(plain_word)
-    for at, word in words {
-      if filler.any(skipped => skipped == word) { continue }
-      kept.push(if means_not(word, words.get(at + 1) else "") { "not" } else { word })
+// A word of a typed line, with one spelling for each meaning. A phrase runs up to a pause.
+pub type Word { spelling: Str, is_filler: Bool, starts_phrase: Bool }
+
+// Cuts up a line that's in lower case. Whatever else reads the line goes by these words.
+pub fn words(lower_line: Str) -> List<Word> {
+  var all = List<Word>()
+  for phrase in lower_line.split_in(pauses) {
+    var plain = phrase.split_in(spaces)
+    plain.retain(word => not word.is_empty())
+    for edit word in plain { word = plain_word(word) }
+    for at, word in plain {
+      all.push(Word {
+        spelling: if means_not(word, plain.get(at + 1) else "") { "not" } else { word },
+        is_filler: filler.any(skipped => skipped == word),
+        starts_phrase: at == 0,
+      })
     }
   }
 
-  kept
+  all
 }
 
-// Every word, with nothing left out but the punctuation at either end of the line.
-pub fn typed_words(line: Str) -> List<Text> {
-  words = line.trim_chars(spaces).trim_chars(pauses).split_in(spaces)
-  words.filter(word => not word.is_empty()).map(word => "{word}")
+// The words that carry meaning.
+pub fn key_words(typed: [Word]) -> List<Str> {
+  typed.filter_map(word => if word.is_filler { none } else { word.spelling })
 }
 
-// The first word, and all that was typed after it.
-fn cut_word(typed: Str) -> (Str, Str) {
-  rest = typed[typed.bytes.skip(0, gaps)..]
-  end = rest.bytes.find_in(gaps) else rest.size
-  (rest[..end], rest[end..])
-}
+// All the words that follow this key word, where it first comes.
+pub fn after(typed: [Word], key_word: Str) -> [Word] {
+  from typed
 
-// All that was typed after the line's first few key words.
-pub fn after_key_words(line: Str, count: Size) -> Str {
-  var rest = line, passed = 0
-  while passed < count and not rest.is_empty() {
-    (word, after) = cut_word(rest)
-    passed += key_words(word).size
-    rest = after
-  }
-
-  rest
+  at = typed.find_where(word => word.spelling == key_word) else panic("the key word was typed")
+  typed[at + 1..]
 }
 
 // Whether there's punctuation between two of the words.
-pub fn has_pause(typed: Str) -> Bool { typed.trim_chars(gaps).bytes.find_in(pauses) is not none }
+pub fn has_pause(typed: [Word]) -> Bool {
+  typed is [_, ..] and typed[1..].any(word => word.starts_phrase)
+}
 
-pub fn is_question(typed: Str) -> Bool {
-  typed.has('?') or cut_word(typed).0.lower_ascii() is "is" | "are" | "did"
+pub fn opens_question(typed: [Word]) -> Bool {
+  typed is [first, ..] and first.spelling is "is" | "are" | "did"
+}
+
+// The number in a line such as "day 2". It must be all that follows the first space, but for any
+// punctuation that ends the line. Going by words would make 5 of ".5".
+pub fn lone_number(line: Str) -> Int? {
+  (_, rest) = line.trim_chars(spaces).trim_chars(pauses).trim_chars(spaces).cut_in(spaces)
+  (try rest).trim_chars(spaces).to_int()
 }
 
 // An animal that's named by itself, outside a statement.
@@ -97,7 +100,7 @@ pub fn animal(name: Str) -> Animal? {
 
 // "She" is whichever of Hippo and Parrot came up first, though Parrot can only think or lie. The
 // listener comes first of all, unless it's being called "you".
-fn who_she_is(typed: [Text], at: Int, listener: Animal) -> Animal {
+fn who_she_is(typed: [Str], at: Int, listener: Animal) -> Animal {
   var named = typed[..at].filter_map(word => Animal.from_name(word))
   if not typed.has("you") { named.insert(0, listener) }
   next = typed[at + 1..].first_where(word => word != "not") else return :hippo
@@ -106,7 +109,7 @@ fn who_she_is(typed: [Text], at: Int, listener: Animal) -> Animal {
 }
 
 // `listener` is who "you" means.
-pub fn statement(typed: [Text], listener: Animal) -> Statement {
+pub fn statement(typed: [Str], listener: Animal) -> Statement {
   words = List.filled_by(typed.size, at => match typed[at] {
     "you" => "{listener.name}"
     "she" => "{who_she_is(typed, at, listener).name}"
