@@ -74,29 +74,51 @@ pub fn Mind.perceive(edit self, scene: Scene) {
     }
   }
 
-  is_old_sign = scene.event is :sign_found(sign, place) and @knows_of(sign, place)
-
-  // Hare's gossip, if it's believed, is about what the thinker thought already. So it goes into the
-  // thinker's picture ahead of the scene, where it would otherwise be pictured as catching a lie.
-  if scene.event is :said(:hare, statement) { @hear(:hare, statement) }
-  @impressions.push(:witnessed(scene))
+  // First it takes the scene in and remembers it. Pictures of other minds replay what is
+  // remembered, in order, so it matters which of the two comes first.
   match scene.event {
-    :said(:hare, statement) => if @is_said_to_think_as_it_does(statement) { return }
-    :said(speaker, statement) => if speaker != :animal(@owner()) { @hear(speaker, statement) }
-    :disowned(giant, fact) => if giant.animal != @owner() { @hear_disowning(giant, fact) }
+    // Hare's gossip, if it's believed, is about what the thinker thought already. It goes ahead of
+    // the scene, or the thinker would be pictured as hearing it and catching a lie.
+    :said(:hare, statement) => {
+      @hear(:hare, statement)
+      @remember(scene)
+    }
+    // An animal's words go after the scene, and so overrule what a picture makes of it.
+    :said(speaker, statement) => {
+      @remember(scene)
+      if speaker != :animal(@owner()) { @hear(speaker, statement) }
+    }
+    :disowned(giant, fact) => {
+      @remember(scene)
+      if giant.animal != @owner() { @hear_disowning(giant, fact) }
+    }
+    // A sight is taken in first, since a sign that's remembered is no longer news.
+    else => {
+      @see(scene.event)
+      @remember(scene)
+    }
+  }
+
+  // Then it works out what follows, unless Hare has only told it what it thinks already. Otherwise
+  // it could be pictured as reasoning its way out of the very thought that it was said to have.
+  is_own_thought = scene.event is :said(:hare, heard) and @is_said_to_think_as_it_does(heard)
+  if not is_own_thought { @beliefs.count_rope_ends() }
+}
+
+fn Mind.remember(edit self, scene: Scene) { @impressions.push(:witnessed(scene)) }
+
+fn Mind.see(edit self, event: Event) {
+  match event {
     :shown(statement) => @beliefs.discover(statement.fact, statement.is_true, :seen)
     :sign_made(sign, _) => @beliefs.hold(:liar(:hare), true, :caught_faking(sign))
-    :sign_found(sign, _) => if not is_old_sign { @beliefs.read_sign(sign) }
+    :sign_found(sign, place) => if not @knows_of(sign, place) { @beliefs.read_sign(sign) }
     :rope_found(giant) => @beliefs.discover(:took_rope(giant), true, :seen)
     :dug(digger) => @beliefs.find_no_melons(digger)
     :strained(giant) => @beliefs.see_strain(giant)
+    :said(_, _) | :disowned(_, _) => {}  // Talk has nothing to show.
   }
-
-  @beliefs.count_rope_ends()
 }
 
-// Such talk gives it nothing new to work out, so it can't be pictured as reasoning its way out of
-// the very thought that it was said to have.
 fn Mind.is_said_to_think_as_it_does(self, statement: Statement) -> Bool {
   statement.thinkers.last() == @owner() and @beliefs.has(statement.fact, statement.is_true)
 }
