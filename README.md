@@ -72,6 +72,6 @@ An animal pictures another's mind by replaying the scenes at which it saw the ot
 | beliefs, mind, cast | weighing talk, picturing other minds, and who is in earshot |
 | deeds, motives, talk | which beliefs lead to which actions and remarks |
 | reasons | the same again, written separately for the prover to compare |
-| world, chronicle | a day's turns, and the record of them |
+| world, work, chronicle | a day's turns, the work that gets done, and the record of it all |
 | english, narrator, dialogue, evening | the fable's words |
 | reading, commands, reports, insight, study, hints, game, main | the player's side |

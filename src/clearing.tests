@@ -1,15 +1,21 @@
 import ./plans { hippo_bolts }
 import ./playing { believes, played, reply }
 import ./savanna { Giant }
-import ./world { Work }
+import ./work { Work }
 
 const elephant_sees_hippo_see_rinds =
   "stage rinds; forest; hide elephant; river; lead hippo; field;"
 
+fn one_side_cleared(giant: Giant) -> Work {
+  var work = Work.new()
+  work.clear_side(giant)
+  work
+}
+
 test "a giant that secretly sees its rival learn of melons digs for them, once she has gone" {
-  expect played(elephant_sees_hippo_see_rinds + "wait").world.work == Work {}
+  expect played(elephant_sees_hippo_see_rinds + "wait").world.work == Work.new()
   game = played(elephant_sees_hippo_see_rinds + "dismiss hippo; wait")
-  expect game.world.work == Work { is_forest_side_clear: true }
+  expect game.world.work == one_side_cleared(:elephant)
   expect believes(game, :elephant, "hippo ate the melons")
   expect not believes(game, :elephant, "hare is a liar")
 }
@@ -17,26 +23,26 @@ test "a giant that secretly sees its rival learn of melons digs for them, once s
 test "the same sight in the open moves nobody, since each knows that the other knows" {
   game = played("stage rinds; forest; lead elephant; river; lead hippo; field; dismiss hippo; wait")
   expect believes(game, :elephant, "hippo thinks elephant thinks melons")
-  expect game.world.work == Work {}
+  expect game.world.work == Work.new()
 }
 
 test "melons that the rival isn't thought to know of can wait" {
-  expect played("forest; tell elephant melons; wait").world.work == Work {}
+  expect played("forest; tell elephant melons; wait").world.work == Work.new()
 
   // Elephant knows that Hippo only trusts her nose.
-  expect played("forest; hide elephant; river; tell hippo melons; wait").world.work == Work {}
+  expect played("forest; hide elephant; river; tell hippo melons; wait").world.work == Work.new()
 }
 
 test "a giant bolts only once it thinks that its rival fears the lion too" {
-  expect played("river; tell hippo lion; wait").world.work == Work {}
-  expect played(hippo_bolts).world.work == Work { is_river_side_clear: true }
+  expect played("river; tell hippo lion; wait").world.work == Work.new()
+  expect played(hippo_bolts).world.work == one_side_cleared(:hippo)
   game = played("stage tracks; forest; hide elephant; river; tell hippo lion; field")
-  expect game.world.work == Work { is_forest_side_clear: true }
+  expect game.world.work == one_side_cleared(:elephant)
 }
 
 test "a giant stands its ground if it thinks that its rival would know why it ran" {
   exposed = "river; tell hippo elephant thinks you think lion; tell hippo lion;"
-  expect played(exposed + "tell hippo elephant thinks lion").world.work == Work {}
+  expect played(exposed + "tell hippo elephant thinks lion").world.work == Work.new()
 }
 
 test "a frightened giant stays in the thorns until the lion is gone" {

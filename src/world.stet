@@ -9,6 +9,7 @@ import ./reasons { has_its_own_reasons }
 import ./savanna { Animal, Giant, Place, Sign }
 import ./statements { Fact }
 import ./talk { Topic }
+import ./work { Work }
 
 // Why Hare can't make a move.
 pub type Obstacle =
@@ -27,27 +28,12 @@ pub type Obstacle =
   | nobody_on_rope
   | stump_is_out
 
-// Each giant can only reach the thorns on its own side of the field.
-pub data Work {
-  is_forest_side_clear: Bool = false,
-  is_river_side_clear: Bool = false,
-  is_stump_out: Bool = false,
-}
-
-pub fn Work.is_cleared_by(self, giant: Giant) -> Bool {
-  if giant is :elephant { @is_forest_side_clear } else { @is_river_side_clear }
-}
-
-pub fn Work.is_all_done(self) -> Bool {
-  @is_forest_side_clear and @is_river_side_clear and @is_stump_out
-}
-
 pub type World {
   pub readonly day: Day,
   pub readonly cast: Cast,
   pub readonly hare_at: Place = :field,
   pub readonly turn: Turn = 0,
-  pub readonly work: Work = Work {},
+  pub readonly work: Work = Work.new(),
   pub readonly is_rope_tied: Bool = false,
   pub readonly signs: List<(Sign, Place)> = [],
   pub readonly chronicle: List<Beat> = [],
@@ -68,9 +54,9 @@ pub type World {
   claim every method { (old @chronicle).is_prefix_of(@chronicle) }
   // Work that is done stays done.
   claim every method {
-    (@work.is_stump_out or not (old @work).is_stump_out)
-      and (@work.is_forest_side_clear or not (old @work).is_forest_side_clear)
-      and (@work.is_river_side_clear or not (old @work).is_river_side_clear)
+    (@work.is_stump_out or not (old @work).is_stump_out) and every giant: Giant {
+      @work.is_cleared_by(giant) or not (old @work).is_cleared_by(giant)
+    }
   }
 
 spec fn has_done(chronicle: [Beat], animal: Animal, action: Action) -> Bool {
@@ -481,11 +467,7 @@ fn World.clear_side(edit self, giant: Giant) {
     or has_done(@chronicle, giant.animal, :bolt(giant))
 
   if @work.is_cleared_by(giant) { return }
-  match giant {
-    :elephant => @work.is_forest_side_clear = true
-    :hippo => @work.is_river_side_clear = true
-  }
-
+  @work.clear_side(giant)
   @chronicle.push(:cleared(giant))
 }
 
