@@ -73,5 +73,6 @@ An animal pictures another's mind by replaying the scenes at which it saw the ot
 | deeds, motives, talk | which beliefs lead to which actions and remarks |
 | reasons | the same again, written separately for the prover to compare |
 | world, work, chronicle | a day's turns, the work that gets done, and the record of it all |
+| world/ | the parts of world: obstacles, Hare's moves, the tug, the animals' turn, the sunset, and the prover's terms |
 | english, narrator, dialogue, evening | the fable's words |
 | reading, commands, reports, insight, study, hints, game, main | the player's side |
