@@ -73,12 +73,12 @@ pub fn look(world: World) -> Text {
   lines.join("\n")
 }
 
+// Why Hare can't make a move where he stands.
 pub fn refusal(world: World, obstacle: Obstacle) -> Text {
   match obstacle {
     :day_is_over => "The day is over."
     :already_there => "Hare is {world.hare_at.at} already."
-    // Hare walks over to an animal that's somewhere else, so he only meets this on arriving.
-    :not_here(animal) => "{animal.title} would be gone by the time Hare got there."
+    :not_here(animal) => "{animal.title} isn't here."
     :already_doing(animal) => "{animal.title} is doing that already."
     :not_following(animal) => "{animal.title} isn't following Hare."
     :watched(animal, by) => "{animal.title} can't slip out of sight while {by.title} is watching."
@@ -99,11 +99,11 @@ pub fn refusal(world: World, obstacle: Obstacle) -> Text {
 // Why Hare doesn't set out. `arrived` is the world as he would find it, having walked to the
 // animal.
 pub fn refusal_on_arrival(arrived: World, animal: Animal, obstacle: Obstacle) -> Text {
-  if obstacle is :day_is_over {
-    return "There is no time left to go to {animal.title} for that."
+  match obstacle {
+    :day_is_over => "There is no time left to go to {animal.title} for that."
+    :not_here(_) => "{animal.title} would be gone by the time Hare got there."
+    else => refusal(arrived, obstacle)
   }
-
-  refusal(arrived, obstacle)
 }
 
 // Explains all of one animal's deeds, or else those of the latest turn that had any.
