@@ -230,7 +230,7 @@ fn Audit.follow(edit self, beat: Beat) {
         expect found == @animals_at(place).filter(animal => not @following.has(animal))
       }
     }
-    :did(deed, _) => @follow_deed(deed)
+    :did(deed, ..) => @follow_deed(deed)
     // All that a giant on the rope can refuse is to heave, and then it lets go.
     :declined(animal, _) => _ = @holding_rope.swap_remove(animal)
     :tugged(tug) => @follow_tug(tug)
@@ -322,7 +322,7 @@ test "whoever is with a giant that holds the rope has seen that it took it" (see
 }
 
 fn count_deeds(world: World, actions: [deeds.Action]) -> Int {
-  world.chronicle.count(beat => beat is :did(deed, _) and actions.has(deed.urge.action))
+  world.chronicle.count(beat => beat is :did(deed, ..) and actions.has(deed.urge.action))
 }
 
 test "the giants do all the work, and every day ends with their meeting" (seed: u32) {

@@ -5,6 +5,7 @@ import ./deeds { Condition, Deed }
 import ./mind { Event, Mind, Notion }
 import ./savanna { Animal, Giant, Place, Sign }
 import ./statements { Statement }
+import ./work { Work }
 
 pub const turns_in_a_day = 36
 
@@ -75,7 +76,7 @@ pub type Beat =
   // With those whom Hare then has in sight, other than his followers.
   | moved(Move, found: List<Animal>)
   | witnessed(Event, List<Reaction>)
-  | did(Deed, at: Turn)
+  | did(Deed, at: Turn, work_before: Work)
   | declined(Animal, unmet: List<Condition>)
   | cleared(Giant)  // That giant's side of the field.
   | dropped_rope(Animal)

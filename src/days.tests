@@ -201,7 +201,7 @@ test "each plan gets the work done" {
 }
 
 fn has_deed(beats: [Beat], action: Action) -> Bool {
-  beats.any(beat => beat is :did(deed, _) and deed.urge.action == action)
+  beats.any(beat => beat is :did(deed, ..) and deed.urge.action == action)
 }
 
 // Whether the giant itself was fooled by the sign.
@@ -232,7 +232,7 @@ test "the drawn days often reach each ending, each way to move a giant and each 
   for kind in Remark.all {
     expect days.count(day => {
       day.any(
-        beat => beat is :did(deed, _) and deed.urge.action is :say(said, _, _) and said == kind
+        beat => beat is :did(deed, ..) and deed.urge.action is :say(said, _, _) and said == kind
       )
     }) >= 5
   }

@@ -98,11 +98,7 @@ fn check_denials(world: World) -> List<Denial> {
   var met = List<Denial>()
   replay(world, (at, before, after) => {
     :witnessed(_, reactions) = chronicle[at] else return
-    told = if chronicle[at - 1] is :did(_, _) {
-      narrator.narrate(chronicle[at - 1..at])
-    } else {
-      []
-    }
+    told = if chronicle[at - 1] is :did(..) { narrator.narrate(chronicle[at - 1..at]) } else { [] }
 
     spoken = denials.filter(denial => told.join(" ").contains(denial.words))
     for witness in reactions.map(reaction => reaction.animal) {

@@ -9,6 +9,7 @@ import ./evening
 import ./mind { Event }
 import ./savanna { Animal, Giant, Place, Sign }
 import ./statements { Fact, Statement }
+import ./work { Work }
 
 pub const prologue: List<Text> = [
   "WHAT ELEPHANT THINKS HIPPO THINKS",
@@ -41,13 +42,10 @@ pub fn story(day: Day) -> List<Text> {
 // Each action begins a paragraph, and what the witnesses made of it follows in the same one.
 pub fn narrate(beats: [Beat]) -> List<Text> {
   var paragraphs = List<List<Text>>()
-  for at, beat in beats {
+  for beat in beats {
     match beat {
       :moved(move, found) => paragraphs.push([hare_moves(move, found)])
-      :did(deed, _) => {
-        clears_side = beats.get(at + 1) is some(:cleared(_))
-        paragraphs.push([animal_acts(deed, beats, clears_side)])
-      }
+      :did(deed, _, work_before) => paragraphs.push([animal_acts(deed, beats, work_before)])
       :declined(animal, unmet) => paragraphs.push([declines(animal, unmet)])
       :cleared(giant) => {
         paragraphs.push(["* And so {giant.animal.title}'s side of the field was cleared. *"])
@@ -175,12 +173,12 @@ fn who_was_there(found: [Animal]) -> Text {
 
 fn still_fooled(beats: [Beat]) -> List<Animal> {
   beats.filter_map(beat => {
-    :did(deed, _) = beat else return none
+    :did(deed, ..) = beat else return none
     if deed.urge.action is :close_the_day(:feud | :sleep_soundly) { deed.doer() } else { none }
   })
 }
 
-fn animal_acts(deed: Deed, beats: [Beat], clears_side: Bool) -> Text {
+fn animal_acts(deed: Deed, beats: [Beat], work_before: Work) -> Text {
   doer = deed.doer()
   match deed.urge.action {
     :follow_hare(stance) => follows(doer, stance is :hidden)
@@ -190,7 +188,7 @@ fn animal_acts(deed: Deed, beats: [Beat], clears_side: Bool) -> Text {
     }
     :go_home(home) => "{doer.title} remembered {doer.his} stomach, and went home to {home.title}."
     :raid(giant) => raids(giant)
-    :bolt(giant) => bolts(giant, clears_side)
+    :bolt(giant) => bolts(giant, work_before)
     :take_rope(:elephant) => {
       "On any other day Elephant would have laughed. But Hippo, he thought, would say that "
         + "he had been afraid. He wound the rope twice round his trunk."
@@ -253,9 +251,8 @@ fn raids(giant: Giant) -> Text {
   }
 }
 
-// A bolt only fails to clear the giant's side if that's clear already.
-fn bolts(giant: Giant, clears_side: Bool) -> Text {
-  growth = if clears_side { "thorns" } else { "stubble" }
+fn bolts(giant: Giant, work_before: Work) -> Text {
+  growth = if work_before.is_cleared_by(giant) { "stubble" } else { "thorns" }
   match giant {
     :elephant => {
       "\"A lion,\" thought Elephant, \"and even Hippo thinks so, and she need never know "

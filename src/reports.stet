@@ -109,7 +109,7 @@ pub fn refusal_on_arrival(arrived: World, animal: Animal, obstacle: Obstacle) ->
 // Explains all of one animal's deeds, or else those of the latest turn that had any.
 pub fn why(world: World, animal: Animal?) -> List<Text> {
   var deeds = world.chronicle.filter_map(beat => {
-    if beat is :did(deed, turn) { (deed, turn) } else { none }
+    if beat is :did(deed, turn, _) { (deed, turn) } else { none }
   })
 
   (_, latest) = deeds.last() else return ["Nobody but Hare has done anything yet."]

@@ -150,7 +150,7 @@ fn check_reply(beat: Beat, told: Str, minds: [Mind]) {
       expect not mind.believes(heard)
     }
 
-    if beat is :did(deed, _) and deed.urge.action is :say(_, _, said) {
+    if beat is :did(deed, ..) and deed.urge.action is :say(_, _, said) {
       if told.contains("{name} agreed") {
         expect mind.believes(said.thought_by(giant.rival().animal))
       }
@@ -227,7 +227,7 @@ fn check_day(world: World) -> List<Saying> {
   replay(world, (at, before, minds) => {
     beat = world.chronicle[at]
     told = narrator.narrate([Beat.moved(:wait, [])] + nightfall + [beat]).join(" ")
-    if beat is :did(deed, _) and deed.urge.action is :close_the_day(_) { nightfall.push(beat) }
+    if beat is :did(deed, ..) and deed.urge.action is :close_the_day(_) { nightfall.push(beat) }
     found = sayings.filter(row => told.contains(row.words))
     expect found.filter(row => not row.is_true_of(minds[Int(row.animal)])) == []
     check_reply(beat, told, minds)

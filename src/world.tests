@@ -9,7 +9,7 @@ type Glimpse = of_others(Beat) | watcher_did(Action)
 
 fn glimpses(beats: [Beat], watcher: Animal) -> List<Glimpse> {
   beats.filter_map(beat => match beat {
-    :did(deed, _) if deed.doer() == watcher => Glimpse.watcher_did(deed.urge.action)
+    :did(deed, ..) if deed.doer() == watcher => Glimpse.watcher_did(deed.urge.action)
     :declined(animal, _) if animal == watcher => none
     :witnessed(event, reactions) => {
       others = reactions.filter(reaction => reaction.animal != watcher)

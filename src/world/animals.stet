@@ -82,7 +82,7 @@ fn World.carry_out(edit self, animal: Animal, deed: Deed) {
     @chronicle.push(:dropped_rope(animal))
   }
 
-  @chronicle.push(:did(deed, @turn))
+  @chronicle.push(:did(deed, @turn, @work))
   match deed.urge.action {
     :follow_hare(stance) => @cast.put(animal, @hare_at, stance)
     :go_home(home) => @send(animal, home, :free)

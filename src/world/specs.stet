@@ -4,7 +4,7 @@ part of world
 
 spec fn has_done(chronicle: [Beat], animal: Animal, action: Action) -> Bool {
   chronicle.any(beat => {
-    beat is :did(deed, _) and deed.doer() == animal and deed.urge.action == action
+    beat is :did(deed, ..) and deed.doer() == animal and deed.urge.action == action
   })
 }
 

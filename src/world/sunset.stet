@@ -57,5 +57,5 @@ pub fn World.ending(self) -> Ending {
 }
 
 fn World.has_anyone(self, resolve: Resolve) -> Bool {
-  @chronicle.any(beat => beat is :did(deed, _) and deed.urge.action == :close_the_day(resolve))
+  @chronicle.any(beat => beat is :did(deed, ..) and deed.urge.action == :close_the_day(resolve))
 }
