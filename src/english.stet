@@ -12,7 +12,6 @@ pub data Voice {
 }
 
 pub const present = Voice {}
-pub const past = Voice { is_past: true }
 
 pub fn in_thoughts_of(thinker: Animal) -> Voice { Voice { is_past: true, thinker } }
 

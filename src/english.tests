@@ -2,7 +2,7 @@ const slight = Fact.weak(:elephant).affirmed().thought_by(:hippo)
 
 expect present.say(slight) == "Hippo thinks Elephant is no stronger than a hare"
 
-expect past.say(slight.thought_by(:elephant))
+expect Voice { is_past: true }.say(slight.thought_by(:elephant))
   == "Elephant thought Hippo thought Elephant was no stronger than a hare"
 
 test "a speaker says I and you" {
