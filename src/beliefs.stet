@@ -76,7 +76,7 @@ pub spec fn Beliefs.has_seen(self, fact: Fact, is_true: Bool) -> Bool {
   @has(fact, is_true) and @about(fact)?.source is some(:seen)
 }
 
-pub fn Beliefs.new(owner: Animal, day: Day = :tug_of_war) -> Beliefs {
+pub fn Beliefs.new(owner: Animal, day: Day) -> Beliefs {
   var beliefs = Beliefs { owner, day, by_fact: Map() }
   beliefs.hold(:food_at_home, true, :nature)
   if owner.giant() is some(giant) {

@@ -134,7 +134,7 @@ test "a day plays the same, word for word, whatever was played before it" (
 ) {
   set_time_limit(120s)
   day = each(Day.all)
-  var fresh = Game.new(), worn = wound_back(random_day(seed, earlier), undone % 4)
+  var fresh = Game.new(:tug_of_war), worn = wound_back(random_day(seed, earlier), undone % 4)
   var rng = random.new(seed)
   var lines = "day {day.number()}; undo;"
   for line in good_day.split(';') { lines.add("{line}; {days.mischief(edit rng)}; hint;") }

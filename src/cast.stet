@@ -22,7 +22,7 @@ pub type Cast { minds: [Mind; 3], positions: [Position; 3] }
   // Only a scene changes a mind.
   claim every method except [play] { identical(@minds, old @minds) }
 
-pub fn Cast.new(day: Day = :tug_of_war) -> Cast {
+pub fn Cast.new(day: Day) -> Cast {
   Cast {
     minds: [at_dawn(:elephant, day), at_dawn(:hippo, day), at_dawn(:parrot, day)],
     positions: [at_home(:elephant, day), at_home(:hippo, day), at_home(:parrot, day)],

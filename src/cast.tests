@@ -3,7 +3,7 @@ import ./statements { Fact }
 const tied = Fact.rope_on_stump.affirmed()
 
 fn all_at_the_river(elephant: Stance) -> Cast {
-  var cast = Cast.new()
+  var cast = Cast.new(:tug_of_war)
   cast.put(:elephant, :river, elephant)
   cast.put(:parrot, :river, :led)
   cast
@@ -11,7 +11,7 @@ fn all_at_the_river(elephant: Stance) -> Cast {
 
 test "each animal starts at home with its own mind" {
   animal = each(Animal.all)
-  cast = Cast.new()
+  cast = Cast.new(:tug_of_war)
   expect cast.mind(animal).owner() == animal and cast.company(:all_at(animal.home)) == [animal]
 }
 

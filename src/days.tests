@@ -152,7 +152,7 @@ fn gets_done(take game: Game, lines: [Str]) -> Bool {
 }
 
 // A whole day, to its ending. The same seed gives the same day.
-pub fn random_day(seed: u32, day: Day = :tug_of_war) -> Game {
+pub fn random_day(seed: u32, day: Day) -> Game {
   var rng = random.new(seed)
   plan = pick_plan(edit rng, day) + pick(edit rng, slanders) + pick(edit rng, parrot_plans)
   var game = if rng.below(2) == 0 {
@@ -166,7 +166,7 @@ pub fn random_day(seed: u32, day: Day = :tug_of_war) -> Game {
 }
 
 // The plans keep everyone away from a giant that holds the rope, so these days bring it callers.
-pub fn day_of_calls(seed: u32, day: Day = :tug_of_war) -> Game {
+pub fn day_of_calls(seed: u32, day: Day) -> Game {
   var rng = random.new(seed)
   she_holds = if day is :wary_hippo { wary_hippo_holds } else { hippo_holds }
   var plan = pick(edit rng, [she_holds, elephant_holds, elephant_holds + she_holds])
@@ -218,7 +218,7 @@ fn has_read(beats: [Beat], giant: Giant, sign: Sign) -> Bool {
 // The other tests only find what the days reach, so a change that dulls them should be noticed.
 test "the drawn days often reach each ending, each way to move a giant and each kind of remark" {
   set_time_limit(120s)
-  worlds = List.filled_by(200, seed => random_day(u32(seed)).world)
+  worlds = List.filled_by(200, seed => random_day(u32(seed), :tug_of_war).world)
   days = worlds.map(world => world.chronicle[..])
   for ending in Ending.all { expect worlds.count(world => world.ending() == ending) >= 15 }
   for giant in Giant.all {
@@ -249,7 +249,7 @@ test "the days of calls often show the rope to each animal, openly and in hiding
   set_time_limit(120s)
   var sightings = List<(Animal, Bool)>()
   for seed in 0..200 {
-    for beat in day_of_calls(u32(seed)).world.chronicle {
+    for beat in day_of_calls(u32(seed), :tug_of_war).world.chronicle {
       :witnessed(:rope_found(giant), reactions) = beat else continue
       for reaction in reactions.filter(reaction => reaction.animal != giant.animal) {
         sightings.push((reaction.animal, reaction.is_hidden))

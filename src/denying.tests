@@ -126,6 +126,6 @@ test "the drawn days reach each of the denials" {
   set_time_limit(120s)
   met = List
     .filled_by(100, seed => u32(seed))
-    .flat_map(seed => check_denials(random_day(seed).world))
+    .flat_map(seed => check_denials(random_day(seed, :tug_of_war).world))
   expect denials.filter(denial => not met.has(denial)) == []
 }

@@ -19,7 +19,7 @@ pub type Game {
   // Undo never leads to another day.
   claim every before in @earlier { before.day == @world.day }
 
-pub fn Game.new(day: Day = :tug_of_war) -> Game {
+pub fn Game.new(day: Day) -> Game {
   claim result.world.day == day and result.world.turn == 0 and result.earlier.is_empty()
 
   Game { world: World.new(day) }

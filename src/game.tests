@@ -60,12 +60,12 @@ test "the narrator says why talk fell flat" {
 
 test "a mistake or a question costs no time and changes nothing" {
   line = each("", "dance", "go moon", "go field", "dismiss hippo", "tell", "look", "help")
-  expect played(line).world == World.new()
+  expect played(line).world == World.new(:tug_of_war)
 }
 
 test "a line that asks for two signs, or for none, stages nothing" {
   line = each("stage rinds and tracks", "stage no tracks", "stage elephant tracks")
-  expect played(line).world == World.new()
+  expect played(line).world == World.new(:tug_of_war)
 }
 
 test "no move is made of a line that has an unknown word in it, or that asks for two things" {
@@ -117,15 +117,15 @@ test "the day has 36 moves" {
 }
 
 test "any line gets an answer" (line: Text) {
-  var game = Game.new()
+  var game = Game.new(:tug_of_war)
   expect game.respond(line).is_empty() == line.is_blank()
 }
 
 test "undo takes back one move, even the last of the day, and again takes back all" {
   expect played(good_day + "sunset; undo").world == played(good_day).world
-  expect played("river; go river; look; undo").world == World.new()
+  expect played("river; go river; look; undo").world == World.new(:tug_of_war)
   expect reply("undo") == "Nothing has happened yet."
-  expect played(good_day + "again") == Game.new()
+  expect played(good_day + "again") == Game.new(:tug_of_war)
 }
 
 test "the tale is the fable as it finally went, without the player's questions" {

@@ -94,7 +94,7 @@ const rope_talk: List<Fact> = [:took_rope(:elephant), :took_rope(:hippo), :hare_
 
 test "that holds even of a thought that the thinker has the means to see through" {
   (last, thinker, outer) = (each(rope_talk), each(Animal.all), each(Animal.all))
-  var hippo = Mind.new(:hippo)
+  var hippo = Mind.new(:hippo, :tug_of_war)
   for fact in rope_talk.filter(fact => fact != last) {
     thought = fact.affirmed().thought_by(thinker)
     for told in [thought, thought.thought_by(outer)] {

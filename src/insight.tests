@@ -34,7 +34,7 @@ test "whatever talk has put in an animal's head is listed once, and only while i
   fact: Fact,
   tellings: List<Bool>,
 ) {
-  var statement = fact.affirmed(), mind = Mind.new(listener)
+  var statement = fact.affirmed(), mind = Mind.new(listener, :tug_of_war)
   for thinker in thinkers { statement = statement.thought_by(thinker) }
   if statement.thinkers.first() == listener { statement = statement.inner() }
   for is_true in tellings {
@@ -43,7 +43,7 @@ test "whatever talk has put in an animal's head is listed once, and only while i
 
   for thought in [statement, statement.opposite()] {
     lines = describe(mind).count("\n  {present.say(thought)} (")
-    if not Mind.new(listener).believes(thought) {
+    if not Mind.new(listener, :tug_of_war).believes(thought) {
       expect lines == if mind.believes(thought) { 1 } else { 0 }
     }
   }

@@ -8,7 +8,7 @@ test "the rope is tied, and no animal knows" {
   expect reply("day 2;" + each("tie", "again; undo; tie")) == "The rope is tied already."
   animal = each(Animal.all)
   expect reply("day 2; mind {animal.name}") == "Nothing has entered {animal.title}'s head today."
-  expect World.new(:knot).cast.position(animal) == World.new().cast.position(animal)
+  expect World.new(:knot).cast.position(animal) == World.new(:tug_of_war).cast.position(animal)
 }
 
 test "whoever comes to the field sees the knot" {

@@ -31,7 +31,7 @@ fn print_wrapped(line: Str) {
 
 fn main() -> u8 {
   _ = cli.read<Options>("fable") catch e { return cli.report(e) }
-  var game = Game.new(), input = io.stdin()
+  var game = Game.new(:tug_of_war), input = io.stdin()
   print_paragraphs(game.opening())
   while not game.has_quit {
     line = input.read_line() catch e { return io.report(2, "fable: {e}") }

@@ -44,9 +44,7 @@ fn Impression.is_about(self, animal: Animal) -> Bool {
 
 pub type Mind { pub readonly beliefs: Beliefs, impressions: List<Impression> = [] }
 
-pub fn Mind.new(owner: Animal, day: Day = :tug_of_war) -> Mind {
-  Mind { beliefs: Beliefs.new(owner, day) }
-}
+pub fn Mind.new(owner: Animal, day: Day) -> Mind { Mind { beliefs: Beliefs.new(owner, day) } }
 
 pub fn Mind.owner(self) -> Animal { @beliefs.owner }
 

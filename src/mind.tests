@@ -12,7 +12,7 @@ fn attributed_to(thinkers: [Animal], statement: Statement) -> Statement {
 }
 
 test "what's said in the open is known to be known, to any depth" {
-  hippo = Mind.new(:hippo).after(hare_says(lion, [:hippo, :parrot]))
+  hippo = Mind.new(:hippo, :tug_of_war).after(hare_says(lion, [:hippo, :parrot]))
   var chain = lion
   for _ in 0..20 {
     expect hippo.believes(chain)
@@ -24,29 +24,31 @@ test "what's said in the open is known to be known, to any depth" {
 
 test "an eavesdropper knows what was heard, and that he wasn't noticed" {
   scene = hare_says(Fact.rope_on_stump.affirmed(), [:hippo])
-  elephant = Mind.new(:elephant).after(scene)
+  elephant = Mind.new(:elephant, :tug_of_war).after(scene)
   tied = Fact.rope_on_stump.affirmed()
   expect elephant.believes(tied) and elephant.believes(attributed_to([:hippo], tied))
   expect not elephant.believes(attributed_to([:hippo, :elephant], tied))
-  expect not Mind.new(:hippo).after(scene).believes(attributed_to([:elephant], tied))
+  expect not Mind.new(:hippo, :tug_of_war).after(scene).believes(attributed_to([:elephant], tied))
 }
 
 test "a picture has the other's temperament, and not one's own" {
-  elephant = Mind.new(:elephant).after(hare_says(lion, [:hippo])).after(hare_says(melons, [:hippo]))
+  elephant = Mind.new(:elephant, :tug_of_war)
+    .after(hare_says(lion, [:hippo]))
+    .after(hare_says(melons, [:hippo]))
   expect not elephant.believes(lion) and elephant.believes(attributed_to([:hippo], lion))
   expect elephant.believes(melons) and not elephant.believes(attributed_to([:hippo], melons))
 }
 
 test "a picture is wrong where its owner missed something" {
   warning = hare_says(lion, [:hippo, :parrot])
-  hippo = Mind.new(:hippo).after(warning).after(hare_says(lion.opposite(), [:hippo]))
-  parrot = Mind.new(:parrot).after(warning)
+  hippo = Mind.new(:hippo, :tug_of_war).after(warning).after(hare_says(lion.opposite(), [:hippo]))
+  parrot = Mind.new(:parrot, :tug_of_war).after(warning)
   expect not hippo.believes(lion) and parrot.believes(attributed_to([:hippo], lion))
 }
 
 test "gossip changes the picture, and not the belief itself" {
   gossip = attributed_to([:elephant, :hippo], melons)
-  hippo = Mind.new(:hippo).after(hare_says(gossip, [:hippo]))
+  hippo = Mind.new(:hippo, :tug_of_war).after(hare_says(gossip, [:hippo]))
   expect hippo.believes(gossip)
   expect not hippo.believes(melons) and not hippo.believes(attributed_to([:elephant], melons))
 }
@@ -54,21 +56,21 @@ test "gossip changes the picture, and not the belief itself" {
 test "a speaker is taken to think what it says, even by one who disagrees" {
   insult = Fact.weak(:elephant).affirmed()
   scene = Scene { event: :said(:animal(:hippo), insult), company: [:elephant, :hippo] }
-  elephant = Mind.new(:elephant).after(scene)
+  elephant = Mind.new(:elephant, :tug_of_war).after(scene)
   expect not elephant.believes(insult) and elephant.believes(attributed_to([:hippo], insult))
 }
 
 test "a denial from the thinker himself shows up the gossip" {
   gossip = attributed_to([:elephant], Fact.weak(:hippo).affirmed())
   denial = Event.disowned(:elephant, :weak(:hippo))
-  hippo = Mind.new(:hippo)
+  hippo = Mind.new(:hippo, :tug_of_war)
     .after(hare_says(gossip, [:hippo]))
     .after(Scene { event: denial, company: [:elephant, :hippo] })
   expect not hippo.believes(gossip) and hippo.believes(Fact.liar(:hare).affirmed())
 }
 
 test "one who was at every scene with another pictures her beliefs rightly" (events: List<Event>) {
-  var elephant = Mind.new(:elephant), hippo = Mind.new(:hippo)
+  var elephant = Mind.new(:elephant, :tug_of_war), hippo = Mind.new(:hippo, :tug_of_war)
   for event in events {
     // Gossip about Hippo, or from her, may rightly mislead him.
     if event is :said(speaker, statement) {
@@ -111,7 +113,7 @@ test "the truth shows up just those whose word was taken, whatever else had said
   tall: Tall,
   steps: List<Persuasion>,
 ) {
-  var hippo = Mind.new(:hippo).after(hare_says(Fact.hare_on_rope.affirmed(), [:hippo]))
+  var hippo = Mind.new(:hippo, :tug_of_war).after(hare_says(Fact.hare_on_rope.affirmed(), [:hippo]))
   var trusted = List<Speaker>()
   for step in steps {
     event: Event = match step {

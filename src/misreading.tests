@@ -27,7 +27,7 @@ test "words with a pause in them, or put as a question, aren't understood" {
   )
 
   expect reply(line) == topics
-  expect played(line) == Game.new()
+  expect played(line) == Game.new(:tug_of_war)
 }
 
 test "a question about a command doesn't carry it out" {

@@ -16,7 +16,7 @@ pub fn type_in(edit game: Game, lines: Str) -> Text {
 pub fn answer_to(take game: Game, lines: Str) -> Text { type_in(edit game, lines) }
 
 pub fn played(lines: Str) -> Game {
-  var game = Game.new()
+  var game = Game.new(:tug_of_war)
   _ = type_in(edit game, lines)
   game
 }

@@ -269,7 +269,10 @@ const rare_days: List<Text> = [
 test "each of the sayings comes up" {
   set_time_limit(120s)
   var met = List<Saying>()
-  for seed in 0..100 { met.append(check_day(random_day(u32(seed)).world)) }
+  for seed in 0..100 {
+    met.append(check_day(random_day(u32(seed), :tug_of_war).world))
+  }
+
   for day in rare_days { met.append(check_day(played(day).world)) }
   expect sayings.filter(row => not met.has(row)) == []
 }

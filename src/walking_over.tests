@@ -24,7 +24,7 @@ test "the walk and the move take two moves, and have one answer with one clock" 
 test "one undo takes back both" {
   expect reply("tell hippo there is a lion; undo")
     == "{taken_back}\n[6:00, in the field. 36 moves until sunset.]"
-  expect played("tell hippo there is a lion; undo") == Game.new()
+  expect played("tell hippo there is a lion; undo") == Game.new(:tug_of_war)
   expect reply("challenge elephant; lead parrot; whisper hippo elephant thinks lion; undo; undo")
     == "{taken_back}\n[6:40, in the forest. 34 moves until sunset.]"
 }

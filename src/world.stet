@@ -44,7 +44,7 @@ pub type World {
     }
   }
 
-pub fn World.new(day: Day = :tug_of_war) -> World {
+pub fn World.new(day: Day) -> World {
   World { day, cast: Cast.new(day), is_rope_tied: day is :knot, signs: day.old_signs() }
 }
 
